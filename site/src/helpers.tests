@@ -1,4 +1,4 @@
-import ./sticks { Group, Population, Span, Stick, Villager }
+import ./sticks { Group, Pair, Population, Span, Stick, Villager }
 import ./village { Village }
 
 // Tests write a villager as their initial, so "AC" is the first and the third.
@@ -14,4 +14,8 @@ pub fn village_of(population: Population, debts: Str) -> Village {
     .list()
     .map(word => Stick { debtor: villager(word[0]), creditor: villager(word[1]) })
   Village { population, sticks }
+}
+
+pub fn pair(initials: Str) -> Pair {
+  Pair { first: villager(initials[0]), second: villager(initials[1]) }
 }

@@ -1,0 +1,125 @@
+// The notebook's pages. It holds counts and what follows from them, and never sees the village.
+// Finding sums that are worth writing down is the job of deduce.stet.
+import ./fact { Count, Fact }
+import ./sticks { Pair, Population, Span, pairs }
+import ./sums { Term }
+
+// One line of a sum, which names an earlier note by its position.
+pub data Line { times: Int, note: Int }
+pub data Sum { lines: List<Line>, divisor: Int = 1 } where divisor > 0
+
+pub type Reason = counted(number: Int) | summed(Sum) | squeezed(floor: Int, ceiling: Int)
+
+pub data Note { fact: Fact, reason: Reason }
+
+// The notes that give a pair's best lower and upper limits. Once it's settled, they're the same.
+pub data Sources { floor: Int? = none, ceiling: Int? = none }
+
+pub type Notebook {
+  pub readonly population: Population,
+  pub readonly counts: List<Count> = [],
+  pub readonly notes: List<Note> = [],
+  sources: Map<Pair, Sources> = Map(),
+}
+  // Whatever is written down cites only counts that the clerk gave.
+  claim every note in @notes { cites_only(note.fact, @counts) }
+
+pub spec fn cites_only(fact: Fact, counts: [Count]) -> Bool {
+  every count in fact.evidence { counts.has(count) }
+}
+
+pub fn Notebook.new(population: Population) -> Notebook {
+  claim result.counts.is_empty()
+
+  Notebook { population }
+}
+
+pub fn Notebook.record(edit self, span: Span, sticks: Int) {
+  claim @counts == old @counts + [Count { number: old @counts.size + 1, span, sticks }]
+
+  count = Count { number: @counts.size + 1, span, sticks }
+  @counts.push(count)
+  @notes.push(Note { fact: Fact.counted(count), reason: :counted(count.number) })
+}
+
+// The count that was already given for this split, whichever side was on the porch.
+pub fn Notebook.count_for(self, span: Span) -> Count? {
+  @counts.first_where(count => count.span.matches(span))
+}
+
+pub fn Notebook.sources_for(self, pair: Pair) -> Sources { @sources.get(pair) else Sources {} }
+
+// All that's known about a pair. Every mark on the page comes from here.
+pub fn Notebook.about(self, pair: Pair) -> Fact {
+  claim result.span == pair.span() and cites_only(result, @counts)
+
+  sources = @sources_for(pair)
+  Fact.between(@fact_at(sources.floor, pair), @fact_at(sources.ceiling, pair))
+}
+
+fn Notebook.fact_at(self, note: Int?, pair: Pair) -> Fact {
+  claim result.span == pair.span() and cites_only(result, @counts)
+
+  at = note else return Fact.unknown(pair.span())
+  if @notes[at].fact.span != pair.span() { panic("a pair's note is about someone else") }
+  @notes[at].fact
+}
+
+pub fn Notebook.open_pairs(self) -> List<Pair> {
+  pairs(@population).filter(pair => @about(pair).exactly() is none)
+}
+
+pub fn Notebook.is_complete(self) -> Bool { @open_pairs().is_empty() }
+
+pub fn Notebook.terms(self, sum: Sum) -> List<Term> {
+  claim every term in result { cites_only(term.fact, @counts) }
+
+  sum.lines.map(line => Term { times: line.times, fact: @notes[line.note].fact })
+}
+
+pub fn Notebook.work_out(self, span: Span, sum: Sum) -> Fact {
+  claim result.span == span and cites_only(result, @counts)
+
+  Fact.from_sum(span, sum.divisor, @terms(sum))
+}
+
+// Writes the sum down if it gives the exact number of sticks in the span.
+pub fn Notebook.note_total(edit self, span: Span, sum: Sum) -> Bool {
+  claim @counts == old @counts
+
+  fact = @work_out(span, sum)
+  if fact.exactly() is none { return false }
+  @notes.push(Note { fact, reason: :summed(sum) })
+  true
+}
+
+// Writes the sum down if it narrows what's known about the pair.
+pub fn Notebook.narrow(edit self, pair: Pair, sum: Sum) -> Bool {
+  claim @counts == old @counts
+
+  known = @about(pair)
+  fact = @work_out(pair.span(), sum)
+  raises_floor = fact.low > known.low
+  lowers_ceiling = fact.high is some(high) and high < (known.high else Int.max_value())
+  if not raises_floor and not lowers_ceiling { return false }
+
+  is_exact = fact.exactly() is not none
+  var sources = @sources_for(pair)
+  if raises_floor or is_exact { sources.floor = @notes.size }
+  if lowers_ceiling or is_exact { sources.ceiling = @notes.size }
+  @sources[pair] = sources
+  @notes.push(Note { fact, reason: :summed(sum) })
+  if not is_exact { @squeeze(pair) }
+  true
+}
+
+// If the pair's two limits have met, gives that a note of its own for later sums to use.
+fn Notebook.squeeze(edit self, pair: Pair) {
+  claim @counts == old @counts
+
+  fact = @about(pair)
+  Sources { floor: some(floor), ceiling: some(ceiling) } = @sources_for(pair) else return
+  if fact.exactly() is none { return }
+  @sources[pair] = Sources { floor: @notes.size, ceiling: @notes.size }
+  @notes.push(Note { fact, reason: :squeezed(floor, ceiling) })
+}
