@@ -1,5 +1,7 @@
-import ./helpers { group, pair, village_of }
-import ./sticks { Group, Stick, doorway, pairs }
+import ./grouping { foresee }
+import ./helpers { between, group, pair, village_of }
+import ./leads { narrowest_leads }
+import ./sticks { Group, Span, Stick, doorway, pairs }
 import ./village { Village }
 
 fn take_count(edit notebook: Notebook, village: Village, porch: Group) {
@@ -42,4 +44,64 @@ test "a debt can be proved before its size is known" {
   notebook = notebook_after(village_of(4, "AB AB AB AC"), "A AB")
   expect notebook.about(pair("AB")).low == 3
   expect notebook.about(pair("AB")).high == 4
+}
+
+fn lead_on(notebook: Notebook, span: Span) -> Int? {
+  narrowest_leads(notebook).first_where(lead => lead.span.matches(span))?.sticks
+}
+
+test "two villagers alone and then together settle their pair, and what each has with the rest" {
+  notebook = notebook_after(village_of(6, "AB BA AC BD BE CF"), "A B AB")
+  expect notebook.about(pair("AB")).exactly() == 2
+  expect cited(notebook, "AB") == [1, 2, 3]
+  expect lead_on(notebook, between("A", "CDEF")) == 1
+  expect lead_on(notebook, between("B", "CDEF")) == 2
+}
+
+test "counts of larger groups give the total between smaller ones" {
+  notebook = notebook_after(village_of(7, "AC BD AD AE BF CG DG EF"), "AB CD ABCD")
+  expect lead_on(notebook, between("AB", "CD")) == 3
+  expect lead_on(notebook, between("AB", "EFG")) == 2
+  expect lead_on(notebook, between("CD", "EFG")) == 2
+}
+
+test "three villagers alone and then together give the total among them" {
+  notebook = notebook_after(village_of(7, "AB BC AD BE CF CG DG"), "A B C ABC")
+  expect lead_on(notebook, between("ABC", "ABC")) == 2
+}
+
+test "the notebook foresees a count that follows from the others, and no other" {
+  notebook = notebook_after(village_of(7, "AB BC AD BE CF CG DG AC"), "A B C AB AC BC")
+  expect foresee(notebook, doorway(group("ABC"), 7))?.low == 4
+  expect foresee(notebook, doorway(group("AD"), 7)) is none
+}
+
+type Few = Int where 0 <= it < 6
+
+fn village_from(debts: [(Few, Few)]) -> Village {
+  sticks = debts.filter(((a, b)) => a != b).map(((a, b)) => Stick { debtor: a, creditor: b })
+  Village { population: 6, sticks }
+}
+
+test "whatever was asked first, asking for each villager and each pair settles the web" (
+  debts: List<(Few, Few)>,
+  first: [u8; 5],
+) {
+  village = village_from(debts)
+  var notebook = Notebook(6)
+  for bits in first { take_count(edit notebook, village, Group { bits }) }
+  for pair in pairs(6) {
+    for porch in [pair.span().one, pair.span().other, pair.span().people()] {
+      if notebook.count_for(doorway(porch, 6)) is none { take_count(edit notebook, village, porch) }
+    }
+
+    between_them =
+      village.sticks.count(stick => pair.has(stick.debtor) and pair.has(stick.creditor))
+    expect notebook.about(pair).exactly() == between_them
+  }
+}
+
+test "a group that says the same as another is written down once, and not for ever" {
+  notebook = notebook_after(village_of(6, "AC"), "BDE CD ABC AB CD")
+  expect notebook.about(pair("AC")).exactly() == 1
 }

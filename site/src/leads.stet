@@ -8,6 +8,11 @@ pub fn open_in(span: Span, open: [Pair]) -> List<Pair> {
   open.filter(pair => span.covers(pair.first, pair.second))
 }
 
+// The span as a row for the algebra, with a 1 for each open pair that it covers.
+pub fn vector(span: Span, open: [Pair]) -> List<F64> {
+  open.map(pair => if span.covers(pair.first, pair.second) { 1.0 } else { 0.0 })
+}
+
 // The notebook's leads, narrowest first. Where several cover the same open pairs, only the one
 // that names the fewest people is kept.
 pub fn leads(notebook: Notebook) -> List<Lead> {

@@ -47,6 +47,10 @@ pub fn Notebook.count_for(self, span: Span) -> Count? {
   @counts.first_where(count => count.span.matches(span))
 }
 
+pub fn Notebook.has_total(self, span: Span) -> Bool {
+  @notes.any(note => note.fact.span.matches(span) and note.fact.exactly() is not none)
+}
+
 pub fn Notebook.sources_for(self, pair: Pair) -> Sources { @sources.get(pair) else Sources {} }
 
 // All that's known about a pair. Every mark on the page comes from here.
