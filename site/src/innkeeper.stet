@@ -1,0 +1,60 @@
+// The innkeeper's way of asking, which gives the hints and sets the score to beat. She reads only
+// the notebook, so she knows no more than the player does.
+import ./deduce { deduce }
+import ./grouping { foresee }
+import ./notebook { Notebook }
+import ./sticks { Group, Pair, Span, Villager, doorway, pairs }
+import ./village { Village }
+
+pub type Advice = alone(Villager) | together(Pair)
+
+pub fn Advice.porch(self) -> Group {
+  match self {
+    :alone(villager) => Group.of([villager])
+    :together(pair) => pair.span().people()
+  }
+}
+
+// She counts everyone alone, and then sends out whichever pair is likeliest to have dealings.
+// It's none when the notebook is complete.
+pub fn advise(notebook: Notebook) -> Advice? {
+  open = notebook.open_pairs()
+  alone = Group.of(open.flat_map(pair => [pair.first, pair.second]))
+    .members()
+    .map(villager => Advice.alone(villager))
+  spare =
+    List.filled_by(notebook.population, villager => spare_per_partner(notebook, villager, open))
+  together = open
+    .sorted_by(pair => -spare[pair.first] * spare[pair.second])
+    .map(pair => Advice.together(pair))
+  (alone + together).first_where(
+    advice => is_news(notebook, doorway(advice.porch(), notebook.population))
+  )
+}
+
+fn is_news(notebook: Notebook, split: Span) -> Bool {
+  notebook.count_for(split) is none and foresee(notebook, split) is none
+}
+
+// In hundredths, how many sticks the villager has yet to place for each partner that's still open.
+fn spare_per_partner(notebook: Notebook, villager: Villager, open: [Pair]) -> Int {
+  held = foresee(notebook, doorway(Group.of([villager]), notebook.population)) else return 0
+  placed = pairs(notebook.population)
+    .filter(pair => pair.has(villager))
+    .sum(pair => notebook.about(pair).low)
+  100 * (held.low - placed) / max(1, open.count(pair => pair.has(villager)))
+}
+
+// How many counts she takes to prove the whole web.
+pub fn par(village: Village) -> Int {
+  var notebook = Notebook(village.population)
+  while advise(notebook) is some(advice) {
+    notebook.record(
+      doorway(advice.porch(), village.population),
+      village.count_across(advice.porch()),
+    )
+    deduce(edit notebook)
+  }
+
+  notebook.counts.size
+}
