@@ -114,6 +114,8 @@ pub fn Pair.index(self) -> Int { @second * (@second - 1) / 2 + @first }
 
 // Every pair in a village, in the order of their indexes.
 pub fn pairs(population: Population) -> List<Pair> {
+  claim every pair: Pair { result.has(pair) == (pair.second < population) }
+
   var all = List<Pair>()
   for second in 1..population {
     for first in 0..second { all.push(Pair { first, second }) }

@@ -1,0 +1,142 @@
+// One evening in one village: the counts, the drawing, the hand-in and the bill.
+import ./deduce { deduce }
+import ./drawing { Drawing, Mark, marks }
+import ./fact { Count, agrees }
+import ./notebook { Notebook }
+import ./sticks { Group, Pair, Population, Stick, doorway, pairs }
+import ./village { Village }
+
+// A count or a hint costs a penny. A wrong web costs this, besides the count that disproves it.
+pub const fine = 2
+
+pub type Game {
+  village: Village,
+  pub readonly notebook: Notebook,
+  pub readonly drawing: Drawing = Drawing {},
+  // How many counts there were when each hint was given, so that none is charged twice.
+  pub readonly hints: List<Int> = [],
+  pub readonly wrong_webs: Int = 0,
+  pub readonly is_solved: Bool = false,
+}
+  // Every count in the notebook is true of the village.
+  claim agrees(@village.sticks, @notebook.counts)
+  // A game is won only by the real web.
+  claim if @is_solved { is_the_web(@drawing, @village) }
+
+spec fn is_the_web(drawing: Drawing, village: Village) -> Bool {
+  every pair: Pair {
+    if pair.second < village.population {
+      drawing.between(pair) == pair.span().count(village.sticks)
+    }
+  }
+}
+
+pub fn Game.new(village: Village, hints: List<Int> = [], wrong_webs: Int = 0) -> Game {
+  Game { village, notebook: Notebook(village.population), hints, wrong_webs }
+}
+
+pub fn Game.population(self) -> Population { @village.population }
+
+pub fn Game.pence(self) -> Int { @notebook.counts.size + @hints.size + fine * @wrong_webs }
+
+// The village's own sticks stay secret until the game is won.
+pub fn Game.revealed(self) -> List<Stick> {
+  claim @is_solved or result.is_empty()
+
+  if @is_solved { @village.sticks } else { [] }
+}
+
+// The clerk won't count with a room empty, or count the same split twice.
+pub fn Game.can_ask(self, porch: Group) -> Bool {
+  split = doorway(porch, @population())
+  not @is_solved
+    and not split.one.is_empty()
+    and not split.other.is_empty()
+    and @notebook.count_for(split) is none
+}
+
+pub fn Game.ask(edit self, porch: Group) {
+  spec asked = old @notebook.counts
+  claim if old @can_ask(porch) {
+    across = @village.sticks.count(stick => porch.has(stick.debtor) != porch.has(stick.creditor))
+    @notebook.counts
+      == asked
+        + [Count { number: asked.size + 1, span: doorway(porch, @population()), sticks: across }]
+  } else {
+    @notebook.counts == asked
+  }
+
+  claim @village == old @village and @is_solved == old @is_solved
+
+  if not @can_ask(porch) { return }
+  @notebook.record(doorway(porch, @population()), @village.count_across(porch))
+  deduce(edit @notebook)
+}
+
+pub fn Game.draw(edit self, drawing: Drawing) {
+  if not @is_solved { @drawing = drawing }
+}
+
+pub fn Game.charge_for_hint(edit self) {
+  if not @is_solved and not @has_hint() { @hints.push(@notebook.counts.size) }
+}
+
+// Whether a hint has been paid for since the last count.
+pub fn Game.has_hint(self) -> Bool { @hints.has(@notebook.counts.size) }
+
+pub fn Game.marks(self, pair: Pair) -> List<Mark> {
+  spec real = pair.span().count(@village.sticks)
+
+  // A debt that's marked as proved is a real one, and a real one is never struck out.
+  claim every at, mark in result {
+    if mark.is_proved { at < real }
+  }
+
+  claim every at, mark in result {
+    if mark == :ruled_out { at >= real }
+  }
+
+  marks(@notebook.about(pair), @drawing.between(pair))
+}
+
+// The counts that the drawing doesn't yet account for.
+pub fn Game.misfits(self) -> List<Count> {
+  @notebook.counts.filter(count => not @drawing.fits(count))
+}
+
+pub fn Game.can_hand_in(self) -> Bool {
+  not @is_solved and not @drawing.sticks.is_empty() and @misfits().is_empty()
+}
+
+// The clerk accepts the real web. He answers any other with a new count that it doesn't fit.
+pub fn Game.hand_in(edit self) {
+  claim if old @can_hand_in() { @is_solved == is_the_web(old @drawing, old @village) }
+
+  if not @can_hand_in() { return }
+  wrong = @first_wrong_pair() else {
+    @is_solved = true
+    return
+  }
+
+  @wrong_webs += 1
+  @ask(@telling_porch(wrong))
+}
+
+fn Game.first_wrong_pair(self) -> Pair? {
+  claim (result is none) == is_the_web(@drawing, @village)
+
+  pairs(@population())
+    .first_where(pair => @drawing.between(pair) != pair.span().count(@village.sticks))
+}
+
+// These three counts settle the pair, so a drawing that has it wrong can't fit them all.
+fn Game.telling_porch(self, pair: Pair) -> Group {
+  [pair.span().one, pair.span().other, pair.span().people()].first_where(
+    porch => @drawing.predict(doorway(porch, @population())) != @village.count_across(porch)
+  ) else panic("a wrong pair shows in one of its three counts")
+}
+
+// Three stars for spending no more than the innkeeper would, and two for a third more.
+pub fn stars(pence: Int, par: Int) -> Int {
+  if pence <= par { 3 } else if pence <= par + par.ceil_div(3) { 2 } else { 1 }
+}

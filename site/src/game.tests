@@ -1,0 +1,81 @@
+import ./helpers { group, pair, village_of }
+import ./puzzle { Puzzle, Seed }
+
+fn drawn(debts: Str) -> Drawing { Drawing { sticks: village_of(10, debts).sticks } }
+
+fn game_after(porches: Str) -> Game {
+  var game = Game(village_of(4, "BA AB AD DB DC"))
+  for porch in porches.words() { game.ask(group(porch)) }
+  game
+}
+
+test "an empty room or a repeated split costs nothing" {
+  var game = game_after("A ABCD A BCD")
+  game.ask(Group {})
+  expect game.notebook.counts.map(count => count.sticks) == [3]
+  expect game.pence() == 1
+}
+
+test "each stick of a pair is marked by itself" {
+  var game = game_after("A B AB")
+  expect game.marks(pair("AB")) == [:waiting, :waiting]
+  game.draw(drawn("AB AC AC CD"))
+  expect game.marks(pair("AB")) == [:proved, :waiting]
+  expect game.marks(pair("AC")) == [:guessed, :ruled_out]
+  expect game.marks(pair("CD")) == [:guessed]
+  expect game.marks(pair("BD")).is_empty()
+}
+
+test "the real web wins without being proved, and then nothing changes" {
+  var game = game_after("A")
+  game.draw(drawn("AB AB AD BD CD"))
+  expect game.revealed().is_empty()
+  game.hand_in()
+  expect game.is_solved and game.revealed().size == 5
+  game.ask(group("B"))
+  game.charge_for_hint()
+  game.draw(drawn("AB"))
+  game.hand_in()
+  expect game.pence() == 1 and game.drawing.sticks.size == 5
+}
+
+test "a web that's empty or doesn't fit the counts is turned away for free" {
+  var game = game_after("")
+  game.hand_in()
+  game.ask(group("A"))
+  game.draw(drawn("AB AB"))
+  game.hand_in()
+  expect game.pence() == 1 and not game.is_solved
+}
+
+test "a wrong web is fined, and answered with a count that it doesn't fit" (
+  seed: Seed,
+  other: Seed,
+) {
+  village = Puzzle { population: 5, seed }.deal()
+  var game = Game(village)
+  game.draw(Drawing { sticks: Puzzle { population: 5, seed: other }.deal().sticks })
+  game.hand_in()
+  if game.is_solved { return }
+  expect game.pence() == 3 and game.misfits().size == 1
+  game.hand_in()
+  expect game.pence() == 3
+}
+
+test "a hint is charged once between counts" {
+  var game = game_after("")
+  game.charge_for_hint()
+  game.charge_for_hint()
+  game.ask(group("A"))
+  expect game.pence() == 2 and not game.has_hint()
+}
+
+test "setting a pair leaves the rest of a drawing alone" {
+  var drawing = drawn("AB AC AC")
+  drawing.set(pair("AC"), 99)
+  expect drawing.between(pair("AC")) == 5
+  drawing.set(pair("AC"), -1)
+  expect drawing == drawn("AB")
+}
+
+expect [9, 10, 11, 14, 15].map(pence => stars(pence, 10)) == [3, 3, 2, 2, 1]
