@@ -1,0 +1,35 @@
+import test_tabs { css, open_tab }
+
+with test_tabs
+
+test "the clerk counts the sticks across the doorway, and they're laid on the threshold" {
+  tab = open_tab("/")
+  expect tab.is_disabled("Ask the clerk")
+  tab.click("Ada on the porch")
+  tab.click("Cora on the porch")
+  tab.click("Ask the clerk")
+  expect tab.texts(css(".speech")) == ["4"] and tab.count(css(".threshold .stick")) == 4
+  expect tab.texts(css(".counter p")) == ["Count 1: 4 sticks across the doorway."]
+}
+
+test "a count goes when someone moves, and comes back with the rooms swapped" {
+  tab = open_tab("/")
+  tab.click("Ada on the porch")
+  tab.click("Ask the clerk")
+  for name in ["Ada", "Bram", "Cora"] { tab.click("{name} on the porch") }
+  expect tab.count(css(".speech")) == 0 and not tab.is_disabled("Ask the clerk")
+  tab.click("Dunstan on the porch")
+  expect tab.texts(css(".speech")) == ["3"] and tab.is_disabled("Ask the clerk")
+  tab.click("Ada on the porch")
+  expect tab.is_disabled("Ask the clerk")
+  tab.click("Everyone in")
+  expect tab.count(css(".villager[aria-pressed=true]")) == 0
+}
+
+test "a villager who's dragged stays in the room where they're dropped" {
+  tab = open_tab("/")
+  tab.drag("Ada on the porch", css(".sign.porch"))
+  expect tab.attribute("Ada on the porch", "aria-pressed") == "true"
+  tab.drag("Bram on the porch", css(".sign.tavern"))
+  expect tab.attribute("Bram on the porch", "aria-pressed") == "false"
+}

@@ -1,0 +1,21 @@
+// Puts numbers and lists into words.
+import ./fact { Count }
+
+// Joins words as in "Ada, Bram and Cora".
+pub fn listed(words: [Text]) -> Text {
+  if words.size < 2 { return words.join("") }
+  "{words[..words.size - 1].join(", ")} and {words[words.size - 1]}"
+}
+
+pub fn sticks_phrase(sticks: Int) -> Text {
+  if sticks == 0 { "no sticks" } else { sticks.with_noun("stick", "sticks") }
+}
+
+pub fn cite(counts: [Count]) -> Text {
+  if counts.size > 6 { return "{counts.size} of your counts" }
+  numbers = counts.map(count => count.number).sorted().map(number => "{number}")
+  "{if counts.size == 1 { "count" } else { "counts" }} {listed(numbers)}"
+}
+
+expect listed(["Ada"]) == "Ada" and listed(["Ada", "Bram", "Cora"]) == "Ada, Bram and Cora"
+expect [0, 1, 2].map(sticks_phrase) == ["no sticks", "1 stick", "2 sticks"]
