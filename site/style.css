@@ -39,14 +39,15 @@ body { background: radial-gradient(90rem 50rem at 30% 0, #3a281c, var(--night)) 
 .masthead { display: flex; flex-wrap: wrap; align-items: center; gap: 0.3rem 1rem; padding: 0.55rem 0.1rem; color: var(--candle) }
 .masthead h1 { margin: 0; font-size: 1.55rem; letter-spacing: 0.01em }
 
-.table { display: grid; gap: 0.8rem; grid-template-columns: minmax(0, 1fr) }
+.table { display: grid; gap: 0.8rem; grid-template: "stage" "board" "notebook" / minmax(0, 1fr) }
+.stage { grid-area: stage }
 
 .panel { overflow: hidden; border-radius: 10px; background: var(--paper); box-shadow: 0 6px 24px #0007 }
 
 /* On a large screen everything is in view at once, and only the notebook scrolls. */
 @media (min-width: 1000px) {
   .page { height: 100dvh; min-height: 44rem; max-height: 66rem }
-  .table { grid-template: auto minmax(0, 1fr) / minmax(0, 58fr) minmax(0, 42fr) }
+  .table { grid-template: "stage board" auto "notebook board" minmax(0, 1fr) / minmax(0, 58fr) minmax(0, 42fr) }
 }
 
 @media (max-width: 620px) {

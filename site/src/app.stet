@@ -1,4 +1,5 @@
 import widgets/tooltips
+import ./board { Board }
 import ./counter { Counter }
 import ./rooms { Rooms }
 
@@ -10,6 +11,7 @@ view Page() {
         <Rooms/>
         <Counter/>
       </section>
+      <Board/>
     </main>
     <tooltips.Tooltips/>
   </div>

@@ -10,11 +10,14 @@ pub data Drawing { sticks: List<Stick> = [] }
 
 pub fn Drawing.between(self, pair: Pair) -> Int { pair.span().count(@sticks) }
 
+// The sticks are kept sorted, so that two drawings that look the same are equal.
 pub fn Drawing.set(edit self, pair: Pair, sticks: Int) {
   @sticks.retain(stick => not pair.span().covers(stick.debtor, stick.creditor))
   for _ in 0..min(sticks, max_drawn) {
     @sticks.push(Stick { debtor: pair.first, creditor: pair.second })
   }
+
+  @sticks.sort_by(stick => (stick.debtor, stick.creditor))
 }
 
 // What the clerk would say about this span if the drawing were the real web.

@@ -1,11 +1,15 @@
 // The game that's on the screen.
+import extra/undo
+import ./drawing { Drawing }
 import ./game { Game }
 import ./grouping { foresee }
 import ./puzzle { Puzzle }
-import ./sticks { Group, Villager, doorway }
+import ./sticks { Group, Pair, Villager, doorway, pairs }
 
 pub var game = Game(Puzzle { population: 4, seed: 8 }.deal())
 pub var porch = Group {}
+pub var selected: Pair? = none
+var history = undo.History<Drawing>.new()
 
 pub live population = @game.population()
 pub live split = doorway(@porch, @population)
@@ -15,8 +19,50 @@ pub live is_divided = not @split.one.is_empty() and not @split.other.is_empty()
 pub live answer = @game.notebook.count_for(@split)
 pub live foreseen = if @game.can_ask(@porch) { foresee(@game.notebook, @split) } else { none }
 
+pub live open_pairs = @game.notebook.open_pairs()
+pub live has_waiting_sticks = pairs(@population).any(pair => @game.marks(pair).has(:waiting))
+pub live can_undo = @history.can_undo() and not @game.is_solved
+
 pub fn move(villager: Villager) { @porch = @porch.toggled(villager) }
 
 pub fn arrange(group: Group) { @porch = group }
 
 pub fn ask() { @game.ask(@porch) }
+
+pub fn select(pair: Pair) { @selected = pair }
+
+pub fn add_stick(pair: Pair) { set_sticks(pair, @game.drawing.between(pair) + 1) }
+
+pub fn remove_stick(pair: Pair) { set_sticks(pair, @game.drawing.between(pair) - 1) }
+
+// Touching a pair's sticks draws any of them that are proved.
+pub fn touch(pair: Pair) {
+  set_sticks(pair, max(@game.drawing.between(pair), @game.notebook.about(pair).low))
+}
+
+fn set_sticks(pair: Pair, sticks: Int) {
+  var drawing = copy @game.drawing
+  drawing.set(pair, sticks)
+  redraw(drawing)
+  select(pair)
+}
+
+pub fn draw_all_proved() {
+  var drawing = copy @game.drawing
+  for pair in pairs(@population) {
+    drawing.set(pair, max(drawing.between(pair), @game.notebook.about(pair).low))
+  }
+
+  redraw(drawing)
+}
+
+fn redraw(drawing: Drawing) {
+  if drawing == @game.drawing { return }
+  @history.record(@game.drawing)
+  @game.draw(drawing)
+}
+
+pub fn undo_drawing() {
+  var drawing = copy @game.drawing
+  if @history.undo(edit drawing) { @game.draw(drawing) }
+}

@@ -1,5 +1,5 @@
 // Puts numbers and lists into words.
-import ./fact { Count }
+import ./fact { Count, Fact }
 
 // Joins words as in "Ada, Bram and Cora".
 pub fn listed(words: [Text]) -> Text {
@@ -9,6 +9,13 @@ pub fn listed(words: [Text]) -> Text {
 
 pub fn sticks_phrase(sticks: Int) -> Text {
   if sticks == 0 { "no sticks" } else { sticks.with_noun("stick", "sticks") }
+}
+
+pub fn amount(fact: Fact) -> Text {
+  high = fact.high else return "at least {sticks_phrase(fact.low)}"
+  if high == 0 { return "no sticks" }
+  if high == fact.low { return "exactly {sticks_phrase(high)}" }
+  if fact.low == 0 { "at most {sticks_phrase(high)}" } else { "{fact.low} to {high} sticks" }
 }
 
 pub fn cite(counts: [Count]) -> Text {

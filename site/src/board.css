@@ -1,0 +1,38 @@
+.board { display: flex; flex-direction: column; grid-area: board }
+
+header { display: flex; align-items: center; gap: 0.2rem; padding: 0.5rem 0.6rem 0 0.9rem }
+h2 { margin: 0 auto 0 0; font-size: 1.15rem }
+p { margin: 0; line-height: 1.3 }
+
+.frame { display: grid; container-type: size; height: min(100vw, 34rem) }
+
+.legend {
+  display: flex;
+  flex-wrap: wrap;
+  justify-content: center;
+  gap: 0 0.7rem;
+  margin: 0;
+  padding: 0.4rem 0.5rem;
+  list-style: none;
+  color: var(--faded);
+  font-size: 0.8rem;
+}
+.legend li { display: flex; align-items: center; gap: 0.25rem; margin: 0 }
+.legend svg { width: 2.1rem; height: 0.9rem }
+
+.pair {
+  display: flex;
+  align-items: center;
+  justify-content: space-between;
+  gap: 0.6rem;
+  min-height: 4.4rem;
+  padding: 0.4rem 0.9rem;
+  border-top: 1px solid var(--rule);
+}
+.verdict { margin-top: 0.2rem }
+
+.stepper { display: flex; flex: none; align-items: center; gap: 0.4rem; white-space: nowrap }
+
+@media (min-width: 1000px) {
+  .frame { flex: 1; height: auto }
+}

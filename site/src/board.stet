@@ -1,0 +1,110 @@
+// The panel that holds the web, with the chosen pair and the drawing's tools below it.
+import icons { Icon }
+import ./drawing { Mark, max_drawn }
+import ./names { Names }
+import ./play
+import ./ring { Point, Segment }
+import ./sticks { Pair }
+import ./web { Stroke, Web }
+import ./wording { amount }
+
+table legend(mark: Mark) -> Str {
+  :guessed   => "your guess"
+  :waiting   => "proved, to draw"
+  :proved    => "proved"
+  :ruled_out => "ruled out"
+}
+
+pub view Board() {
+  <section class="panel board" aria-label="The web">
+    <header>
+      <h2>"Your web"</h2>
+      <button
+        class="ghost small"
+        disabled={not play.has_waiting_sticks}
+        on.click={play.draw_all_proved()}
+      >
+        "Draw what’s proved"
+      </button>
+      <button
+        class="ghost icon"
+        aria-label="Undo"
+        data-tip="Undo"
+        disabled={not play.can_undo}
+        on.click={play.undo_drawing()}
+      >
+        <Icon name={icons.undo_2}/>
+      </button>
+    </header>
+    <div class="frame"><Web/></div>
+    <Legend/>
+    <div class="pair">
+      if play.selected is some(pair) {
+        <PairCard pair={pair}/>
+      } else {
+        <p class="muted">
+          "Drag from one face to another to draw a stick, or click one and then the other. Click a line to look into it."
+        </p>
+      }
+    </div>
+  </section>
+}
+
+view Legend() {
+  <ul class="legend">
+    <li>
+      <svg viewBox="0 0 12 5" aria-hidden="true">
+        <path d="M0 2.5h12" stroke="#b39c6c" stroke-width="0.35"/>
+      </svg>
+      "unsettled"
+    </li>
+    for mark in [Mark.guessed, Mark.waiting, Mark.proved, Mark.ruled_out] key mark {
+      <li>
+        <svg viewBox="0 0 12 5" aria-hidden="true">
+          <Stroke
+            mark={mark}
+            line={Segment { from: Point { x: 1.2, y: 2.5 }, to: Point { x: 10.8, y: 2.5 } }}
+          />
+        </svg>
+        {legend(mark)}
+      </li>
+    }
+  </ul>
+}
+
+view PairCard(pair: Pair) {
+  live known = play.game.notebook.about(pair)
+  live drawn = play.game.drawing.between(pair)
+
+  <div>
+    <Names group={pair.span().people()}/>
+    <p class="verdict">
+      if @known.low == 0 and @known.high is none {
+        "The notebook knows nothing yet."
+      } else {
+        "The notebook proves {amount(@known)}."
+      }
+    </p>
+  </div>
+  if not play.game.is_solved {
+    <div class="stepper" role="group" aria-label="Sticks drawn">
+      <button
+        class="icon"
+        aria-label="Rub out a stick"
+        disabled={@drawn == 0}
+        on.click={play.remove_stick(pair)}
+      >
+        <Icon name={icons.minus}/>
+      </button>
+      <output>"{@drawn} drawn"</output>
+      <button
+        class="icon"
+        aria-label="Draw a stick"
+        disabled={@drawn >= max_drawn}
+        on.click={play.add_stick(pair)}
+      >
+        <Icon name={icons.plus}/>
+      </button>
+    </div>
+  }
+}

@@ -1,0 +1,25 @@
+// Steps that the page tests share. The first village's sticks are AB, AB, AD, BD and CD.
+import test_tabs { BrowserTab, css }
+import ./cast { name_of }
+import ./helpers { villager }
+
+// Asks for a count of each word of `porches`, which has the initials of those to send outside.
+pub fn ask(tab: BrowserTab, porches: Str) {
+  for porch in porches.words() {
+    if not tab.is_disabled("Everyone in") { tab.click("Everyone in") }
+    for initial in porch.bytes { tab.click("{name_of(villager(initial))} on the porch") }
+    tab.click("Ask the clerk")
+  }
+}
+
+// Draws a stick for each word of `debts`.
+pub fn draw(tab: BrowserTab, debts: Str) {
+  for debt in debts.words() {
+    for initial in debt.bytes { tab.click("Draw from {name_of(villager(initial))}") }
+  }
+}
+
+// How many sticks of a kind the web shows between a pair.
+pub fn strokes(tab: BrowserTab, pair: Str, mark: Str) -> Int {
+  tab.count(css("#web .bundle[data-pair={pair}] .{mark}"))
+}

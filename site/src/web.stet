@@ -1,0 +1,167 @@
+// The picture of the web, in which the player draws sticks from one villager to another.
+import browser
+import page
+import extra/sortable/dragging
+import ./cast { initial_of, name_of, person }
+import ./drawing { Mark }
+import ./figures { Portrait }
+import ./play
+import ./ring { Point, Segment, chord, seat, seated_near }
+import ./sticks { Group, Pair, Villager, pairs }
+
+pub view Web() {
+  // The villager at the first end of a stick that's being drawn, and where its loose end is.
+  var anchor: Villager? = none
+  var loose_end: Point? = none
+  var picture: HTMLElement? = none
+  live drag = dragging.drag<Villager>(
+    on.lift: lift(value),
+    on.follow: @loose_end = in_picture(@drag.pointer),
+    on.drop: drop(),
+    on.cancel: let_go(),
+  )
+
+  fn lift(villager: Villager) {
+    @anchor = villager
+    if @picture is some(picture) { @drag.capture_in(picture) }
+  }
+
+  fn let_go() { (@anchor, @loose_end) = (none, none) }
+
+  fn pick(villager: Villager) {
+    first = @anchor else {
+      @anchor = villager
+      return
+    }
+
+    if Pair.of(first, villager) is some(pair) { play.add_stick(pair) }
+    let_go()
+  }
+
+  fn drop() {
+    if in_picture(@drag.pointer) is some(end)
+        and seated_near(end, play.population, 10.0) is some(villager)
+        and @anchor is not none {
+      pick(villager)
+    }
+
+    let_go()
+  }
+
+  <div
+    id="web"
+    class="web"
+    role="group"
+    aria-label="Your web of debts"
+    on.mount={@picture = element}
+    on.keydown.escape={let_go()}
+  >
+    <svg viewBox="0 0 100 100" aria-hidden="true" role="presentation" on.click={let_go()}>
+      for pair in play.open_pairs key pair.index() {
+        <Thread pair={pair} anchor={@anchor}/>
+      }
+      if play.selected is some(pair) {
+        <path class="selection" d={chord(pair, play.population).path()}/>
+      }
+      for pair in pairs(play.population) key pair.index() {
+        <Bundle pair={pair}/>
+      }
+      if @anchor is some(villager) and @loose_end is some(to) {
+        <path class="loose" d={Segment { from: seat(villager, play.population), to }.path()}/>
+      }
+    </svg>
+    for villager in Group.everyone(play.population).members() {
+      <Seat
+        villager={villager}
+        aria-pressed={@anchor == villager}
+        on.pointerdown={@drag.begin(villager, event.handle, on_handle: true)}
+        on.click={pick(villager)}
+      />
+    }
+  </div>
+}
+
+fn in_picture(pointer: dragging.Point) -> Point? {
+  box = try page.rect("#web")
+  Point { x: (pointer.x - box.x) * 100.0 / box.width, y: (pointer.y - box.y) * 100.0 / box.height }
+}
+
+fn label(pair: Pair) -> Text { initial_of(pair.first) + initial_of(pair.second) }
+
+view Seat(villager: Villager, ...button) {
+  live place = seat(villager, play.population)
+
+  <button
+    class="plain seat"
+    class.outside={play.porch.has(villager)}
+    class.high={@place.y < 49.0}
+    aria-label="Draw from {name_of(villager)}"
+    disabled={play.game.is_solved}
+    style.left="{@place.x}%"
+    style.top="{@place.y}%"
+    style.border-color={person(villager).coat}
+    ...
+  >
+    <Portrait villager={villager}/>
+    <span>{name_of(villager)}</span>
+  </button>
+}
+
+// A pair that isn't settled yet. It's darker if the next count would take it in.
+view Thread(pair: Pair, anchor: Villager?) {
+  live path = chord(pair, play.population).path()
+
+  <g
+    class="thread"
+    role="presentation"
+    data-pair={label(pair)}
+    class.across={play.split.covers(pair.first, pair.second)}
+    class.offered={anchor is some(villager) and pair.has(villager)}
+    on.click={play.select(pair)}
+  >
+    <path class="target" d={@path}/>
+    <path class="line" d={@path}/>
+  </g>
+}
+
+// All the sticks between one pair, side by side.
+view Bundle(pair: Pair) {
+  live marks = play.game.marks(pair)
+  live line = chord(pair, play.population)
+
+  if not @marks.is_empty() {
+    <g class="bundle" role="presentation" data-pair={label(pair)} on.click={play.touch(pair)}>
+      <path class="target" d={@line.path()} style.--sticks={@marks.size}/>
+      for at, mark in @marks key at {
+        <Stroke
+          mark={mark}
+          line={@line.shifted(2.7 * (F64(at) - F64(@marks.size - 1) / 2.0))}
+          key={mark}
+        />
+      }
+    </g>
+  }
+}
+
+pub view Stroke(mark: Mark, line: Segment) {
+  // Long sticks cross in the middle of the ring, so their seals go nearer one end.
+  live badge = line.along(if line.length() > 60.0 { 0.36 } else { 0.5 })
+
+  <g class="stroke {mark.name}">
+    <path class="edge" d={line.path()}/>
+    <path class="face" d={line.path()}/>
+    if mark == :proved { <path class="notches" d={line.shifted(0.35).path()}/> }
+    <g transform="translate({@badge.x} {@badge.y})">
+      match mark {
+        :proved => <Badge glyph="M-.9 0l.65.7 1.15-1.35"/>
+        :waiting => <Badge glyph="M-.95 0h1.9M0-.95v1.9"/>
+        :ruled_out => <Badge glyph="M-.75-.75l1.5 1.5m0-1.5l-1.5 1.5"/>
+        :guessed => {}
+      }
+    </g>
+  </g>
+}
+
+view Badge(glyph: Str) {
+  <g class="seal"><circle r="1.85"/><path d={glyph}/></g>
+}

@@ -1,0 +1,70 @@
+import test_tabs { BrowserTab, css, open_tab }
+import ./steps { ask, draw, strokes }
+
+with test_tabs
+
+fn threads(tab: BrowserTab, kind: Str) -> List<Text> {
+  ["AB", "AC", "AD", "BC", "BD", "CD"]
+    .filter(pair => tab.count(css("{kind}[data-pair={pair}]")) == 1)
+    .map(pair => "{pair}")
+}
+
+test "a stick is drawn by two clicks or by a drag, and rubbed out or undone" {
+  tab = open_tab("/")
+  draw(tab, "AC CA")
+  tab.drag("Draw from Dunstan", "Draw from Bram")
+  expect strokes(tab, "AC", "guessed") == 2 and strokes(tab, "BD", "guessed") == 1
+  tab.click("Rub out a stick")
+  expect tab.count(css("#web .stroke")) == 2 and tab.is_disabled("Rub out a stick")
+  tab.click("Undo")
+  expect strokes(tab, "BD", "guessed") == 1
+  for _ in 0..3 { tab.click("Undo") }
+  expect tab.count(css("#web .stroke")) == 0 and tab.is_disabled("Undo")
+}
+
+test "a stick that's begun and abandoned draws nothing" {
+  tab = open_tab("/")
+  draw(tab, "AA B")
+  tab.press("escape")
+  tab.drag("Draw from Cora", css("h1"))
+  draw(tab, "D")
+  expect tab.count(css("#web .stroke")) == 0
+  expect tab.texts(css(".seat[aria-pressed=true] span")) == ["Dunstan"]
+}
+
+test "a stick runs between the faces of its own pair" {
+  tab = open_tab("/")
+  draw(tab, "BD")
+  expect tab.attribute(css("#web .stroke .face"), "d") == "M76.87 23.13L23.13 76.87"
+  (bram, dunstan) = (tab.bounding_box("Draw from Bram"), tab.bounding_box("Draw from Dunstan"))
+  expect bram.x > dunstan.x and bram.y < dunstan.y
+}
+
+test "sticks are sealed or struck out only once the counts force it" {
+  tab = open_tab("/")
+  draw(tab, "AB AC AC")
+  ask(tab, "A B")
+  expect tab.count(css("#web .guessed")) == 3 and tab.count(css("#web .stroke")) == 3
+  ask(tab, "AB")
+  expect strokes(tab, "AB", "proved") == 1 and strokes(tab, "AB", "waiting") == 1
+  expect strokes(tab, "AC", "guessed") == 1 and strokes(tab, "AC", "ruled_out") == 1
+  expect tab.has_text(css(".verdict"), "The notebook proves at most 1 stick.")
+  tab.click("Draw what’s proved")
+  expect strokes(tab, "AB", "proved") == 2 and tab.is_disabled("Draw what’s proved")
+}
+
+test "clicking a proved stick draws it" {
+  tab = open_tab("/")
+  ask(tab, "A B AB")
+  tab.click(css(".bundle[data-pair=AB]"))
+  expect strokes(tab, "AB", "proved") == 2
+  expect tab.has_text(css(".verdict"), "The notebook proves exactly 2 sticks.")
+}
+
+test "threads show the unsettled pairs, and which of them span the doorway" {
+  tab = open_tab("/")
+  ask(tab, "A B AB")
+  tab.click("Bram on the porch")
+  expect threads(tab, ".thread") == ["AC", "AD", "BC", "BD", "CD"]
+  expect threads(tab, ".across") == ["AC", "AD"]
+}
