@@ -1,6 +1,7 @@
 import widgets/tooltips
 import ./board { Board }
 import ./counter { Counter }
+import ./pages { Pages }
 import ./rooms { Rooms }
 
 view Page() {
@@ -12,6 +13,7 @@ view Page() {
         <Counter/>
       </section>
       <Board/>
+      <Pages/>
     </main>
     <tooltips.Tooltips/>
   </div>

@@ -77,7 +77,7 @@ view PairCard(pair: Pair) {
   live drawn = play.game.drawing.between(pair)
 
   <div>
-    <Names group={pair.span().people()}/>
+    <Names group={pair.span().one}/> "and " <Names group={pair.span().other}/>
     <p class="verdict">
       if @known.low == 0 and @known.high is none {
         "The notebook knows nothing yet."

@@ -1,5 +1,7 @@
 // Puts numbers and lists into words.
+import ./cast { name_of }
 import ./fact { Count, Fact }
+import ./sticks { Pair }
 
 // Joins words as in "Ada, Bram and Cora".
 pub fn listed(words: [Text]) -> Text {
@@ -12,11 +14,24 @@ pub fn sticks_phrase(sticks: Int) -> Text {
 }
 
 pub fn amount(fact: Fact) -> Text {
+  if fact.low == 0 and fact.high is none { return "not known" }
   high = fact.high else return "at least {sticks_phrase(fact.low)}"
   if high == 0 { return "no sticks" }
   if high == fact.low { return "exactly {sticks_phrase(high)}" }
   if fact.low == 0 { "at most {sticks_phrase(high)}" } else { "{fact.low} to {high} sticks" }
 }
+
+// The same, for a list in which most of the amounts are exact.
+pub fn quantity(fact: Fact) -> Text {
+  if fact.exactly() is some(sticks) { sticks_phrase(sticks) } else { amount(fact) }
+}
+
+pub fn shorthand(fact: Fact) -> Text {
+  high = fact.high else return if fact.low == 0 { "?" } else { "{fact.low}+" }
+  if high == fact.low { "{high}" } else { "{fact.low}–{high}" }
+}
+
+pub fn pair_names(pair: Pair) -> Text { "{name_of(pair.first)} and {name_of(pair.second)}" }
 
 pub fn cite(counts: [Count]) -> Text {
   if counts.size > 6 { return "{counts.size} of your counts" }

@@ -1,0 +1,93 @@
+// The notebook's panel, with a tab for each of its pages.
+import widgets/tabs
+import ./findings { Finding, group_totals, proved_debts }
+import ./ledger { Ledger }
+import ./names { SpanNames }
+import ./pair_grid { PairGrid }
+import ./play
+import ./sticks { pairs }
+import ./wording { cite, quantity }
+
+pub table NotebookPage | title: Str {
+  findings             | "Findings"
+  counts               | "Counts"
+  pairs                | "Pairs"
+}
+
+pub view Pages() {
+  var shown = NotebookPage.findings
+  live pair_count = pairs(play.population).size
+
+  <section class="panel notebook" aria-label="The notebook">
+    <header>
+      <h2>"Notebook"</h2>
+      <tabs.Tabs
+        id="notebook"
+        aria-label="Notebook pages"
+        items={NotebookPage.all}
+        selected={@shown}
+        on.select={@shown = value}
+      >
+        view label(tab) { {tab.title} }
+      </tabs.Tabs>
+      <p class="progress">"{@pair_count - play.open_pairs.size} of {@pair_count} pairs settled"</p>
+    </header>
+    <tabs.Panel id="notebook" class="sheet">
+      match @shown {
+        :findings => <Findings/>
+        :counts => <Ledger/>
+        :pairs => <PairGrid/>
+      }
+    </tabs.Panel>
+  </section>
+}
+
+view Findings() {
+  live totals = group_totals(play.game.notebook)
+  live debts = proved_debts(play.game.notebook)
+
+  if play.game.notebook.counts.is_empty() {
+    <div class="blank">
+      <p>
+        "Every debt in the village is notched on a stick, which is split so that each party holds half. The clerk won’t name names. He’ll say only how many sticks have a half in each room."
+      </p>
+      <p>"The notebook will add and subtract his counts, and write here what they prove."</p>
+    </div>
+  } else {
+    <div class="findings">
+      <FindingList
+        class="totals"
+        title="Totals to pin down"
+        findings={@totals}
+        empty={
+          if play.open_pairs.is_empty() {
+            "None. Every pair is settled."
+          } else {
+            "None just now. Ask for another count."
+          }
+        }
+      />
+      <FindingList class="debts" title="Proved debts" findings={@debts} empty="None yet."/>
+    </div>
+  }
+}
+
+view FindingList(title: Str, findings: [Finding], empty: Str, ...section) {
+  <section ...>
+    <h3>{title}</h3>
+    if findings.is_empty() { <p class="muted">{empty}</p> }
+    <ul>
+      for finding in findings key finding.note {
+        <li class.new={finding.is_new(play.game.notebook)}>
+          <p class="claim">
+            <b>{quantity(finding.fact)}</b> " " <SpanNames span={finding.fact.span}/>
+          </p>
+          <small>
+            "By {cite(finding.fact.evidence)}."
+            if finding.placed > 0 { " {finding.placed} already pinned down." }
+          </small>
+        </li>
+      }
+    </ul>
+  </section>
+}

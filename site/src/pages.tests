@@ -1,0 +1,49 @@
+import test_tabs { css, open_tab }
+import ./steps { ask, draw }
+
+with test_tabs
+
+test "the findings give the totals of smaller groups, and the counts behind each" {
+  tab = open_tab("/")
+  ask(tab, "A B")
+  expect tab.count(css(".debts li")) == 0
+  ask(tab, "AB")
+  expect tab.texts(css(".debts .claim")) == ["2 sticks between Ada and Bram"]
+  expect tab.texts(css(".totals .claim")).sorted()
+    == ["1 stick between Ada and Cora Dunstan", "1 stick between Bram and Cora Dunstan"]
+  expect tab.texts(css(".findings small")).all(text => text == "By counts 1, 2 and 3.")
+  expect tab.texts(css(".progress")) == ["1 of 6 pairs settled"]
+  expect tab.count(css(".debts .new")) == 1
+  ask(tab, "C")
+  expect tab.texts(css(".debts .claim")).has("2 sticks between Ada and Bram")
+  expect tab.count(css(".debts .new")) == 0
+}
+
+test "the counts are listed beside what the drawing would give, and can be set up again" {
+  tab = open_tab("/")
+  tab.click("Counts")
+  expect tab.is_visible("No counts yet.")
+  ask(tab, "A AC")
+  draw(tab, "AB AB AC")
+  expect tab.texts(css(".ledger tbody td")) == ["2", "Ada Cora", "4", "2 ✗", "1", "Ada", "3", "3 ✓"]
+  tab.click("Set the rooms as for count 1")
+  expect tab.texts(css(".villager[aria-pressed=true] .name")) == ["Ada"]
+}
+
+test "the grid shows each pair's limits, and chooses a pair to draw" {
+  tab = open_tab("/")
+  tab.click("Pairs")
+  ask(tab, "A B AB")
+  expect tab.texts(css(".square")) == ["2", "0–1", "0–1", "0–1", "0–1", "?"]
+  tab.click("Cora and Dunstan: not known")
+  tab.click("Draw a stick")
+  expect tab.count(css(".bundle[data-pair=CD] .guessed")) == 1
+}
+
+test "the notebook warns of a count that it can already work out" {
+  tab = open_tab("/")
+  ask(tab, "A B C AB AC D")
+  tab.click("Ada on the porch")
+  expect tab.texts(css(".counter p"))
+    == ["Save your penny: by counts 1, 2, 3, 4, 5 and 6, he’ll say 4."]
+}
