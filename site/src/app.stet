@@ -3,6 +3,7 @@ import ./board { Board }
 import ./counter { Counter }
 import ./pages { Pages }
 import ./rooms { Rooms }
+import ./why { WhyDialog }
 
 view Page() {
   <div class="light page">
@@ -15,6 +16,7 @@ view Page() {
       <Board/>
       <Pages/>
     </main>
+    <WhyDialog/>
     <tooltips.Tooltips/>
   </div>
 }

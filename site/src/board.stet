@@ -6,6 +6,7 @@ import ./play
 import ./ring { Point, Segment }
 import ./sticks { Pair }
 import ./web { Stroke, Web }
+import ./why { WhyButton }
 import ./wording { amount }
 
 table legend(mark: Mark) -> Str {
@@ -73,18 +74,11 @@ view Legend() {
 }
 
 view PairCard(pair: Pair) {
-  live known = play.game.notebook.about(pair)
   live drawn = play.game.drawing.between(pair)
 
   <div>
     <Names group={pair.span().one}/> "and " <Names group={pair.span().other}/>
-    <p class="verdict">
-      if @known.low == 0 and @known.high is none {
-        "The notebook knows nothing yet."
-      } else {
-        "The notebook proves {amount(@known)}."
-      }
-    </p>
+    <Verdict pair={pair}/>
   </div>
   if not play.game.is_solved {
     <div class="stepper" role="group" aria-label="Sticks drawn">
@@ -107,4 +101,22 @@ view PairCard(pair: Pair) {
       </button>
     </div>
   }
+}
+
+view Verdict(pair: Pair) {
+  live known = play.game.notebook.about(pair)
+  live sources = play.game.notebook.sources_for(pair)
+
+  <p class="verdict">
+    match (@sources.floor, @sources.ceiling) {
+      (none, none) => "The notebook knows nothing yet."
+      (some(floor), some(ceiling)) if floor != ceiling => {
+        "The notebook proves " <WhyButton note={floor} label="at least {@known.low}"/> " and "
+        <WhyButton note={ceiling} label="at most {@known.high else @known.low}"/> "."
+      }
+      (some(note), _) | (_, some(note)) => {
+        "The notebook proves {amount(@known)}. " <WhyButton note={note}/>
+      }
+    }
+  </p>
 }

@@ -24,4 +24,5 @@ ul { margin: 0; padding: 0; list-style: none }
 li { margin: 0 -0.4rem 2px; padding: 0.25rem 0.4rem; border-radius: 5px; transition: background 0.6s }
 li.new { background: var(--selected) }
 .claim { margin: 0; line-height: 1.5 }
+li > :global(button) { margin-left: 0.3rem; font-size: 0.85rem }
 small { color: var(--faded); font-size: 0.85rem }

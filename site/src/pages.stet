@@ -6,6 +6,7 @@ import ./names { SpanNames }
 import ./pair_grid { PairGrid }
 import ./play
 import ./sticks { pairs }
+import ./why { WhyButton }
 import ./wording { cite, quantity }
 
 pub table NotebookPage | title: Str {
@@ -86,6 +87,7 @@ view FindingList(title: Str, findings: [Finding], empty: Str, ...section) {
             "By {cite(finding.fact.evidence)}."
             if finding.placed > 0 { " {finding.placed} already pinned down." }
           </small>
+          <WhyButton note={finding.note}/>
         </li>
       }
     </ul>

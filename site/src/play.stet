@@ -6,7 +6,8 @@ import ./grouping { foresee }
 import ./puzzle { Puzzle }
 import ./sticks { Group, Pair, Villager, doorway, pairs }
 
-pub var game = Game(Puzzle { population: 4, seed: 8 }.deal())
+pub var puzzle = Puzzle { population: 4, seed: 8 }
+pub var game = Game(@puzzle.deal())
 pub var porch = Group {}
 pub var selected: Pair? = none
 var history = undo.History<Drawing>.new()

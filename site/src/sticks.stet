@@ -107,6 +107,11 @@ pub fn Pair.span(self) -> Span {
   Span { one: Group { bits: u16(1) << @first }, other: Group { bits: u16(1) << @second } }
 }
 
+pub fn Span.as_pair(self) -> Pair? {
+  ([a], [b]) = (@one.members(), @other.members()) else return none
+  Pair.of(a, b)
+}
+
 pub fn Pair.has(self, villager: Villager) -> Bool { villager == @first or villager == @second }
 
 // The pair's place in any list that has an item for each pair.

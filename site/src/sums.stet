@@ -38,6 +38,11 @@ pub fn upper_limit(span: Span, divisor: Int, terms: [Term]) -> Int? {
   greatest.floor_div(divisor)
 }
 
+// Whether the sum counts each of the span's sticks `divisor` times, and no other stick at all.
+pub fn cancels_exactly(terms: [Term], span: Span, divisor: Int) -> Bool {
+  Error.all.all(error => not miscounts(error, terms, span, divisor))
+}
+
 // Whether the sum would make this error with a stick between any two villagers.
 fn miscounts(error: Error, terms: [Term], span: Span, divisor: Int) -> Bool {
   claim if not result {
@@ -73,7 +78,7 @@ fn share(span: Span, times: Int, stick: Stick) -> Int {
 }
 
 // The least that the sum can come to. It's none if it takes away something that has no limit.
-pub fn least_total(terms: [Term]) -> Int? {
+fn least_total(terms: [Term]) -> Int? {
   claim every sticks: List<Stick> {
     if all_hold(terms, sticks) and result is some(least) { least <= total(terms, sticks) }
   }
@@ -90,7 +95,7 @@ pub fn least_total(terms: [Term]) -> Int? {
   least
 }
 
-pub fn greatest_total(terms: [Term]) -> Int? {
+fn greatest_total(terms: [Term]) -> Int? {
   claim every sticks: List<Stick> {
     if all_hold(terms, sticks) and result is some(greatest) { greatest >= total(terms, sticks) }
   }

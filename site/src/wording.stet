@@ -2,6 +2,7 @@
 import ./cast { name_of }
 import ./fact { Count, Fact }
 import ./sticks { Pair }
+import ./working { Working }
 
 // Joins words as in "Ada, Bram and Cora".
 pub fn listed(words: [Text]) -> Text {
@@ -32,6 +33,33 @@ pub fn shorthand(fact: Fact) -> Text {
 }
 
 pub fn pair_names(pair: Pair) -> Text { "{name_of(pair.first)} and {name_of(pair.second)}" }
+
+pub fn capitalized(text: Str) -> Text { text[..1].upper_ascii() + text[1..] }
+
+pub fn signed(number: Int) -> Text {
+  if number < 0 { "−{-number}" } else if number > 0 { "+{number}" } else { "0" }
+}
+
+// Says what a sum's total means for the sticks that it's about.
+pub fn conclusion(working: Working) -> Text {
+  often = match working.divisor {
+    1 => "once"
+    2 => "twice"
+    else => "{working.divisor} times"
+  }
+
+  answer = if working.divisor == 1 {
+    "{working.answer}"
+  } else {
+    "{working.total()} ÷ {working.divisor} = {working.answer}"
+  }
+
+  "Each of these sticks is counted {often}, " + match working.relation {
+    :exactly => "and no other is left in the sum. That makes {answer}."
+    :at_most => "and any others can only add to the sum. That makes at most {answer}."
+    :at_least => "and any others can only take from the sum. That makes at least {answer}."
+  }
+}
 
 pub fn cite(counts: [Count]) -> Text {
   if counts.size > 6 { return "{counts.size} of your counts" }

@@ -1,0 +1,167 @@
+// The dialog that shows why a note is true: its sum, and the counts that force it.
+import widgets/dialog
+import ./cast { initial_of, person }
+import ./fact { Count }
+import ./names { Names, SpanNames }
+import ./notebook { Note }
+import ./play
+import ./ring { chord, seat }
+import ./sticks { Group, Span, pairs }
+import ./wording { amount, capitalized, conclusion, pair_names, signed }
+import ./working { Row, Working, workings }
+
+// The notes that have been opened, each from the one before it.
+var trail: List<Int> = []
+
+pub view WhyButton(note: Int, label: Str = "Why?") {
+  <button class="link why" on.click={open(note)}>{label}</button>
+}
+
+fn open(note: Int) {
+  @trail.push(note)
+  Window.focus("why-title")
+}
+
+fn go_back() {
+  _ = @trail.pop()
+  Window.focus("why-title")
+}
+
+// A note's number means something else in another game.
+task close_for_new_game {
+  restart on play.puzzle, play.game.notebook.counts
+
+  @trail = []
+}
+
+pub view WhyDialog() {
+  note = play.game.notebook.notes.get(@trail.last() else return) else return
+
+  <dialog.Dialog class="why-dialog" aria-labelledby="why-title" on.close={@trail = []}>
+    <h2 id="why-title" tabindex="-1" autofocus>
+      "{capitalized(amount(note.fact))} " <SpanNames span={note.fact.span}/>
+    </h2>
+    <Reasoning note={note}/>
+    <Evidence counts={note.fact.evidence.sorted_by(count => count.number)}/>
+    <footer>
+      if @trail.size > 1 { <button on.click={go_back()}>"Back"</button> }
+      <button class="primary" on.click={@trail = []}>"Close"</button>
+    </footer>
+  </dialog.Dialog>
+}
+
+view Reasoning(note: Note) {
+  match note.reason {
+    :counted(number) => <p>"The clerk said so himself, in count {number}."</p>
+    :summed(sum) => for working in workings(play.game.notebook, note.fact, sum)
+        key working.relation {
+      <Addition working={working} span={note.fact.span}/>
+    }
+    :squeezed(floor, ceiling) => {
+      <p>"Two limits meet, which leaves only one number."</p>
+      <ul class="sum">
+        <Limit note={floor} words="At least {note.fact.low}"/>
+        <Limit note={ceiling} words="At most {note.fact.low}"/>
+      </ul>
+    }
+  }
+}
+
+view Limit(note: Int, words: Str) {
+  span = play.game.notebook.notes[note].fact.span
+
+  <li>
+    <span></span>
+    <Diagram span={span}/>
+    <p>"{words} " <SpanNames span={span}/> <WhyButton note={note}/></p>
+  </li>
+}
+
+view Addition(working: Working, span: Span) {
+  live cleared = working.rows.filter(row => row.is_cleared_pair())
+
+  <ul class="sum">
+    for row in working.rows.filter(row => not row.is_cleared_pair()) key row.note {
+      <Term row={row}/>
+    }
+    if not @cleared.is_empty() { <Cleared rows={@cleared}/> }
+    <li class="total">
+      <span class="times">"="</span>
+      <Diagram span={span}/>
+      <p>{conclusion(working)}</p>
+      <b>{working.total()}</b>
+    </li>
+  </ul>
+}
+
+view Term(row: Row) {
+  <li class="term" class.less={row.times < 0}>
+    <span class="times">
+      {if row.times.abs() > 1 { "{signed(row.times)}×" } else if row.times > 0 { "+" } else { "−" }}
+    </span>
+    <Diagram span={row.fact.span}/>
+    <p>
+      if play.game.notebook.notes[row.note].reason is :counted(number) {
+        "Count {number}, with " <Names group={row.fact.span.one}/> "on the porch"
+      } else {
+        if row.fact.exactly() is not none {
+          "Already shown: "
+        } else if row.sticks == row.fact.high {
+          "At most {row.sticks} "
+        } else {
+          "At least {row.sticks} "
+        }
+        <SpanNames span={row.fact.span}/>
+        <WhyButton note={row.note}/>
+      }
+    </p>
+    <b>{signed(row.amount())}</b>
+  </li>
+}
+
+view Cleared(rows: [Row]) {
+  <li class="cleared">
+    <p>
+      "Already shown to have none: "
+      for row in rows key row.note {
+        pair = row.fact.span.as_pair() else continue
+        <button
+          class="link why"
+          aria-label="Why none between {pair_names(pair)}?"
+          on.click={open(row.note)}
+        >
+          "{initial_of(pair.first)}–{initial_of(pair.second)}"
+        </button>
+        " "
+      }
+    </p>
+    <b>"0"</b>
+  </li>
+}
+
+// A small web, with a line for each pair that the span takes in.
+view Diagram(span: Span) {
+  <svg class="diagram" viewBox="0 0 100 100" aria-hidden="true">
+    for pair in pairs(play.population).filter(pair => span.covers(pair.first, pair.second))
+        key pair.index() {
+      <path d={chord(pair, play.population).path()}/>
+    }
+    for villager in Group.everyone(play.population).members() {
+      place = seat(villager, play.population)
+      <circle cx={place.x} cy={place.y} r="8" fill={person(villager).coat}/>
+    }
+  </svg>
+}
+
+view Evidence(counts: [Count]) {
+  <h3>
+    if counts.size == 1 { "The count that forces it" } else { "The counts that force it" }
+  </h3>
+  <ul class="evidence">
+    for count in counts key count.number {
+      <li>
+        <small>"No. {count.number} "</small> <Names group={count.span.one}/> <b>{count.sticks}</b>
+      </li>
+    }
+  </ul>
+}
