@@ -38,6 +38,18 @@ body { background: radial-gradient(90rem 50rem at 30% 0, #3a281c, var(--night)) 
 
 .masthead { display: flex; flex-wrap: wrap; align-items: center; gap: 0.3rem 1rem; padding: 0.55rem 0.1rem; color: var(--candle) }
 .masthead h1 { margin: 0; font-size: 1.55rem; letter-spacing: 0.01em }
+.purse { display: flex; align-items: baseline; gap: 1rem; margin: 0 0 0 auto; color: #cdb791 }
+.purse b { color: var(--candle); font-size: 1.15rem }
+.purse b::before {
+  content: "";
+  display: inline-block;
+  width: 0.8em;
+  height: 0.8em;
+  margin-right: 0.35em;
+  border-radius: 50%;
+  background: #d9a441;
+  box-shadow: inset 0 0 0 2px #f6d58e, inset 0 0 0 3px #a9761c;
+}
 
 .table { display: grid; gap: 0.8rem; grid-template: "stage" "board" "notebook" / minmax(0, 1fr) }
 .stage { grid-area: stage }

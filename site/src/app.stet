@@ -1,13 +1,25 @@
+import widgets/dialog
 import widgets/tooltips
 import ./board { Board }
 import ./counter { Counter }
+import ./ending { Reckoning }
 import ./pages { Pages }
+import ./play
 import ./rooms { Rooms }
 import ./why { WhyDialog }
+import ./wording { pence_phrase }
 
 view Page() {
   <div class="light page">
-    <header class="masthead"><h1>"Sticks Across the Room"</h1></header>
+    <header class="masthead">
+      <h1>"Sticks Across the Room"</h1>
+      <p class="purse">
+        <span><b>{pence_phrase(play.game.pence())}</b> " spent"</span>
+        <span data-tip="Spend no more than she does to earn three stars.">
+          "The innkeeper needs {play.par}"
+        </span>
+      </p>
+    </header>
     <main class="table">
       <section class="panel stage" aria-label="The inn">
         <Rooms/>
@@ -17,6 +29,8 @@ view Page() {
       <Pages/>
     </main>
     <WhyDialog/>
+    <Reckoning/>
+    <dialog.ConfirmDialog/>
     <tooltips.Tooltips/>
   </div>
 }

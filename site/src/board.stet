@@ -1,6 +1,7 @@
 // The panel that holds the web, with the chosen pair and the drawing's tools below it.
 import icons { Icon }
 import ./drawing { Mark, max_drawn }
+import ./ending { HandIn }
 import ./names { Names }
 import ./play
 import ./ring { Point, Segment }
@@ -48,6 +49,7 @@ pub view Board() {
         </p>
       }
     </div>
+    <HandIn/>
   </section>
 }
 

@@ -19,3 +19,22 @@ pub fn person(villager: Villager) -> Person { Person.all[villager] }
 pub fn name_of(villager: Villager) -> Str { person(villager).title }
 
 pub fn initial_of(villager: Villager) -> Str { name_of(villager).first_bytes(1) }
+
+// What a villager is owed for. `earlier` is how many of their debts have been told already.
+pub fn owed_for(creditor: Villager, earlier: Int) -> Str {
+  choices = wares(person(creditor))
+  choices[earlier % choices.size]
+}
+
+table wares(who: Person) -> [Str; 4] {
+  :ada     => ["a month of rye loaves", "a wedding pie", "the buns that went missing", "a seed cake"]
+  :bram    => ["a mended plow", "four horseshoes", "a lock, and then its key", "a bag of nails"]
+  :cora    => ["a black fleece", "a ewe’s cheese", "the loan of a good dog", "a spring lamb"]
+  :dunstan => ["two sacks of flour", "a day’s grinding", "the mill cat’s best kitten", "some bran"]
+  :edith   => ["a winter cloak", "six yards of linen", "a much-darned stocking", "a blanket"]
+  :finn    => ["a basket of eels", "a pike of disputed size", "a borrowed boat", "a dozen trout"]
+  :greta   => ["a keg of brown ale", "a round for the whole room", "a broken jug", "a cider"]
+  :hugh    => ["a love letter, in Latin", "a cure for warts", "a very short sermon", "six candles"]
+  :isolde  => ["a crock of honey", "a flask of mead", "coaxing a swarm from the privy", "beeswax"]
+  :jory    => ["a night of jigs", "a flattering ballad", "not singing the other ballad", "a lesson"]
+}

@@ -4,7 +4,7 @@ import ./sticks { Group }
 import ./wording { cite, sticks_phrase }
 
 pub view Counter() {
-  <div class="counter">
+  <div id="counter" class="counter">
     <p role="status">{@status}</p>
     <div class="buttons">
       <button disabled={play.porch.is_empty()} on.click={play.arrange(Group {})}>
@@ -17,7 +17,13 @@ pub view Counter() {
   </div>
 }
 
-live status: Text = if play.answer is some(count) {
+live status: Text = if play.game.is_solved {
+  "The clerk has shut his book for the night."
+} else if play.answer is some(count)
+    and play.rebuttal == count.number
+    and not play.game.drawing.fits(count) {
+  "Not quite. He counts {sticks_phrase(count.sticks)} across this doorway, and your web has {play.game.drawing.predict(count.span)}."
+} else if play.answer is some(count) {
   "Count {count.number}: {sticks_phrase(count.sticks)} across the doorway."
 } else if not play.is_divided {
   "Move villagers until there’s someone in each room."

@@ -3,6 +3,7 @@ import extra/undo
 import ./drawing { Drawing }
 import ./game { Game }
 import ./grouping { foresee }
+import ./innkeeper
 import ./puzzle { Puzzle }
 import ./sticks { Group, Pair, Villager, doorway, pairs }
 
@@ -10,8 +11,12 @@ pub var puzzle = Puzzle { population: 4, seed: 8 }
 pub var game = Game(@puzzle.deal())
 pub var porch = Group {}
 pub var selected: Pair? = none
+
+// The number of the count with which the clerk last turned down a web.
+pub var rebuttal: Int? = none
 var history = undo.History<Drawing>.new()
 
+pub live par = innkeeper.par(@puzzle.deal())
 pub live population = @game.population()
 pub live split = doorway(@porch, @population)
 pub live is_divided = not @split.one.is_empty() and not @split.other.is_empty()
@@ -22,6 +27,10 @@ pub live foreseen = if @game.can_ask(@porch) { foresee(@game.notebook, @split) }
 
 pub live open_pairs = @game.notebook.open_pairs()
 pub live has_waiting_sticks = pairs(@population).any(pair => @game.marks(pair).has(:waiting))
+
+pub live is_all_proved = pairs(@population)
+  .all(pair => @game.notebook.about(pair).exactly() == @game.drawing.between(pair))
+
 pub live can_undo = @history.can_undo() and not @game.is_solved
 
 pub fn move(villager: Villager) { @porch = @porch.toggled(villager) }
@@ -29,6 +38,16 @@ pub fn move(villager: Villager) { @porch = @porch.toggled(villager) }
 pub fn arrange(group: Group) { @porch = group }
 
 pub fn ask() { @game.ask(@porch) }
+
+pub fn hand_in() {
+  if not @game.can_hand_in() { return }
+  @game.hand_in()
+  @selected = none
+  if not @game.is_solved and @game.notebook.counts.last() is some(count) {
+    @porch = count.span.one
+    @rebuttal = count.number
+  }
+}
 
 pub fn select(pair: Pair) { @selected = pair }
 

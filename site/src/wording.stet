@@ -1,6 +1,7 @@
 // Puts numbers and lists into words.
 import ./cast { name_of }
 import ./fact { Count, Fact }
+import ./game { Game }
 import ./sticks { Pair }
 import ./working { Working }
 
@@ -58,6 +59,27 @@ pub fn conclusion(working: Working) -> Text {
     :exactly => "and no other is left in the sum. That makes {answer}."
     :at_most => "and any others can only add to the sum. That makes at most {answer}."
     :at_least => "and any others can only take from the sum. That makes at least {answer}."
+  }
+}
+
+pub fn pence_phrase(pence: Int) -> Text { pence.with_noun("penny", "pence") }
+
+pub fn bill(game: Game) -> Text {
+  var items: List<Text> = [game.notebook.counts.size.with_noun("count", "counts")]
+  if not game.hints.is_empty() { items.push(game.hints.size.with_noun("hint", "hints")) }
+  if game.wrong_webs > 0 {
+    items.push(game.wrong_webs.with_noun("wrong web", "wrong webs"))
+  }
+
+  "You spent {pence_phrase(game.pence())}, on {listed(items)}."
+}
+
+pub fn verdict(pence: Int, par: Int) -> Text {
+  if pence < par { return "That beats the innkeeper, who needs {par}." }
+  if pence == par {
+    "That’s just what the innkeeper needs."
+  } else {
+    "The innkeeper can do it for {par}."
   }
 }
 

@@ -1,0 +1,22 @@
+.hand-in {
+  display: flex;
+  align-items: center;
+  justify-content: space-between;
+  gap: 0.6rem;
+  padding: 0.6rem 0.9rem;
+  border-top: 1px solid var(--rule);
+}
+.hand-in p { margin: 0; line-height: 1.3 }
+.hand-in button { flex: none }
+
+.stars { color: #d3c39f; white-space: nowrap }
+.earned { color: #cf8c0c }
+.stars.large { display: block; font-size: 3.2rem; line-height: 1; text-align: center }
+.large .earned { display: inline-block; animation: pop 0.4s calc(var(--at) * 0.2s) ease-out backwards }
+
+.reckoning { width: min(32rem, 100vw - 1rem); max-width: none }
+h2 { margin: 0.3rem 0 0; outline: 0; font-size: 1.6rem; text-align: center }
+.bill { margin: 0.4rem 0 0; text-align: center; text-wrap: balance }
+
+.gossip { margin: 0.9rem 0 0; padding: 0.6rem 0.9rem; border-radius: 8px; background: var(--paper); list-style: none }
+.gossip li { margin: 0.2rem 0 }

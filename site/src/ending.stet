@@ -1,0 +1,102 @@
+// Handing the web in, and the reckoning that follows.
+import widgets/dialog
+import ./cast { owed_for }
+import ./game { fine, stars }
+import ./names { Names }
+import ./play
+import ./sticks { Group }
+import ./wording { bill, cite, pence_phrase, verdict }
+
+var is_reckoning_open = false
+
+action hand_in() {
+  skip if running
+
+  if not play.is_all_proved {
+    detail = "The notebook hasn’t proved all of it. If it’s wrong, the clerk will show you a count that it doesn’t fit, and charge you {pence_phrase(fine + 1)}."
+    if not await dialog.confirm(
+      "Hand in a guess?",
+      detail: detail,
+      accept: "Risk it",
+      decline: "Not yet",
+    ) {
+      return
+    }
+  }
+
+  play.hand_in()
+  @is_reckoning_open = play.game.is_solved
+  if not play.game.is_solved { Window.scroll_into_view("counter") }
+}
+
+live readiness: Text = if play.game.is_solved {
+  "The clerk has accepted your web."
+} else if play.game.drawing.sticks.is_empty() {
+  "Draw the debts, and then hand them in."
+} else if not play.game.misfits().is_empty() {
+  "Your web doesn’t fit {cite(play.game.misfits())}."
+} else if play.is_all_proved {
+  "Every stick is proved."
+} else {
+  "It fits every count, but isn’t all proved."
+}
+
+pub view HandIn() {
+  <footer class="hand-in">
+    <p>{@readiness}</p>
+    if play.game.is_solved {
+      <button class="primary" on.click={@is_reckoning_open = true}>"See the reckoning"</button>
+    } else {
+      <button
+        class.primary={play.game.can_hand_in()}
+        disabled={not play.game.can_hand_in()}
+        on.click={hand_in()}
+      >
+        "Hand it in"
+      </button>
+    }
+  </footer>
+}
+
+pub view Stars(count: Int, ...span) {
+  <span class="stars" role="img" aria-label="{count} of 3 stars" ...>
+    for at in 0..3 {
+      <span class.earned={at < count} style.--at={at}>"★"</span>
+    }
+  </span>
+}
+
+pub view Reckoning() {
+  if not @is_reckoning_open or not play.game.is_solved { return }
+
+  <dialog.Dialog
+    class="reckoning"
+    aria-labelledby="reckoning-title"
+    on.close={@is_reckoning_open = false}
+  >
+    <Stars class="large" count={stars(play.game.pence(), play.par)}/>
+    <h2 id="reckoning-title" tabindex="-1" autofocus>"Every stick accounted for"</h2>
+    <p class="bill">"{bill(play.game)} {verdict(play.game.pence(), play.par)}"</p>
+    <Gossip/>
+    <footer>
+      <button on.click={@is_reckoning_open = false}>"Look at the web"</button>
+    </footer>
+  </dialog.Dialog>
+}
+
+// Now that the web is known, the villagers own up to what each stick was for.
+view Gossip() {
+  live sticks = play.game.revealed().sorted_by(stick => (stick.debtor, stick.creditor))
+
+  <ul class="gossip">
+    for at, stick in @sticks key at {
+      earlier = @sticks[..at].count(other => other.creditor == stick.creditor)
+      <li>
+        <Names group={Group.of([stick.debtor])}/>
+        "owes "
+        <Names group={Group.of([stick.creditor])}/>
+        "for {owed_for(stick.creditor, earlier)}."
+      </li>
+    }
+  </ul>
+}

@@ -1,0 +1,57 @@
+import test_tabs { css, open_tab }
+import ./steps { ask, draw }
+
+with test_tabs
+
+test "a web that's all proved is accepted, and the debts are told" {
+  tab = open_tab("/")
+  expect tab.is_disabled("Hand it in")
+  ask(tab, "A B AB C D AC")
+  expect tab.texts(css(".purse b")) == ["6 pence"]
+  tab.click("Draw what’s proved")
+  expect tab.is_visible("Every stick is proved.")
+  tab.click("Hand it in")
+  expect tab.texts(css(".bill"))
+    == ["You spent 6 pence, on 6 counts. The innkeeper can do it for 5."]
+  expect tab.attribute(css("dialog .stars"), "aria-label") == "2 of 3 stars"
+  expect tab.texts(css(".gossip li")) == [
+    "Ada owes Bram for a mended plow.",
+    "Ada owes Dunstan for two sacks of flour.",
+    "Bram owes Ada for a month of rye loaves.",
+    "Dunstan owes Bram for four horseshoes.",
+    "Dunstan owes Cora for a black fleece.",
+  ]
+  tab.click("Look at the web")
+  expect tab.is_disabled("Undo") and tab.is_disabled("Draw from Ada")
+  tab.click("See the reckoning")
+  expect tab.count(css(".gossip")) == 1
+}
+
+test "a lucky guess wins, but its sticks aren't marked as proved" {
+  tab = open_tab("/")
+  ask(tab, "A")
+  draw(tab, "AB AB AD BD CD")
+  tab.click("Hand it in")
+  tab.click("Not yet")
+  expect tab.count(css("dialog")) == 0
+  tab.click("Hand it in")
+  tab.click("Risk it")
+  expect tab.texts(css(".bill"))
+    == ["You spent 1 penny, on 1 count. That beats the innkeeper, who needs 5."]
+  expect tab.count(css("#web .proved")) == 0 and tab.count(css("#web .guessed")) == 5
+}
+
+test "a wrong guess costs three pence, and is answered with a count that it doesn't fit" {
+  tab = open_tab("/")
+  ask(tab, "A")
+  draw(tab, "AB AC")
+  expect tab.is_visible("Your web doesn’t fit count 1.") and tab.is_disabled("Hand it in")
+  draw(tab, "AD")
+  tab.click("Hand it in")
+  tab.click("Risk it")
+  expect tab.texts(css(".counter p"))
+    == ["Not quite. He counts 3 sticks across this doorway, and your web has 1."]
+  expect tab.texts(css(".villager[aria-pressed=true] .name")) == ["Bram"]
+  expect tab.texts(css(".purse b")) == ["4 pence"]
+  expect tab.is_visible("Your web doesn’t fit count 2.") and tab.is_disabled("Hand it in")
+}
