@@ -1,5 +1,8 @@
 // The bar under the rooms, where the clerk is asked and answers.
+import ./coaching { hint, lesson }
+import ./figures { Innkeeper }
 import ./play
+import ./puzzle { first_puzzle }
 import ./sticks { Group }
 import ./wording { cite, sticks_phrase }
 
@@ -7,6 +10,14 @@ pub view Counter() {
   <div id="counter" class="counter">
     <p role="status">{@status}</p>
     <div class="buttons">
+      <button
+        class="ghost"
+        disabled={play.advice is none}
+        data-tip="For a penny, the innkeeper suggests a count."
+        on.click={play.take_hint()}
+      >
+        "Hint"
+      </button>
       <button disabled={play.porch.is_empty()} on.click={play.arrange(Group {})}>
         "Everyone in"
       </button>
@@ -15,6 +26,17 @@ pub view Counter() {
       </button>
     </div>
   </div>
+  <div role="status">
+    if @counsel is some(words) { <div class="counsel"><Innkeeper/><p>{words}</p></div> }
+  </div>
+}
+
+live counsel: Text? = if play.game.has_hint() and play.advice is some(advice) {
+  hint(advice)
+} else if play.puzzle == first_puzzle and not play.game.is_solved {
+  lesson(play.game)
+} else {
+  none
 }
 
 live status: Text = if play.game.is_solved {
@@ -24,11 +46,16 @@ live status: Text = if play.game.is_solved {
     and not play.game.drawing.fits(count) {
   "Not quite. He counts {sticks_phrase(count.sticks)} across this doorway, and your web has {play.game.drawing.predict(count.span)}."
 } else if play.answer is some(count) {
-  "Count {count.number}: {sticks_phrase(count.sticks)} across the doorway."
+  "Count {count.number}: {sticks_phrase(count.sticks)} across the doorway.{news(count.number)}"
 } else if not play.is_divided {
   "Move villagers until there’s someone in each room."
 } else if play.foreseen is some(fact) {
   "Save your penny: by {cite(fact.evidence)}, he’ll say {fact.low}."
 } else {
   "For a penny, he’ll count the sticks across the doorway."
+}
+
+fn news(count_number: Int) -> Text {
+  if count_number != play.game.notebook.counts.size or play.newly_settled == 0 { return "" }
+  " That settles {play.newly_settled.with_noun("pair", "pairs")}."
 }

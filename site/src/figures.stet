@@ -129,3 +129,15 @@ pub view Clerk() {
     <path d="M44 58q1-13 11-18-1 12-11 18z" fill="#fffaf0"/>
   </svg>
 }
+
+pub view Innkeeper() {
+  <svg viewBox="4 3 52 52" role="img" aria-label="The innkeeper says">
+    <path d="M30 40c-13 0-20 8-23 26h46c-3-18-10-26-23-26z" fill="#5b2a3c"/>
+    <path d="M21 44h18v12H21z" fill="#fffaf0"/>
+    <circle cx="30" cy="12" r="6.5" fill="#aaa49d"/>
+    <circle cx="30" cy="28" r="13" fill="#e3ad85"/>
+    <path d="M16.5 29q-1-15 13.5-15t13.5 15q-9-3-13.5-9-4.5 6-13.5 9z" fill="#bdb8b1"/>
+    <path d="M16.5 33v3m27-3v3" stroke="#d9a441" stroke-width="2.4" stroke-linecap="round"/>
+    <Face/>
+  </svg>
+}

@@ -4,16 +4,19 @@ import ./drawing { Drawing }
 import ./game { Game }
 import ./grouping { foresee }
 import ./innkeeper
-import ./puzzle { Puzzle }
+import ./puzzle { first_puzzle }
 import ./sticks { Group, Pair, Villager, doorway, pairs }
 
-pub var puzzle = Puzzle { population: 4, seed: 8 }
+pub var puzzle = first_puzzle
 pub var game = Game(@puzzle.deal())
 pub var porch = Group {}
 pub var selected: Pair? = none
 
 // The number of the count with which the clerk last turned down a web.
 pub var rebuttal: Int? = none
+
+// How many pairs the latest count settled.
+pub var newly_settled = 0
 var history = undo.History<Drawing>.new()
 
 pub live par = innkeeper.par(@puzzle.deal())
@@ -25,6 +28,7 @@ pub live is_divided = not @split.one.is_empty() and not @split.other.is_empty()
 pub live answer = @game.notebook.count_for(@split)
 pub live foreseen = if @game.can_ask(@porch) { foresee(@game.notebook, @split) } else { none }
 
+pub live advice = if @game.is_solved { none } else { innkeeper.advise(@game.notebook) }
 pub live open_pairs = @game.notebook.open_pairs()
 pub live has_waiting_sticks = pairs(@population).any(pair => @game.marks(pair).has(:waiting))
 
@@ -37,7 +41,18 @@ pub fn move(villager: Villager) { @porch = @porch.toggled(villager) }
 
 pub fn arrange(group: Group) { @porch = group }
 
-pub fn ask() { @game.ask(@porch) }
+pub fn ask() {
+  if not @game.can_ask(@porch) { return }
+  were_open = @open_pairs.size
+  @game.ask(@porch)
+  @newly_settled = were_open - @open_pairs.size
+}
+
+pub fn take_hint() {
+  suggestion = @advice else return
+  @game.charge_for_hint()
+  @porch = suggestion.porch()
+}
 
 pub fn hand_in() {
   if not @game.can_hand_in() { return }
@@ -46,6 +61,7 @@ pub fn hand_in() {
   if not @game.is_solved and @game.notebook.counts.last() is some(count) {
     @porch = count.span.one
     @rebuttal = count.number
+    @newly_settled = 0
   }
 }
 

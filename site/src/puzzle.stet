@@ -9,6 +9,9 @@ pub type PuzzleSize = Int where 4 <= it <= 10
 pub type Seed = Int where 0 <= it < seed_count
 pub data Puzzle { population: PuzzleSize, seed: Seed }
 
+// The village in which the innkeeper teaches the game.
+pub const first_puzzle = Puzzle { population: 4, seed: 8 }
+
 // The code goes in links, and is the key that a game is saved under.
 pub fn Puzzle.code(self) -> Text { "{@population}-{@seed}" }
 

@@ -1,0 +1,44 @@
+import test_tabs { css, open_tab }
+import ./steps { ask, draw }
+
+with test_tabs
+
+test "the lesson follows the player through the first village" {
+  tab = open_tab("/")
+  expect tab.has_text(css(".counsel"), "Click Ada")
+  ask(tab, "A")
+  expect tab.has_text(css(".counsel"), "So Ada holds 3 sticks")
+  ask(tab, "B")
+  expect tab.has_text(css(".counsel"), "Now count Ada and Bram together.")
+  ask(tab, "AB")
+  expect tab.has_text(
+    css(".counsel"),
+    "3 + 3, but together only 2. Each stick that they share dropped out twice, so they share 2.",
+  )
+  expect tab.texts(css(".counter p"))
+    == ["Count 3: 2 sticks across the doorway. That settles 1 pair."]
+  draw(tab, "AB AB")
+  expect tab.has_text(css(".counsel"), "The rest is yours")
+}
+
+test "a hint sets up the rooms, and costs one penny however often it's pressed" {
+  tab = open_tab("/")
+  ask(tab, "A")
+  tab.click("Hint")
+  tab.click("Everyone in")
+  tab.click("Hint")
+  expect tab.texts(css(".villager[aria-pressed=true] .name")) == ["Bram"]
+  expect tab.has_text(css(".counsel"), "Count Bram alone.")
+  expect tab.texts(css(".purse b")) == ["2 pence"]
+}
+
+test "following every hint takes just the counts that the innkeeper is said to need" {
+  tab = open_tab("/")
+  expect tab.is_visible("The innkeeper needs 5")
+  for _ in 0..5 {
+    tab.click("Hint")
+    tab.click("Ask the clerk")
+  }
+
+  expect tab.is_disabled("Hint") and tab.is_visible("6 of 6 pairs settled")
+}
