@@ -25,7 +25,7 @@ view Page() {
         <Rooms/>
         <Counter/>
       </section>
-      <Board/>
+      <Board key={play.puzzle.code()}/>
       <Pages/>
     </main>
     <WhyDialog/>

@@ -1,14 +1,20 @@
-// The game that's on the screen.
+// The game that's on the screen. Each change to it is saved at once.
+import router
+import storage
 import extra/undo
 import ./drawing { Drawing }
-import ./game { Game }
+import ./game { Game, stars }
 import ./grouping { foresee }
 import ./innkeeper
-import ./puzzle { first_puzzle }
+import ./puzzle { Puzzle, first_puzzle }
+import ./saves { Moves, Saves, moves_in, replay }
 import ./sticks { Group, Pair, Villager, doorway, pairs }
 
-pub var puzzle = first_puzzle
-pub var game = Game(@puzzle.deal())
+live slot = storage.slot("sticks-across-the-room", Saves {}, on.outside_change: catch_up())
+pub live saved = @slot.value
+
+pub var puzzle = wanted_puzzle()
+pub var game = replay(@puzzle, @saved.visit(@puzzle).moves)
 pub var porch = Group {}
 pub var selected: Pair? = none
 
@@ -37,6 +43,50 @@ pub live is_all_proved = pairs(@population)
 
 pub live can_undo = @history.can_undo() and not @game.is_solved
 
+// The address names the village. If it doesn't, the player goes back to where they last were.
+fn wanted_puzzle() -> Puzzle {
+  Puzzle.from_code(router.query("village") else "")
+    else Puzzle.from_code(@saved.latest)
+    else first_puzzle
+}
+
+task follow_address {
+  restart on router.query("village")
+
+  wanted = wanted_puzzle()
+  if wanted != @puzzle {
+    @puzzle = wanted
+    load(@saved.visit(wanted).moves)
+  }
+
+  code = wanted.code()
+  @slot.change(it => it.latest = copy code)
+  if router.query("village") != code { router.replace("?village={code}") }
+}
+
+// Another tab may have played on in the same village.
+fn catch_up() {
+  moves = @saved.visit(@puzzle).moves
+  if moves != moves_in(@game) { load(moves) }
+}
+
+fn load(moves: Moves) {
+  @game = replay(@puzzle, moves)
+  (@porch, @selected, @rebuttal, @newly_settled) = (Group {}, none, none, 0)
+  @history.clear()
+}
+
+fn save() {
+  (played, moves) = (@puzzle, moves_in(@game))
+  earned = if @game.is_solved { stars(@game.pence(), @par) } else { 0 }
+  @slot.change(it => it.keep(played, moves, earned))
+}
+
+pub fn start_over() {
+  load(Moves {})
+  save()
+}
+
 pub fn move(villager: Villager) { @porch = @porch.toggled(villager) }
 
 pub fn arrange(group: Group) { @porch = group }
@@ -46,17 +96,20 @@ pub fn ask() {
   were_open = @open_pairs.size
   @game.ask(@porch)
   @newly_settled = were_open - @open_pairs.size
+  save()
 }
 
 pub fn take_hint() {
   suggestion = @advice else return
   @game.charge_for_hint()
   @porch = suggestion.porch()
+  save()
 }
 
 pub fn hand_in() {
   if not @game.can_hand_in() { return }
   @game.hand_in()
+  save()
   @selected = none
   if not @game.is_solved and @game.notebook.counts.last() is some(count) {
     @porch = count.span.one
@@ -96,9 +149,12 @@ fn redraw(drawing: Drawing) {
   if drawing == @game.drawing { return }
   @history.record(@game.drawing)
   @game.draw(drawing)
+  save()
 }
 
 pub fn undo_drawing() {
   var drawing = copy @game.drawing
-  if @history.undo(edit drawing) { @game.draw(drawing) }
+  if not @history.undo(edit drawing) { return }
+  @game.draw(drawing)
+  save()
 }

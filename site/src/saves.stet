@@ -1,0 +1,47 @@
+// What's kept between visits. Only the player's moves are saved, and never a count or a note. Those
+// are worked out again, so saved text that has been changed can't put anything false on the page.
+import json { Json }
+import ./drawing { Drawing }
+import ./game { Game }
+import ./puzzle { Puzzle }
+import ./sticks { Group, Stick, pairs }
+
+pub data Moves {
+  porches: List<u16> = [],
+  drawn: List<Stick> = [],
+  hints: List<Int> = [],
+  wrong_webs: u16 = 0,
+  is_solved: Bool = false,
+}
+
+pub data Visit { moves: Moves = Moves {}, best_stars: Int = 0 }
+
+// Both fields go by a puzzle's code.
+pub data Saves { visits: Map<Text, Visit> = Map(), latest: Text = "" }
+pub Saves is Json
+
+pub fn Saves.visit(self, puzzle: Puzzle) -> Visit { @visits.get(puzzle.code()) else Visit {} }
+
+pub fn Saves.keep(edit self, puzzle: Puzzle, moves: Moves, stars: Int) {
+  @visits[puzzle.code()] = Visit { moves, best_stars: max(stars, @visit(puzzle).best_stars) }
+}
+
+pub fn moves_in(game: Game) -> Moves {
+  Moves {
+    porches: game.notebook.counts.map(count => count.span.one.bits),
+    drawn: game.drawing.sticks,
+    hints: game.hints,
+    wrong_webs: u16(game.wrong_webs),
+    is_solved: game.is_solved,
+  }
+}
+
+pub fn replay(puzzle: Puzzle, moves: Moves) -> Game {
+  var game = Game(puzzle.deal(), hints: moves.hints, wrong_webs: moves.wrong_webs)
+  var drawing = Drawing {}
+  for bits in moves.porches { game.ask(Group { bits }) }
+  for pair in pairs(puzzle.population) { drawing.set(pair, pair.span().count(moves.drawn)) }
+  game.draw(drawing)
+  if moves.is_solved { game.hand_in() }
+  game
+}
