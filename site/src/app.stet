@@ -1,4 +1,5 @@
 import widgets/dialog
+import widgets/toasts
 import widgets/tooltips
 import ./board { Board }
 import ./counter { Counter }
@@ -6,6 +7,7 @@ import ./ending { Reckoning }
 import ./pages { Pages }
 import ./play
 import ./rooms { Rooms }
+import ./villages { VillageButton, VillageDialog }
 import ./why { WhyDialog }
 import ./wording { pence_phrase }
 
@@ -13,6 +15,7 @@ view Page() {
   <div class="light page">
     <header class="masthead">
       <h1>"Sticks Across the Room"</h1>
+      <VillageButton/>
       <p class="purse">
         <span><b>{pence_phrase(play.game.pence())}</b> " spent"</span>
         <span data-tip="Spend no more than she does to earn three stars.">
@@ -30,6 +33,8 @@ view Page() {
     </main>
     <WhyDialog/>
     <Reckoning/>
+    <VillageDialog/>
+    <toasts.ToastList/>
     <dialog.ConfirmDialog/>
     <tooltips.Tooltips/>
   </div>

@@ -14,7 +14,7 @@
 .stars.large { display: block; font-size: 3.2rem; line-height: 1; text-align: center }
 .large .earned { display: inline-block; animation: pop 0.4s calc(var(--at) * 0.2s) ease-out backwards }
 
-.reckoning { width: min(32rem, 100vw - 1rem); max-width: none }
+.reckoning { width: min(34rem, 100vw - 1rem); max-width: none }
 h2 { margin: 0.3rem 0 0; outline: 0; font-size: 1.6rem; text-align: center }
 .bill { margin: 0.4rem 0 0; text-align: center; text-wrap: balance }
 

@@ -1,10 +1,14 @@
 // Handing the web in, and the reckoning that follows.
+import browser
 import widgets/dialog
+import widgets/toasts
 import ./cast { owed_for }
 import ./game { fine, stars }
 import ./names { Names }
 import ./play
 import ./sticks { Group }
+import ./tour { stop_after, title_of }
+import ./villages { choose_village, go_to }
 import ./wording { bill, cite, pence_phrase, verdict }
 
 var is_reckoning_open = false
@@ -27,6 +31,23 @@ action hand_in() {
   play.hand_in()
   @is_reckoning_open = play.game.is_solved
   if not play.game.is_solved { Window.scroll_into_view("counter") }
+}
+
+fn travel_on() {
+  @is_reckoning_open = false
+  if stop_after(play.puzzle) is some(stop) { go_to(stop.puzzle) } else { choose_village() }
+}
+
+fn copy_challenge() {
+  challenge = "I untangled the debts of {title_of(play.puzzle)} for {pence_phrase(play.game.pence())}. Can you do it for less? {window.location.href}"
+  if await Clipboard.write(challenge) {
+    toasts.show("A link to this village is copied.", kind: :success)
+  } else {
+    toasts.show(
+      "This browser wouldn’t copy. The page’s address leads to this village.",
+      kind: :warning,
+    )
+  }
 }
 
 live readiness: Text = if play.game.is_solved {
@@ -80,6 +101,10 @@ pub view Reckoning() {
     <Gossip/>
     <footer>
       <button on.click={@is_reckoning_open = false}>"Look at the web"</button>
+      <button on.click={await copy_challenge()}>"Challenge a friend"</button>
+      <button class="primary" on.click={travel_on()}>
+        if stop_after(play.puzzle) is some(stop) { "On to {stop.title}" } else { "Another village" }
+      </button>
     </footer>
   </dialog.Dialog>
 }

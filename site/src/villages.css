@@ -1,0 +1,30 @@
+.village { border: 1px solid #f6d58e55; background: #f6d58e14; color: var(--candle) }
+.village:hover { background: #f6d58e2e }
+
+.chooser { width: min(44rem, 100vw - 1rem); max-width: none }
+h2 { margin: 0; font-size: 1.4rem }
+
+.cards { display: grid; gap: 0.5rem; grid-template-columns: repeat(auto-fit, minmax(min(17rem, 100%), 1fr)); margin-top: 0.8rem }
+
+.stop {
+  display: grid;
+  grid-template-columns: 1fr auto;
+  align-items: center;
+  gap: 0.2rem 0.5rem;
+  padding: 0.5rem 0.7rem;
+  border: 1px solid var(--rule);
+  border-radius: 8px;
+  background: var(--paper);
+  text-align: left;
+}
+.stop:hover { background: var(--selected) }
+.stop[aria-current="true"] { border-color: var(--wax); box-shadow: 0 0 0 1px var(--wax) }
+.stop b { font-size: 1.1rem }
+.stop > :global(:nth-child(2n)) { justify-self: end }
+.stop small { color: var(--faded); white-space: nowrap }
+
+.faces { display: flex }
+.faces :global(svg) { flex: none; width: 1.6rem; height: 1.6rem; margin-right: -0.6rem; border-radius: 50%; background: #f8dba4; box-shadow: 0 0 0 1px var(--paper) }
+
+.anywhere { display: flex; align-items: end; gap: 1rem; margin-top: 0.9rem }
+.anywhere label { flex: 1 }

@@ -1,0 +1,94 @@
+// The dialog for choosing a village.
+import icons { Icon }
+import router
+import widgets/dialog
+import ./ending { Stars }
+import ./figures { Portrait }
+import ./play
+import ./puzzle { Puzzle, PuzzleSize, seed_count }
+import ./sticks { Group }
+import ./tour { daily, road, title_of }
+
+var is_open = false
+
+pub fn choose_village() { @is_open = true }
+
+pub fn go_to(puzzle: Puzzle) {
+  @is_open = false
+  if puzzle != play.puzzle { router.push("?village={puzzle.code()}") }
+}
+
+pub fn go_anywhere(population: PuzzleSize) {
+  go_to(Puzzle { population, seed: Random.below(seed_count) })
+}
+
+action start_over() {
+  skip if running
+
+  detail = "Your counts and your web here will be rubbed out. Any stars are kept."
+  if await dialog.confirm(
+    "Start this village over?",
+    detail: detail,
+    accept: "Start over",
+    is_destructive: true,
+  ) {
+    play.start_over()
+    @is_open = false
+  }
+}
+
+pub view VillageButton() {
+  <button
+    class="village"
+    aria-label="{title_of(play.puzzle)}: choose a village"
+    on.click={choose_village()}
+  >
+    <Icon name={icons.signpost}/> {title_of(play.puzzle)} <Icon name={icons.chevron_down}/>
+  </button>
+}
+
+pub view VillageDialog() {
+  if @is_open { <Chooser/> }
+}
+
+view Chooser() {
+  var today = daily(Clock.now(), Window.utc_offset_minutes())
+  var population: PuzzleSize = play.puzzle.population
+
+  <dialog.Dialog class="chooser" aria-labelledby="chooser-title" on.close={@is_open = false}>
+    <h2 id="chooser-title">"Where to tonight?"</h2>
+    <div class="cards">
+      for stop in road key stop.title { <Card title={stop.title} puzzle={stop.puzzle}/> }
+      <Card title="Today’s village" puzzle={@today}/>
+    </div>
+    <div class="anywhere">
+      <label>
+        "Or somewhere new, with {@population} villagers"
+        <input type="range" aria-label="Villagers" min="4" max="10" value={edit @population}/>
+      </label>
+      <button on.click={go_anywhere(@population)}>"Set off"</button>
+    </div>
+    <footer>
+      <button class="ghost" on.click={start_over()}>"Start this village over"</button>
+      <button on.click={@is_open = false}>"Close"</button>
+    </footer>
+  </dialog.Dialog>
+}
+
+view Card(title: Str, puzzle: Puzzle) {
+  live visit = play.saved.visit(puzzle)
+  live is_begun = not @visit.moves.porches.is_empty() and not @visit.moves.is_solved
+
+  <button class="plain stop" aria-current={puzzle == play.puzzle} on.click={go_to(puzzle)}>
+    <b>{title}</b>
+    <Stars count={@visit.best_stars}/>
+    <span class="faces">
+      for villager in Group.everyone(puzzle.population).members() {
+        <Portrait villager={villager}/>
+      }
+    </span>
+    <small>
+      "{puzzle.population} villagers" if @is_begun { ", begun" }
+    </small>
+  </button>
+}

@@ -1,0 +1,46 @@
+import test_tabs { css, open_tab }
+import ./steps { ask, draw }
+
+with test_tabs
+
+test "a win leads on to the next village, and its stars outlast starting over" {
+  tab = open_tab("/")
+  ask(tab, "A")
+  draw(tab, "AB AB AD BD CD")
+  tab.click("Hand it in")
+  tab.click("Risk it")
+  tab.click("Challenge a friend")
+  copied = tab.copied() else ""
+  expect copied.contains("Little Tally for 1 penny. Can you do it for less? http")
+  expect copied.ends_with("/?village=4-8")
+  tab.click("On to Notchley")
+  expect tab.count(css(".villager")) == 5 and tab.texts(css(".purse b")) == ["0 pence"]
+  tab.back()
+  expect tab.is_visible("The clerk has accepted your web.")
+  tab.click("Little Tally: choose a village")
+  tab.click("Start this village over")
+  tab.click("Start over")
+  expect tab.texts(css(".purse b")) == ["0 pence"] and tab.count(css("#web .stroke")) == 0
+  tab.click("Little Tally: choose a village")
+  expect tab.count(css(".stop[aria-current=true] .earned")) == 3 and tab.count(css(".earned")) == 3
+}
+
+test "nothing that was half done in a larger village follows the player to a smaller one" {
+  tab = open_tab("/?village=10-3")
+  ask(tab, "J")
+  draw(tab, "IJ H")
+  tab.click("Great Reckoning: choose a village")
+  expect tab.has_text(css(".stop[aria-current=true]"), "10 villagers, begun")
+  tab.click(css(".stop b", text: "Notchley"))
+  draw(tab, "A")
+  expect tab.count(css("#web .stroke")) == 0 and tab.count(css(".verdict")) == 0
+  expect tab.is_disabled("Undo") and tab.is_disabled("Everyone in")
+}
+
+test "a new village has as many people as were asked for" {
+  tab = open_tab("/")
+  tab.click("Little Tally: choose a village")
+  tab.type("Villagers", "9")
+  tab.click("Set off")
+  expect tab.count(css(".villager")) == 9 and tab.count(css(".counsel")) == 0
+}
