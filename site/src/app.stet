@@ -4,6 +4,7 @@ import widgets/tooltips
 import ./board { Board }
 import ./counter { Counter }
 import ./ending { Reckoning }
+import ./help { HelpButton, HelpDialog }
 import ./pages { Pages }
 import ./play
 import ./rooms { Rooms }
@@ -12,7 +13,7 @@ import ./why { WhyDialog }
 import ./wording { pence_phrase }
 
 view Page() {
-  <div class="light page">
+  <div class="light page" on.keydown={help.press(event)}>
     <header class="masthead">
       <h1>"Sticks Across the Room"</h1>
       <VillageButton/>
@@ -22,6 +23,7 @@ view Page() {
           "The innkeeper needs {play.par}"
         </span>
       </p>
+      <HelpButton/>
     </header>
     <main class="table">
       <section class="panel stage" aria-label="The inn">
@@ -34,6 +36,7 @@ view Page() {
     <WhyDialog/>
     <Reckoning/>
     <VillageDialog/>
+    <HelpDialog/>
     <toasts.ToastList/>
     <dialog.ConfirmDialog/>
     <tooltips.Tooltips/>

@@ -146,7 +146,7 @@ pub fn draw_all_proved() {
 }
 
 fn redraw(drawing: Drawing) {
-  if drawing == @game.drawing { return }
+  if @game.is_solved or drawing == @game.drawing { return }
   @history.record(@game.drawing)
   @game.draw(drawing)
   save()

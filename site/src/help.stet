@@ -1,0 +1,88 @@
+// The keyboard's shortcuts, and the dialog that explains the game.
+import icons { Icon }
+import widgets/dialog
+import widgets/shortcuts { Command }
+import ./cast { initial_of, name_of }
+import ./game { fine }
+import ./play
+import ./sticks { Group, Villager }
+
+type Shortcut = move(Villager) | ask | everyone_in | draw_proved | undo | help
+
+const general: List<Command<Shortcut>> = [
+  Command { id: :ask, label: "Ask the clerk", keys: "q" },
+  Command { id: :everyone_in, label: "Call everyone in", keys: "x" },
+  Command { id: :draw_proved, label: "Draw what’s proved", keys: "p" },
+  Command { id: :undo, label: "Undo a change to the web", keys: "mod+z" },
+  Command { id: :help, label: "Show this help", keys: "?" },
+]
+
+live moves: List<Command<Shortcut>> = Group.everyone(play.population)
+  .members()
+  .map(villager => Command {
+    id: :move(villager),
+    label: "Move {name_of(villager)}",
+    keys: initial_of(villager).lower_ascii(),
+  })
+
+var listener = shortcuts.Listener()
+var is_open = false
+
+pub fn press(key: KeyEvent) {
+  match @listener.press(key, general + @moves) else return {
+    :move(villager) => play.move(villager)
+    :ask => play.ask()
+    :everyone_in => play.arrange(Group {})
+    :draw_proved => play.draw_all_proved()
+    :undo => play.undo_drawing()
+    :help => @is_open = true
+  }
+}
+
+pub view HelpButton() {
+  <button
+    class="ghost icon help-button"
+    aria-label="How to play"
+    data-tip="How to play"
+    on.click={@is_open = true}
+  >
+    <Icon name={icons.circle_help}/>
+  </button>
+}
+
+pub view HelpDialog() {
+  if not @is_open { return }
+
+  <dialog.Dialog class="help" aria-labelledby="help-title" on.close={@is_open = false}>
+    <h2 id="help-title" tabindex="-1" autofocus>"How to play"</h2>
+    <p>
+      "Each debt is a split stick, with one half held by each party. Two villagers may share several. Find how many sticks each pair shares. It doesn’t matter who owes whom."
+    </p>
+    <ol>
+      <li>
+        <b>"Divide the villagers."</b> " Click or drag them between the tavern and the porch."
+      </li>
+      <li><b>"Ask the clerk."</b> " He says how many sticks have a half in each room."</li>
+      <li>
+        <b>"Read the notebook."</b>
+        " It combines your counts, and “Why?” shows its working. It never guesses, but it can miss things that you may see."
+      </li>
+      <li>
+        <b>"Draw the web and hand it in."</b> " It has to fit every count, but needn’t be proved."
+      </li>
+    </ol>
+    <p>
+      "A count or a hint costs a penny, and a wrong web costs {fine + 1} pence. Spend no more than the innkeeper does to earn three stars."
+    </p>
+    <p>
+      <b>"To beat her:"</b>
+      " she only sends out ones and twos. Once you know what each person holds, a count of three or four who share nothing clears all their pairs at once."
+    </p>
+    <div class="wide-only">
+      <h3>"Keys"</h3>
+      <p>"Type a villager’s initial to move them."</p>
+      <shortcuts.Sheet commands={general}/>
+    </div>
+    <footer><button class="primary" on.click={@is_open = false}>"Close"</button></footer>
+  </dialog.Dialog>
+}

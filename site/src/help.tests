@@ -1,0 +1,26 @@
+import test_tabs { css, open_tab }
+import ./steps { strokes }
+
+with test_tabs
+
+test "the game can be played from the keyboard" {
+  tab = open_tab("/")
+  for key in ["q", "j", "a", "q", "q", "b", "q", "x", "b", "q", "p"] { tab.press(key) }
+  expect tab.texts(css(".purse b")) == ["3 pence"] and strokes(tab, "AB", "proved") == 2
+  tab.press("ctrl+z")
+  expect strokes(tab, "AB", "waiting") == 2
+  tab.press_in("Cora on the porch", "enter")
+  expect tab.texts(css(".villager[aria-pressed=true] .name")) == ["Bram", "Cora"]
+  tab.press_in("Draw from Cora", "enter")
+  tab.press_in("Draw from Ada", "enter")
+  expect strokes(tab, "AC", "guessed") == 1
+}
+
+test "keys do nothing to the game while the help is open" {
+  tab = open_tab("/")
+  tab.press("?")
+  expect tab.texts(css("dialog h2")) == ["How to play"]
+  tab.press("a")
+  tab.click("Close")
+  expect tab.count(css(".villager[aria-pressed=true]")) == 0
+}
