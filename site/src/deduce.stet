@@ -2,6 +2,8 @@
 import ./grouping { note_smaller_groups }
 import ./narrowing { narrow_by_differences, narrow_by_each_lead }
 import ./notebook { Notebook }
+import ./solving { sum_of_counts }
+import ./sticks { pairs }
 
 pub fn deduce(edit notebook: Notebook) {
   claim notebook.counts == old notebook.counts
@@ -9,6 +11,20 @@ pub fn deduce(edit notebook: Notebook) {
   loop {
     if narrow_by_each_lead(edit notebook) { continue }
     if note_smaller_groups(edit notebook) { continue }
-    if not narrow_by_differences(edit notebook) { return }
+    if not narrow_by_differences(edit notebook) { break }
+  }
+
+  shorten_new_proofs(edit notebook)
+}
+
+// A pair can be settled by a long way round, just before a short one would have been found.
+fn shorten_new_proofs(edit notebook: Notebook) {
+  claim notebook.counts == old notebook.counts
+
+  for pair in pairs(notebook.population) {
+    known = notebook.about(pair)
+    is_new = known.evidence.any(count => count.number == notebook.counts.size)
+    if not is_new or known.exactly() is none or known.evidence.size <= 3 { continue }
+    if sum_of_counts(notebook, pair.span()) is some(sum) { notebook.restate(pair, sum) }
   }
 }

@@ -1,7 +1,7 @@
-import ./grouping { foresee }
+import ./solving { foresee }
 import ./helpers { between, group, pair, village_of }
 import ./leads { narrowest_leads }
-import ./sticks { Group, Span, Stick, doorway, pairs }
+import ./sticks { Group, Span, Stick, doorway }
 import ./village { Village }
 
 fn take_count(edit notebook: Notebook, village: Village, porch: Group) {
@@ -104,4 +104,13 @@ test "whatever was asked first, asking for each villager and each pair settles t
 test "a group that says the same as another is written down once, and not for ever" {
   notebook = notebook_after(village_of(6, "AC"), "BDE CD ABC AB CD")
   expect notebook.about(pair("AC")).exactly() == 1
+}
+
+test "a note cites just the counts that it needs, however much else is known" {
+  village = village_of(10, "FI IF DF FD GH JA BF BF FB JG BD HA EC")
+  notebook = notebook_after(village, "A B C D E F G H I J ABC DEF FI BF GH ACJ")
+  expect cited(notebook, "BF") == [2, 6, 14]
+  expect cited(notebook, "GH") == [7, 8, 15]
+  among = narrowest_leads(notebook).first_where(lead => lead.span == between("ACJ", "ACJ"))
+  expect among.map(lead => notebook.notes[lead.note].fact.evidence.size) == 4
 }

@@ -23,7 +23,7 @@ pub fn proved_debts(notebook: Notebook) -> List<Finding> {
 // The smallest groups whose totals are known, and that still have unsettled pairs.
 pub fn group_totals(notebook: Notebook) -> List<Finding> {
   narrowest_leads(notebook).map(lead => {
-    covered = pairs(notebook.population).filter(pair => lead.span.covers(pair.first, pair.second))
+    covered = pairs(notebook.population).filter(pair => lead.span.includes(pair))
     Finding {
       note: lead.note,
       fact: notebook.notes[lead.note].fact,

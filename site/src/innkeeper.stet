@@ -1,7 +1,7 @@
 // The innkeeper's way of asking, which gives the hints and sets the score to beat. She reads only
 // the notebook, so she knows no more than the player does.
 import ./deduce { deduce }
-import ./grouping { foresee }
+import ./solving { foresee }
 import ./notebook { Notebook }
 import ./sticks { Group, Pair, Span, Villager, doorway, pairs }
 import ./village { Village }

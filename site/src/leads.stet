@@ -4,13 +4,11 @@ import ./sticks { Pair, Span }
 
 pub data Lead { note: Int, span: Span, sticks: Int, open: List<Pair> }
 
-pub fn open_in(span: Span, open: [Pair]) -> List<Pair> {
-  open.filter(pair => span.covers(pair.first, pair.second))
-}
+pub fn open_in(span: Span, open: [Pair]) -> List<Pair> { open.filter(pair => span.includes(pair)) }
 
 // The span as a row for the algebra, with a 1 for each open pair that it covers.
 pub fn vector(span: Span, open: [Pair]) -> List<F64> {
-  open.map(pair => if span.covers(pair.first, pair.second) { 1.0 } else { 0.0 })
+  open.map(pair => if span.includes(pair) { 1.0 } else { 0.0 })
 }
 
 // The notebook's leads, narrowest first. Where several cover the same open pairs, only the one
@@ -33,9 +31,7 @@ pub fn leads(notebook: Notebook) -> List<Lead> {
   kept
 }
 
-pub fn Lead.lies_within(self, span: Span) -> Bool {
-  @open.all(pair => span.covers(pair.first, pair.second))
-}
+pub fn Lead.lies_within(self, span: Span) -> Bool { @open.all(pair => span.includes(pair)) }
 
 // The leads that have no narrower lead inside them, which are the ones worth showing.
 pub fn narrowest_leads(notebook: Notebook) -> List<Lead> {

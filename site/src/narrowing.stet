@@ -53,8 +53,7 @@ fn ranges_in(notebook: Notebook) -> List<Range> {
 }
 
 fn tally(lead: Lead, ranges: [Range]) -> Tally {
-  weights =
-    ranges.map(range => if lead.span.covers(range.pair.first, range.pair.second) { 1 } else { 0 })
+  weights = ranges.map(range => if lead.span.includes(range.pair) { 1 } else { 0 })
   Tally { lines: [Line { times: 1, note: lead.note }], total: lead.sticks, weights }
 }
 

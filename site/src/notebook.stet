@@ -117,6 +117,16 @@ pub fn Notebook.narrow(edit self, pair: Pair, sum: Sum) -> Bool {
   true
 }
 
+// Gives a settled pair a new proof, if it needs fewer counts than the one that it has.
+pub fn Notebook.restate(edit self, pair: Pair, sum: Sum) {
+  claim @counts == old @counts
+
+  fact = @work_out(pair.span(), sum)
+  if fact.exactly() is none or fact.evidence.size >= @about(pair).evidence.size { return }
+  @sources[pair] = Sources { floor: @notes.size, ceiling: @notes.size }
+  @notes.push(Note { fact, reason: :summed(sum) })
+}
+
 // If the pair's two limits have met, gives that a note of its own for later sums to use.
 fn Notebook.squeeze(edit self, pair: Pair) {
   claim @counts == old @counts

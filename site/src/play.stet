@@ -4,7 +4,7 @@ import storage
 import extra/undo
 import ./drawing { Drawing }
 import ./game { Game, stars }
-import ./grouping { foresee }
+import ./solving { foresee }
 import ./innkeeper
 import ./puzzle { Puzzle, first_puzzle }
 import ./saves { Moves, Saves, moves_in, replay }

@@ -112,6 +112,8 @@ pub fn Span.as_pair(self) -> Pair? {
   Pair.of(a, b)
 }
 
+pub fn Span.includes(self, pair: Pair) -> Bool { @covers(pair.first, pair.second) }
+
 pub fn Pair.has(self, villager: Villager) -> Bool { villager == @first or villager == @second }
 
 // The pair's place in any list that has an item for each pair.

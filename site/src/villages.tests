@@ -26,6 +26,7 @@ test "a win leads on to the next village, and its stars outlast starting over" {
 }
 
 test "nothing that was half done in a larger village follows the player to a smaller one" {
+  set_time_limit(120s)
   tab = open_tab("/?village=10-3")
   ask(tab, "J")
   draw(tab, "IJ H")

@@ -115,7 +115,7 @@ view Thread(pair: Pair, anchor: Villager?) {
     class="thread"
     role="presentation"
     data-pair={label(pair)}
-    class.across={play.split.covers(pair.first, pair.second)}
+    class.across={play.split.includes(pair)}
     class.offered={anchor is some(villager) and pair.has(villager)}
     on.click={play.select(pair)}
   >

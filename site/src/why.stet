@@ -142,8 +142,7 @@ view Cleared(rows: [Row]) {
 // A small web, with a line for each pair that the span takes in.
 view Diagram(span: Span) {
   <svg class="diagram" viewBox="0 0 100 100" aria-hidden="true">
-    for pair in pairs(play.population).filter(pair => span.covers(pair.first, pair.second))
-        key pair.index() {
+    for pair in pairs(play.population).filter(pair => span.includes(pair)) key pair.index() {
       <path d={chord(pair, play.population).path()}/>
     }
     for villager in Group.everyone(play.population).members() {
