@@ -106,8 +106,8 @@ view PairCard(pair: Pair) {
 }
 
 view Verdict(pair: Pair) {
-  live known = play.game.notebook.about(pair)
-  live sources = play.game.notebook.sources_for(pair)
+  live known = play.notebook.about(pair)
+  live sources = play.notebook.sources_for(pair)
 
   <p class="verdict">
     match (@sources.floor, @sources.ceiling) {

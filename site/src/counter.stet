@@ -12,7 +12,7 @@ pub view Counter() {
     <div class="buttons">
       <button
         class="ghost"
-        disabled={play.advice is none}
+        disabled={play.game.is_solved or play.advice is none}
         data-tip="For a penny, the innkeeper suggests a count."
         on.click={play.take_hint()}
       >
@@ -31,9 +31,11 @@ pub view Counter() {
   </div>
 }
 
-live counsel: Text? = if play.game.has_hint() and play.advice is some(advice) {
+live counsel: Text? = if play.game.is_solved {
+  none
+} else if play.game.has_hint() and play.advice is some(advice) {
   hint(advice)
-} else if play.puzzle == first_puzzle and not play.game.is_solved {
+} else if play.puzzle == first_puzzle {
   lesson(play.game)
 } else {
   none
@@ -56,6 +58,6 @@ live status: Text = if play.game.is_solved {
 }
 
 fn news(count_number: Int) -> Text {
-  if count_number != play.game.notebook.counts.size or play.newly_settled == 0 { return "" }
+  if count_number != play.notebook.counts.size or play.newly_settled == 0 { return "" }
   " That settles {play.newly_settled.with_noun("pair", "pairs")}."
 }

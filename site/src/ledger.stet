@@ -15,7 +15,7 @@ const columns = [
 ]
 
 pub view Ledger() {
-  live entries = play.game.notebook.counts.map(count => Entry {
+  live entries = play.notebook.counts.map(count => Entry {
     number: count.number,
     sticks: count.sticks,
     drawn: play.game.drawing.predict(count.span),
@@ -48,7 +48,7 @@ pub view Ledger() {
 }
 
 view Porch(number: Int) {
-  count = play.game.notebook.counts.get(number - 1) else return
+  count = play.notebook.counts.get(number - 1) else return
 
   <button
     class="plain"

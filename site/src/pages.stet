@@ -44,10 +44,10 @@ pub view Pages() {
 }
 
 view Findings() {
-  live totals = group_totals(play.game.notebook)
-  live debts = proved_debts(play.game.notebook)
+  live totals = group_totals(play.notebook)
+  live debts = proved_debts(play.notebook)
 
-  if play.game.notebook.counts.is_empty() {
+  if play.notebook.counts.is_empty() {
     <div class="blank">
       <p>
         "Every debt in the village is notched on a stick, which is split so that each party holds half. The clerk won’t name names. He’ll say only how many sticks have a half in each room."
@@ -79,7 +79,7 @@ view FindingList(title: Str, findings: [Finding], empty: Str, ...section) {
     if findings.is_empty() { <p class="muted">{empty}</p> }
     <ul>
       for finding in findings key finding.note {
-        <li class.new={finding.is_new(play.game.notebook)}>
+        <li class.new={finding.is_new(play.notebook)}>
           <p class="claim">
             <b>{quantity(finding.fact)}</b> " " <SpanNames span={finding.fact.span}/>
           </p>

@@ -16,7 +16,7 @@ pub view PairGrid() {
 }
 
 view Square(pair: Pair) {
-  live known = play.game.notebook.about(pair)
+  live known = play.notebook.about(pair)
 
   <button
     class="plain square"

@@ -25,21 +25,24 @@ pub var rebuttal: Int? = none
 pub var newly_settled = 0
 var history = undo.History<Drawing>.new()
 
+// Formulas that read this aren't worked out again when only the drawing changes.
+pub live notebook = @game.notebook
+
 pub live par = innkeeper.par(@puzzle.deal())
 pub live population = @game.population()
 pub live split = doorway(@porch, @population)
 pub live is_divided = not @split.one.is_empty() and not @split.other.is_empty()
 
 // The clerk's count for the rooms as they stand, if he has given one.
-pub live answer = @game.notebook.count_for(@split)
-pub live foreseen = if @game.can_ask(@porch) { foresee(@game.notebook, @split) } else { none }
+pub live answer = @notebook.count_for(@split)
+pub live foreseen = if @game.can_ask(@porch) { foresee(@notebook, @split) } else { none }
 
-pub live advice = if @game.is_solved { none } else { innkeeper.advise(@game.notebook) }
-pub live open_pairs = @game.notebook.open_pairs()
+pub live advice = innkeeper.advise(@notebook)
+pub live open_pairs = @notebook.open_pairs()
 pub live has_waiting_sticks = pairs(@population).any(pair => @game.marks(pair).has(:waiting))
 
-pub live is_all_proved = pairs(@population)
-  .all(pair => @game.notebook.about(pair).exactly() == @game.drawing.between(pair))
+pub live is_all_proved =
+  pairs(@population).all(pair => @notebook.about(pair).exactly() == @game.drawing.between(pair))
 
 pub live can_undo = @history.can_undo() and not @game.is_solved
 
@@ -100,6 +103,7 @@ pub fn ask() {
 }
 
 pub fn take_hint() {
+  if @game.is_solved { return }
   suggestion = @advice else return
   @game.charge_for_hint()
   @porch = suggestion.porch()

@@ -65,3 +65,20 @@ path { fill: none; stroke-linecap: round; stroke-linejoin: round }
 
 @keyframes appear { from { opacity: 0 } }
 @keyframes march { to { stroke-dashoffset: -2.4 } }
+
+.remainder {
+  position: absolute;
+  top: -0.3rem;
+  left: 68%;
+  padding: 0 0.3rem;
+  border: 1px solid #a86c08;
+  border-radius: 1rem;
+  background: #fffaf0;
+  color: var(--ink);
+  font-size: 0.78rem;
+  line-height: 1.3;
+  animation: pop 0.3s ease-out;
+}
+.high .remainder { top: auto; bottom: -0.3rem }
+.remainder.done { border-color: #2f6b3c; background: #dcebd2 }
+.remainder.over { border-color: #c22f2f; background: #c22f2f; color: #fff }

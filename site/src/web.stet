@@ -7,7 +7,9 @@ import ./drawing { Mark }
 import ./figures { Portrait }
 import ./play
 import ./ring { Point, Segment, chord, seat, seated_near }
-import ./sticks { Group, Pair, Villager, pairs }
+import ./solving { foresee }
+import ./sticks { Group, Pair, Villager, doorway, pairs }
+import ./wording { cite, sticks_phrase }
 
 pub view Web() {
   // The villager at the first end of a stick that's being drawn, and where its loose end is.
@@ -104,7 +106,26 @@ view Seat(villager: Villager, ...button) {
   >
     <Portrait villager={villager}/>
     <span>{name_of(villager)}</span>
+    <Remainder villager={villager}/>
   </button>
+}
+
+// How many of a villager's sticks have been drawn, once the notebook knows their total.
+view Remainder(villager: Villager) {
+  live alone = doorway(Group.of([villager]), play.population)
+  live held = foresee(play.notebook, @alone)
+
+  if @held is some(fact) {
+    drawn = play.game.drawing.predict(@alone)
+    <b
+      class="remainder"
+      class.done={drawn == fact.low}
+      class.over={drawn > fact.low}
+      data-tip="{name_of(villager)} holds {sticks_phrase(fact.low)}, by {cite(fact.evidence)}. You’ve drawn {drawn}."
+    >
+      "{drawn}/{fact.low}"
+    </b>
+  }
 }
 
 // A pair that isn't settled yet. It's darker if the next count would take it in.

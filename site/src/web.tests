@@ -68,3 +68,13 @@ test "threads show the unsettled pairs, and which of them span the doorway" {
   expect threads(tab, ".thread") == ["AC", "AD", "BC", "BD", "CD"]
   expect threads(tab, ".across") == ["AC", "AD"]
 }
+
+test "a face shows how many of its sticks are drawn, once their total is known" {
+  tab = open_tab("/")
+  ask(tab, "AB")
+  expect tab.count(css(".remainder")) == 0
+  ask(tab, "A C")
+  draw(tab, "AB CD BC")
+  expect tab.texts(css(".remainder")) == ["1/3", "2/1"]
+  expect tab.texts(css(".remainder.over")) == ["2/1"]
+}

@@ -29,13 +29,13 @@ fn go_back() {
 
 // A note's number means something else in another game.
 task close_for_new_game {
-  restart on play.puzzle, play.game.notebook.counts
+  restart on play.puzzle, play.notebook.counts
 
   @trail = []
 }
 
 pub view WhyDialog() {
-  note = play.game.notebook.notes.get(@trail.last() else return) else return
+  note = play.notebook.notes.get(@trail.last() else return) else return
 
   <dialog.Dialog class="why-dialog" aria-labelledby="why-title" on.close={@trail = []}>
     <h2 id="why-title" tabindex="-1" autofocus>
@@ -53,8 +53,7 @@ pub view WhyDialog() {
 view Reasoning(note: Note) {
   match note.reason {
     :counted(number) => <p>"The clerk said so himself, in count {number}."</p>
-    :summed(sum) => for working in workings(play.game.notebook, note.fact, sum)
-        key working.relation {
+    :summed(sum) => for working in workings(play.notebook, note.fact, sum) key working.relation {
       <Addition working={working} span={note.fact.span}/>
     }
     :squeezed(floor, ceiling) => {
@@ -68,7 +67,7 @@ view Reasoning(note: Note) {
 }
 
 view Limit(note: Int, words: Str) {
-  span = play.game.notebook.notes[note].fact.span
+  span = play.notebook.notes[note].fact.span
 
   <li>
     <span></span>
@@ -101,7 +100,7 @@ view Term(row: Row) {
     </span>
     <Diagram span={row.fact.span}/>
     <p>
-      if play.game.notebook.notes[row.note].reason is :counted(number) {
+      if play.notebook.notes[row.note].reason is :counted(number) {
         "Count {number}, with " <Names group={row.fact.span.one}/> "on the porch"
       } else {
         if row.fact.exactly() is not none {
