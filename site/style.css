@@ -16,7 +16,7 @@
   --ink: #33241a;
   --faded: #6d5a44;
   --wax: #96301f;
-  --pencil: #4b6a94;
+  --pencil: #45413f;
 
   --background: var(--paper);
   --card: #fdf7e8;
@@ -54,7 +54,7 @@ body { background: radial-gradient(90rem 50rem at 30% 0, #3a281c, var(--night)) 
 .table { display: grid; gap: 0.8rem; grid-template: "stage" "board" "notebook" / minmax(0, 1fr) }
 .stage { grid-area: stage }
 
-.panel { overflow: hidden; border-radius: 10px; background: var(--paper); box-shadow: 0 6px 24px #0007 }
+.panel { overflow: hidden; border-radius: 10px; background: var(--paper); box-shadow: 0 4px 10px #0007 }
 
 /* On a large screen everything is in view at once, and only the notebook scrolls. */
 @media (min-width: 1000px) {
@@ -64,7 +64,10 @@ body { background: radial-gradient(90rem 50rem at 30% 0, #3a281c, var(--night)) 
 
 @media (max-width: 620px) {
   .page { padding: 0 0.4rem 0.6rem }
-  .masthead h1 { font-size: 1.25rem }
+  .masthead { display: grid; grid-template-columns: auto 1fr auto; gap: 0.2rem 0.5rem }
+  .masthead h1 { grid-column: 1 / 3; font-size: 1.35rem }
+  .masthead > :last-child { grid-area: 1 / 3 }
+  .purse { display: grid; grid-column: 2 / 4; gap: 0; font-size: 0.85rem; line-height: 1.15; text-align: right }
 }
 
 @keyframes pop { from { opacity: 0; scale: 0.4 } }

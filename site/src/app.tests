@@ -1,6 +1,35 @@
-import test_tabs { open_tab }
+import test_tabs { css, open_blank_tab, open_tab }
+import ./steps { strokes }
 
 test "the page can be used at random without a panic" with test_tabs {
   set_time_limit(180s)
   open_tab("/").run_random_steps(60)
+}
+
+test "the largest village fits a small phone, on every page of the notebook" with test_tabs {
+  set_time_limit(120s)
+  tab = open_tab("/?village=10-3")
+  tab.resize(360, 700)
+  for key in ["a", "d", "i", "q"] { tab.press(key) }
+  for title in ["Findings", "Counts", "Pairs"] {
+    tab.click(title)
+    expect not tab.overflows_horizontally(css("html"))
+    expect not tab.overflows_horizontally(css(".sheet"))
+  }
+}
+
+test "a finger can move a villager and draw a stick" with test_tabs {
+  tab = open_blank_tab()
+  tab.add_touch_screen()
+  tab.visit("/")
+  tab.tap("Bram on the porch")
+  expect tab.texts(css(".villager[aria-pressed=true] .name")) == ["Bram"]
+  tab.tap("Draw from Ada")
+  tab.tap("Draw from Cora")
+  tab.finger_down("Draw from Bram", 20, 20)
+  tab.finger_move("Draw from Cora", 20, 20)
+  tab.finger_move("Draw from Dunstan", 20, 20)
+  tab.finger_up()
+  expect strokes(tab, "AC", "guessed") == 1 and strokes(tab, "BD", "guessed") == 1
+  expect tab.count(css("#web .stroke")) == 2
 }

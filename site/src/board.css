@@ -10,14 +10,17 @@ p { margin: 0; line-height: 1.3 }
   display: flex;
   flex-wrap: wrap;
   justify-content: center;
-  gap: 0 0.7rem;
-  margin: 0;
-  padding: 0.4rem 0.5rem;
+  gap: 0 0.9rem;
+  margin: 0 auto;
+  max-width: 25rem;
+  padding: 0.3rem 0.5rem;
   list-style: none;
   color: var(--faded);
   font-size: 0.8rem;
 }
 .legend li { display: flex; align-items: center; gap: 0.25rem; margin: 0 }
+.legend i { width: 1.6rem; border-top: 2px solid #cdb88d }
+.legend .across { border-color: #7785c4 }
 .legend svg { width: 2.1rem; height: 0.9rem }
 
 .pair {

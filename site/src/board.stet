@@ -43,6 +43,8 @@ pub view Board() {
     <div class="pair">
       if play.selected is some(pair) {
         <PairCard pair={pair}/>
+      } else if play.game.is_solved {
+        <p class="muted">"Click a stick to see what the notebook knows about it."</p>
       } else {
         <p class="muted">
           "Drag from one face to another to draw a stick, or click one and then the other. Click a line to look into it."
@@ -55,12 +57,8 @@ pub view Board() {
 
 view Legend() {
   <ul class="legend">
-    <li>
-      <svg viewBox="0 0 12 5" aria-hidden="true">
-        <path d="M0 2.5h12" stroke="#b39c6c" stroke-width="0.35"/>
-      </svg>
-      "unsettled"
-    </li>
+    <li><i></i>"unsettled"</li>
+    <li><i class="across"></i>"spans the doorway"</li>
     for mark in [Mark.guessed, Mark.waiting, Mark.proved, Mark.ruled_out] key mark {
       <li>
         <svg viewBox="0 0 12 5" aria-hidden="true">

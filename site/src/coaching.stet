@@ -5,6 +5,8 @@ import ./innkeeper { Advice }
 import ./sticks { Group, Pair, doorway }
 import ./wording { pair_names, sticks_phrase }
 
+pub const premise = "Who has dealings with whom? Each debt is a split stick, and each party holds half. The clerk will say only how many sticks have a half in each room."
+
 const ada_and_bram = Pair { first: 0, second: 1 }
 
 pub fn hint(advice: Advice) -> Text {
@@ -23,7 +25,7 @@ pub fn lesson(game: Game) -> Text {
   }
 
   ada = answer(game, ada_and_bram.span().one)
-    else return "Who has dealings with whom? Let’s find out. Click Ada to send her out to the porch alone, and then ask the clerk."
+    else return "{premise} Click Ada to send her out alone, and then ask him."
 
   bram = answer(game, ada_and_bram.span().other)
     else return "So Ada holds {sticks_phrase(ada)}, but with whom? Call her back in, and count Bram alone."

@@ -1,5 +1,5 @@
 // The bar under the rooms, where the clerk is asked and answers.
-import ./coaching { hint, lesson }
+import ./coaching { hint, lesson, premise }
 import ./figures { Innkeeper }
 import ./play
 import ./puzzle { first_puzzle }
@@ -12,11 +12,12 @@ pub view Counter() {
     <div class="buttons">
       <button
         class="ghost"
+        aria-label="Hint"
         disabled={play.game.is_solved or play.advice is none}
         data-tip="For a penny, the innkeeper suggests a count."
         on.click={play.take_hint()}
       >
-        "Hint"
+        "Hint" <small aria-hidden="true">"1p"</small>
       </button>
       <button disabled={play.porch.is_empty()} on.click={play.arrange(Group {})}>
         "Everyone in"
@@ -37,6 +38,8 @@ live counsel: Text? = if play.game.is_solved {
   hint(advice)
 } else if play.puzzle == first_puzzle {
   lesson(play.game)
+} else if play.saved.is_new_player() {
+  "{premise} Move some villagers, and ask him."
 } else {
   none
 }

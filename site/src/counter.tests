@@ -42,3 +42,10 @@ test "following every hint takes just the counts that the innkeeper is said to n
 
   expect tab.is_disabled("Hint") and tab.is_visible("6 of 6 pairs settled")
 }
+
+test "someone who arrives by a friend's link is told the idea, until they've asked once" {
+  tab = open_tab("/?village=6-1")
+  expect tab.has_text(css(".counsel"), "Each debt is a split stick")
+  ask(tab, "A")
+  expect tab.count(css(".counsel")) == 0
+}

@@ -5,3 +5,5 @@
 @media (max-width: 999px) {
   .ledger { max-height: 24rem }
 }
+
+.ledger :global(:is(th, td)) { padding-inline: 0.4rem }

@@ -8,10 +8,10 @@ data Entry { number: Int, sticks: Int, drawn: Int }
 Entry is fields.Fields
 
 const columns = [
-  data_table.column("number", "No.", numeric: true),
+  data_table.column("number", "No.", width: 56, numeric: true),
   data_table.column("porch", "On the porch", sortable: false, has_data: false),
-  data_table.column("sticks", "Clerk", numeric: true),
-  data_table.column("drawn", "Your web", numeric: true),
+  data_table.column("sticks", "Clerk", width: 76, numeric: true),
+  data_table.column("drawn", "Your web", width: 96, numeric: true),
 ]
 
 pub view Ledger() {

@@ -14,15 +14,20 @@ h2 { margin: 0; font-size: 1.15rem }
 
 .sheet { flex: 1; min-height: 0; margin: 0; padding: 0.6rem 0.9rem; overflow-y: auto }
 
-.blank { max-width: 34rem; margin: auto; padding: 1rem 0; color: var(--faded); font-size: 1.1rem; font-style: italic; text-align: center }
+.blank { max-width: 38rem; margin: auto; color: var(--faded); font-size: 1.1rem; font-style: italic; text-align: center }
 .blank p { margin: 0.7rem 0 }
 
 .findings { display: grid; gap: 0.6rem 1.2rem; grid-template-columns: repeat(auto-fit, minmax(min(18rem, 100%), 1fr)) }
 
 h3 { margin: 0 0 0.3rem; color: var(--faded); font-size: 0.78rem; letter-spacing: 0.1em; text-transform: uppercase }
 ul { margin: 0; padding: 0; list-style: none }
-li { margin: 0 -0.4rem 2px; padding: 0.25rem 0.4rem; border-radius: 5px; transition: background 0.6s }
+li { margin: 0 -0.4rem 2px; padding: 0.25rem 0.4rem; border-radius: 5px; font-size: 0.85rem; transition: background 0.6s }
 li.new { background: var(--selected) }
-.claim { margin: 0; line-height: 1.5 }
-li > :global(button) { margin-left: 0.3rem; font-size: 0.85rem }
-small { color: var(--faded); font-size: 0.85rem }
+.claim { margin: 0; font-size: 1rem; line-height: 1.5 }
+small { margin-right: 0.2rem; color: var(--faded); font-size: 0.85rem }
+
+@media (max-width: 620px) {
+  .progress { order: -1 }
+  h2 { order: -2; padding-top: 0.4rem }
+  header :global([role="tablist"]) { width: 100% }
+}

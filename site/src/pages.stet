@@ -49,10 +49,10 @@ view Findings() {
 
   if play.notebook.counts.is_empty() {
     <div class="blank">
+      <p>"Nothing is written yet."</p>
       <p>
-        "Every debt in the village is notched on a stick, which is split so that each party holds half. The clerk won’t name names. He’ll say only how many sticks have a half in each room."
+        "The notebook will add and subtract the clerk’s counts, to find what they say about smaller groups. Whatever it writes here, it can show you why."
       </p>
-      <p>"The notebook will add and subtract his counts, and write here what they prove."</p>
     </div>
   } else {
     <div class="findings">

@@ -1,7 +1,7 @@
 /* Each name sits on the diagonal, at the end of its row and the top of its column. */
 .grid {
   display: grid;
-  grid-template: repeat(var(--people), minmax(1.55rem, 2.8rem)) / repeat(var(--people), minmax(0, 3.4rem)) 1.6rem;
+  grid-template: repeat(var(--people), minmax(1.25rem, 2.8rem)) / repeat(var(--people), minmax(0, 3.4rem)) 1.6rem;
   justify-content: center;
   gap: 2px;
   height: 100%;

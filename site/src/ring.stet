@@ -2,13 +2,20 @@
 import math
 import ./sticks { Group, Pair, Population, Villager }
 
-const radius = 38.0
+const seat_radius = 38.0
+
+// Sticks end a little inside the seats, so that they don't graze the faces that they pass.
+const stick_radius = 35.0
 
 pub data Point { x: F64, y: F64 }
 pub data Segment { from: Point, to: Point }
 
-// The villagers sit clockwise round a ring, with the first two at the top.
 pub fn seat(villager: Villager, population: Population) -> Point {
+  on_ring(seat_radius, villager, population)
+}
+
+// The villagers go clockwise round a ring, with the first two at the top.
+fn on_ring(radius: F64, villager: Villager, population: Population) -> Point {
   angle = math.pi * (2.0 * F64(villager) - 1.0) / F64(population)
   Point { x: 50.0 + radius * angle.sin(), y: 50.0 - radius * angle.cos() }
 }
@@ -23,7 +30,10 @@ pub fn seated_near(point: Point, population: Population, reach: F64) -> Villager
 }
 
 pub fn chord(pair: Pair, population: Population) -> Segment {
-  Segment { from: seat(pair.first, population), to: seat(pair.second, population) }
+  Segment {
+    from: on_ring(stick_radius, pair.first, population),
+    to: on_ring(stick_radius, pair.second, population),
+  }
 }
 
 pub fn Segment.length(self) -> F64 { (@to.x - @from.x).hypot(@to.y - @from.y) }

@@ -22,6 +22,10 @@ pub Saves is Json
 
 pub fn Saves.visit(self, puzzle: Puzzle) -> Visit { @visits.get(puzzle.code()) else Visit {} }
 
+pub fn Saves.is_new_player(self) -> Bool {
+  @visits.all((_, visit) => visit.moves.porches.is_empty())
+}
+
 pub fn Saves.keep(edit self, puzzle: Puzzle, moves: Moves, stars: Int) {
   @visits[puzzle.code()] = Visit { moves, best_stars: max(stars, @visit(puzzle).best_stars) }
 }

@@ -43,5 +43,5 @@ test "a new village has as many people as were asked for" {
   tab.click("Little Tally: choose a village")
   tab.type("Villagers", "9")
   tab.click("Set off")
-  expect tab.count(css(".villager")) == 9 and tab.count(css(".counsel")) == 0
+  expect tab.count(css(".villager")) == 9
 }

@@ -8,7 +8,7 @@ path { fill: none; stroke-linecap: round; stroke-linejoin: round }
 .loose { stroke: var(--pencil); stroke-width: 1.1; pointer-events: none }
 
 .line { stroke: #cdb88d; stroke-width: 0.28; pointer-events: none; transition: stroke 0.3s }
-.across .line { stroke: #6c77ab; stroke-width: 0.36 }
+.across .line { stroke: #7785c4; stroke-width: 0.32 }
 .thread:hover .line, .offered .line { stroke: var(--ink); stroke-width: 0.45 }
 
 .stroke { pointer-events: none; animation: appear 0.35s ease-out }

@@ -150,13 +150,19 @@ view Bundle(pair: Pair) {
   live marks = play.game.marks(pair)
   live line = chord(pair, play.population)
 
+  // Sticks that cross the ring crowd together in its middle, so their seals go nearer one end.
+  live are_neighbors = [1, play.population - 1].has(pair.second - pair.first)
+  live seal_at = if @are_neighbors { 0.5 } else { 0.33 }
+
   if not @marks.is_empty() {
     <g class="bundle" role="presentation" data-pair={label(pair)} on.click={play.touch(pair)}>
       <path class="target" d={@line.path()} style.--sticks={@marks.size}/>
       for at, mark in @marks key at {
+        offset = 2.7 * (F64(at) - F64(@marks.size - 1) / 2.0)
         <Stroke
           mark={mark}
-          line={@line.shifted(2.7 * (F64(at) - F64(@marks.size - 1) / 2.0))}
+          line={@line.shifted(offset)}
+          seal_at={@seal_at + offset / @line.length()}
           key={mark}
         />
       }
@@ -164,9 +170,8 @@ view Bundle(pair: Pair) {
   }
 }
 
-pub view Stroke(mark: Mark, line: Segment) {
-  // Long sticks cross in the middle of the ring, so their seals go nearer one end.
-  live badge = line.along(if line.length() > 60.0 { 0.36 } else { 0.5 })
+pub view Stroke(mark: Mark, line: Segment, seal_at: F64 = 0.5) {
+  live badge = line.along(seal_at)
 
   <g class="stroke {mark.name}">
     <path class="edge" d={line.path()}/>

@@ -35,7 +35,7 @@ test "a stick that's begun and abandoned draws nothing" {
 test "a stick runs between the faces of its own pair" {
   tab = open_tab("/")
   draw(tab, "BD")
-  expect tab.attribute(css("#web .stroke .face"), "d") == "M76.87 23.13L23.13 76.87"
+  expect tab.attribute(css("#web .stroke .face"), "d") == "M74.75 25.25L25.25 74.75"
   (bram, dunstan) = (tab.bounding_box("Draw from Bram"), tab.bounding_box("Draw from Dunstan"))
   expect bram.x > dunstan.x and bram.y < dunstan.y
 }
