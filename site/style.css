@@ -64,6 +64,9 @@ body { background: radial-gradient(90rem 50rem at 30% 0, #3a281c, var(--night)) 
 
 @media (max-width: 620px) {
   .page { padding: 0 0.4rem 0.6rem }
+}
+
+@media (max-width: 880px) {
   .masthead { display: grid; grid-template-columns: auto 1fr auto; gap: 0.2rem 0.5rem }
   .masthead h1 { grid-column: 1 / 3; font-size: 1.35rem }
   .masthead > :last-child { grid-area: 1 / 3 }
