@@ -87,6 +87,17 @@ pub fn Game.has_hint(self) -> Bool { @hints.has(@notebook.counts.size) }
 pub fn Game.marks(self, pair: Pair) -> List<Mark> {
   spec real = pair.span().count(@village.sticks)
 
+  spec cited = @notebook.about(pair).evidence
+
+  // A debt is marked as proved only if the cited counts were given, and no village at all could
+  // have given them without having that debt.
+  claim every count in cited { @notebook.counts.has(count) }
+  claim every at, mark in result {
+    every sticks: List<Stick> {
+      if mark.is_proved and agrees(sticks, cited) { at < pair.span().count(sticks) }
+    }
+  }
+
   // A debt that's marked as proved is a real one, and a real one is never struck out.
   claim every at, mark in result {
     if mark.is_proved { at < real }
