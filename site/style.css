@@ -25,6 +25,7 @@
   --secondary: #eadbb6;
   --accent: #e3d1a6;
   --selected: #f3dfae;
+  --primary-text: #84271a;
   --border: var(--rule);
   --foreground: var(--ink);
   --muted-foreground: var(--faded);

@@ -20,7 +20,7 @@ path { fill: none; stroke-linecap: round; stroke-linejoin: round }
 .proved .notches { stroke: #7d5226; stroke-width: 0.8; stroke-dasharray: 0.35 1.1 0.35 1.1 0.35 5; stroke-linecap: butt }
 .proved circle { fill: #2f6b3c; stroke: #1f4a29; stroke-width: 0.3 }
 
-.waiting .face { stroke: #c98a1b; stroke-width: 1.4; stroke-dasharray: 0 2.4; animation: march 1.2s linear infinite }
+.waiting .face { stroke: #c98a1b; stroke-width: 1.4; stroke-dasharray: 0 2.4; animation: march 1.2s linear 4 }
 .waiting circle { fill: #a86c08 }
 
 .guessed .face { stroke: var(--pencil); stroke-width: 1.1 }
