@@ -16,21 +16,16 @@ var is_reckoning_open = false
 action hand_in() {
   skip if running
 
-  if not play.is_all_proved {
-    detail = "The notebook hasn’t proved all of it. If it’s wrong, the clerk will show you a count that it doesn’t fit, and charge you {pence_phrase(fine + 1)}."
-    if not await dialog.confirm(
-      "Hand in a guess?",
-      detail: detail,
-      accept: "Risk it",
-      decline: "Not yet",
-    ) {
-      return
-    }
-  }
-
+  if not play.is_all_proved and not await confirm_guess() { return }
   play.hand_in()
   @is_reckoning_open = play.game.is_solved
   if not play.game.is_solved { Window.scroll_into_view("counter") }
+}
+
+fn confirm_guess() -> Bool {
+  detail = "The notebook hasn’t proved all of it. If it’s wrong, the clerk will show you a count "
+    + "that it doesn’t fit, and charge you {pence_phrase(fine + 1)}."
+  await dialog.confirm("Hand in a guess?", detail: detail, accept: "Risk it", decline: "Not yet")
 }
 
 fn travel_on() {

@@ -26,12 +26,14 @@ action start_over() {
   skip if running
 
   detail = "Your counts and your web here will be rubbed out. Any stars are kept."
-  if await dialog.confirm(
+  is_sure = await dialog.confirm(
     "Start this village over?",
     detail: detail,
     accept: "Start over",
     is_destructive: true,
-  ) {
+  )
+
+  if is_sure {
     play.start_over()
     @is_open = false
   }

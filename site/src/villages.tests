@@ -45,3 +45,23 @@ test "a new village has as many people as were asked for" {
   tab.click("Set off")
   expect tab.count(css(".villager")) == 9
 }
+
+test "going Back drops an open question, so that it can't act on the other village" {
+  tab = open_tab("/")
+  ask(tab, "A")
+  draw(tab, "AB AC AD")
+  tab.click("Little Tally: choose a village")
+  tab.click(css(".stop b", text: "Notchley"))
+  draw(tab, "AB")
+  tab.click("Hand it in")
+  tab.back()
+  expect tab.count(css("dialog.confirm")) == 0
+  expect tab.texts(css(".purse b")) == ["1 penny"]
+  tab.forward()
+  tab.click("Notchley: choose a village")
+  tab.click("Start this village over")
+  expect tab.count(css("dialog.confirm")) == 1
+  tab.back()
+  expect tab.count(css("dialog.confirm")) == 0
+  expect tab.texts(css(".purse b")) == ["1 penny"]
+}
