@@ -18,6 +18,11 @@
   --wax: #96301f;
   --pencil: #45413f;
 
+  font-variant-numeric: lining-nums;
+}
+
+/* The panels are parchment whatever the device prefers, so these go on the page's light element. */
+.light {
   --background: var(--paper);
   --card: #fdf7e8;
   --popover: #fdf7e8;
@@ -26,11 +31,13 @@
   --accent: #e3d1a6;
   --selected: #f3dfae;
   --primary-text: #84271a;
+  --destructive: #9e1b1b;
+  --success: #24592f;
+  --warning: #6e4500;
+  --input: #7d6a4f;
   --border: var(--rule);
   --foreground: var(--ink);
   --muted-foreground: var(--faded);
-
-  font-variant-numeric: lining-nums;
 }
 
 body { background: radial-gradient(90rem 50rem at 30% 0, #3a281c, var(--night)) var(--night) }
