@@ -42,3 +42,31 @@ test "a step that leans on an earlier one can be followed back" {
   tab.click("Close")
   expect tab.count(css("dialog")) == 0
 }
+
+test "a debt whose size isn't settled has a reason for each of its limits" {
+  tab = open_tab("/")
+  ask(tab, "A AB")
+  expect tab.texts(css(".debts .claim")) == ["1 to 3 sticks between Ada and Bram"]
+  expect tab.has_text(css(".totals"), "By count 1. 1 already pinned down.")
+  tab.click("Pairs")
+  tab.click("Ada and Bram: 1 to 3 sticks")
+  tab.click("at least 1")
+  expect tab.texts(css(".sum b")) == ["+3", "−2", "1"]
+  expect tab.has_text(css(".total"), "can only take from the sum. That makes at least 1.")
+  tab.click("Close")
+  tab.click("at most 3")
+  expect tab.texts(css(".evidence small")) == ["No. 1"]
+}
+
+test "a pair that's settled by two limits meeting shows both" {
+  tab = open_tab("/")
+  ask(tab, "AB ABC C")
+  tab.click("Pairs")
+  tab.click("Cora and Dunstan: exactly 1 stick")
+  tab.click(css(".verdict button"))
+  expect tab.texts(css(".sum p"))
+    == ["At least 1 between Cora and Dunstan Why?", "At most 1 between Cora and Dunstan Why?"]
+  tab.click(css(".sum li:first-child button"))
+  expect tab.texts(css(".sum b")) == ["+3", "−2", "1"]
+  expect tab.texts(css(".evidence small")) == ["No. 1", "No. 2"]
+}
