@@ -47,3 +47,13 @@ test "the notebook warns of a count that it can already work out" {
   expect tab.texts(css(".counter p"))
     == ["Save your penny: by counts 1, 2, 3, 4, 5 and 6, he’ll say 4."]
 }
+
+test "a pair's square is below one of their names, and level with the other" {
+  tab = open_tab("/")
+  tab.click("Pairs")
+  square = tab.bounding_box("Bram and Dunstan: not known")
+  bram = tab.bounding_box(css(".heading", text: "Bram"))
+  dunstan = tab.bounding_box(css(".heading", text: "Dunstan"))
+  expect square.x == bram.x
+  expect square.y < dunstan.y + dunstan.height / 2 < square.y + square.height
+}

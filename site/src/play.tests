@@ -6,6 +6,8 @@ with test_tabs
 test "a reload keeps the counts, the drawing and the bill" {
   tab = open_tab("/")
   tab.click("Hint")
+  tab.reload()
+  expect tab.texts(css(".purse b")) == ["1 penny"]
   steps.ask(tab, "A B AB")
   draw(tab, "AB CD BC")
   tab.click("Undo")

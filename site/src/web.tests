@@ -67,6 +67,7 @@ test "threads show the unsettled pairs, and which of them span the doorway" {
   tab.click("Bram on the porch")
   expect threads(tab, ".thread") == ["AC", "AD", "BC", "BD", "CD"]
   expect threads(tab, ".across") == ["AC", "AD"]
+  expect tab.texts(css(".seat.outside span")) == ["Ada"]
 }
 
 test "a face shows how many of its sticks are drawn, once their total is known" {
