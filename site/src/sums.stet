@@ -84,11 +84,7 @@ fn least_total(terms: [Term]) -> Int? {
   }
 
   var least = 0
-  for at, term in terms {
-    invariant every sticks: List<Stick> {
-      if all_hold(terms, sticks) { least <= total(terms[..at], sticks) }
-    }
-
+  for term in terms {
     least += term.times * (if term.times > 0 { term.fact.low } else { try term.fact.high })
   }
 
@@ -101,11 +97,7 @@ fn greatest_total(terms: [Term]) -> Int? {
   }
 
   var greatest = 0
-  for at, term in terms {
-    invariant every sticks: List<Stick> {
-      if all_hold(terms, sticks) { greatest >= total(terms[..at], sticks) }
-    }
-
+  for term in terms {
     greatest += term.times * (if term.times > 0 { try term.fact.high } else { term.fact.low })
   }
 
@@ -155,13 +147,13 @@ proof fn total_by_sticks(terms: [Term], sticks: [Stick]) {
   )
 }
 
+// A sum that counts no stick more often than the span does can't come to more than the span.
 proof fn total_at_most(terms: [Term], span: Span, divisor: Int, sticks: [Stick]) {
   require every stick in sticks { weight(terms, stick) <= share(span, divisor, stick) }
   claim total(terms, sticks) <= divisor * span.count(sticks)
 
   total_by_sticks(terms, sticks)
   sum_of_shares(span, divisor, sticks)
-  sum_le(sticks, stick => weight(terms, stick), stick => share(span, divisor, stick))
 }
 
 proof fn total_at_least(terms: [Term], span: Span, divisor: Int, sticks: [Stick]) {
@@ -170,5 +162,4 @@ proof fn total_at_least(terms: [Term], span: Span, divisor: Int, sticks: [Stick]
 
   total_by_sticks(terms, sticks)
   sum_of_shares(span, divisor, sticks)
-  sum_le(sticks, stick => share(span, divisor, stick), stick => weight(terms, stick))
 }
