@@ -2,7 +2,7 @@
 import ./grouping { note_smaller_groups }
 import ./narrowing { narrow_by_differences, narrow_by_each_lead }
 import ./notebook { Notebook }
-import ./solving { sum_of_counts }
+import ./solving { sum_of_counts, sum_of_three_counts }
 import ./sticks { pairs }
 
 pub fn deduce(edit notebook: Notebook) {
@@ -11,10 +11,25 @@ pub fn deduce(edit notebook: Notebook) {
   loop {
     if narrow_by_each_lead(edit notebook) { continue }
     if note_smaller_groups(edit notebook) { continue }
-    if not narrow_by_differences(edit notebook) { break }
+    if narrow_by_differences(edit notebook) { continue }
+    if not settle_by_three_counts(edit notebook) { break }
   }
 
   shorten_new_proofs(edit notebook)
+}
+
+// The search for groups tries only a few at a time. After many large splits, those can all need
+// sums that are too long to write, and crowd out a pair that has been counted alone and together.
+fn settle_by_three_counts(edit notebook: Notebook) -> Bool {
+  claim notebook.counts == old notebook.counts
+
+  for pair in notebook.open_pairs() {
+    if sum_of_three_counts(notebook, pair) is some(sum) and notebook.narrow(pair, sum) {
+      return true
+    }
+  }
+
+  false
 }
 
 // A pair can be settled by a long way round, just before a short one would have been found.

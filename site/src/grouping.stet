@@ -38,7 +38,7 @@ fn propose(notebook: Notebook) -> List<Proposal> {
   (known, open) = (leads(notebook), notebook.open_pairs())
   var proposals = List<Proposal>()
   for candidate in narrowest(reachable_spans(known, open), open) {
-    if notebook.has_total(candidate.span) { continue }
+    if notebook.note_of_total(candidate.span) is not none { continue }
     sum = shortest_sum(notebook, known, open, candidate.span) else continue
     totals = sum.lines.filter(line => notebook.notes[line.note].fact.span.as_pair() is none)
     effort = totals.sum(line => line.times.abs())

@@ -47,8 +47,9 @@ pub fn Notebook.count_for(self, span: Span) -> Count? {
   @counts.first_where(count => count.span.matches(span))
 }
 
-pub fn Notebook.has_total(self, span: Span) -> Bool {
-  @notes.any(note => note.fact.span.matches(span) and note.fact.exactly() is not none)
+// The first note that gives the exact number of sticks in the span.
+pub fn Notebook.note_of_total(self, span: Span) -> Int? {
+  @notes.find_where(note => note.fact.span.matches(span) and note.fact.exactly() is not none)
 }
 
 pub fn Notebook.sources_for(self, pair: Pair) -> Sources { @sources.get(pair) else Sources {} }

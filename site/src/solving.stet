@@ -4,7 +4,7 @@ import ./algebra { Basis, as_fractions }
 import ./fact { Fact }
 import ./leads { Lead, leads, open_in, vector }
 import ./notebook { Line, Notebook, Sum }
-import ./sticks { Group, Pair, Span, pairs }
+import ./sticks { Group, Pair, Span, doorway, pairs }
 
 // The number of sticks in a span, if it already follows from the notebook.
 pub fn foresee(notebook: Notebook, span: Span) -> Fact? {
@@ -36,6 +36,18 @@ pub fn sum_of_counts(notebook: Notebook, span: Span) -> Sum? {
   }
 
   solve(counts, all, span)
+}
+
+// Two villagers alone, less the two together, is twice the sticks between them.
+pub fn sum_of_three_counts(notebook: Notebook, pair: Pair) -> Sum? {
+  span = pair.span()
+  one = try notebook.note_of_total(doorway(span.one, notebook.population))
+  other = try notebook.note_of_total(doorway(span.other, notebook.population))
+  both = try notebook.note_of_total(doorway(span.people(), notebook.population))
+  Sum {
+    lines: [Line { times: 1, note: one }, Line { times: 1, note: other }, Line { times: -1, note: both }],
+    divisor: 2,
+  }
 }
 
 fn solve(known: [Lead], open: [Pair], span: Span) -> Sum? {
