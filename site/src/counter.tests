@@ -1,5 +1,6 @@
 import test_tabs { css, open_tab }
-import ./steps { ask, draw }
+import ./helpers { tangled_porches, tangled_puzzle }
+import ./steps { ask, draw, resume }
 
 with test_tabs
 
@@ -48,4 +49,14 @@ test "someone who arrives by a friend's link is told the idea, until they've ask
   expect tab.has_text(css(".counsel"), "Each debt is a split stick")
   ask(tab, "A")
   expect tab.count(css(".counsel")) == 0
+}
+
+test "the notebook doesn't warn against the count that a hint suggests" {
+  set_time_limit(120s)
+  tab = resume(tangled_puzzle, tangled_porches)
+  tab.click("Isolde on the porch")
+  expect tab.has_text(css(".counter p"), "Save your penny")
+  tab.click("Hint")
+  expect tab.has_text(css(".counsel"), "Count Cora alone.")
+  expect tab.texts(css(".counter p")) == ["For a penny, he’ll count the sticks across the doorway."]
 }

@@ -1,3 +1,4 @@
+import ./puzzle { Puzzle }
 import ./sticks { Group, Pair, Population, Span, Stick, Villager }
 import ./village { Village }
 
@@ -19,3 +20,10 @@ pub fn village_of(population: Population, debts: Str) -> Village {
 pub fn pair(initials: Str) -> Pair {
   Pair { first: villager(initials[0]), second: villager(initials[1]) }
 }
+
+// After these counts in village 9-13054, the notebook can foresee every villager alone and every
+// two together, but the sums for the pairs themselves are too long to write.
+pub const tangled_porches = "DF ABCDFGI ABFI ADFGH ABGI ADFHI DEF DEFHI DEHI GH ABCDEGH ABCFHI "
+  + "ABDEFH CDFHI BCDEGI BCDEHI BEFGH ABDG ACDFG ABCDEF BDFGI ABDFGH AEFGI ABFH A B BF"
+
+pub const tangled_puzzle = Puzzle { population: 9, seed: 13054 }

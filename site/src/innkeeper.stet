@@ -3,7 +3,7 @@
 import ./deduce { deduce }
 import ./solving { foresee }
 import ./notebook { Notebook }
-import ./sticks { Group, Pair, Span, Villager, doorway, pairs }
+import ./sticks { Group, Pair, Population, Span, Villager, doorway, pairs }
 import ./village { Village }
 
 pub type Advice = alone(Villager) | together(Pair)
@@ -14,6 +14,8 @@ pub fn Advice.porch(self) -> Group {
     :together(pair) => pair.span().people()
   }
 }
+
+pub fn Advice.split(self, population: Population) -> Span { doorway(@porch(), population) }
 
 // She counts everyone alone, and then sends out whichever pair is likeliest to have dealings.
 // It's none when the notebook is complete.
@@ -27,13 +29,14 @@ pub fn advise(notebook: Notebook) -> Advice? {
   together = open
     .sorted_by(pair => -spare[pair.first] * spare[pair.second])
     .map(pair => Advice.together(pair))
-  (alone + together).first_where(
-    advice => is_news(notebook, doorway(advice.porch(), notebook.population))
+  unasked = (alone + together).filter(
+    advice => notebook.count_for(advice.split(notebook.population)) is none
   )
-}
 
-fn is_news(notebook: Notebook, split: Span) -> Bool {
-  notebook.count_for(split) is none and foresee(notebook, split) is none
+  // Now and then every count can be foreseen, though the sums for the pairs are too long to write.
+  // Asking anyway makes them short.
+  unasked.first_where(advice => foresee(notebook, advice.split(notebook.population)) is none)
+    else unasked.first()
 }
 
 // In hundredths, how many sticks the villager has yet to place for each partner that's still open.
@@ -49,10 +52,7 @@ fn spare_per_partner(notebook: Notebook, villager: Villager, open: [Pair]) -> In
 pub fn par(village: Village) -> Int {
   var notebook = Notebook(village.population)
   while advise(notebook) is some(advice) {
-    notebook.record(
-      doorway(advice.porch(), village.population),
-      village.count_across(advice.porch()),
-    )
+    notebook.record(advice.split(village.population), village.count_across(advice.porch()))
     deduce(edit notebook)
   }
 

@@ -35,9 +35,16 @@ pub live is_divided = not @split.one.is_empty() and not @split.other.is_empty()
 
 // The clerk's count for the rooms as they stand, if he has given one.
 pub live answer = @notebook.count_for(@split)
-pub live foreseen = if @game.can_ask(@porch) { foresee(@notebook, @split) } else { none }
-
 pub live advice = innkeeper.advise(@notebook)
+live is_advised = @advice is some(advice) and advice.split(@population).matches(@split)
+
+// What the clerk would say, if the notebook can tell and the count isn't worth asking for anyway.
+pub live foreseen = if @game.can_ask(@porch) and not @is_advised {
+  foresee(@notebook, @split)
+} else {
+  none
+}
+
 pub live open_pairs = @notebook.open_pairs()
 pub live has_waiting_sticks = pairs(@population).any(pair => @game.marks(pair).has(:waiting))
 

@@ -1,7 +1,20 @@
 // Steps that the page tests share. The first village's sticks are AB, AB, AD, BD and CD.
-import test_tabs { BrowserTab, css }
+import json
+import test_tabs { BrowserTab, css, open_blank_tab }
 import ./cast { name_of }
-import ./helpers { villager }
+import ./helpers { group, villager }
+import ./puzzle { Puzzle }
+import ./saves { Moves, Saves }
+
+// Opens a saved game that has these counts, which is quicker than clicking through a long one.
+pub fn resume(puzzle: Puzzle, porches: Str) -> BrowserTab {
+  var saves = Saves {}
+  saves.keep(puzzle, Moves { porches: porches.words().list().map(porch => group(porch).bits) }, 0)
+  tab = open_blank_tab()
+  tab.store(:local, "sticks-across-the-room", json.encode(saves))
+  tab.visit("/?village={puzzle.code()}")
+  tab
+}
 
 // Asks for a count of each word of `porches`, which has the initials of those to send outside.
 pub fn ask(tab: BrowserTab, porches: Str) {
