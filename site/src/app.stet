@@ -4,6 +4,7 @@ import widgets/tooltips
 import ./board { Board }
 import ./counter { Counter }
 import ./ending { Reckoning }
+import ./game { Game }
 import ./help { HelpButton, HelpDialog }
 import ./pages { Pages }
 import ./play
@@ -11,6 +12,14 @@ import ./rooms { Rooms }
 import ./villages { VillageButton, VillageDialog }
 import ./why { WhyDialog }
 import ./wording { pence_phrase }
+
+// A web is handed in only if it's all proved or the player has agreed to risk it, and a game is
+// rubbed out only if they've agreed to that.
+claim before play.hand_in() {
+  Game.is_all_proved returned true or dialog.confirm returned true
+}
+
+claim before play.start_over() { dialog.confirm returned true }
 
 view Page() {
   <div class="light page" on.keydown={help.press(event)}>

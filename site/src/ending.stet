@@ -16,7 +16,7 @@ var is_reckoning_open = false
 action hand_in() {
   skip if running
 
-  if not play.is_all_proved and not await confirm_guess() { return }
+  if not play.game.is_all_proved() and not await confirm_guess() { return }
   play.hand_in()
   @is_reckoning_open = play.game.is_solved
   if not play.game.is_solved { Window.scroll_into_view("counter") }
@@ -51,7 +51,7 @@ live readiness: Text = if play.game.is_solved {
   "Draw the debts, and then hand them in."
 } else if not play.game.misfits().is_empty() {
   "Your web doesn’t fit {cite(play.game.misfits())}."
-} else if play.is_all_proved {
+} else if play.game.is_all_proved() {
   "Every stick is proved."
 } else {
   "It fits every count, but isn’t all proved."

@@ -55,3 +55,16 @@ test "a wrong guess costs three pence, and is answered with a count that it does
   expect tab.texts(css(".purse b")) == ["4 pence"]
   expect tab.is_visible("Your web doesn’t fit count 2.") and tab.is_disabled("Hand it in")
 }
+
+// This village's sticks are AB, AB and CD, and these counts never part Cora from Dunstan.
+test "a web of only proved sticks is still a guess while some pair is unsettled" {
+  tab = open_tab("/?village=4-85")
+  ask(tab, "AB A")
+  tab.click("Draw what’s proved")
+  expect tab.texts(css(".hand-in p")) == ["It fits every count, but isn’t all proved."]
+  tab.click("Hand it in")
+  tab.click("Not yet")
+  ask(tab, "C")
+  tab.click("Draw what’s proved")
+  expect tab.texts(css(".hand-in p")) == ["Every stick is proved."]
+}

@@ -110,6 +110,29 @@ pub fn Game.marks(self, pair: Pair) -> List<Mark> {
   marks(@notebook.about(pair), @drawing.between(pair))
 }
 
+// Whether every pair is settled, and is drawn with just the sticks that it's proved to have.
+pub fn Game.is_all_proved(self) -> Bool {
+  claim result == every pair: Pair {
+    if pair.second < @village.population {
+      @notebook.about(pair).low == @drawing.between(pair)
+        and @notebook.about(pair).high == @drawing.between(pair)
+    }
+  }
+
+  // No village with another web could have given these counts, so it's safe to hand this one in.
+  claim every village: Village {
+    if result
+        and village.population == @village.population
+        and agrees(village.sticks, @notebook.counts) {
+      is_the_web(@drawing, village)
+    }
+  }
+
+  claim if result { is_the_web(@drawing, @village) }
+
+  pairs(@population()).all(pair => @notebook.about(pair).exactly() == @drawing.between(pair))
+}
+
 // The counts that the drawing doesn't yet account for.
 pub fn Game.misfits(self) -> List<Count> {
   @notebook.counts.filter(count => not @drawing.fits(count))

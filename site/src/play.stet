@@ -48,9 +48,6 @@ pub live foreseen = if @game.can_ask(@porch) and not @is_advised {
 pub live open_pairs = @notebook.open_pairs()
 pub live has_waiting_sticks = pairs(@population).any(pair => @game.marks(pair).has(:waiting))
 
-pub live is_all_proved =
-  pairs(@population).all(pair => @notebook.about(pair).exactly() == @game.drawing.between(pair))
-
 pub live can_undo = @history.can_undo() and not @game.is_solved
 
 // The address names the village. If it doesn't, the player goes back to where they last were.

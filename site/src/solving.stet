@@ -45,7 +45,11 @@ pub fn sum_of_three_counts(notebook: Notebook, pair: Pair) -> Sum? {
   other = try notebook.note_of_total(doorway(span.other, notebook.population))
   both = try notebook.note_of_total(doorway(span.people(), notebook.population))
   Sum {
-    lines: [Line { times: 1, note: one }, Line { times: 1, note: other }, Line { times: -1, note: both }],
+    lines: [
+      Line { times: 1, note: one },
+      Line { times: 1, note: other },
+      Line { times: -1, note: both },
+    ],
     divisor: 2,
   }
 }
