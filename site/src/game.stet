@@ -3,7 +3,7 @@ import ./deduce { deduce }
 import ./drawing { Drawing, Mark, marks }
 import ./fact { Count, agrees }
 import ./notebook { Notebook }
-import ./sticks { Group, Pair, Population, Stick, doorway, pairs }
+import ./sticks { Group, Pair, Population, Stick, doorway, pairs, three_counts_give_a_pair }
 import ./village { Village }
 
 // A count or a hint costs a penny. A wrong web costs this, besides the count that disproves it.
@@ -20,6 +20,8 @@ pub type Game {
 }
   // Every count in the notebook is true of the village.
   claim agrees(@village.sticks, @notebook.counts)
+  // The village stays as it was dealt, whatever the player does.
+  claim every method { @village == old @village }
   // A game is won only by the real web.
   claim if @is_solved { is_the_web(@drawing, @village) }
 
@@ -48,6 +50,13 @@ pub fn Game.revealed(self) -> List<Stick> {
 
 // The clerk won't count with a room empty, or count the same split twice.
 pub fn Game.can_ask(self, porch: Group) -> Bool {
+  // He refuses only a count that could tell the player nothing.
+  claim every sticks: List<Stick> {
+    if not result and not @is_solved and agrees(sticks, @notebook.counts) {
+      doorway(porch, @population()).count(sticks) == @village.count_across(porch)
+    }
+  }
+
   split = doorway(porch, @population())
   not @is_solved
     and not split.one.is_empty()
@@ -66,7 +75,8 @@ pub fn Game.ask(edit self, porch: Group) {
     @notebook.counts == asked
   }
 
-  claim @village == old @village and @is_solved == old @is_solved
+  claim @pence() == old @pence() + (if old @can_ask(porch) { 1 } else { 0 })
+  claim identical(self, Game { ..old self, notebook: @notebook })
 
   if not @can_ask(porch) { return }
   @notebook.record(doorway(porch, @population()), @village.count_across(porch))
@@ -139,12 +149,29 @@ pub fn Game.misfits(self) -> List<Count> {
 }
 
 pub fn Game.can_hand_in(self) -> Bool {
+  claim result
+    == (not @is_solved and @drawing.sticks.size > 0 and agrees(@drawing.sticks, @notebook.counts))
+
   not @is_solved and not @drawing.sticks.is_empty() and @misfits().is_empty()
 }
 
 // The clerk accepts the real web. He answers any other with a new count that it doesn't fit.
 pub fn Game.hand_in(edit self) {
   claim if old @can_hand_in() { @is_solved == is_the_web(old @drawing, old @village) }
+  claim if not old @can_hand_in() { identical(self, old self) }
+  claim @drawing == old @drawing and @hints == old @hints
+  claim if @is_solved {
+    @pence() == old @pence() and @notebook.counts == old @notebook.counts
+  }
+
+  // A wrong web costs three pence, and gets one new count, which is true and which it doesn't fit.
+  claim if old @can_hand_in() and not @is_solved {
+    @pence() == old @pence() + 3
+      and @notebook.counts.last() is some(count)
+      and @notebook.counts == old @notebook.counts + [count]
+      and count.span.count(@village.sticks) == count.sticks
+      and count.span.count(@drawing.sticks) != count.sticks
+  }
 
   if not @can_hand_in() { return }
   wrong = @first_wrong_pair() else {
@@ -165,6 +192,13 @@ fn Game.first_wrong_pair(self) -> Pair? {
 
 // These three counts settle the pair, so a drawing that has it wrong can't fit them all.
 fn Game.telling_porch(self, pair: Pair) -> Group {
+  proved require pair.second < @village.population
+  proved require @drawing.between(pair) != pair.span().count(@village.sticks)
+  claim never panics
+  claim @drawing.predict(doorway(result, @population())) != @village.count_across(result)
+
+  proof three_counts_give_a_pair(pair, @population(), @drawing.sticks)
+  proof three_counts_give_a_pair(pair, @population(), @village.sticks)
   [pair.span().one, pair.span().other, pair.span().people()].first_where(
     porch => @drawing.predict(doorway(porch, @population())) != @village.count_across(porch)
   ) else panic("a wrong pair shows in one of its three counts")

@@ -1,3 +1,4 @@
+import random
 import ./helpers { group, pair, village_of }
 import ./puzzle { Puzzle, Seed }
 
@@ -60,6 +61,36 @@ test "a wrong web is fined, and answered with a count that it doesn't fit" (
   expect game.pence() == 3 and game.misfits().size == 1
   game.hand_in()
   expect game.pence() == 3
+}
+
+fn across(sticks: [Stick], porch: Group) -> Int {
+  sticks.count(stick => porch.has(stick.debtor) != porch.has(stick.creditor))
+}
+
+test "a web that's one stick out is answered however full the notebook is" (seed: Seed) {
+  set_time_limit(120s)
+  village = Puzzle { population: each(4..=10), seed }.deal()
+  var game = Game(village), drawing = Drawing { sticks: village.sticks }, rng = random.new(seed)
+  all = pairs(village.population)
+  (more, fewer) = (all[rng.below(all.size)], all[rng.below(all.size)])
+  drawing.set(more, drawing.between(more) + 1)
+  if fewer != more { drawing.set(fewer, drawing.between(fewer) - 1) }
+  game.draw(drawing)
+
+  // The counts that the clerk would try first are among those that may have been asked already.
+  porches = [more.span().one, more.span().other, fewer.span().one, fewer.span().other]
+    + List.filled_by(rng.below(24), _ => Group { bits: u16(rng.below(1024)) })
+  for porch in porches {
+    if across(drawing.sticks, porch) == across(village.sticks, porch) { game.ask(porch) }
+  }
+
+  asked = copy game.notebook.counts
+  game.hand_in()
+  expect not game.is_solved and game.pence() == asked.size + 3
+  expect game.notebook.counts.size == asked.size + 1
+  answer = game.notebook.counts[asked.size]
+  expect answer.sticks == across(village.sticks, answer.span.one)
+  expect answer.sticks != across(drawing.sticks, answer.span.one)
 }
 
 test "a hint is charged once between counts" {

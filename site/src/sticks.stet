@@ -67,6 +67,10 @@ pub fn Span.count(self, sticks: [Stick]) -> Int {
 
 // Whether the two are the same span, whichever way round they were written.
 pub fn Span.matches(self, span: Span) -> Bool {
+  claim every sticks: List<Stick> {
+    if result { @count(sticks) == span.count(sticks) }
+  }
+
   self == span or (@one == span.other and @other == span.one)
 }
 
@@ -129,4 +133,17 @@ pub fn pairs(population: Population) -> List<Pair> {
   }
 
   all
+}
+
+// Two villagers alone, less the two together, is twice the sticks between them.
+pub proof fn three_counts_give_a_pair(pair: Pair, population: Population, sticks: [Stick]) {
+  require pair.second < population
+
+  spec span = pair.span()
+  claim doorway(span.one, population).count(sticks) + doorway(span.other, population).count(sticks)
+    == doorway(span.people(), population).count(sticks) + 2 * span.count(sticks)
+
+  if sticks.size > 0 {
+    three_counts_give_a_pair(pair, population, sticks[..sticks.size - 1])
+  }
 }
