@@ -23,6 +23,35 @@ pub type Notebook {
 }
   // Whatever is written down cites only counts that the clerk gave.
   claim every note in @notes { cites_only(note.fact, @counts) }
+  // A count's number is its place in the book.
+  claim every at, count in @counts { count.number == at + 1 }
+  // Each note's reason is its own, and following reasons back always ends at the clerk's counts.
+  claim every at, note in @notes { is_explained(note, at, @notes, @counts) }
+  // A pair's limits come from notes about that pair.
+  claim every pair, sources in @sources {
+    is_about(sources.floor, pair, @notes) and is_about(sources.ceiling, pair, @notes)
+  }
+
+spec fn is_explained(note: Note, at: Int, notes: [Note], counts: [Count]) -> Bool {
+  fact = note.fact
+  match note.reason {
+    :counted(number) => 1 <= number <= counts.size
+      and fact.span == counts[number - 1].span
+      and fact.low == counts[number - 1].sticks
+      and fact.high == fact.low
+    :summed(sum) => every line in sum.lines { 0 <= line.note < at }
+    :squeezed(floor, ceiling) => 0 <= floor < at
+      and 0 <= ceiling < at
+      and notes[floor].fact.span == fact.span
+      and notes[ceiling].fact.span == fact.span
+      and notes[floor].fact.low == fact.low
+      and notes[ceiling].fact.high == fact.low
+  }
+}
+
+spec fn is_about(note: Int?, pair: Pair, notes: [Note]) -> Bool {
+  if note is some(at) { 0 <= at < notes.size and notes[at].fact.span == pair.span() }
+}
 
 pub spec fn cites_only(fact: Fact, counts: [Count]) -> Bool {
   every count in fact.evidence { counts.has(count) }
@@ -57,6 +86,9 @@ pub fn Notebook.sources_for(self, pair: Pair) -> Sources { @sources.get(pair) el
 // All that's known about a pair. Every mark on the page comes from here.
 pub fn Notebook.about(self, pair: Pair) -> Fact {
   claim result.span == pair.span() and cites_only(result, @counts)
+  claim result.low == (if @sources_for(pair).floor is some(at) { @notes[at].fact.low } else { 0 })
+  claim result.high
+    == (if @sources_for(pair).ceiling is some(at) { @notes[at].fact.high } else { none })
 
   sources = @sources_for(pair)
   Fact.between(@fact_at(sources.floor, pair), @fact_at(sources.ceiling, pair))
