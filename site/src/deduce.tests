@@ -1,7 +1,6 @@
 import ./solving { foresee }
-import ./helpers { between, group, pair, village_of }
+import ./helpers { between, crowded_porches, crowded_puzzle, group, pair, village_of }
 import ./leads { narrowest_leads }
-import ./puzzle { Puzzle }
 import ./sticks { Group, Span, Stick, doorway }
 import ./village { Village }
 
@@ -117,12 +116,7 @@ test "a note cites just the counts that it needs, however much else is known" {
 }
 
 test "three counts settle their pair even when every other pair's sum is too long to write" {
-  porches = [
-    "ABCFGJ ACDEFGHJ ADFG BDFHI BCDFGHJ EFHI CFJ CDFGIJ CDFHIJ ACEFG CG ACDFG BCDEHJ ABDEFGHI",
-    "ABCDFI AEGHJ AGH BEFJ ABDEF ABCDEFI ADEFGHI ADGI BHJ BEFGHIJ ACEFI CEHJ ABCFHIJ ABEFGHIJ",
-    "ABCDHIJ ABCDH ABDFI CDIJ CFH ACEGHIJ ABCEHIJ EFH FHI B H BH",
-  ]
-  notebook = notebook_after(Puzzle { population: 10, seed: 0 }.deal(), porches.join(" "))
+  notebook = notebook_after(crowded_puzzle.deal(), crowded_porches)
   expect notebook.about(pair("BH")).exactly() == 0
   expect cited(notebook, "BH") == [38, 39, 40]
 }

@@ -1,3 +1,4 @@
+import ./game { Game }
 import ./puzzle { Puzzle }
 import ./sticks { Group, Pair, Population, Span, Stick, Villager }
 import ./village { Village }
@@ -27,3 +28,17 @@ pub const tangled_porches = "DF ABCDFGI ABFI ADFGH ABGI ADFHI DEF DEFHI DEHI GH 
   + "ABDEFH CDFHI BCDEGI BCDEHI BEFGH ABDG ACDFG ABCDEF BDFGI ABDFGH AEFGI ABFH A B BF"
 
 pub const tangled_puzzle = Puzzle { population: 9, seed: 13054 }
+
+// Forty counts in village 10-0, most of them of large groups, which make for very long proofs.
+pub const crowded_porches = "ABCFGJ ACDEFGHJ ADFG BDFHI BCDFGHJ EFHI CFJ CDFGIJ CDFHIJ ACEFG CG "
+  + "ACDFG BCDEHJ ABDEFGHI ABCDFI AEGHJ AGH BEFJ ABDEF ABCDEFI ADEFGHI ADGI BHJ BEFGHIJ ACEFI CEHJ "
+  + "ABCFHIJ ABEFGHIJ ABCDHIJ ABCDH ABDFI CDIJ CFH ACEGHIJ ABCEHIJ EFH FHI B H BH"
+
+pub const crowded_puzzle = Puzzle { population: 10, seed: 0 }
+
+// Each word of `porches` is a group that's sent outside.
+pub fn played(puzzle: Puzzle, porches: Str) -> Game {
+  var game = Game(puzzle.deal())
+  for porch in porches.words() { game.ask(group(porch)) }
+  game
+}

@@ -1,6 +1,6 @@
 import random
 import ./game { Game }
-import ./helpers { group, tangled_porches, tangled_puzzle, village_of }
+import ./helpers { played, tangled_porches, tangled_puzzle, village_of }
 import ./puzzle { Puzzle, Seed }
 
 test "with no debts, she needs only to count all but one villager alone" {
@@ -39,8 +39,7 @@ test "her advice finishes a village of any size, after any number of large split
 }
 
 test "she still has advice when every count can be foreseen, but pairs are open" {
-  var game = Game(tangled_puzzle.deal())
-  for porch in tangled_porches.words() { game.ask(group(porch)) }
+  var game = played(tangled_puzzle, tangled_porches)
   expect game.notebook.open_pairs().size == 24
   follow_advice(edit game)
   expect game.notebook.is_complete()
