@@ -1,6 +1,8 @@
+import random
 import ./solving { foresee }
 import ./helpers { between, crowded_porches, crowded_puzzle, group, pair, village_of }
 import ./leads { narrowest_leads }
+import ./puzzle { Puzzle, Seed }
 import ./sticks { Group, Span, Stick, doorway }
 import ./village { Village }
 
@@ -119,4 +121,21 @@ test "three counts settle their pair even when every other pair's sum is too lon
   notebook = notebook_after(crowded_puzzle.deal(), crowded_porches)
   expect notebook.about(pair("BH")).exactly() == 0
   expect cited(notebook, "BH") == [38, 39, 40]
+}
+
+test "three counts settle their pair in a village of any size, after large splits" (seed: Seed) {
+  set_time_limit(120s)
+  village = Puzzle { population: each(4..=10), seed }.deal()
+  var notebook = Notebook(village.population), rng = random.new(seed)
+  for _ in 0..rng.below(4 * village.population) {
+    take_count(edit notebook, village, Group { bits: u16(rng.below(1024)) })
+  }
+
+  open = notebook.open_pairs().last() else return
+  for porch in [open.span().one, open.span().other, open.span().people()] {
+    take_count(edit notebook, village, porch)
+  }
+
+  expect notebook.about(open).exactly()
+    == village.sticks.count(stick => open.has(stick.debtor) and open.has(stick.creditor))
 }
