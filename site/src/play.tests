@@ -1,4 +1,4 @@
-import test_tabs { css, open_tab, wait }
+import test_tabs { css, open_blank_tab, open_tab, wait }
 import ./steps { draw, strokes }
 
 with test_tabs
@@ -46,4 +46,29 @@ test "saved text that can't be read starts a fresh game" {
   tab.reload()
   steps.ask(tab, "A")
   expect tab.texts(css(".speech")) == ["3"]
+}
+
+// The text is as the first release wrote it, and the village is dealt by the page's own script.
+test "an old save of the largest village opens with the same counts, bill and debts" {
+  set_time_limit(120s)
+  drawn = "01 08 14 15 16 25 25 34 45 45 46 56".words()
+    .list()
+    .map(stick => `{"debtor":` + stick[..1] + `,"creditor":` + stick[1..] + "}")
+  moves = `{"porches":[1,32,48,515],"drawn":[`
+    + drawn.join(",")
+    + `],"hints":[1],"wrong_webs":1,"is_solved":true}`
+  tab = open_blank_tab()
+  tab.store(
+    :local,
+    "sticks-across-the-room",
+    `{"visits":{"10-999999":{"moves":` + moves + `,"best_stars":3}},"latest":"10-999999"}`,
+  )
+  tab.visit("/")
+  tab.click("Counts")
+  expect tab.texts(css(".ledger .fits")) == ["4 ✓", "7 ✓", "6 ✓", "2 ✓"]
+  tab.click("See the reckoning")
+  expect tab.has_text(css(".bill"), "You spent 7 pence, on 4 counts, 1 hint and 1 wrong web.")
+  initials = tab.texts(css(".gossip .name")).map(name => name[..1])
+  expect initials.chunks(2).map(pair => pair.join("")).join(" ")
+    == "AB BE BG CF ED EF EG FB FC FE GF IA"
 }

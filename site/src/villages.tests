@@ -1,4 +1,4 @@
-import test_tabs { css, open_tab }
+import test_tabs { css, open_blank_tab, open_tab }
 import ./steps { ask, draw }
 
 with test_tabs
@@ -64,4 +64,16 @@ test "going Back drops an open question, so that it can't act on the other villa
   tab.back()
   expect tab.count(css("dialog.confirm")) == 0
   expect tab.texts(css(".purse b")) == ["1 penny"]
+}
+
+// The page's clock says 09:00 UTC on 1 March 2027, when it's still February in Honolulu.
+test "today's village goes by the player's own date" {
+  for (zone, code) in [("Asia/Tokyo", "7-20878"), ("Pacific/Honolulu", "7-20877")] {
+    tab = open_blank_tab(browser: zone)
+    tab.set_time_zone(zone)
+    tab.visit("/")
+    tab.click("Little Tally: choose a village")
+    tab.click(css(".stop b", text: "Today’s village"))
+    expect tab.address().ends_with("?village={code}")
+  }
 }
