@@ -12,6 +12,9 @@ pub fn Drawing.between(self, pair: Pair) -> Int { pair.span().count(@sticks) }
 
 // The sticks are kept sorted, so that two drawings that look the same are equal.
 pub fn Drawing.set(edit self, pair: Pair, sticks: Int) {
+  claim @between(pair) == sticks.clamp(0, max_drawn)
+  claim every other: Pair { other == pair or @between(other) == old @between(other) }
+
   @sticks.retain(stick => not pair.span().covers(stick.debtor, stick.creditor))
   for _ in 0..min(sticks, max_drawn) {
     @sticks.push(Stick { debtor: pair.first, creditor: pair.second })

@@ -3,7 +3,9 @@ import ./deduce { deduce }
 import ./drawing { Drawing, Mark, marks }
 import ./fact { Count, agrees }
 import ./notebook { Notebook }
-import ./sticks { Group, Pair, Population, Stick, doorway, pairs, three_counts_give_a_pair }
+import ./sticks {
+  Group, Pair, Population, Stick, Villager, doorway, pairs, three_counts_give_a_pair,
+}
 import ./village { Village }
 
 // A count or a hint costs a penny. A wrong web costs this, besides the count that disproves it.
@@ -24,6 +26,12 @@ pub type Game {
   claim every method { @village == old @village }
   // A game is won only by the real web.
   claim if @is_solved { is_the_web(@drawing, @village) }
+  // Once it's won, nothing can undo that or add to the bill.
+  claim every method {
+    if old @is_solved { identical(self, old self) }
+  }
+  // The notebook is about the same people as the village.
+  claim @notebook.population == @village.population
 
 spec fn is_the_web(drawing: Drawing, village: Village) -> Bool {
   every pair: Pair {
@@ -44,12 +52,20 @@ pub fn Game.pence(self) -> Int { @notebook.counts.size + @hints.size + fine * @w
 // The village's own sticks stay secret until the game is won.
 pub fn Game.revealed(self) -> List<Stick> {
   claim @is_solved or result.is_empty()
+  claim if @is_solved { result == @village.sticks }
 
   if @is_solved { @village.sticks } else { [] }
 }
 
 // The clerk won't count with a room empty, or count the same split twice.
 pub fn Game.can_ask(self, porch: Group) -> Bool {
+  // He never counts with a room empty, or counts a split that he has counted already.
+  claim if result {
+    (any villager: Villager { villager < @village.population and porch.has(villager) })
+      and (any villager: Villager { villager < @village.population and not porch.has(villager) })
+      and every count in @notebook.counts { not count.span.matches(doorway(porch, @population())) }
+  }
+
   // He refuses only a count that could tell the player nothing.
   claim every sticks: List<Stick> {
     if not result and not @is_solved and agrees(sticks, @notebook.counts) {
@@ -84,10 +100,16 @@ pub fn Game.ask(edit self, porch: Group) {
 }
 
 pub fn Game.draw(edit self, drawing: Drawing) {
+  claim identical(self, if old @is_solved { old self } else { Game { ..old self, drawing } })
+
   if not @is_solved { @drawing = drawing }
 }
 
 pub fn Game.charge_for_hint(edit self) {
+  claim @pence() == old @pence() + (if old @is_solved or old @has_hint() { 0 } else { 1 })
+  claim @is_solved or @has_hint()
+  claim identical(self, Game { ..old self, hints: @hints })
+
   if not @is_solved and not @has_hint() { @hints.push(@notebook.counts.size) }
 }
 
@@ -206,5 +228,8 @@ fn Game.telling_porch(self, pair: Pair) -> Group {
 
 // Three stars for spending no more than the innkeeper would, and two for a third more.
 pub fn stars(pence: Int, par: Int) -> Int {
+  claim 1 <= result <= 3 and (result == 3) == (pence <= par)
+  claim if pence > par { (result == 2) == (3 * (pence - par - 1) < par) }
+
   if pence <= par { 3 } else if pence <= par + par.ceil_div(3) { 2 } else { 1 }
 }

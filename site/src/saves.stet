@@ -2,6 +2,7 @@
 // are worked out again, so saved text that has been changed can't put anything false on the page.
 import json { Json }
 import ./drawing { Drawing }
+import ./fact { agrees }
 import ./game { Game }
 import ./puzzle { Puzzle }
 import ./sticks { Group, Stick, pairs }
@@ -27,6 +28,16 @@ pub fn Saves.is_new_player(self) -> Bool {
 }
 
 pub fn Saves.keep(edit self, puzzle: Puzzle, moves: Moves, stars: Int) {
+  claim @visit(puzzle).moves == moves
+  claim @visit(puzzle).best_stars == max(stars, old @visit(puzzle).best_stars)
+
+  // No village's stars are ever lost, and nor is another village's game.
+  claim every code, visit in old @visits {
+    @visits.get(code) is some(kept)
+      and kept.best_stars >= visit.best_stars
+      and (code == puzzle.code() or kept == visit)
+  }
+
   @visits[puzzle.code()] = Visit { moves, best_stars: max(stars, @visit(puzzle).best_stars) }
 }
 
@@ -41,6 +52,9 @@ pub fn moves_in(game: Game) -> Moves {
 }
 
 pub fn replay(puzzle: Puzzle, moves: Moves) -> Game {
+  // However the saved text was changed, every count is true of the village that the code deals.
+  claim agrees(puzzle.deal().sticks, result.notebook.counts)
+
   var game = Game(puzzle.deal(), hints: moves.hints, wrong_webs: moves.wrong_webs)
   var drawing = Drawing {}
   for bits in moves.porches { game.ask(Group { bits }) }

@@ -1,13 +1,20 @@
 // Finds a sum of notes that counts a span's sticks and cancels all others.
 // This only proposes sums. The notebook checks each one, so a slip here can't make it wrong.
 import ./algebra { Basis, as_fractions }
-import ./fact { Fact }
+import ./fact { Fact, agrees }
 import ./leads { Lead, leads, open_in, vector }
-import ./notebook { Line, Notebook, Sum }
-import ./sticks { Group, Pair, Span, doorway, pairs }
+import ./notebook { Line, Notebook, Sum, cites_only }
+import ./sticks { Group, Pair, Span, Stick, doorway, pairs }
 
 // The number of sticks in a span, if it already follows from the notebook.
 pub fn foresee(notebook: Notebook, span: Span) -> Fact? {
+  claim if result is some(fact) { fact.span == span and cites_only(fact, notebook.counts) }
+
+  // It's what the clerk would say, in any village that could have given the notebook's counts.
+  claim every sticks: List<Stick> {
+    if result is some(fact) and agrees(sticks, notebook.counts) { span.count(sticks) == fact.low }
+  }
+
   sum = try shortest_sum(notebook, leads(notebook), notebook.open_pairs(), span)
   fact = notebook.work_out(span, sum)
   if fact.exactly() is none { return none }

@@ -37,6 +37,8 @@ pub fn Group.without(self, other: Group) -> Group {
 pub fn Group.with_all(self, other: Group) -> Group { Group { bits: @bits | other.bits } }
 
 pub fn Group.toggled(self, villager: Villager) -> Group {
+  claim every other: Villager { result.has(other) == (@has(other) != (other == villager)) }
+
   Group { bits: @bits ^ (u16(1) << villager) }
 }
 
@@ -45,6 +47,8 @@ pub fn Group.size(self) -> Int { @bits.count_ones() }
 pub fn Group.is_empty(self) -> Bool { @bits == 0 }
 
 pub fn Group.members(self) -> List<Villager> {
+  claim every villager: Villager { result.has(villager) == @has(villager) }
+
   var members = List<Villager>()
   for villager in 0..max_villagers {
     if @has(villager) { members.push(villager) }
