@@ -72,3 +72,29 @@ test "an old save of the largest village opens with the same counts, bill and de
   expect initials.chunks(2).map(pair => pair.join("")).join(" ")
     == "AB BE BG CF ED EF EG FB FC FE GF IA"
 }
+
+test "two tabs that are both handing in the same wrong web pay for it once" {
+  tabs = [open_tab("/"), open_tab("/")]
+  draw(tabs[0], "AB")
+  wait(1s)
+  for tab in tabs { tab.click("Hand it in") }
+  for tab in tabs { tab.click("Risk it") }
+  wait(1s)
+  for tab in tabs { expect tab.texts(css(".purse b")) == ["3 pence"] }
+  tabs[1].reload()
+  expect tabs[1].texts(css(".purse b")) == ["3 pence"]
+}
+
+test "a Why? closes when another tab starts over, and doesn't come back with another note" {
+  (one, two) = (open_tab("/"), open_tab("/"))
+  steps.ask(one, "A")
+  one.click(css(".totals button"))
+  expect one.count(css(".why-dialog")) == 1
+  two.click("Little Tally: choose a village")
+  two.click("Start this village over")
+  two.click("Start over")
+  steps.ask(two, "C")
+  wait(1s)
+  expect one.count(css(".why-dialog")) == 0
+  expect one.texts(css(".totals .claim")) == ["1 stick between Cora and Ada Bram Dunstan"]
+}

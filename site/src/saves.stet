@@ -46,7 +46,8 @@ pub fn moves_in(game: Game) -> Moves {
     porches: game.notebook.counts.map(count => count.span.one.bits),
     drawn: game.drawing.sticks,
     hints: game.hints,
-    wrong_webs: u16(game.wrong_webs),
+    // Saved text that has been changed can start this at its limit.
+    wrong_webs: u16(min(game.wrong_webs, Int(u16.max_value()))),
     is_solved: game.is_solved,
   }
 }

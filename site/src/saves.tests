@@ -1,5 +1,5 @@
 import ./helpers { group, village_of }
-import ./puzzle { first_puzzle }
+import ./puzzle { Seed, first_puzzle }
 
 test "a game is the same after it's saved and replayed" {
   var game = Game(first_puzzle.deal())
@@ -22,4 +22,103 @@ test "a worse game doesn't take stars away" {
   saves.keep(first_puzzle, Moves {}, 3)
   saves.keep(first_puzzle, Moves {}, 0)
   expect saves.visit(first_puzzle).best_stars == 3
+}
+
+test "a save that claims the most wrong webs that it can hold can still be saved again" {
+  drawn = village_of(4, "AB").sticks
+  game = replay(first_puzzle, Moves { drawn, wrong_webs: 65535, is_solved: true })
+  expect moves_in(game).wrong_webs == 65535
+}
+
+type Sticks = Int where 0 <= it <= 3
+type Step = ask(u8) | draw(pair: u8, sticks: Sticks) | draw_the_web | hint | hand_in | reload
+type Steps = List<Step> where it.size <= 24
+
+// The rules as the README gives them. A web has the number of sticks for each of the ten pairs.
+data Model {
+  real: List<Int>,
+  drawn: List<Int> = List.filled(10, 0),
+  porches: List<Int> = [],
+  pence: Int = 0,
+  has_hint: Bool = false,
+  is_won: Bool = false,
+}
+
+fn across(web: [Int], porch: Int) -> Int {
+  var total = 0
+  for at, pair in pairs(5) {
+    if (porch >> pair.first) & 1 != (porch >> pair.second) & 1 { total += web[at] }
+  }
+
+  total
+}
+
+fn web_of(sticks: [Stick]) -> List<Int> {
+  pairs(5).map(pair => sticks.count(stick => pair.has(stick.debtor) and pair.has(stick.creditor)))
+}
+
+fn Model.fits(self, porch: Int) -> Bool { across(@drawn, porch) == across(@real, porch) }
+
+fn Model.ask(edit self, porch: Int) {
+  if porch == 0 or porch == 31 or @porches.has(porch) or @porches.has(31 - porch) { return }
+  @porches.push(porch)
+  @pence += 1
+  @has_hint = false
+}
+
+// `latest` is the game's own last porch, since the rules let the clerk choose his answer.
+fn Model.hand_in(edit self, latest: Int) {
+  if @drawn.sum() == 0 or not @porches.all(porch => @fits(porch)) { return }
+  @is_won = @drawn == @real
+  if @is_won { return }
+  expect not @fits(latest)
+  @porches.push(latest)
+  @pence += 3
+  @has_hint = false
+}
+
+fn Model.take_step(edit self, step: Step, latest: Int) {
+  if @is_won { return }
+  match step {
+    :ask(bits) => @ask(bits % 32)
+    :draw(pair, sticks) => @drawn[pair % 10] = sticks
+    :draw_the_web => @drawn = copy @real
+    :hint => if not replace(edit @has_hint, true) { @pence += 1 }
+    :hand_in => @hand_in(latest)
+    :reload => {}
+  }
+}
+
+fn take_step(edit game: Game, puzzle: Puzzle, step: Step) {
+  match step {
+    :ask(bits) => game.ask(Group { bits })
+    :draw(pair, sticks) => {
+      var drawing = copy game.drawing
+      drawing.set(pairs(5)[pair % 10], sticks)
+      game.draw(drawing)
+    }
+    :draw_the_web => game.draw(Drawing { sticks: puzzle.deal().sticks })
+    :hint => game.charge_for_hint()
+    :hand_in => game.hand_in()
+    :reload => {
+      var saves = Saves {}
+      saves.keep(puzzle, moves_in(game), 0)
+      notes = copy game.notebook.notes
+      game = replay(puzzle, json.decode<Saves>(json.encode(saves)).visit(puzzle).moves)
+      expect game.notebook.notes == notes
+    }
+  }
+}
+
+test "a game agrees with a plain model, with reloads at any point" (seed: Seed, steps: Steps) {
+  puzzle = Puzzle { population: 5, seed }
+  var game = Game(puzzle.deal()), model = Model { real: web_of(puzzle.deal().sticks) }
+  for step in steps {
+    take_step(edit game, puzzle, step)
+    counts = game.notebook.counts.map(count => (Int(count.span.one.bits), count.sticks))
+    model.take_step(step, counts.last()?.0 else 0)
+    expect counts == model.porches.map(porch => (porch, across(model.real, porch)))
+    expect web_of(game.drawing.sticks) == model.drawn
+    expect (game.pence(), game.is_solved) == (model.pence, model.is_won)
+  }
 }
