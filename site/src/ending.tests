@@ -48,6 +48,7 @@ test "a wrong guess costs three pence, and is answered with a count that it does
   expect tab.is_visible("Your web doesn’t fit count 1.") and tab.is_disabled("Hand it in")
   draw(tab, "AD")
   tab.click("Hand it in")
+  expect tab.has_text(css("dialog"), "charge you 3 pence.")
   tab.click("Risk it")
   expect tab.texts(css(".counter p"))
     == ["Not quite. He counts 3 sticks across this doorway, and your web has 1."]
@@ -67,4 +68,27 @@ test "a web of only proved sticks is still a guess while some pair is unsettled"
   ask(tab, "C")
   tab.click("Draw what’s proved")
   expect tab.texts(css(".hand-in p")) == ["Every stick is proved."]
+}
+
+test "hints and wrong webs count against the stars, and there are none before a win" {
+  tab = open_tab("/")
+  tab.click("Hint")
+  tab.click("Ask the clerk")
+  tab.click("Hint")
+  draw(tab, "AB AC AD")
+  tab.click("Hand it in")
+  tab.click("Risk it")
+  tab.click("Little Tally: choose a village")
+  expect tab.count(css(".earned")) == 0
+  tab.click("Close")
+  for _ in 0..3 { tab.click("Undo") }
+  draw(tab, "AB AB AD BD CD")
+  tab.click("Hand it in")
+  tab.click("Risk it")
+  expect tab.texts(css(".bill"))
+    == ["You spent 6 pence, on 2 counts, 2 hints and 1 wrong web. The innkeeper can do it for 5."]
+  expect tab.attribute(css("dialog .stars"), "aria-label") == "2 of 3 stars"
+  tab.click("Look at the web")
+  tab.click("Little Tally: choose a village")
+  expect tab.count(css(".earned")) == 2
 }

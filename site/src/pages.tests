@@ -35,6 +35,7 @@ test "the grid shows each pair's limits, and chooses a pair to draw" {
   tab.click("Pairs")
   ask(tab, "A B AB")
   expect tab.texts(css(".square")) == ["2", "0–1", "0–1", "0–1", "0–1", "?"]
+  expect tab.texts(css(".square.debt")) == ["2"] and tab.texts(css(".square.settled")) == ["2"]
   tab.click("Cora and Dunstan: not known")
   tab.click("Draw a stick")
   expect tab.count(css(".bundle[data-pair=CD] .guessed")) == 1
@@ -56,4 +57,20 @@ test "a pair's square is below one of their names, and level with the other" {
   dunstan = tab.bounding_box(css(".heading", text: "Dunstan"))
   expect square.x == bram.x
   expect square.y < dunstan.y + dunstan.height / 2 < square.y + square.height
+}
+
+test "a foreseen count cites only the counts that it follows from" {
+  tab = open_tab("/?village=6-6")
+  ask(tab, "F A B C AB AC BC")
+  tab.click("Ada on the porch")
+  expect tab.texts(css(".counter p"))
+    == ["Save your penny: by counts 2, 3, 4, 5, 6 and 7, he’ll say 6."]
+}
+
+// This village's sticks are CD, CD, CD and AD.
+test "a total says how many of its sticks are pinned down, and not how many pairs" {
+  tab = open_tab("/?village=4-0")
+  ask(tab, "D CD")
+  expect tab.texts(css(".debts .claim")) == ["3 to 4 sticks between Cora and Dunstan"]
+  expect tab.has_text(css(".totals"), "By count 1. 3 already pinned down.")
 }

@@ -33,3 +33,10 @@ test "a villager who's dragged stays in the room where they're dropped" {
   tab.drag("Bram on the porch", css(".sign.tavern"))
   expect tab.attribute("Bram on the porch", "aria-pressed") == "false"
 }
+
+// This village's sticks are FI, FI, DF, DF, GH, AJ, BF, BF, BF, GJ, BD, AH and CE.
+test "a large count has a stick on the threshold for each one" {
+  tab = open_tab("/?village=10-3")
+  for key in ["c", "f", "h", "j", "q"] { tab.press(key) }
+  expect tab.texts(css(".speech")) == ["12"] and tab.count(css(".threshold .stick")) == 12
+}

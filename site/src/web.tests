@@ -1,5 +1,7 @@
 import test_tabs { BrowserTab, css, open_tab }
-import ./steps { ask, draw, strokes }
+import ./helpers { played }
+import ./puzzle { Puzzle }
+import ./steps { ask, draw, resume, strokes }
 
 with test_tabs
 
@@ -78,4 +80,42 @@ test "a face shows how many of its sticks are drawn, once their total is known" 
   draw(tab, "AB CD BC")
   expect tab.texts(css(".remainder")) == ["1/3", "2/1"]
   expect tab.texts(css(".remainder.over")) == ["2/1"]
+  expect tab.attribute(css(".remainder.over"), "data-tip")
+    == "Cora holds 1 stick, by count 3. You’ve drawn 2."
+}
+
+test "drawing what's proved never rubs out a guess" {
+  tab = open_tab("/")
+  ask(tab, "A AB")
+  draw(tab, "AB AB CD")
+  tab.click(css(".bundle[data-pair=AB]"))
+  tab.press("p")
+  expect strokes(tab, "AB", "proved") == 1 and strokes(tab, "AB", "guessed") == 1
+  expect strokes(tab, "CD", "guessed") == 1
+}
+
+test "the legend names each kind of stick beside its own picture" {
+  tab = open_tab("/")
+  expect tab.texts(css(".legend li:has(.guessed)")) == ["your guess"]
+  expect tab.texts(css(".legend li:has(.waiting)")) == ["proved, to draw"]
+  expect tab.texts(css(".legend li:has(.proved)")) == ["proved"]
+  expect tab.texts(css(".legend li:has(.ruled_out)")) == ["ruled out"]
+}
+
+test "every pair in the largest village shows just the sticks that the notebook has proved" {
+  set_time_limit(120s)
+  (puzzle, porches) = (Puzzle { population: 10, seed: 3 }, "A B F I J AJ BF FI GJ G CE D")
+  (tab, notebook) = (resume(puzzle, porches), played(puzzle, porches).notebook)
+  expect not notebook.is_complete() and strokes(tab, "AJ", "waiting") == 1
+  for mark in ["waiting", "proved"] {
+    for pair in pairs(10) {
+      known = notebook.about(pair)
+      expect strokes(tab, label(pair), mark) == known.low
+      expect tab.count(css(".thread[data-pair={label(pair)}]"))
+        == (if known.high == known.low { 0 } else { 1 })
+    }
+
+    expect tab.count(css("#web .stroke")) == tab.count(css("#web .{mark}"))
+    tab.press("p")
+  }
 }

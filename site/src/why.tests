@@ -76,6 +76,17 @@ test "a pair that's settled by two limits meeting shows both" {
   tab.click(css(".sum li:first-child button"))
   expect tab.texts(css(".sum b")) == ["+3", "−2", "1"]
   expect tab.texts(css(".evidence small")) == ["No. 1", "No. 2"]
+  tab.click("Back")
+  tab.click(css(".sum li:last-child button"))
+  expect tab.has_text(css(".total"), "That makes at most 1.")
+}
+
+test "a total that the clerk gave himself names his count" {
+  tab = open_tab("/")
+  ask(tab, "C A")
+  tab.click(css(".totals li:last-child button"))
+  expect tab.texts(css("dialog > p")) == ["The clerk said so himself, in count 2."]
+  expect tab.texts(css(".evidence li")) == ["No. 2 Ada 3"]
 }
 
 test "each finding's Why? opens its own reason" {
