@@ -1,7 +1,7 @@
 // What the notebook is allowed to believe. Other modules can't build a Fact, so every one comes
 // from a count or from other facts, by the functions here.
 import ./sticks { Span, Stick }
-import ./sums { Term, lower_limit, upper_limit }
+import ./sums { Term, is_exact, lower_limit, upper_limit }
 
 // One of the clerk's answers. They're numbered from 1, in the order that they were given.
 pub data Count { number: Int, span: Span, sticks: Int }
@@ -26,6 +26,9 @@ pub type Fact {
 pub spec fn is_within(number: Int, low: Int, high: Int?) -> Bool {
   low <= number and (if high is some(most) { number <= most })
 }
+
+// Limits could cross only if no village gave the counts, so in a game this means one exact number.
+pub spec fn limits_meet(low: Int, high: Int?) -> Bool { high is some(most) and most <= low }
 
 // The number of sticks, if the fact leaves only one choice.
 pub fn Fact.exactly(self) -> Int? {
@@ -56,6 +59,7 @@ pub fn Fact.between(floor: Fact, ceiling: Fact) -> Fact {
 pub fn Fact.from_sum(span: Span, divisor: Int, terms: [Term]) -> Fact {
   require divisor > 0
   claim result.span == span
+  claim if is_exact(terms, span, divisor) { limits_meet(result.low, result.high) }
   claim every count in result.evidence {
     any term in terms { term.fact.evidence.has(count) }
   }

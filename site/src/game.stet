@@ -1,5 +1,5 @@
 // One evening in one village: the counts, the drawing, the hand-in and the bill.
-import ./deduce { deduce }
+import ./deduce { deduce, is_up_to_date }
 import ./drawing { Drawing, Mark, marks }
 import ./fact { Count, agrees }
 import ./notebook { Notebook }
@@ -32,6 +32,8 @@ pub type Game {
   }
   // The notebook is about the same people as the village.
   claim @notebook.population == @village.population
+  // Counting two villagers alone and then together always settles their pair.
+  claim is_up_to_date(@notebook)
 
 spec fn is_the_web(drawing: Drawing, village: Village) -> Bool {
   every pair: Pair {
@@ -138,6 +140,9 @@ pub fn Game.marks(self, pair: Pair) -> List<Mark> {
   claim every at, mark in result {
     if mark == :ruled_out { at >= real }
   }
+
+  // Once a pair is settled, every one of its real sticks is marked as proved.
+  claim if @notebook.is_settled(pair) { @notebook.about(pair).exactly() == real }
 
   marks(@notebook.about(pair), @drawing.between(pair))
 }

@@ -1,14 +1,16 @@
 // The innkeeper's way of asking, which gives the hints and sets the score to beat. She reads only
 // the notebook, so she knows no more than the player does.
-import ./deduce { deduce }
+import ./deduce { deduce, is_up_to_date }
 import ./solving { foresee }
-import ./notebook { Notebook }
+import ./notebook { Notebook, has_count }
 import ./sticks { Group, Pair, Population, Span, Villager, doorway, pairs }
 import ./village { Village }
 
 pub type Advice = alone(Villager) | together(Pair)
 
 pub fn Advice.porch(self) -> Group {
+  claim if self is :alone(villager) { result.bits == u16(1) << villager }
+
   match self {
     :alone(villager) => Group.of([villager])
     :together(pair) => pair.span().people()
@@ -20,7 +22,34 @@ pub fn Advice.split(self, population: Population) -> Span { doorway(@porch(), po
 // She counts everyone alone, and then sends out whichever pair is likeliest to have dealings.
 // It's none when the notebook is complete.
 pub fn advise(notebook: Notebook) -> Advice? {
-  open = notebook.open_pairs()
+  // She never suggests a count that has been given, or runs out while a pair is unsettled.
+  claim if result is some(advice) {
+    not has_count(notebook.counts, advice.split(notebook.population))
+  }
+
+  claim every pair: Pair {
+    if result is none and is_up_to_date(notebook) and pair.second < notebook.population {
+      notebook.is_settled(pair)
+    }
+  }
+
+  unasked = choices(notebook, notebook.open_pairs())
+    .filter(advice => notebook.count_for(advice.split(notebook.population)) is none)
+
+  // Now and then every count can be foreseen, though the sums for the pairs are too long to write.
+  // Asking anyway makes them short.
+  unasked.first_where(advice => foresee(notebook, advice.split(notebook.population)) is none)
+    else unasked.first()
+}
+
+// The three counts of each open pair, in the order that she would ask for them.
+fn choices(notebook: Notebook, open: [Pair]) -> List<Advice> {
+  claim every pair in open {
+    result.has(:alone(pair.first))
+      and result.has(:alone(pair.second))
+      and result.has(:together(pair))
+  }
+
   alone = Group.of(open.flat_map(pair => [pair.first, pair.second]))
     .members()
     .map(villager => Advice.alone(villager))
@@ -29,14 +58,7 @@ pub fn advise(notebook: Notebook) -> Advice? {
   together = open
     .sorted_by(pair => -spare[pair.first] * spare[pair.second])
     .map(pair => Advice.together(pair))
-  unasked = (alone + together).filter(
-    advice => notebook.count_for(advice.split(notebook.population)) is none
-  )
-
-  // Now and then every count can be foreseen, though the sums for the pairs are too long to write.
-  // Asking anyway makes them short.
-  unasked.first_where(advice => foresee(notebook, advice.split(notebook.population)) is none)
-    else unasked.first()
+  alone + together
 }
 
 // In hundredths, how many sticks the villager has yet to place for each partner that's still open.

@@ -1,8 +1,8 @@
 // The notebook's pages. It holds counts and what follows from them, and never sees the village.
 // Finding sums that are worth writing down is the job of deduce.stet.
-import ./fact { Count, Fact }
-import ./sticks { Pair, Population, Span, pairs }
-import ./sums { Term }
+import ./fact { Count, Fact, limits_meet }
+import ./sticks { Pair, Population, Span, Stick, doorway, pairs }
+import ./sums { Term, share }
 
 // One line of a sum, which names an earlier note by its position.
 pub data Line { times: Int, note: Int }
@@ -25,6 +25,12 @@ pub type Notebook {
   claim every note in @notes { cites_only(note.fact, @counts) }
   // A count's number is its place in the book.
   claim every at, count in @counts { count.number == at + 1 }
+  // Every count has a note, for sums to use.
+  claim every count in @counts {
+    any note in @notes {
+      note.fact.span == count.span and note.fact.high == note.fact.low
+    }
+  }
   // Each note's reason is its own, and following reasons back always ends at the clerk's counts.
   claim every at, note in @notes { is_explained(note, at, @notes, @counts) }
   // A pair's limits come from notes about that pair.
@@ -57,6 +63,35 @@ pub spec fn cites_only(fact: Fact, counts: [Count]) -> Bool {
   every count in fact.evidence { counts.has(count) }
 }
 
+pub spec fn Notebook.is_settled(self, pair: Pair) -> Bool {
+  sources = @sources_for(pair)
+  low = if sources.floor is some(at) { @notes[at].fact.low } else { 0 }
+  sources.ceiling is some(at) and limits_meet(low, @notes[at].fact.high)
+}
+
+// Whether the pair's two villagers have been counted alone, and together.
+pub spec fn has_three_counts(counts: [Count], pair: Pair, population: Population) -> Bool {
+  span = pair.span()
+  pair.second < population
+    and has_count(counts, doorway(span.one, population))
+    and has_count(counts, doorway(span.other, population))
+    and has_count(counts, doorway(span.people(), population))
+}
+
+pub spec fn has_count(counts: [Count], split: Span) -> Bool {
+  any count in counts { count.span.matches(split) }
+}
+
+pub spec fn Notebook.gives_exactly(self, span: Span, sum: Sum) -> Bool {
+  (every line in sum.lines {
+    @notes.get(line.note) is some(note) and note.fact.high == note.fact.low
+  })
+    and every stick: Stick {
+      sum.lines.sum(line => share(@notes[line.note].fact.span, line.times, stick))
+        == share(span, sum.divisor, stick)
+    }
+}
+
 pub fn Notebook.new(population: Population) -> Notebook {
   claim result.counts.is_empty()
 
@@ -73,6 +108,8 @@ pub fn Notebook.record(edit self, span: Span, sticks: Int) {
 
 // The count that was already given for this split, whichever side was on the porch.
 pub fn Notebook.count_for(self, span: Span) -> Count? {
+  claim (result is not none) == has_count(@counts, span)
+
   @counts.first_where(count => count.span.matches(span))
 }
 
@@ -103,6 +140,10 @@ fn Notebook.fact_at(self, note: Int?, pair: Pair) -> Fact {
 }
 
 pub fn Notebook.open_pairs(self) -> List<Pair> {
+  claim every pair: Pair {
+    if pair.second < @population { result.has(pair) or @is_settled(pair) }
+  }
+
   pairs(@population).filter(pair => @about(pair).exactly() is none)
 }
 
@@ -116,6 +157,7 @@ pub fn Notebook.terms(self, sum: Sum) -> List<Term> {
 
 pub fn Notebook.work_out(self, span: Span, sum: Sum) -> Fact {
   claim result.span == span and cites_only(result, @counts)
+  claim if @gives_exactly(span, sum) { limits_meet(result.low, result.high) }
 
   Fact.from_sum(span, sum.divisor, @terms(sum))
 }
@@ -133,11 +175,13 @@ pub fn Notebook.note_total(edit self, span: Span, sum: Sum) -> Bool {
 // Writes the sum down if it narrows what's known about the pair.
 pub fn Notebook.narrow(edit self, pair: Pair, sum: Sum) -> Bool {
   claim @counts == old @counts
+  claim if not result { identical(self, old self) }
+  claim if not result and @gives_exactly(pair.span(), sum) { @is_settled(pair) }
 
   known = @about(pair)
   fact = @work_out(pair.span(), sum)
   raises_floor = fact.low > known.low
-  lowers_ceiling = fact.high is some(high) and high < (known.high else Int.max_value())
+  lowers_ceiling = fact.high is some(high) and (known.high.map(most => high < most) else true)
   if not raises_floor and not lowers_ceiling { return false }
 
   is_exact = fact.exactly() is not none
@@ -153,6 +197,9 @@ pub fn Notebook.narrow(edit self, pair: Pair, sum: Sum) -> Bool {
 // Gives a settled pair a new proof, if it needs fewer counts than the one that it has.
 pub fn Notebook.restate(edit self, pair: Pair, sum: Sum) {
   claim @counts == old @counts
+  claim every other: Pair {
+    if (old self).is_settled(other) { @is_settled(other) }
+  }
 
   fact = @work_out(pair.span(), sum)
   if fact.exactly() is none or fact.evidence.size >= @about(pair).evidence.size { return }

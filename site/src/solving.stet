@@ -3,7 +3,7 @@
 import ./algebra { Basis, as_fractions }
 import ./fact { Fact, agrees }
 import ./leads { Lead, leads, open_in, vector }
-import ./notebook { Line, Notebook, Sum, cites_only }
+import ./notebook { Line, Notebook, Sum, cites_only, has_three_counts }
 import ./sticks { Group, Pair, Span, Stick, doorway, pairs }
 
 // The number of sticks in a span, if it already follows from the notebook.
@@ -47,6 +47,10 @@ pub fn sum_of_counts(notebook: Notebook, span: Span) -> Sum? {
 
 // Two villagers alone, less the two together, is twice the sticks between them.
 pub fn sum_of_three_counts(notebook: Notebook, pair: Pair) -> Sum? {
+  claim if has_three_counts(notebook.counts, pair, notebook.population) {
+    result is some(sum) and notebook.gives_exactly(pair.span(), sum)
+  }
+
   span = pair.span()
   one = try notebook.note_of_total(doorway(span.one, notebook.population))
   other = try notebook.note_of_total(doorway(span.other, notebook.population))

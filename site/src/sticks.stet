@@ -15,6 +15,8 @@ pub data Group { bits: u16 = 0 }
 pub fn Group.has(self, villager: Villager) -> Bool { (@bits >> villager) & 1 == 1 }
 
 pub fn Group.of(villagers: [Villager]) -> Group {
+  claim every villager: Villager { result.has(villager) == villagers.has(villager) }
+
   var bits: u16 = 0
   for villager in villagers { bits |= u16(1) << villager }
   Group { bits }

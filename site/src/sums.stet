@@ -14,6 +14,8 @@ pub fn lower_limit(span: Span, divisor: Int, terms: [Term]) -> Int {
     if all_hold(terms, sticks) { result <= span.count(sticks) }
   }
 
+  claim if is_exact(terms, span, divisor) { result * divisor >= low_total(terms) }
+
   least = least_total(terms) else return 0
   if miscounts(:too_often, terms, span, divisor) { return 0 }
   prove every sticks: List<Stick> { total(terms, sticks) <= divisor * span.count(sticks) } by {
@@ -27,6 +29,10 @@ pub fn upper_limit(span: Span, divisor: Int, terms: [Term]) -> Int? {
   require divisor > 0
   claim every sticks: List<Stick> {
     if all_hold(terms, sticks) and result is some(most) { span.count(sticks) <= most }
+  }
+
+  claim if is_exact(terms, span, divisor) {
+    result is some(most) and most * divisor <= low_total(terms)
   }
 
   greatest = try greatest_total(terms)
@@ -45,13 +51,11 @@ pub fn cancels_exactly(terms: [Term], span: Span, divisor: Int) -> Bool {
 
 // Whether the sum would make this error with a stick between any two villagers.
 fn miscounts(error: Error, terms: [Term], span: Span, divisor: Int) -> Bool {
-  claim if not result {
-    every stick: Stick {
-      if error == :too_often {
-        weight(terms, stick) <= share(span, divisor, stick)
-      } else {
-        weight(terms, stick) >= share(span, divisor, stick)
-      }
+  claim (not result) == every stick: Stick {
+    if error == :too_often {
+      weight(terms, stick) <= share(span, divisor, stick)
+    } else {
+      weight(terms, stick) >= share(span, divisor, stick)
     }
   }
 
@@ -73,7 +77,7 @@ fn miscounts_stick(error: Error, terms: [Term], span: Span, divisor: Int, stick:
 }
 
 // How many times the span, taken `times` times, counts this stick.
-fn share(span: Span, times: Int, stick: Stick) -> Int {
+pub fn share(span: Span, times: Int, stick: Stick) -> Int {
   if span.covers(stick.debtor, stick.creditor) { times } else { 0 }
 }
 
@@ -82,6 +86,8 @@ fn least_total(terms: [Term]) -> Int? {
   claim every sticks: List<Stick> {
     if all_hold(terms, sticks) and result is some(least) { least <= total(terms, sticks) }
   }
+
+  claim if are_exact(terms) { result == low_total(terms) }
 
   var least = 0
   for term in terms {
@@ -95,6 +101,8 @@ fn greatest_total(terms: [Term]) -> Int? {
   claim every sticks: List<Stick> {
     if all_hold(terms, sticks) and result is some(greatest) { greatest >= total(terms, sticks) }
   }
+
+  claim if are_exact(terms) { result == low_total(terms) }
 
   var greatest = 0
   for term in terms {
@@ -110,6 +118,17 @@ pub spec fn all_hold(terms: [Term], sticks: [Stick]) -> Bool {
     is_within(term.fact.span.count(sticks), term.fact.low, term.fact.high)
   }
 }
+
+// Whether the sum's facts are all exact, and it counts the span's sticks and cancels all others.
+pub spec fn is_exact(terms: [Term], span: Span, divisor: Int) -> Bool {
+  are_exact(terms) and every stick: Stick { weight(terms, stick) == share(span, divisor, stick) }
+}
+
+spec fn are_exact(terms: [Term]) -> Bool {
+  every term in terms { term.fact.high == term.fact.low }
+}
+
+pub spec fn low_total(terms: [Term]) -> Int { terms.sum(term => term.times * term.fact.low) }
 
 // What the sum really comes to in a village with these sticks.
 pub spec fn total(terms: [Term], sticks: [Stick]) -> Int {
