@@ -142,7 +142,11 @@ pub fn Game.marks(self, pair: Pair) -> List<Mark> {
   }
 
   // Once a pair is settled, every one of its real sticks is marked as proved.
-  claim if @notebook.is_settled(pair) { @notebook.about(pair).exactly() == real }
+  claim if @notebook.is_settled(pair) {
+    @notebook.about(pair).exactly() == real
+      and result.size >= real
+      and every at, mark in result { mark.is_proved == (at < real) }
+  }
 
   marks(@notebook.about(pair), @drawing.between(pair))
 }

@@ -63,6 +63,7 @@ pub spec fn cites_only(fact: Fact, counts: [Count]) -> Bool {
   every count in fact.evidence { counts.has(count) }
 }
 
+// Whether the pair's two limits have met.
 pub spec fn Notebook.is_settled(self, pair: Pair) -> Bool {
   sources = @sources_for(pair)
   low = if sources.floor is some(at) { @notes[at].fact.low } else { 0 }
@@ -82,6 +83,7 @@ pub spec fn has_count(counts: [Count], split: Span) -> Bool {
   any count in counts { count.span.matches(split) }
 }
 
+// Whether the sum uses only exact notes, and counts the span's sticks and cancels all others.
 pub spec fn Notebook.gives_exactly(self, span: Span, sum: Sum) -> Bool {
   (every line in sum.lines {
     @notes.get(line.note) is some(note) and note.fact.high == note.fact.low

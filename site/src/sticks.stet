@@ -73,6 +73,7 @@ pub fn Span.count(self, sticks: [Stick]) -> Int {
 
 // Whether the two are the same span, whichever way round they were written.
 pub fn Span.matches(self, span: Span) -> Bool {
+  claim if span == self or span == (Span { one: @other, other: @one }) { result }
   claim every sticks: List<Stick> {
     if result { @count(sticks) == span.count(sticks) }
   }
