@@ -31,26 +31,58 @@ From the brief, and **proved** by `stet prove`:
   that the clerk really gave, and no village at all could give those counts and contradict it
   (`Fact`, `Notebook`, `Game.marks`).
 
-Also **proved**:
+Also **proved**, about the notebook:
 
-- A stick that's marked as proved is a real one, and a real one is never struck out.
-- A web that can be handed in wins if, and only if, it has the right number of sticks for every pair.
-- The list of who owes whom is empty until the game is won.
+- A stick that's marked as proved is a real one, and a real one is never struck out (`Game.marks`).
+- Counting two villagers alone and then together settles their pair, whatever was asked before. The
+  innkeeper has a hint for as long as any pair is unsettled, and it's never a count that has been
+  given (`Game`, `advise`).
+- The list of proved debts leaves none out, and each names a note whose counts force that debt. A
+  note's reason uses only earlier notes, so Why? can't go in a circle (`proved_debts`, `Notebook`).
+- A count that the notebook foresees is the one that the clerk would give (`foresee`).
+- A web is all proved if, and only if, every pair is settled and drawn that way. No other web could
+  then have given the counts (`Game.is_all_proved`).
 
-The proofs are about calls that return, and say nothing of what's drawn. These are **only tested**:
+And about the game:
 
-- That the notebook finds anything. Counting two villagers alone and then together settles their
-  pair, and following the hints settles a whole village. The notebook never guesses, but it can miss
-  something that the counts do force.
-- That the page shows the proved counts and marks, and that the sums under Why? add up and cancel
-  as their words say.
-- A count or a hint costs a penny. An empty room or a repeated split is refused, and costs nothing.
-  A wrong web costs three pence, and is answered with a count that it doesn't fit.
-- Three stars are for spending no more than the innkeeper, who plays from the notebook alone, and
-  two are for up to a third more, rounded up. Starting over keeps your best stars.
-- Each village's game is saved in the browser and shared between tabs. Only moves are saved, and
-  the counts are worked out again.
+- No move changes the village, and none changes a game that's won. The list of who owes whom is
+  empty until then (`Game`, `Game.revealed`).
+- Until the game is won, a web can be handed in if it isn't empty and fits every count. It wins if,
+  and only if, it has the right number of sticks for every pair. Any other costs three pence, and
+  is answered with one new, true count that it doesn't fit (`Game.hand_in`).
+- A count costs a penny. An empty room or a repeated split is refused and costs nothing, and until
+  the game is won he refuses no count that could tell you anything (`Game.can_ask`, `Game.ask`).
+- Three stars are for spending no more than the score to beat, and two are for up to a third more,
+  rounded up. Saving a game never takes away stars, or changes a game that's saved under another
+  code (`stars`, `Saves.keep`).
+- However saved text has been changed, every count on replay is true of the village that its code
+  deals (`replay`). The hints, fines and stars in it are taken on trust.
+- The page asks before it starts a village over, and before it hands in a web that isn't all proved
+  (app.stet). These two rest on Stet's experimental model of a page.
+
+### Where the proofs stop
+
+They're about calls that return. That the search for deductions ends, and doesn't panic, is only
+tested. They say nothing of what's drawn, or of which values the views and play.stet pass to the
+proved functions. These are **only tested**:
+
+- That the page shows the proved counts, marks and findings, and that each Why? opens the right
+  note, with all of its counts and its whole sum. The longest that's read back cites 41 counts.
+- That the sums under Why? add up and cancel as their words say, in villages of 4 to 10.
+- That the notebook finds anything more than a pair's three counts give. It never guesses, but it
+  can miss something that the counts do force, most of all after many large splits.
+- That the clerk will take each hint, so that following them finishes a village of 4 to 10, and
+  that the score to beat is the number of counts that takes.
+- That a hint costs a penny, and only once between counts.
+- That a code always deals the same village. The road's seven are written out, and a thousand of
+  each size are fingerprinted. Saves and links rely on this, so never change those tests to pass.
+- That each village's game is saved in the browser and shared between tabs, and is the same after a
+  reload. Only moves are saved, and the counts are worked out again.
 - Dragging, touch, the keys, and fitting a phone.
+
+Some things are **checked at run time**: indexes and arithmetic that the compiler couldn't prove
+safe, that a village's sticks are between its own people, and that a sum under Why? has the limits
+that it uses.
 
 The village is dealt in the browser from the code in the address, so a determined player can peek.
 
