@@ -1,4 +1,6 @@
-import test_tabs { css, open_blank_tab, open_tab, wait }
+import json
+import test_tabs { BrowserTab, css, open_blank_tab, open_tab, wait }
+import ./saves { Visit }
 import ./steps { draw, strokes }
 
 with test_tabs
@@ -97,4 +99,32 @@ test "a Why? closes when another tab starts over, and doesn't come back with ano
   wait(1s)
   expect one.count(css(".why-dialog")) == 0
   expect one.texts(css(".totals .claim")) == ["1 stick between Cora and Ada Bram Dunstan"]
+}
+
+// Saves a game as another tab would, but this tab hasn't heard of it yet.
+fn save_unheard(tab: BrowserTab, puzzle: Puzzle, moves: Moves) {
+  var saves = stored(tab)
+  saves.visits[puzzle.code()] = Visit { moves }
+  tab.store(:local, "sticks-across-the-room", json.encode(saves), is_heard: false)
+}
+
+fn stored(tab: BrowserTab) -> Saves {
+  json.try_decode<Saves>(tab.stored(:local, "sticks-across-the-room") else "")
+    else panic("the page has saved")
+}
+
+test "a tab that has fallen behind doesn't save over the counts that it missed" {
+  tab = open_tab("/")
+  steps.ask(tab, "A")
+  save_unheard(tab, first_puzzle, Moves { porches: [1, 2, 3] })
+  draw(tab, "CD")
+  tab.reload()
+  expect tab.texts(css(".purse b")) == ["3 pence"]
+}
+
+test "a move stays on the screen when the tab had missed a save in another village" {
+  tab = open_tab("/")
+  save_unheard(tab, Puzzle { population: 5, seed: 5 }, Moves { porches: [1] })
+  steps.ask(tab, "A")
+  expect tab.texts(css(".purse b")) == ["1 penny"] and tab.texts(css(".speech")) == ["3"]
 }
