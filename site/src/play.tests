@@ -128,3 +128,66 @@ test "a move stays on the screen when the tab had missed a save in another villa
   steps.ask(tab, "A")
   expect tab.texts(css(".purse b")) == ["1 penny"] and tab.texts(css(".speech")) == ["3"]
 }
+
+type Move = ask | hint | draw | rub_out | undo | draw_proved | hand_in | start_over
+
+// A game in which the move can be made, and would change what's saved.
+fn ready_for(move: Move, browser: Str) -> BrowserTab {
+  tab = open_tab("/", browser: browser)
+  for key in ["a", "q", "b", "q", "x", "c"] { tab.press(key) }
+  draw(tab, if move == :draw_proved { "AC" } else { "AB AC AD" })
+  tab
+}
+
+fn make(tab: BrowserTab, move: Move) {
+  match move {
+    :ask => tab.click("Ask the clerk")
+    :hint => tab.click("Hint")
+    :draw => tab.click("Draw a stick")
+    :rub_out => tab.click("Rub out a stick")
+    :undo => tab.click("Undo")
+    :draw_proved => tab.click("Draw what’s proved")
+    :hand_in => {
+      tab.click("Hand it in")
+      tab.click("Risk it")
+    }
+    :start_over => {
+      tab.click("Little Tally: choose a village")
+      tab.click("Start this village over")
+      tab.click("Start over")
+    }
+  }
+}
+
+fn expect_same_after_reload(tab: BrowserTab) {
+  shown = [".purse b", ".remainder", ".hand-in p", ".progress"]
+  before = shown.map(part => tab.texts(css(part)))
+  tab.reload()
+  expect shown.map(part => tab.texts(css(part))) == before
+}
+
+test "no move erases a game that the tab hasn't seen" {
+  set_time_limit(120s)
+  web = first_puzzle.deal().sticks
+  newer = each(Moves { porches: [1, 3, 8] }, Moves { drawn: web, is_solved: true })
+  move = each(Move.all)
+  tab = ready_for(move, "behind")
+  save_unheard(tab, first_puzzle, newer)
+  make(tab, move)
+  expect stored(tab).visit(first_puzzle).moves == newer
+  expect_same_after_reload(tab)
+}
+
+test "every move does the same, whether or not the tab missed a save in another village" {
+  set_time_limit(120s)
+  (move, elsewhere) = (each(Move.all), Puzzle { population: 5, seed: 5 })
+  (tab, alone) = (ready_for(move, "behind"), ready_for(move, "alone"))
+  before = stored(tab).visit(first_puzzle)
+  save_unheard(tab, elsewhere, Moves { porches: [1] })
+  make(tab, move)
+  make(alone, move)
+  expect tab.screen() == alone.screen()
+  expect stored(tab).visit(first_puzzle) == stored(alone).visit(first_puzzle)
+  expect stored(tab).visit(first_puzzle) != before
+  expect stored(tab).visit(elsewhere).moves.porches == [1]
+}
