@@ -2,6 +2,7 @@
 import router
 import storage
 import extra/undo
+import widgets/toasts
 import ./drawing { Drawing }
 import ./game { Game, stars }
 import ./solving { foresee }
@@ -83,15 +84,22 @@ fn load(moves: Moves) {
   @history.clear()
 }
 
-fn save() {
-  (played, moves) = (@puzzle, moves_in(@game))
-  earned = if @game.is_solved { stars(@game.pence(), @par) } else { 0 }
-  @slot.change(it => it.keep(played, moves, earned))
+// Saves the game that a move leads to, and then shows it. Saving can bring news of another tab's
+// game here. Then `catch_up` shows that one, the move is dropped, and this returns false.
+fn advance(take next: Game) -> ignorable Bool {
+  (played, seen, moves) = (@puzzle, @saved.visit(@puzzle).moves, moves_in(next))
+  earned = if next.is_solved { stars(next.pence(), @par) } else { 0 }
+  if not @slot.change(it => it.keep(played, seen, moves, earned)) {
+    toasts.show("This game has changed in another tab, so your move wasn’t made.")
+    return false
+  }
+
+  @game = next
+  true
 }
 
 pub fn start_over() {
-  load(Moves {})
-  save()
+  if advance(Game(@puzzle.deal())) { load(Moves {}) }
 }
 
 pub fn move(villager: Villager) { @porch = @porch.toggled(villager) }
@@ -101,23 +109,24 @@ pub fn arrange(group: Group) { @porch = group }
 pub fn ask() {
   if not @game.can_ask(@porch) { return }
   were_open = @open_pairs.size
-  @game.ask(@porch)
-  @newly_settled = were_open - @open_pairs.size
-  save()
+  var next = copy @game
+  next.ask(@porch)
+  if advance(next) { @newly_settled = were_open - @open_pairs.size }
 }
 
 pub fn take_hint() {
   if @game.is_solved { return }
   suggestion = @advice else return
-  @game.charge_for_hint()
-  @porch = suggestion.porch()
-  save()
+  var next = copy @game
+  next.charge_for_hint()
+  if advance(next) { @porch = suggestion.porch() }
 }
 
 pub fn hand_in() {
   if not @game.can_hand_in() { return }
-  @game.hand_in()
-  save()
+  var next = copy @game
+  next.hand_in()
+  if not advance(next) { return }
   @selected = none
   if not @game.is_solved and @game.notebook.counts.last() is some(count) {
     @porch = count.span.one
@@ -156,13 +165,16 @@ pub fn draw_all_proved() {
 fn redraw(drawing: Drawing) {
   if @game.is_solved or drawing == @game.drawing { return }
   @history.record(@game.drawing)
-  @game.draw(drawing)
-  save()
+  save_drawing(drawing)
 }
 
 pub fn undo_drawing() {
   var drawing = copy @game.drawing
-  if not @history.undo(edit drawing) { return }
-  @game.draw(drawing)
-  save()
+  if @history.undo(edit drawing) { save_drawing(drawing) }
+}
+
+fn save_drawing(drawing: Drawing) {
+  var next = copy @game
+  next.draw(drawing)
+  advance(next)
 }

@@ -175,6 +175,7 @@ test "no move erases a game that the tab hasn't seen" {
   save_unheard(tab, first_puzzle, newer)
   make(tab, move)
   expect stored(tab).visit(first_puzzle).moves == newer
+  expect tab.is_visible("This game has changed in another tab, so your move wasn’t made.")
   expect_same_after_reload(tab)
 }
 
@@ -190,4 +191,13 @@ test "every move does the same, whether or not the tab missed a save in another 
   expect stored(tab).visit(first_puzzle) == stored(alone).visit(first_puzzle)
   expect stored(tab).visit(first_puzzle) != before
   expect stored(tab).visit(elsewhere).moves.porches == [1]
+}
+
+test "a game goes on, and is saved again, if its saved text is spoiled meanwhile" {
+  tab = open_tab("/")
+  steps.ask(tab, "A B")
+  tab.store(:local, "sticks-across-the-room", "spoiled", is_heard: each(true, false))
+  steps.ask(tab, "C")
+  tab.reload()
+  expect tab.texts(css(".purse b")) == ["3 pence"]
 }

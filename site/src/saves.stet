@@ -27,9 +27,17 @@ pub fn Saves.is_new_player(self) -> Bool {
   @visits.all((_, visit) => visit.moves.porches.is_empty())
 }
 
-pub fn Saves.keep(edit self, puzzle: Puzzle, moves: Moves, stars: Int) {
-  claim @visit(puzzle).moves == moves
-  claim @visit(puzzle).best_stars == max(stars, old @visit(puzzle).best_stars)
+// Saves `moves` in place of `seen`, which is the game that they were played on from. It returns
+// false if another tab has saved a different one since.
+pub fn Saves.keep(edit self, puzzle: Puzzle, seen: Moves, moves: Moves, stars: Int) -> Bool {
+  // A game that the player hasn't seen is never saved over.
+  claim result == (old @visit(puzzle).moves == seen)
+  claim if result {
+    @visit(puzzle).moves == moves
+      and @visit(puzzle).best_stars == max(stars, old @visit(puzzle).best_stars)
+  } else {
+    identical(self, old self)
+  }
 
   // No village's stars are ever lost, and nor is another village's game.
   claim every code, visit in old @visits {
@@ -38,7 +46,9 @@ pub fn Saves.keep(edit self, puzzle: Puzzle, moves: Moves, stars: Int) {
       and (code == puzzle.code() or kept == visit)
   }
 
+  if @visit(puzzle).moves != seen { return false }
   @visits[puzzle.code()] = Visit { moves, best_stars: max(stars, @visit(puzzle).best_stars) }
+  true
 }
 
 pub fn moves_in(game: Game) -> Moves {

@@ -19,8 +19,8 @@ test "any moves at all can be replayed, and only the real web counts as solved" 
 
 test "a worse game doesn't take stars away" {
   var saves = Saves {}
-  saves.keep(first_puzzle, Moves {}, 3)
-  saves.keep(first_puzzle, Moves {}, 0)
+  expect saves.keep(first_puzzle, Moves {}, Moves {}, 3)
+  expect saves.keep(first_puzzle, Moves {}, Moves {}, 0)
   expect saves.visit(first_puzzle).best_stars == 3
 }
 
@@ -102,7 +102,7 @@ fn take_step(edit game: Game, puzzle: Puzzle, step: Step) {
     :hand_in => game.hand_in()
     :reload => {
       var saves = Saves {}
-      saves.keep(puzzle, moves_in(game), 0)
+      expect saves.keep(puzzle, Moves {}, moves_in(game), 0)
       notes = copy game.notebook.notes
       game = replay(puzzle, json.decode<Saves>(json.encode(saves)).visit(puzzle).moves)
       expect game.notebook.notes == notes

@@ -9,7 +9,8 @@ import ./saves { Moves, Saves }
 // Opens a saved game that has these counts, which is quicker than clicking through a long one.
 pub fn resume(puzzle: Puzzle, porches: Str) -> BrowserTab {
   var saves = Saves {}
-  saves.keep(puzzle, Moves { porches: porches.words().list().map(porch => group(porch).bits) }, 0)
+  moves = Moves { porches: porches.words().list().map(porch => group(porch).bits) }
+  expect saves.keep(puzzle, Moves {}, moves, 0)
   tab = open_blank_tab()
   tab.store(:local, "sticks-across-the-room", json.encode(saves))
   tab.visit("/?village={puzzle.code()}")
