@@ -92,3 +92,16 @@ test "hints and wrong webs count against the stars, and there are none before a 
   tab.click("Little Tally: choose a village")
   expect tab.count(css(".earned")) == 2
 }
+
+test "the bill for a game with a wrong web adds up at the prices in the help" {
+  tab = open_tab("/")
+  ask(tab, "A")
+  draw(tab, "AB AC AD")
+  tab.click("Hand it in")
+  tab.click("Risk it")
+  for _ in 0..3 { tab.click("Undo") }
+  draw(tab, "AB AB AD BD CD")
+  tab.click("Hand it in")
+  tab.click("Risk it")
+  expect tab.has_text(css(".bill"), "You spent 4 pence, on 1 count and 1 wrong web.")
+}
