@@ -1,5 +1,6 @@
 import ./helpers { group, village_of }
 import ./puzzle { Seed, first_puzzle }
+import ./wording { bill }
 
 test "a game is the same after it's saved and replayed" {
   var game = Game(first_puzzle.deal())
@@ -120,5 +121,28 @@ test "a game agrees with a plain model, with reloads at any point" (seed: Seed, 
     expect counts == model.porches.map(porch => (porch, across(model.real, porch)))
     expect web_of(game.drawing.sticks) == model.drawn
     expect (game.pence(), game.is_solved) == (model.pence, model.is_won)
+  }
+}
+
+// Adds up a bill's items as a player would, at the prices in the help.
+fn priced(bill: Str) -> Int {
+  words = bill.words().list()
+  var total = 0
+  for at, word in words {
+    number = word.to_int() else continue
+    item = words[at + 1]
+    if item.starts_with("count") or item.starts_with("hint") { total += number }
+    if item == "wrong" { total += 3 * number }
+  }
+
+  total
+}
+
+test "the items on any game's bill add up to what was spent" (seed: Seed, steps: Steps) {
+  puzzle = Puzzle { population: 5, seed }
+  var game = Game(puzzle.deal())
+  for step in steps {
+    take_step(edit game, puzzle, step)
+    expect bill(game).starts_with("You spent {priced(bill(game))} pen")
   }
 }
