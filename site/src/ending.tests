@@ -86,7 +86,7 @@ test "hints and wrong webs count against the stars, and there are none before a 
   tab.click("Hand it in")
   tab.click("Risk it")
   expect tab.texts(css(".bill"))
-    == ["You spent 6 pence, on 2 counts, 2 hints and 1 wrong web. The innkeeper can do it for 5."]
+    == ["You spent 6 pence, on 1 count, 2 hints and 1 wrong web. The innkeeper can do it for 5."]
   expect tab.attribute(css("dialog .stars"), "aria-label") == "2 of 3 stars"
   tab.click("Look at the web")
   tab.click("Little Tally: choose a village")

@@ -69,7 +69,7 @@ test "an old save of the largest village opens with the same counts, bill and de
   tab.click("Counts")
   expect tab.texts(css(".ledger .fits")) == ["4 ✓", "7 ✓", "6 ✓", "2 ✓"]
   tab.click("See the reckoning")
-  expect tab.has_text(css(".bill"), "You spent 7 pence, on 4 counts, 1 hint and 1 wrong web.")
+  expect tab.has_text(css(".bill"), "You spent 7 pence, on 3 counts, 1 hint and 1 wrong web.")
   initials = tab.texts(css(".gossip .name")).map(name => name[..1])
   expect initials.chunks(2).map(pair => pair.join("")).join(" ")
     == "AB BE BG CF ED EF EG FB FC FE GF IA"

@@ -65,7 +65,10 @@ pub fn conclusion(working: Working) -> Text {
 pub fn pence_phrase(pence: Int) -> Text { pence.with_noun("penny", "pence") }
 
 pub fn bill(game: Game) -> Text {
-  var items: List<Text> = [game.notebook.counts.size.with_noun("count", "counts")]
+  // The count that answers a wrong web is part of that web's price. Saved text that has been
+  // changed can have more wrong webs than counts.
+  asked = max(0, game.notebook.counts.size - game.wrong_webs)
+  var items: List<Text> = [asked.with_noun("count", "counts")]
   if not game.hints.is_empty() { items.push(game.hints.size.with_noun("hint", "hints")) }
   if game.wrong_webs > 0 {
     items.push(game.wrong_webs.with_noun("wrong web", "wrong webs"))
