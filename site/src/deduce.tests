@@ -1,7 +1,7 @@
 import random
 import ./solving { foresee }
 import ./helpers { between, crowded_porches, crowded_puzzle, group, pair, village_of }
-import ./leads { narrowest_leads }
+import ./leads { narrowest_leads, open_in }
 import ./puzzle { Puzzle, Seed }
 import ./sticks { Group, Span, Stick, doorway }
 import ./village { Village }
@@ -138,4 +138,11 @@ test "three counts settle their pair in a village of any size, after large split
 
   expect notebook.about(open).exactly()
     == village.sticks.count(stick => open.has(stick.debtor) and open.has(stick.creditor))
+}
+
+test "four who share nothing are cleared by their count, among many other small totals" {
+  village = Puzzle { population: 9, seed: 135 }.deal()
+  notebook =
+    notebook_after(village, "A B C D E F G H I DGI CEI CGI ADG BGI GHI BEH AEH CFG ABH BCDE")
+  expect open_in(between("BCDE", "BCDE"), notebook.open_pairs()) == []
 }
