@@ -146,3 +146,28 @@ test "four who share nothing are cleared by their count, among many other small 
     notebook_after(village, "A B C D E F G H I DGI CEI CGI ADG BGI GHI BEH AEH CFG ABH BCDE")
   expect open_in(between("BCDE", "BCDE"), notebook.open_pairs()) == []
 }
+
+fn among(group: Group) -> Span { Span { one: group, other: group } }
+
+// Threes who do share a stick fill the notebook with small totals, and settle few pairs.
+test "once everyone is counted alone, counting a group that shares nothing clears it" (seed: Seed) {
+  set_time_limit(120s)
+  village = Puzzle { population: 10 - seed % 4, seed }.deal()
+  everyone = Group.everyone(village.population)
+  groups = List.filled_by(everyone.bits, bits => Group { bits: u16(bits) })
+  var notebook = Notebook(village.population), rng = random.new(seed)
+  for villager in everyone.members() { take_count(edit notebook, village, Group.of([villager])) }
+  threes = groups.filter(group => group.size() == 3 and among(group).count(village.sticks) > 0)
+  for porch in rng.sample(threes, min(threes.size, 2 * village.population - rng.below(4))) {
+    take_count(edit notebook, village, porch)
+  }
+
+  open = notebook.open_pairs()
+  strangers = groups
+      .filter(group => group.size() >= 2 and among(group).count(village.sticks) == 0)
+      .max_by(group => open_in(among(group), open).size)
+    else return
+  porch = if rng.below(2) == 0 { strangers } else { everyone.without(strangers) }
+  take_count(edit notebook, village, porch)
+  expect open_in(among(strangers), notebook.open_pairs()) == []
+}
