@@ -1,5 +1,5 @@
 // Fills in the notebook after each count, trying the simplest kinds of reasoning first.
-import ./grouping { note_smaller_groups }
+import ./grouping { note_empty_group, note_smaller_groups }
 import ./narrowing { narrow_by_differences, narrow_by_each_lead }
 import ./notebook { Notebook, has_three_counts }
 import ./solving { sum_of_counts, sum_of_three_counts }
@@ -20,7 +20,8 @@ pub fn deduce(edit notebook: Notebook) {
     if narrow_by_each_lead(edit notebook) { continue }
     if note_smaller_groups(edit notebook) { continue }
     if narrow_by_differences(edit notebook) { continue }
-    if not settle_by_three_counts(edit notebook) { break }
+    if settle_by_three_counts(edit notebook) { continue }
+    if not note_empty_group(edit notebook) { break }
   }
 
   shorten_new_proofs(edit notebook)

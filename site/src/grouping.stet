@@ -34,6 +34,24 @@ pub fn note_smaller_groups(edit notebook: Notebook) -> Bool {
   has_learned
 }
 
+// The narrowest groups can crowd out the one that the player has just paid to count. So if either
+// room's people can be shown to share nothing, this writes that down, and returns true.
+pub fn note_empty_group(edit notebook: Notebook) -> Bool {
+  claim notebook.counts == old notebook.counts
+  claim result or identical(notebook, old notebook)
+
+  split = notebook.counts.last()?.span else return false
+  (known, open) = (leads(notebook), notebook.open_pairs())
+  for room in [split.one, split.other] {
+    among = Span { one: room, other: room }
+    if open_in(among, open).is_empty() or notebook.note_of_total(among) is not none { continue }
+    sum = shortest_sum(notebook, known, open, among) else continue
+    if notebook.work_out(among, sum).exactly() == 0 { return notebook.note_total(among, sum) }
+  }
+
+  false
+}
+
 fn propose(notebook: Notebook) -> List<Proposal> {
   (known, open) = (leads(notebook), notebook.open_pairs())
   var proposals = List<Proposal>()
