@@ -9,6 +9,7 @@ import ./help { HelpButton, HelpDialog }
 import ./pages { Pages }
 import ./play
 import ./rooms { Rooms }
+import ./saves
 import ./villages { VillageButton, VillageDialog }
 import ./why { WhyDialog }
 import ./wording { pence_phrase }
@@ -20,6 +21,10 @@ claim before play.hand_in() {
 }
 
 claim before play.start_over() { dialog.confirm returned true }
+
+// There's no way round those two, apart from opening a saved game.
+claim never uses Game.hand_in except [play.hand_in, saves.replay]
+claim never uses Game.new except [play.start_over, saves.replay]
 
 view Page() {
   <div class="light page" on.keydown={help.press(event)}>

@@ -176,6 +176,11 @@ pub fn Game.is_all_proved(self) -> Bool {
 
 // The counts that the drawing doesn't yet account for.
 pub fn Game.misfits(self) -> List<Count> {
+  claim every count: Count {
+    result.has(count)
+      == (@notebook.counts.has(count) and count.span.count(@drawing.sticks) != count.sticks)
+  }
+
   @notebook.counts.filter(count => not @drawing.fits(count))
 }
 
