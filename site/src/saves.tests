@@ -1,3 +1,4 @@
+import random
 import ./helpers { group, village_of }
 import ./puzzle { Seed, first_puzzle }
 import ./wording { bill }
@@ -145,4 +146,29 @@ test "the items on any game's bill add up to what was spent" (seed: Seed, steps:
     take_step(edit game, puzzle, step)
     expect bill(game).starts_with("You spent {priced(bill(game))} pen")
   }
+}
+
+test "a game of any size is the same after it's saved and read back" (
+  puzzle: Puzzle,
+  steps: Steps,
+) {
+  var game = Game(puzzle.deal()), rng = random.new(puzzle.seed), saves = Saves {}
+  all = pairs(puzzle.population)
+  for step in steps {
+    match step {
+      :ask(_) => game.ask(Group { bits: u16(rng.below(1024)) })
+      :draw(_, sticks) => {
+        var drawing = copy game.drawing
+        drawing.set(all[rng.below(all.size)], sticks)
+        game.draw(drawing)
+      }
+      else => take_step(edit game, puzzle, step)
+    }
+  }
+
+  expect saves.keep(puzzle, Moves {}, moves_in(game), 0)
+  again = replay(puzzle, json.decode<Saves>(json.encode(saves)).visit(puzzle).moves)
+  expect again.notebook.counts == game.notebook.counts
+  expect all.all(pair => again.drawing.between(pair) == game.drawing.between(pair))
+  expect (again.hints, again.pence(), again.is_solved) == (game.hints, game.pence(), game.is_solved)
 }

@@ -1,5 +1,5 @@
 import test_tabs { css, open_blank_tab, open_tab }
-import ./steps { ask, draw }
+import ./steps { ask, draw, resume }
 
 with test_tabs
 
@@ -76,4 +76,15 @@ test "today's village goes by the player's own date" {
     tab.click(css(".stop b", text: "Today’s village"))
     expect tab.address().ends_with("?village={code}")
   }
+}
+
+// The innkeeper needs 8 counts here, and 5 in the first village.
+test "the stars that are kept go by the village's own score to beat" {
+  tab = resume(Puzzle { population: 5, seed: 5 }, "A B C D E AB AC AD")
+  draw(tab, "CD CD AD BE BC")
+  tab.click("Hand it in")
+  tab.click("Risk it")
+  tab.click("Look at the web")
+  tab.click("Notchley: choose a village")
+  expect tab.count(css(".stop[aria-current=true] .earned")) == 3
 }

@@ -119,3 +119,10 @@ test "every pair in the largest village shows just the sticks that the notebook 
     tab.press("p")
   }
 }
+
+test "the buttons draw up to five sticks between a pair" {
+  tab = open_tab("/")
+  draw(tab, "AB")
+  for _ in 0..4 { tab.click("Draw a stick") }
+  expect strokes(tab, "AB", "guessed") == 5 and tab.is_disabled("Draw a stick")
+}
