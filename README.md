@@ -9,6 +9,20 @@ have a half in each room. From those counts, work out who has dealings with whom
 
 It's written in Stet. Stet's pages are experimental, and this one has been tried only in Chromium.
 
+## Open questions for the owner
+
+1. **Should the notebook write sums that nobody could follow?** It leaves out any that must be
+   divided by more than 60. So with only random splits, about 7 in 100 games of ten villagers pass
+   through a spell when the counts fix the whole web, but pairs are still shown as open.
+2. **Should a village that's started over earn stars?** It does, so a player who remembers its web
+   gets three for no pence. Only the first try could count instead.
+3. **Should begun villages be listed?** A random one, or an earlier day's, stays saved, but only its
+   address leads back to it.
+4. **Should each village be saved by itself?** They share one saved text. If any of it can't be
+   read, every game and star starts afresh with no notice, though the text is copied aside. And if
+   two tabs write it within milliseconds, one move can be lost. A record for each village would
+   limit both, but today's saves would have to be moved over.
+
 ## How to play
 
 1. Click or drag villagers between the rooms, and **ask the clerk**.
@@ -49,16 +63,19 @@ And about the game:
   empty until then (`Game`, `Game.revealed`).
 - Until the game is won, a web can be handed in if it isn't empty and fits every count. It wins if,
   and only if, it has the right number of sticks for every pair. Any other costs three pence, and
-  is answered with one new, true count that it doesn't fit (`Game.hand_in`).
+  is answered with one new, true count that it doesn't fit (`Game.hand_in`). The counts that a web is
+  said not to fit are just those that it doesn't (`Game.misfits`).
 - A count costs a penny. An empty room or a repeated split is refused and costs nothing, and until
   the game is won he refuses no count that could tell you anything (`Game.can_ask`, `Game.ask`).
 - Three stars are for spending no more than the score to beat, and two are for up to a third more,
   rounded up. Saving a game never takes away stars, or changes a game that's saved under another
-  code (`stars`, `Saves.keep`).
+  code. It's refused if, and only if, the saved game is no longer the one that the move was made in
+  (`stars`, `Saves.keep`).
 - However saved text has been changed, every count on replay is true of the village that its code
   deals (`replay`). The hints, fines and stars in it are taken on trust.
 - The page asks before it starts a village over, and before it hands in a web that isn't all proved
-  (app.stet). These two rest on Stet's experimental model of a page.
+  (app.stet). Nothing else starts a game or hands one in, apart from `replay`, which opens saved
+  games and asks nothing. These rest on Stet's experimental model of a page.
 
 ### Where the proofs stop
 
@@ -71,13 +88,17 @@ proved functions. These are **only tested**:
 - That the sums under Why? add up and cancel as their words say, in villages of 4 to 10.
 - That the notebook finds anything more than a pair's three counts give. It never guesses, but it
   can miss something that the counts do force, most of all after many large splits.
+- That once everyone has been counted alone, counting a group that shares nothing clears its pairs.
 - That the clerk will take each hint, so that following them finishes a village of 4 to 10, and
   that the score to beat is the number of counts that takes.
 - That a hint costs a penny, and only once between counts.
+- That the items on the bill add up. The answer to a wrong web isn't listed among its counts.
 - That a code always deals the same village. The road's seven are written out, and a thousand of
   each size are fingerprinted. Saves and links rely on this, so never change those tests to pass.
 - That each village's game is saved in the browser and shared between tabs, and is the same after a
   reload. Only moves are saved, and the counts are worked out again.
+- That a tab which has missed another's moves in its village drops its own next move, says so, and
+  shows the newer game.
 - Dragging, touch, the keys, and fitting a phone.
 
 Some things are **checked at run time**: indexes and arithmetic that the compiler couldn't prove
