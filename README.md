@@ -63,8 +63,8 @@ And about the game:
   empty until then (`Game`, `Game.revealed`).
 - Until the game is won, a web can be handed in if it isn't empty and fits every count. It wins if,
   and only if, it has the right number of sticks for every pair. Any other costs three pence, and
-  is answered with one new, true count that it doesn't fit (`Game.hand_in`). The counts that a web is
-  said not to fit are just those that it doesn't (`Game.misfits`).
+  is answered with one new, true count that it doesn't fit (`Game.hand_in`). The counts that a web
+  is said not to fit are just those that it doesn't (`Game.misfits`).
 - A count costs a penny. An empty room or a repeated split is refused and costs nothing, and until
   the game is won he refuses no count that could tell you anything (`Game.can_ask`, `Game.ask`).
 - Three stars are for spending no more than the score to beat, and two are for up to a third more,

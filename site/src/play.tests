@@ -201,3 +201,15 @@ test "a game goes on, and is saved again, if its saved text is spoiled meanwhile
   tab.reload()
   expect tab.texts(css(".purse b")) == ["3 pence"]
 }
+
+test "a game goes on while it can't be saved, and is all saved once it can be" {
+  tab = open_tab("/")
+  tab.set_storage_full(true)
+  steps.ask(tab, "A B")
+  expect tab.texts(css(".purse b")) == ["2 pence"]
+  expect tab.is_visible("Your changes couldn't be saved on this device.")
+  tab.set_storage_full(false)
+  steps.ask(tab, "C")
+  tab.reload()
+  expect tab.texts(css(".purse b")) == ["3 pence"]
+}
