@@ -42,3 +42,13 @@ pub fn played(puzzle: Puzzle, porches: Str) -> Game {
   for porch in porches.words() { game.ask(group(porch)) }
   game
 }
+
+// As the first release wrote it. Notchley is won with three stars, and 6-123 and Little Tally each
+// have counts of Ada, Bram, and the two together.
+pub const old_save = `{"visits":{"5-5":{"moves":{"porches":[],"drawn":[{"debtor":0,"creditor":3},`
+  + `{"debtor":1,"creditor":2},{"debtor":1,"creditor":4},{"debtor":2,"creditor":3},`
+  + `{"debtor":2,"creditor":3}],"hints":[],"wrong_webs":0,"is_solved":true},"best_stars":3},`
+  + `"6-123":{"moves":{"porches":[1,2,3],"drawn":[],"hints":[],"wrong_webs":0,"is_solved":false},`
+  + `"best_stars":0},`
+  + `"4-8":{"moves":{"porches":[1,2,3],"drawn":[],"hints":[],"wrong_webs":0,"is_solved":false},`
+  + `"best_stars":0}},"latest":"6-123"}`

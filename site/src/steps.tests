@@ -37,3 +37,34 @@ pub fn draw(tab: BrowserTab, debts: Str) {
 pub fn strokes(tab: BrowserTab, pair: Str, mark: Str) -> Int {
   tab.count(css("#web .bundle[data-pair={pair}] .{mark}"))
 }
+
+// What the purse shows once the tab has opened the village that has this code.
+pub fn spent_in(tab: BrowserTab, code: Str) -> Text {
+  tab.visit("/?village={code}")
+  tab.texts(css(".purse b")).join("")
+}
+
+// Draws a web, and hands it in as a guess.
+pub fn risk(tab: BrowserTab, debts: Str) {
+  draw(tab, debts)
+  tab.click("Hand it in")
+  tab.click("Risk it")
+}
+
+fn snapshot(tab: BrowserTab) -> Map<Text, Text?> {
+  Map.of(tab.stored_keys(:local), key => (key, tab.stored(:local, key)))
+}
+
+// A browser has no lock on its storage. So both moves see it as it was before either, and then the
+// first one's writes land on top of the second's.
+pub fn at_the_same_instant(tab: BrowserTab, first: fn(), second: fn()) {
+  before = snapshot(tab)
+  first()
+  written = snapshot(tab).filter((key, text) => (before.get(key) else none) != text)
+  for key, _ in written {
+    tab.store(:local, key, before.get(key) else none, is_heard: false)
+  }
+
+  second()
+  for key, text in written { tab.store(:local, key, text) }
+}

@@ -1,0 +1,83 @@
+// What the page does with saved text that's old, damaged, or written by two tabs at once.
+import test_tabs { BrowserTab, css, open_blank_tab, open_tab }
+import ./helpers { old_save }
+import ./steps { ask, at_the_same_instant, risk, spent_in }
+
+with test_tabs
+
+type Release = first | current
+
+// A blank tab in a browser that has the games of `old_save`, as that release saves them.
+fn with_three_games(release: Release) -> BrowserTab {
+  blank = open_blank_tab()
+  if release == :first {
+    blank.store(:local, "sticks-across-the-room", old_save)
+    return blank
+  }
+
+  tab = open_tab("/?village=5-5")
+  risk(tab, "AD BC BE CD CD")
+  for code in ["6-123", "4-8"] {
+    tab.visit("/?village={code}")
+    ask(tab, "A B AB")
+  }
+
+  tab.close()
+  blank
+}
+
+// Replaces the first `part` of a village's game, wherever that's saved. Returns the damaged text.
+fn damage(tab: BrowserTab, code: Str, part: Str, by: Str) -> Text {
+  for key in tab.stored_keys(:local) {
+    text = tab.stored(:local, key) else continue
+    start = if key.ends_with(code) { 0 } else { text.find_bytes("\"{code}\":") else continue }
+    damaged = text[..start] + text[start..].replace_first(part, by)
+    tab.store(:local, key, damaged)
+    return damaged
+  }
+
+  panic("{code} has been saved")
+}
+
+fn is_stored(tab: BrowserTab, text: Str) -> Bool {
+  tab.stored_keys(:local).any(key => tab.stored(:local, key) == text)
+}
+
+fn warnings(tab: BrowserTab) -> List<Text> { tab.texts(css("[data-kind=warning]")) }
+
+fn counts(tab: BrowserTab) -> List<Text> {
+  tab.click("Counts")
+  tab.texts(css(".ledger td:nth-child(3)")).reversed()
+}
+
+fn stars_in_notchley(tab: BrowserTab) -> Int {
+  tab.visit("/?village=5-5")
+  tab.click("Notchley: choose a village")
+  tab.count(css(".stop[aria-current=true] .earned"))
+}
+
+const lost_6_123 = "The saved game in Village 6-123 couldn’t be read, so it starts afresh."
+
+test "only the damaged village starts afresh, and the page says so once" {
+  set_time_limit(120s)
+  tab = with_three_games(each(Release.all))
+  damaged = damage(tab, "6-123", `"porches":[`, `"porches":["x",`)
+  expect spent_in(tab, "4-8") == "3 pence"
+  expect warnings(tab) == [lost_6_123] and counts(tab) == ["3", "3", "2"]
+  tab.reload()
+  expect warnings(tab).is_empty()
+  expect stars_in_notchley(tab) == 3
+  expect spent_in(tab, "6-123") == "0 pence" and warnings(tab).is_empty()
+  ask(tab, "A")
+  expect spent_in(tab, "6-123") == "1 penny" and is_stored(tab, damaged)
+}
+
+test "two tabs in different villages each keep a count that they make at the same instant" {
+  (one, two) = (open_tab("/?village=4-8"), open_tab("/?village=6-123"))
+  for tab in [one, two] { tab.press("a") }
+  at_the_same_instant(two, () => one.press("q"), () => two.press("q"))
+  for tab in [one, two] {
+    tab.reload()
+    expect counts(tab) == ["3"]
+  }
+}
