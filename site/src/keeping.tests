@@ -72,6 +72,24 @@ test "only the damaged village starts afresh, and the page says so once" {
   expect spent_in(tab, "6-123") == "1 penny" and is_stored(tab, damaged)
 }
 
+// All of 6-123's moves, which both releases write in the same way.
+const moves_text =
+  `{"moves":{"porches":[1,2,3],"drawn":[],"hints":[],"wrong_webs":0,"is_solved":false}`
+
+test "whatever is typed over one village's game, the others keep their games and stars" (
+  release: Release,
+  at: u8,
+  length: u8,
+  typed: Text,
+) {
+  set_time_limit(180s)
+  tab = with_three_games(release)
+  start = Int(at) % moves_text.size
+  end = min(start + length, moves_text.size)
+  _ = damage(tab, "6-123", moves_text, moves_text[..start] + typed + moves_text[end..])
+  expect spent_in(tab, "4-8") == "3 pence" and stars_in_notchley(tab) == 3
+}
+
 test "two tabs in different villages each keep a count that they make at the same instant" {
   (one, two) = (open_tab("/?village=4-8"), open_tab("/?village=6-123"))
   for tab in [one, two] { tab.press("a") }

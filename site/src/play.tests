@@ -1,7 +1,7 @@
 import json
 import test_tabs { BrowserTab, css, open_blank_tab, open_tab, wait }
 import ./saves { Visit }
-import ./steps { draw, strokes }
+import ./steps { at_the_same_instant, draw, spent_in, strokes }
 
 with test_tabs
 
@@ -191,6 +191,22 @@ test "every move does the same, whether or not the tab missed a save in another 
   expect stored(tab).visit(first_puzzle) == stored(alone).visit(first_puzzle)
   expect stored(tab).visit(first_puzzle) != before
   expect stored(tab).visit(elsewhere).moves.porches == [1]
+}
+
+test "no move undoes, or is undone by, one that's made at the same instant in another village" {
+  set_time_limit(120s)
+  move = each(Move.all)
+  (tab, other) = (ready_for(move, "both"), open_tab("/?village=6-123", browser: "both"))
+  if each(true, false) {
+    at_the_same_instant(other, () => make(tab, move), () => other.click("Hint"))
+  } else {
+    at_the_same_instant(tab, () => other.click("Hint"), () => make(tab, move))
+  }
+
+  alone = ready_for(move, "alone")
+  make(alone, move)
+  for reloaded in [tab, alone] { reloaded.reload() }
+  expect tab.screen() == alone.screen() and spent_in(other, "6-123") == "1 penny"
 }
 
 test "a game goes on, and is saved again, if its saved text is spoiled meanwhile" {
