@@ -16,6 +16,12 @@ pub data Moves {
 }
 
 pub data Visit { moves: Moves = Moves {}, best_stars: Int = 0 }
+pub Visit is Json { is_saved = true }
+
+// It's none if the text is damaged. A field whose name has been changed counts as damage.
+pub fn Visit.read(text: Str) -> Visit? {
+  json.decode_saved<Visit>(text) catch _ { return none }
+}
 
 // Both fields go by a puzzle's code.
 pub data Saves { visits: Map<Text, Visit> = Map(), latest: Text = "" }
