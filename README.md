@@ -18,10 +18,6 @@ It's written in Stet. Stet's pages are experimental, and this one has been tried
    gets three for no pence. Only the first try could count instead.
 3. **Should begun villages be listed?** A random one, or an earlier day's, stays saved, but only its
    address leads back to it.
-4. **Should each village be saved by itself?** They share one saved text. If any of it can't be
-   read, every game and star starts afresh with no notice, though the text is copied aside. And if
-   two tabs write it within milliseconds, one move can be lost. A record for each village would
-   limit both, but today's saves would have to be moved over.
 
 ## How to play
 
@@ -34,6 +30,20 @@ It's written in Stet. Stet's pages are experimental, and this one has been tried
 The innkeeper teaches you in the first of seven villages. There's also a village of the day, and
 random ones of 4 to 10 people. The address names the village, so you can send it to a friend.
 Press `?` for the keys.
+
+## Saved games
+
+Each village's game and stars are saved in the browser, in a text of their own.
+
+- A village whose text can't be read starts afresh, stars and all. The page says so once, by name,
+  and copies the text to a key under `sticks-across-the-room.unread/`. A tab that had already read
+  the game plays on, and its next move there saves it again.
+- The first release kept every village in one text. Its games are moved to their own when the page
+  opens, except where a village has one already, and then it's removed. Each game in it that can
+  still be read is kept. If there's no telling which were lost, the page says that some saved games
+  couldn't be read.
+- A move in one village never undoes a move in another. **Two tabs that move in the same village at
+  the same instant may still lose one of the moves,** since a browser has no lock on its storage.
 
 ## The rules that it keeps
 

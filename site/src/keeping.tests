@@ -43,7 +43,9 @@ fn is_stored(tab: BrowserTab, text: Str) -> Bool {
   tab.stored_keys(:local).any(key => tab.stored(:local, key) == text)
 }
 
-fn warnings(tab: BrowserTab) -> List<Text> { tab.texts(css("[data-kind=warning]")) }
+fn warnings(tab: BrowserTab) -> List<Text> {
+  tab.texts(css("[data-kind=warning]")).map(toast => toast.replace(" ×", ""))
+}
 
 fn counts(tab: BrowserTab) -> List<Text> {
   tab.click("Counts")
@@ -72,6 +74,31 @@ test "only the damaged village starts afresh, and the page says so once" {
   expect spent_in(tab, "6-123") == "1 penny" and is_stored(tab, damaged)
 }
 
+test "damage that hides a village's name is told without one" {
+  tab = with_three_games(:first)
+  damaged = damage(tab, "6-123", "6-123", "6x123")
+  expect spent_in(tab, "4-8") == "3 pence"
+  expect warnings(tab) == ["Some saved games couldn’t be read."]
+  tab.reload()
+  expect warnings(tab).is_empty() and is_stored(tab, damaged)
+}
+
+test "an old save opens whole where it left off, and never comes back over newer play" {
+  set_time_limit(120s)
+  tab = with_three_games(:first)
+  tab.visit("/")
+  expect tab.address().ends_with("?village=6-123")
+  expect counts(tab) == ["3", "1", "4"] and warnings(tab).is_empty()
+  expect stars_in_notchley(tab) == 3 and spent_in(tab, "4-8") == "3 pence"
+  ask(tab, "C")
+  tab.reload()
+
+  // A tab that still runs the first release can write its text again.
+  tab.store(:local, "sticks-across-the-room", old_save)
+  tab.visit("/")
+  expect counts(tab) == ["3", "3", "2", "1"] and tab.texts(css(".purse b")) == ["4 pence"]
+}
+
 // All of 6-123's moves, which both releases write in the same way.
 const moves_text =
   `{"moves":{"porches":[1,2,3],"drawn":[],"hints":[],"wrong_webs":0,"is_solved":false}`
@@ -83,7 +110,8 @@ test "whatever is typed over one village's game, the others keep their games and
   typed: Text,
 ) {
   set_time_limit(180s)
-  tab = with_three_games(release)
+  tab = with_three_games(:first)
+  if release == :current { open_tab("/").close() }  // This is far quicker than playing the games.
   start = Int(at) % moves_text.size
   end = min(start + length, moves_text.size)
   _ = damage(tab, "6-123", moves_text, moves_text[..start] + typed + moves_text[end..])

@@ -1,8 +1,12 @@
 // Reads the one text in which the first release saved every village. It may no longer be JSON, so
 // each game is found by its code and read by itself.
-import json
+import json { Json }
 import ./puzzle { Puzzle }
-import ./saves { Saves, Visit }
+import ./saves { Visit }
+
+// Both fields go by a puzzle's code.
+data OldSaves { visits: Map<Text, Visit> = Map(), latest: Text = "" }
+OldSaves is Json
 
 pub data Salvage {
   // A village whose game can't be read has none.
@@ -38,7 +42,7 @@ pub fn salvage(text: Str) -> Salvage {
 }
 
 fn is_readable(text: Str) -> Bool {
-  _ = json.decode_saved<Saves>(text) catch _ { return false }
+  _ = json.decode_saved<OldSaves>(text) catch _ { return false }
   true
 }
 

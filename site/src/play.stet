@@ -8,11 +8,14 @@ import ./game { Game, stars }
 import ./solving { foresee }
 import ./innkeeper
 import ./puzzle { Puzzle, first_puzzle }
-import ./saves { Moves, Saves, moves_in, replay }
+import ./saves { Moves, moves_in, replay }
+import ./shelf { Shelf, village_prefix }
 import ./sticks { Group, Pair, Villager, doorway, pairs }
+import ./wording { loss_notice }
 
-live slot = storage.slot("sticks-across-the-room", Saves {}, on.outside_change: catch_up())
-pub live saved = @slot.value
+var shelf = Shelf.open()
+live other_tabs = storage.watch(village_prefix, on.outside_change: catch_up())
+pub live saved = @shelf.saves
 
 pub var puzzle = wanted_puzzle()
 pub var game = replay(@puzzle, @saved.visit(@puzzle).moves)
@@ -53,14 +56,13 @@ pub live can_undo = @history.can_undo() and not @game.is_solved
 
 // The address names the village. If it doesn't, the player goes back to where they last were.
 fn wanted_puzzle() -> Puzzle {
-  Puzzle.from_code(router.query("village") else "")
-    else Puzzle.from_code(@saved.latest)
-    else first_puzzle
+  Puzzle.from_code(router.query("village") else "") else @shelf.latest else first_puzzle
 }
 
 task follow_address {
   restart on router.query("village")
 
+  catch_up()
   wanted = wanted_puzzle()
   if wanted != @puzzle {
     @puzzle = wanted
@@ -68,12 +70,30 @@ task follow_address {
   }
 
   code = wanted.code()
-  @slot.change(it => it.latest = copy code)
+  @shelf.set_latest(wanted)
   if router.query("village") != code { router.replace("?village={code}") }
+}
+
+task tell_of_losses {
+  restart on @shelf.untold
+
+  if loss_notice(@shelf.take_losses()) is some(notice) {
+    toasts.show(notice, kind: :warning, duration: 0s)
+  }
+}
+
+task warn_while_unsaved {
+  run while not @shelf.is_saved()
+
+  warning = "Your changes couldn't be saved on this device."
+  while await toasts.show_with_button(warning, "Try again", kind: :error, duration: 0s) {
+    catch_up()
+  }
 }
 
 // Another tab may have played on in the same village.
 fn catch_up() {
+  @shelf.read_again()
   moves = @saved.visit(@puzzle).moves
   if moves != moves_in(@game) { load(moves) }
 }
@@ -87,9 +107,9 @@ fn load(moves: Moves) {
 // Saves the game that a move leads to, and then shows it. Saving can bring news of another tab's
 // game here. Then `catch_up` shows that one, the move is dropped, and this returns false.
 fn advance(take next: Game) -> ignorable Bool {
-  (played, seen, moves) = (@puzzle, @saved.visit(@puzzle).moves, moves_in(next))
   earned = if next.is_solved { stars(next.pence(), @par) } else { 0 }
-  if not @slot.change(it => it.keep(played, seen, moves, earned)) {
+  if not @shelf.keep(@puzzle, moves_in(next), earned) {
+    catch_up()
     toasts.show("This game has changed in another tab, so your move wasn’t made.")
     return false
   }

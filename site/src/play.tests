@@ -1,6 +1,7 @@
 import json
 import test_tabs { BrowserTab, css, open_blank_tab, open_tab, wait }
 import ./saves { Visit }
+import ./shelf { key_of }
 import ./steps { at_the_same_instant, draw, spent_in, strokes }
 
 with test_tabs
@@ -103,14 +104,11 @@ test "a Why? closes when another tab starts over, and doesn't come back with ano
 
 // Saves a game as another tab would, but this tab hasn't heard of it yet.
 fn save_unheard(tab: BrowserTab, puzzle: Puzzle, moves: Moves) {
-  var saves = stored(tab)
-  saves.visits[puzzle.code()] = Visit { moves }
-  tab.store(:local, "sticks-across-the-room", json.encode(saves), is_heard: false)
+  tab.store(:local, key_of(puzzle), json.encode(Visit { moves }), is_heard: false)
 }
 
-fn stored(tab: BrowserTab) -> Saves {
-  json.try_decode<Saves>(tab.stored(:local, "sticks-across-the-room") else "")
-    else panic("the page has saved")
+fn stored(tab: BrowserTab, puzzle: Puzzle) -> Visit {
+  Visit.read(tab.stored(:local, key_of(puzzle)) else "") else panic("the page has saved")
 }
 
 test "a tab that has fallen behind doesn't save over the counts that it missed" {
@@ -174,7 +172,7 @@ test "no move erases a game that the tab hasn't seen" {
   tab = ready_for(move, "behind")
   save_unheard(tab, first_puzzle, newer)
   make(tab, move)
-  expect stored(tab).visit(first_puzzle).moves == newer
+  expect stored(tab, first_puzzle).moves == newer
   expect tab.is_visible("This game has changed in another tab, so your move wasn’t made.")
   expect_same_after_reload(tab)
 }
@@ -183,14 +181,14 @@ test "every move does the same, whether or not the tab missed a save in another 
   set_time_limit(120s)
   (move, elsewhere) = (each(Move.all), Puzzle { population: 5, seed: 5 })
   (tab, alone) = (ready_for(move, "behind"), ready_for(move, "alone"))
-  before = stored(tab).visit(first_puzzle)
+  before = stored(tab, first_puzzle)
   save_unheard(tab, elsewhere, Moves { porches: [1] })
   make(tab, move)
   make(alone, move)
   expect tab.screen() == alone.screen()
-  expect stored(tab).visit(first_puzzle) == stored(alone).visit(first_puzzle)
-  expect stored(tab).visit(first_puzzle) != before
-  expect stored(tab).visit(elsewhere).moves.porches == [1]
+  expect stored(tab, first_puzzle) == stored(alone, first_puzzle)
+  expect stored(tab, first_puzzle) != before
+  expect stored(tab, elsewhere).moves.porches == [1]
 }
 
 test "no move undoes, or is undone by, one that's made at the same instant in another village" {
@@ -212,7 +210,7 @@ test "no move undoes, or is undone by, one that's made at the same instant in an
 test "a game goes on, and is saved again, if its saved text is spoiled meanwhile" {
   tab = open_tab("/")
   steps.ask(tab, "A B")
-  tab.store(:local, "sticks-across-the-room", "spoiled", is_heard: each(true, false))
+  tab.store(:local, key_of(first_puzzle), "spoiled", is_heard: each(true, false))
   steps.ask(tab, "C")
   tab.reload()
   expect tab.texts(css(".purse b")) == ["3 pence"]
@@ -226,6 +224,8 @@ test "a game goes on while it can't be saved, and is all saved once it can be" {
   expect tab.is_visible("Your changes couldn't be saved on this device.")
   tab.set_storage_full(false)
   steps.ask(tab, "C")
+  wait(1s)
+  expect not tab.is_visible("Your changes couldn't be saved on this device.")
   tab.reload()
   expect tab.texts(css(".purse b")) == ["3 pence"]
 }

@@ -23,11 +23,9 @@ pub fn Visit.read(text: Str) -> Visit? {
   json.decode_saved<Visit>(text) catch _ { return none }
 }
 
-// Both fields go by a puzzle's code.
-pub data Saves { visits: Map<Text, Visit> = Map(), latest: Text = "" }
-pub Saves is Json
+pub data Saves { visits: Map<Puzzle, Visit> = Map() }
 
-pub fn Saves.visit(self, puzzle: Puzzle) -> Visit { @visits.get(puzzle.code()) else Visit {} }
+pub fn Saves.visit(self, puzzle: Puzzle) -> Visit { @visits.get(puzzle) else Visit {} }
 
 pub fn Saves.is_new_player(self) -> Bool {
   @visits.all((_, visit) => visit.moves.porches.is_empty())
@@ -46,14 +44,13 @@ pub fn Saves.keep(edit self, puzzle: Puzzle, seen: Moves, moves: Moves, stars: I
   }
 
   // No village's stars are ever lost, and nor is another village's game.
-  claim every code, visit in old @visits {
-    @visits.get(code) is some(kept)
-      and kept.best_stars >= visit.best_stars
-      and (code == puzzle.code() or kept == visit)
+  claim every other: Puzzle {
+    @visit(other).best_stars >= old @visit(other).best_stars
+      and (other == puzzle or @visit(other) == old @visit(other))
   }
 
   if @visit(puzzle).moves != seen { return false }
-  @visits[puzzle.code()] = Visit { moves, best_stars: max(stars, @visit(puzzle).best_stars) }
+  @visits[puzzle] = Visit { moves, best_stars: max(stars, @visit(puzzle).best_stars) }
   true
 }
 

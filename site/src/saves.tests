@@ -91,6 +91,13 @@ fn Model.take_step(edit self, step: Step, latest: Int) {
   }
 }
 
+fn reloaded(puzzle: Puzzle, game: Game) -> Game {
+  var saves = Saves {}
+  expect saves.keep(puzzle, Moves {}, moves_in(game), 0)
+  visit = Visit.read(json.encode(saves.visit(puzzle))) else panic("a save can be read back")
+  replay(puzzle, visit.moves)
+}
+
 fn take_step(edit game: Game, puzzle: Puzzle, step: Step) {
   match step {
     :ask(bits) => game.ask(Group { bits })
@@ -103,10 +110,8 @@ fn take_step(edit game: Game, puzzle: Puzzle, step: Step) {
     :hint => game.charge_for_hint()
     :hand_in => game.hand_in()
     :reload => {
-      var saves = Saves {}
-      expect saves.keep(puzzle, Moves {}, moves_in(game), 0)
       notes = copy game.notebook.notes
-      game = replay(puzzle, json.decode<Saves>(json.encode(saves)).visit(puzzle).moves)
+      game = reloaded(puzzle, game)
       expect game.notebook.notes == notes
     }
   }
@@ -152,7 +157,7 @@ test "a game of any size is the same after it's saved and read back" (
   puzzle: Puzzle,
   steps: Steps,
 ) {
-  var game = Game(puzzle.deal()), rng = random.new(puzzle.seed), saves = Saves {}
+  var game = Game(puzzle.deal()), rng = random.new(puzzle.seed)
   all = pairs(puzzle.population)
   for step in steps {
     match step {
@@ -166,8 +171,7 @@ test "a game of any size is the same after it's saved and read back" (
     }
   }
 
-  expect saves.keep(puzzle, Moves {}, moves_in(game), 0)
-  again = replay(puzzle, json.decode<Saves>(json.encode(saves)).visit(puzzle).moves)
+  again = reloaded(puzzle, game)
   expect again.notebook.counts == game.notebook.counts
   expect all.all(pair => again.drawing.between(pair) == game.drawing.between(pair))
   expect (again.hints, again.pence(), again.is_solved) == (game.hints, game.pence(), game.is_solved)

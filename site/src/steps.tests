@@ -4,15 +4,14 @@ import test_tabs { BrowserTab, css, open_blank_tab }
 import ./cast { name_of }
 import ./helpers { group, villager }
 import ./puzzle { Puzzle }
-import ./saves { Moves, Saves }
+import ./saves { Moves, Visit }
+import ./shelf { key_of }
 
 // Opens a saved game that has these counts, which is quicker than clicking through a long one.
 pub fn resume(puzzle: Puzzle, porches: Str) -> BrowserTab {
-  var saves = Saves {}
   moves = Moves { porches: porches.words().list().map(porch => group(porch).bits) }
-  expect saves.keep(puzzle, Moves {}, moves, 0)
   tab = open_blank_tab()
-  tab.store(:local, "sticks-across-the-room", json.encode(saves))
+  tab.store(:local, key_of(puzzle), json.encode(Visit { moves }))
   tab.visit("/?village={puzzle.code()}")
   tab
 }

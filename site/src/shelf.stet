@@ -1,0 +1,142 @@
+// Keeps the saves in the browser. Each village has a text of its own, so damage to one, or a race
+// to write it, can't reach another. A `storage.slot` has a single key, and `storage.records` lets a
+// tab that has fallen behind save over a newer game, so this uses Storage itself.
+import json
+import ./old_saves { salvage }
+import ./puzzle { Puzzle }
+import ./saves { Moves, Saves, Visit }
+
+pub const village_prefix = "sticks-across-the-room/"
+const latest_key = "sticks-across-the-room.latest"
+const aside_prefix = "sticks-across-the-room.unread/"
+const old_key = "sticks-across-the-room"
+
+// Saved games that couldn't be read.
+pub data Losses { villages: List<Puzzle> = [], has_nameless: Bool = false }
+
+pub type Shelf {
+  pub readonly saves: Saves = Saves {},
+  pub readonly latest: Puzzle? = none,
+  pub readonly untold: Losses = Losses {},
+  // What each village's key held when this tab last read or wrote it.
+  texts: Map<Puzzle, Text> = Map(),
+  // What's still to be written, which outlasts a call only if storage is full.
+  unsaved: Set<Puzzle> = Set(),
+  is_latest_saved: Bool = true,
+}
+
+pub fn key_of(puzzle: Puzzle) -> Text { village_prefix + puzzle.code() }
+
+pub fn Shelf.open() -> Shelf {
+  var shelf = Shelf { latest: Puzzle.from_code(Storage.get(:local, latest_key) else "") }
+  shelf.read_again()
+  if Storage.get(:local, old_key) is some(text) { shelf.bring_in(text) }
+  shelf
+}
+
+pub fn Shelf.is_saved(self) -> Bool { @unsaved.is_empty() and @is_latest_saved }
+
+// The losses that have been found since the last call.
+pub fn Shelf.take_losses(edit self) -> Losses { replace(edit @untold, Losses {}) }
+
+pub fn Shelf.set_latest(edit self, puzzle: Puzzle) {
+  @latest = puzzle
+  @is_latest_saved = Storage.set(:local, latest_key, puzzle.code())
+}
+
+// Saves a village's moves. It returns false if another tab has saved a different game there since
+// this one last looked.
+pub fn Shelf.keep(edit self, puzzle: Puzzle, moves: Moves, stars: Int) -> Bool {
+  seen = @saves.visit(puzzle).moves
+  @read_again()
+  if not @saves.keep(puzzle, seen, moves, stars) { return false }
+  @write(puzzle)
+  true
+}
+
+// Takes in what other tabs have saved, and then writes what this one couldn't write before.
+pub fn Shelf.read_again(edit self) {
+  stored =
+    Storage.keys(:local).filter_map(key => Puzzle.from_code(try key.strip_prefix(village_prefix)))
+  for puzzle in Set.of(stored + @texts.keys()) { @read(puzzle) }
+  for puzzle in @unsaved.keys() { @write(puzzle) }
+  if not @is_latest_saved and @latest is some(latest) { @set_latest(latest) }
+}
+
+fn Shelf.read(edit self, puzzle: Puzzle) {
+  // A village's game comes from its own text, and whatever that holds, no other's changes.
+  claim before Storage.get(_, key) { key == key_of(puzzle) }
+  claim every other: Puzzle {
+    other == puzzle or @saves.visit(other) == old @saves.visit(other)
+  }
+
+  stored = Storage.get(:local, key_of(puzzle))
+  if stored == @texts.get(puzzle) { return }
+  text = stored else {
+    @texts.swap_remove(puzzle)
+    @saves.visits.swap_remove(puzzle)
+    return
+  }
+
+  @texts[puzzle] = text
+  if Visit.read(text) is some(visit) {
+    @saves.visits[puzzle] = visit
+    @unsaved.swap_remove(puzzle)
+  } else if not @saves.visits.has(puzzle) {
+    // A tab that read the game before it was damaged has lost nothing, and plays on.
+    @saves.visits[puzzle] = Visit {}
+    @unsaved.add(puzzle)
+    @untold.villages.push(puzzle)
+  }
+}
+
+fn Shelf.write(edit self, puzzle: Puzzle) {
+  // It writes over no other village's text, and changes no game.
+  claim before Storage.set(_, key, _) {
+    every other: Puzzle { other == puzzle or key != key_of(other) }
+  }
+
+  claim identical(@saves, old @saves)
+
+  @unsaved.add(puzzle)
+  if @texts.get(puzzle) is some(stored) and Visit.read(stored) is none {
+    if not set_aside(puzzle.code(), stored) { return }
+  }
+
+  text = json.encode(@saves.visit(puzzle))
+  if not Storage.set(:local, key_of(puzzle), text) { return }
+  @texts[puzzle] = text
+  @unsaved.swap_remove(puzzle)
+}
+
+// Moves the first release's games to their own keys. A village that has one already has been played
+// since, and is left alone. The old text stays until all that's in it is safe.
+fn Shelf.bring_in(edit self, text: Str) {
+  claim every puzzle, visit in old @saves.visits { @saves.visits.get(puzzle) == visit }
+
+  found = salvage(text)
+  for puzzle, old_visit in found.visits {
+    if @saves.visits.has(puzzle) { continue }
+    if old_visit is none { @untold.villages.push(puzzle) }
+    @saves.visits[puzzle] = old_visit else Visit {}
+    @write(puzzle)
+  }
+
+  if @latest is none and found.latest is some(latest) { @set_latest(latest) }
+  @untold.has_nameless = found.has_nameless_loss
+  is_damaged = found.has_nameless_loss or found.visits.any((_, visit) => visit is none)
+  if @is_saved() and (not is_damaged or set_aside("all", text)) {
+    _ = Storage.set(:local, old_key, none)
+  }
+}
+
+// Copies unreadable text to a key of its own, and returns false if there's no room.
+fn set_aside(name: Str, text: Str) -> Bool {
+  var number = 1
+  loop {
+    key = "{aside_prefix}{name}/{number}"
+    kept = Storage.get(:local, key) else return Storage.set(:local, key, text)
+    if kept == text { return true }
+    number += 1
+  }
+}
