@@ -67,3 +67,14 @@ pub fn at_the_same_instant(tab: BrowserTab, first: fn(), second: fn()) {
   second()
   for key, text in written { tab.store(:local, key, text) }
 }
+
+// Opens the question that comes before starting over.
+pub fn ask_to_start_over(tab: BrowserTab) {
+  tab.click(css("button.village"))
+  tab.click("Start this village over")
+}
+
+pub fn start_over(tab: BrowserTab) {
+  ask_to_start_over(tab)
+  tab.click("Start over")
+}

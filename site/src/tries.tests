@@ -1,0 +1,43 @@
+// What a village's first try and its later ones earn.
+import test_tabs { BrowserTab, css, open_tab }
+import ./steps { ask, risk, start_over }
+
+with test_tabs
+
+const notchley_web = "AD BC BE CD CD"
+
+fn hand_in_proved(tab: BrowserTab) {
+  tab.click("Draw what’s proved")
+  tab.click("Hand it in")
+}
+
+// The stars in the open reckoning, and those on the village's card. It closes the reckoning.
+fn stars_won_and_kept(tab: BrowserTab) -> (Int, Int) {
+  won = tab.count(css(".reckoning .earned"))
+  tab.click("Look at the web")
+  tab.click(css("button.village"))
+  kept = tab.count(css(".stop[aria-current=true] .earned"))
+  tab.click("Close")
+  (won, kept)
+}
+
+test "a web that's copied out from memory earns no stars, and one that's proved again does" {
+  set_time_limit(120s)
+  tab = open_tab("/?village=5-5")
+  for _ in 0..8 {
+    tab.click("Hint")
+    tab.click("Ask the clerk")
+  }
+
+  hand_in_proved(tab)
+  expect tab.texts(css(".purse b")) == ["16 pence"] and stars_won_and_kept(tab) == (1, 1)
+  start_over(tab)
+  risk(tab, notchley_web)
+  expect stars_won_and_kept(tab) == (0, 1)
+  start_over(tab)
+  ask(tab, "A B C D E BC BD AB")
+  hand_in_proved(tab)
+  expect tab.texts(css(".bill"))
+    == ["You spent 8 pence, on 8 counts. That’s just what the innkeeper needs."]
+  expect stars_won_and_kept(tab) == (3, 3)
+}
