@@ -24,7 +24,8 @@ claim before play.start_over() { dialog.confirm returned true }
 
 // There's no way round those two, apart from opening a saved game.
 claim never uses Game.hand_in except [play.hand_in, saves.replay]
-claim never uses Game.new except [play.start_over, saves.replay]
+claim never uses Game.new except [saves.replay]
+claim never uses saves.Saves.start_over except [play.start_over]
 
 view Page() {
   <div class="light page" on.keydown={help.press(event)}>

@@ -35,7 +35,7 @@ pub type Game {
   // Counting two villagers alone and then together always settles their pair.
   claim is_up_to_date(@notebook)
 
-spec fn is_the_web(drawing: Drawing, village: Village) -> Bool {
+pub spec fn is_the_web(drawing: Drawing, village: Village) -> Bool {
   every pair: Pair {
     if pair.second < village.population {
       drawing.between(pair) == pair.span().count(village.sticks)

@@ -4,7 +4,7 @@ import storage
 import extra/undo
 import widgets/toasts
 import ./drawing { Drawing }
-import ./game { Game, stars }
+import ./game { Game }
 import ./solving { foresee }
 import ./innkeeper
 import ./puzzle { Puzzle, first_puzzle }
@@ -105,12 +105,10 @@ fn load(moves: Moves) {
 }
 
 // Saves the game that a move leads to, and then shows it. Saving can bring news of another tab's
-// game here. Then `catch_up` shows that one, the move is dropped, and this returns false.
+// game here. Then that one is shown, the move is dropped, and this returns false.
 fn advance(take next: Game) -> ignorable Bool {
-  earned = if next.is_solved { stars(next.pence(), @par) } else { 0 }
-  if not @shelf.keep(@puzzle, moves_in(next), earned) {
-    catch_up()
-    toasts.show("This game has changed in another tab, so your move wasn’t made.")
+  if not @shelf.keep(@puzzle, next, @par) {
+    drop_stale_move()
     return false
   }
 
@@ -119,7 +117,12 @@ fn advance(take next: Game) -> ignorable Bool {
 }
 
 pub fn start_over() {
-  if advance(Game(@puzzle.deal())) { load(Moves {}) }
+  if @shelf.start_over(@puzzle) { load(Moves {}) } else { drop_stale_move() }
+}
+
+fn drop_stale_move() {
+  catch_up()
+  toasts.show("This game has changed in another tab, so your move wasn’t made.")
 }
 
 pub fn move(villager: Villager) { @porch = @porch.toggled(villager) }

@@ -3,9 +3,10 @@
 import json { Json }
 import ./drawing { Drawing }
 import ./fact { agrees }
-import ./game { Game }
+import ./game { Game, is_the_web, stars }
 import ./puzzle { Puzzle }
 import ./sticks { Group, Stick, pairs }
+import ./village { Village }
 
 pub data Moves {
   porches: List<u16> = [],
@@ -15,12 +16,22 @@ pub data Moves {
   is_solved: Bool = false,
 }
 
-pub data Visit { moves: Moves = Moves {}, best_stars: Int = 0 }
+pub data Visit { moves: Moves = Moves {}, best_stars: Int = 0, is_later_try: Bool = false }
 pub Visit is Json { is_saved = true }
 
 // It's none if the text is damaged. A field whose name has been changed counts as damage.
 pub fn Visit.read(text: Str) -> Visit? {
   json.decode_saved<Visit>(text) catch _ { return none }
+}
+
+// Whether a new game here would be a later try, since the player may know something of the web.
+pub fn Visit.is_first_try_used(self) -> Bool {
+  @is_later_try or not @moves.porches.is_empty() or @moves.is_solved
+}
+
+// What a game earns on this try.
+pub fn Visit.stars_for(self, game: Game, par: Int) -> Int {
+  if game.is_solved { stars(game.pence(), par) } else { 0 }
 }
 
 pub data Saves { visits: Map<Puzzle, Visit> = Map() }
@@ -31,14 +42,15 @@ pub fn Saves.is_new_player(self) -> Bool {
   @visits.all((_, visit) => visit.moves.porches.is_empty())
 }
 
-// Saves `moves` in place of `seen`, which is the game that they were played on from. It returns
-// false if another tab has saved a different one since.
-pub fn Saves.keep(edit self, puzzle: Puzzle, seen: Moves, moves: Moves, stars: Int) -> Bool {
+// Saves `game` in place of `seen`, which is what it was played on from. It returns false if another
+// tab has saved something else since.
+pub fn Saves.keep(edit self, puzzle: Puzzle, seen: Visit, game: Game, par: Int) -> Bool {
   // A game that the player hasn't seen is never saved over.
-  claim result == (old @visit(puzzle).moves == seen)
+  claim result == (old @visit(puzzle) == seen)
   claim if result {
-    @visit(puzzle).moves == moves
-      and @visit(puzzle).best_stars == max(stars, old @visit(puzzle).best_stars)
+    @visit(puzzle).moves == moves_in(game)
+      and @visit(puzzle).best_stars == max(seen.stars_for(game, par), seen.best_stars)
+      and @visit(puzzle).is_later_try == seen.is_later_try
   } else {
     identical(self, old self)
   }
@@ -49,8 +61,41 @@ pub fn Saves.keep(edit self, puzzle: Puzzle, seen: Moves, moves: Moves, stars: I
       and (other == puzzle or @visit(other) == old @visit(other))
   }
 
-  if @visit(puzzle).moves != seen { return false }
-  @visits[puzzle] = Visit { moves, best_stars: max(stars, @visit(puzzle).best_stars) }
+  // A later try gains no star while its own counts leave room for some other web.
+  claim every village: Village {
+    if seen.is_later_try
+        and village.population == game.population()
+        and agrees(village.sticks, game.notebook.counts)
+        and not is_the_web(game.drawing, village) {
+      @visit(puzzle).best_stars <= max(0, old @visit(puzzle).best_stars)
+    }
+  }
+
+  if @visit(puzzle) != seen { return false }
+  best_stars = max(seen.stars_for(game, par), seen.best_stars)
+  @visits[puzzle] = Visit { ..seen, moves: moves_in(game), best_stars }
+  true
+}
+
+// Rubs out the game `seen`. It returns false if another tab has saved something else since.
+pub fn Saves.start_over(edit self, puzzle: Puzzle, seen: Visit) -> Bool {
+  claim result == (old @visit(puzzle) == seen)
+  claim if result {
+    @visit(puzzle).moves == Moves {}
+      and @visit(puzzle).is_later_try
+        == (seen.is_later_try or seen.moves.porches.size > 0 or seen.moves.is_solved)
+  } else {
+    identical(self, old self)
+  }
+
+  // Every star stays, and so does every other village's game.
+  claim every other: Puzzle {
+    @visit(other).best_stars == old @visit(other).best_stars
+      and (other == puzzle or @visit(other) == old @visit(other))
+  }
+
+  if @visit(puzzle) != seen { return false }
+  @visits[puzzle] = Visit { ..seen, moves: Moves {}, is_later_try: seen.is_first_try_used() }
   true
 }
 

@@ -21,8 +21,8 @@ test "any moves at all can be replayed, and only the real web counts as solved" 
 
 test "a worse game doesn't take stars away" {
   var saves = Saves {}
-  expect saves.keep(first_puzzle, Moves {}, Moves {}, 3)
-  expect saves.keep(first_puzzle, Moves {}, Moves {}, 0)
+  saves.visits[first_puzzle] = Visit { best_stars: 3 }
+  expect saves.keep(first_puzzle, Visit { best_stars: 3 }, Game(first_puzzle.deal()), 5)
   expect saves.visit(first_puzzle).best_stars == 3
 }
 
@@ -93,7 +93,7 @@ fn Model.take_step(edit self, step: Step, latest: Int) {
 
 fn reloaded(puzzle: Puzzle, game: Game) -> Game {
   var saves = Saves {}
-  expect saves.keep(puzzle, Moves {}, moves_in(game), 0)
+  expect saves.keep(puzzle, Visit {}, game, 0)
   visit = Visit.read(json.encode(saves.visit(puzzle))) else panic("a save can be read back")
   replay(puzzle, visit.moves)
 }

@@ -2,9 +2,10 @@
 // to write it, can't reach another. A `storage.slot` has a single key, and `storage.records` lets a
 // tab that has fallen behind save over a newer game, so this uses Storage itself.
 import json
+import ./game { Game }
 import ./old_saves { salvage }
 import ./puzzle { Puzzle }
-import ./saves { Moves, Saves, Visit }
+import ./saves { Saves, Visit }
 
 pub const village_prefix = "sticks-across-the-room/"
 const latest_key = "sticks-across-the-room.latest"
@@ -44,12 +45,20 @@ pub fn Shelf.set_latest(edit self, puzzle: Puzzle) {
   @is_latest_saved = Storage.set(:local, latest_key, puzzle.code())
 }
 
-// Saves a village's moves. It returns false if another tab has saved a different game there since
-// this one last looked.
-pub fn Shelf.keep(edit self, puzzle: Puzzle, moves: Moves, stars: Int) -> Bool {
-  seen = @saves.visit(puzzle).moves
+// This and `start_over` return false if another tab has changed the village's game since this one
+// last looked.
+pub fn Shelf.keep(edit self, puzzle: Puzzle, game: Game, par: Int) -> Bool {
+  @change(puzzle, (saves, seen) => saves.keep(puzzle, seen, game, par))
+}
+
+pub fn Shelf.start_over(edit self, puzzle: Puzzle) -> Bool {
+  @change(puzzle, (saves, seen) => saves.start_over(puzzle, seen))
+}
+
+fn Shelf.change(edit self, puzzle: Puzzle, make_change: fn(edit Saves, Visit) -> Bool) -> Bool {
+  seen = @saves.visit(puzzle)
   @read_again()
-  if not @saves.keep(puzzle, seen, moves, stars) { return false }
+  if not make_change(edit @saves, seen) { return false }
   @write(puzzle)
   true
 }

@@ -1,6 +1,8 @@
 import page { FakeStorage }
 import ./helpers { old_save }
 import ./puzzle { first_puzzle }
+import ./saves { replay }
+import ./sticks { Group }
 
 with Storage = FakeStorage()
 
@@ -15,8 +17,9 @@ fn texts_aside() -> List<Text> {
 
 // Adds a count that the shelf's game there doesn't have yet.
 fn Shelf.play_on(edit self, puzzle: Puzzle) -> Bool {
-  porches = @saves.visit(puzzle).moves.porches
-  @keep(puzzle, Moves { porches: porches + [u16(porches.size + 1)] }, 0)
+  var game = replay(puzzle, @saves.visit(puzzle).moves)
+  game.ask(Group { bits: u16(game.notebook.counts.size + 1) })
+  @keep(puzzle, game, 0)
 }
 
 fn Shelf.counts_in(self, puzzle: Puzzle) -> Int { @saves.visit(puzzle).moves.porches.size }
