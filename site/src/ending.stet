@@ -3,7 +3,7 @@ import browser
 import widgets/dialog
 import widgets/toasts
 import ./cast { owed_for }
-import ./game { fine, stars }
+import ./game { fine }
 import ./names { Names }
 import ./play
 import ./sticks { Group }
@@ -90,7 +90,7 @@ pub view Reckoning() {
     aria-labelledby="reckoning-title"
     on.close={@is_reckoning_open = false}
   >
-    <Stars class="large" count={stars(play.game.pence(), play.par)}/>
+    <Stars class="large" count={play.earned}/>
     <h2 id="reckoning-title" tabindex="-1" autofocus>"Every stick accounted for"</h2>
     <p class="bill">"{bill(play.game)} {verdict(play.game.pence(), play.par)}"</p>
     <Gossip/>

@@ -27,7 +27,7 @@ pub fn salvage(text: Str) -> Salvage {
     game = first_object(value)
 
     // A stray brace can close a game early, before its stars.
-    if visit is none and (is_whole or game.contains(`"best_stars"`)) { visit = Visit.read(game) }
+    if visit is none and (is_whole or game.contains(`"best_stars"`)) { visit = read_visit(game) }
   }
 
   (_, tail) = text.cut_last_text(`"latest"`)
@@ -39,6 +39,12 @@ pub fn salvage(text: Str) -> Salvage {
     latest: (tail else "").split_text("\"").filter_map(Puzzle.from_code).first(),
     has_nameless_loss: is_cut_short or is_unexplained or is_code_missing,
   }
+}
+
+// That release kept no record of starting over, but stars beside an unwon game are a sign of it.
+fn read_visit(text: Str) -> Visit? {
+  visit = try Visit.read(text)
+  Visit { ..visit, is_later_try: visit.best_stars > 0 and not visit.moves.is_solved }
 }
 
 fn is_readable(text: Str) -> Bool {

@@ -23,6 +23,12 @@ test "a whole save gives every game, and the village last visited" {
   expect found.latest == far_village and not found.has_nameless_loss
 }
 
+test "only a village with stars and an unwon game is on a later try" {
+  (stars, is_solved) = (each(0, 1), each(false, true))
+  text = json.fill(`{"visits":{"4-8":{"moves":{"is_solved":?},"best_stars":?}}}`, is_solved, stars)
+  expect salvage(text).visits[first_puzzle]?.is_later_try == ((stars, is_solved) == (1, false))
+}
+
 test "a save with no games has lost nothing" {
   found = salvage(`{"visits":{},"latest":"4-8"}`)
   expect found.visits.is_empty() and found.latest == first_puzzle and not found.has_nameless_loss

@@ -33,6 +33,8 @@ var history = undo.History<Drawing>.new()
 pub live notebook = @game.notebook
 
 pub live par = innkeeper.par(@puzzle.deal())
+pub live visit = @saved.visit(@puzzle)
+pub live earned = @visit.stars_for(@game, @par)
 pub live population = @game.population()
 pub live split = doorway(@porch, @population)
 pub live is_divided = not @split.one.is_empty() and not @split.other.is_empty()

@@ -31,7 +31,14 @@ pub fn Visit.is_first_try_used(self) -> Bool {
 
 // What a game earns on this try.
 pub fn Visit.stars_for(self, game: Game, par: Int) -> Int {
-  if game.is_solved { stars(game.pence(), par) } else { 0 }
+  claim if not game.is_solved { result == 0 }
+  claim if @is_later_try and not game.is_all_proved() { result == 0 }
+  claim if game.is_solved and (not @is_later_try or game.is_all_proved()) {
+    result == stars(game.pence(), par)
+  }
+
+  is_earned = game.is_solved and (not @is_later_try or game.is_all_proved())
+  if is_earned { stars(game.pence(), par) } else { 0 }
 }
 
 pub data Saves { visits: Map<Puzzle, Visit> = Map() }

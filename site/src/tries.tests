@@ -1,9 +1,10 @@
 // What a village's first try and its later ones earn.
 import test_tabs { BrowserTab, css, open_tab }
-import ./steps { ask, risk, start_over }
+import ./steps { ask, draw, risk, start_over }
 
 with test_tabs
 
+const little_tally_web = "AB AB AD BD CD"
 const notchley_web = "AD BC BE CD CD"
 
 fn hand_in_proved(tab: BrowserTab) {
@@ -39,5 +40,28 @@ test "a web that's copied out from memory earns no stars, and one that's proved 
   hand_in_proved(tab)
   expect tab.texts(css(".bill"))
     == ["You spent 8 pence, on 8 counts. That’s just what the innkeeper needs."]
+  expect stars_won_and_kept(tab) == (3, 3)
+}
+
+test "starting over before any count or win doesn't use up the first try" {
+  tab = open_tab("/")
+  draw(tab, "AB")
+  tab.click("Hint")
+  start_over(tab)
+  risk(tab, little_tally_web)
+  expect stars_won_and_kept(tab) == (3, 3)
+}
+
+test "one count uses up the first try for good, in every tab, but only in its own village" {
+  set_time_limit(120s)
+  (tab, other) = (open_tab("/"), open_tab("/"))
+  ask(tab, "A")
+  start_over(tab)
+  tab.reload()
+  start_over(tab)
+  risk(other, little_tally_web)
+  expect stars_won_and_kept(other) == (0, 0)
+  tab.visit("/?village=5-5")
+  risk(tab, notchley_web)
   expect stars_won_and_kept(tab) == (3, 3)
 }
