@@ -14,9 +14,7 @@ It's written in Stet. Stet's pages are experimental, and this one has been tried
 1. **Should the notebook write sums that nobody could follow?** It leaves out any that must be
    divided by more than 60. So with only random splits, about 7 in 100 games of ten villagers pass
    through a spell when the counts fix the whole web, but pairs are still shown as open.
-2. **Should a village that's started over earn stars?** It does, so a player who remembers its web
-   gets three for no pence. Only the first try could count instead.
-3. **Should begun villages be listed?** A random one, or an earlier day's, stays saved, but only its
+2. **Should begun villages be listed?** A random one, or an earlier day's, stays saved, but only its
    address leads back to it.
 
 ## How to play
@@ -30,6 +28,11 @@ It's written in Stet. Stet's pages are experimental, and this one has been tried
 The innkeeper teaches you in the first of seven villages. There's also a village of the day, and
 random ones of 4 to 10 people. The address names the village, so you can send it to a friend.
 Press `?` for the keys.
+
+Once a village has been started over after a count or a win, every game there is a **later try**.
+That earns stars only if its own counts have proved the whole web. A right guess still wins, but has
+no stars, and its pence aren't offered as a score. Both questions warn of this. In a save from the
+first release, a village with stars and an unwon game is on a later try.
 
 ## Saved games
 

@@ -13,18 +13,36 @@ import ./wording { bill, cite, pence_phrase, verdict }
 
 var is_reckoning_open = false
 
+// A win with no stars was a guess on a later try, so its pence aren't a score to compare.
+live is_scored = play.earned > 0
+
+live judgment: Text = if @is_scored {
+  verdict(play.game.pence(), play.par)
+} else {
+  "This guess earns no stars, since you’ve started the village over. To earn them now, your counts have to prove the whole web."
+}
+
 action hand_in() {
   skip if running
 
+  is_warned = play.visit.is_later_try
   if not play.game.is_all_proved() and not await confirm_guess() { return }
+
+  // Another tab may have started over while the question was open.
+  if not is_warned and play.visit.is_later_try and not await confirm_guess() { return }
   play.hand_in()
   @is_reckoning_open = play.game.is_solved
   if not play.game.is_solved { Window.scroll_into_view("counter") }
 }
 
 fn confirm_guess() -> Bool {
-  detail = "The notebook hasn’t proved all of it. If it’s wrong, the clerk will show you a count "
-    + "that it doesn’t fit, and charge you {pence_phrase(fine + 1)}."
+  var detail =
+    "The notebook hasn’t proved all of it. If it’s wrong, the clerk will show you a count "
+      + "that it doesn’t fit, and charge you {pence_phrase(fine + 1)}."
+  if play.visit.is_later_try {
+    detail += " You’ve started this village over, so even a right guess earns no stars."
+  }
+
   await dialog.confirm("Hand in a guess?", detail: detail, accept: "Risk it", decline: "Not yet")
 }
 
@@ -34,8 +52,14 @@ fn travel_on() {
 }
 
 fn copy_challenge() {
-  challenge = "I untangled the debts of {title_of(play.puzzle)} for {pence_phrase(play.game.pence())}. Can you do it for less? {window.location.href}"
-  if await Clipboard.write(challenge) {
+  boast = "I untangled the debts of {title_of(play.puzzle)}"
+  challenge = if @is_scored {
+    "{boast} for {pence_phrase(play.game.pence())}. Can you do it for less?"
+  } else {
+    "{boast}. Can you?"
+  }
+
+  if await Clipboard.write("{challenge} {window.location.href}") {
     toasts.show("A link to this village is copied.", kind: :success)
   } else {
     toasts.show(
@@ -92,7 +116,7 @@ pub view Reckoning() {
   >
     <Stars class="large" count={play.earned}/>
     <h2 id="reckoning-title" tabindex="-1" autofocus>"Every stick accounted for"</h2>
-    <p class="bill">"{bill(play.game)} {verdict(play.game.pence(), play.par)}"</p>
+    <p class="bill">"{bill(play.game)} {@judgment}"</p>
     <Gossip/>
     <footer>
       <button on.click={@is_reckoning_open = false}>"Look at the web"</button>

@@ -75,6 +75,10 @@ pub view HelpDialog() {
       "A count or a hint costs a penny, and a wrong web costs {fine + 1} pence. Spend no more than the innkeeper does to earn three stars."
     </p>
     <p>
+      <b>"Starting over:"</b>
+      " once you start a village over after a count or a win, every game there is a later try. That earns stars only if its own counts prove the whole web. A right guess still wins, but with no stars. Stars that you’ve earned stay."
+    </p>
+    <p>
       <b>"To beat her:"</b>
       " she only sends out ones and twos. Once you know what each person holds, a count of three or four who share nothing clears all their pairs at once."
     </p>

@@ -20,6 +20,7 @@ test "keys do nothing to the game while the help is open" {
   tab = open_tab("/")
   tab.press("?")
   expect tab.texts(css("dialog h2")) == ["How to play"]
+  expect tab.has_text(css("dialog"), "earns stars only if its own counts prove the whole web")
   tab.press("a")
   tab.click("Close")
   expect tab.count(css(".villager[aria-pressed=true]")) == 0

@@ -1,6 +1,6 @@
 // What a village's first try and its later ones earn.
-import test_tabs { BrowserTab, css, open_tab }
-import ./steps { ask, draw, risk, start_over }
+import test_tabs { BrowserTab, css, open_tab, wait }
+import ./steps { ask, ask_to_start_over, draw, risk, start_over }
 
 with test_tabs
 
@@ -64,4 +64,51 @@ test "one count uses up the first try for good, in every tab, but only in its ow
   tab.visit("/?village=5-5")
   risk(tab, notchley_web)
   expect stars_won_and_kept(tab) == (3, 3)
+}
+
+fn is_warned(tab: BrowserTab) -> Bool {
+  tab.has_text(css("dialog.confirm"), "guess earns no stars")
+}
+
+test "a later try's guess is warned of, and its pence aren't offered as a score" {
+  set_time_limit(120s)
+  tab = open_tab("/")
+  ask(tab, "A")
+  for _ in 0..2 {
+    ask_to_start_over(tab)
+    expect is_warned(tab)
+    tab.click("Start over")
+  }
+
+  draw(tab, little_tally_web)
+  tab.click("Hand it in")
+  expect is_warned(tab)
+  tab.click("Risk it")
+  for _ in 0..2 {
+    expect tab.attribute(css(".reckoning .stars"), "aria-label") == "0 of 3 stars"
+    expect tab.texts(css(".bill")) == [
+      "You spent 0 pence, on 0 counts. This guess earns no stars, since you’ve started the village over. To earn them now, your counts have to prove the whole web.",
+    ]
+    tab.click("Challenge a friend")
+    copied = tab.copied() else ""
+    expect copied.starts_with("I untangled the debts of Little Tally. Can you? http")
+    tab.reload()
+    tab.click("See the reckoning")
+  }
+}
+
+test "a question has no warning on a first try, and is asked again if another tab uses that up" {
+  set_time_limit(120s)
+  (tab, other) = (open_tab("/"), open_tab("/"))
+  answer = each("Risk it", "Start over")
+  draw(tab, little_tally_web)
+  if answer == "Risk it" { tab.click("Hand it in") } else { ask_to_start_over(tab) }
+  expect not is_warned(tab)
+  ask(other, "A")
+  start_over(other)
+  draw(other, little_tally_web)
+  wait(1s)
+  tab.click(answer)
+  expect is_warned(tab) and other.count(css("#web .guessed")) == 5
+  expect other.is_enabled("Hand it in")
 }

@@ -25,18 +25,27 @@ pub fn go_anywhere(population: PuzzleSize) {
 action start_over() {
   skip if running
 
-  detail = "Your counts and your web here will be rubbed out. Any stars are kept."
-  is_sure = await dialog.confirm(
+  is_warned = play.visit.is_first_try_used()
+  if not await confirm_start_over() { return }
+
+  // Another tab may have made the first count while the question was open.
+  if not is_warned and play.visit.is_first_try_used() and not await confirm_start_over() { return }
+  play.start_over()
+  @is_open = false
+}
+
+fn confirm_start_over() -> Bool {
+  var detail = "Your counts and your web here will be rubbed out. Any stars are kept."
+  if play.visit.is_first_try_used() {
+    detail += " From now on a guess earns no stars here, so your counts will have to prove the whole web."
+  }
+
+  await dialog.confirm(
     "Start this village over?",
     detail: detail,
     accept: "Start over",
     is_destructive: true,
   )
-
-  if is_sure {
-    play.start_over()
-    @is_open = false
-  }
 }
 
 pub view VillageButton() {
