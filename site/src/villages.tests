@@ -1,5 +1,6 @@
-import test_tabs { css, open_blank_tab, open_tab }
-import ./steps { ask, draw, resume }
+import test_tabs { BrowserTab, css, open_blank_tab, open_tab }
+import ./cast { initial_of }
+import ./steps { ask, draw, resume, risk }
 
 with test_tabs
 
@@ -87,4 +88,26 @@ test "the stars that are kept go by the village's own score to beat" {
   tab.click("Look at the web")
   tab.click("Notchley: choose a village")
   expect tab.count(css(".stop[aria-current=true] .earned")) == 3
+}
+
+// The titles that come after the road's seven and today's.
+fn other_cards(tab: BrowserTab) -> List<Text> { tab.texts(css(".stop b"))[8..] }
+
+test "a begun village that has no card is listed until it's won" {
+  set_time_limit(120s)
+  tab = open_tab("/?village=8-9")
+  for code in ["10-77", "6-123", "6-45", "6-6"] {
+    tab.visit("/?village={code}")
+    ask(tab, "A")
+  }
+
+  tab.click("Hazel End: choose a village")
+  expect other_cards(tab) == ["Village 6-45", "Village 6-123", "Village 10-77"]
+  expect tab.texts(css(".stop small")).last() == "10 villagers, begun"
+  tab.click(css(".stop b", text: "Village 6-123"))
+  expect tab.address().ends_with("=6-123") and tab.texts(css(".purse b")) == ["1 penny"]
+  web = Puzzle { population: 6, seed: 123 }.deal().sticks
+  risk(tab, web.map(stick => "{initial_of(stick.debtor)}{initial_of(stick.creditor)}").join(" "))
+  tab.click("Another village")
+  expect other_cards(tab) == ["Village 6-45", "Village 10-77"]
 }
