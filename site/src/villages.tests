@@ -1,5 +1,8 @@
+import json
 import test_tabs { BrowserTab, css, open_blank_tab, open_tab }
 import ./cast { initial_of }
+import ./saves { Moves, Visit }
+import ./shelf { key_of }
 import ./steps { ask, draw, resume, risk }
 
 with test_tabs
@@ -110,4 +113,38 @@ test "a begun village that has no card is listed until it's won" {
   risk(tab, web.map(stick => "{initial_of(stick.debtor)}{initial_of(stick.creditor)}").join(" "))
   tab.click("Another village")
   expect other_cards(tab) == ["Village 6-45", "Village 10-77"]
+}
+
+fn store(tab: BrowserTab, puzzle: Puzzle, visit: Visit) {
+  tab.store(:local, key_of(puzzle), json.encode(visit))
+}
+
+data Progress { has_count: Bool, is_solved: Bool, has_stars: Bool }
+
+// In the order of their cards. The page's clock makes 7-20878 today's, and 7-20877 yesterday's.
+const places = [
+  ("5-5", "Notchley"),
+  ("7-20878", "Today’s village"),
+  ("4-900", "Village 4-900"),
+  ("7-3", "Village 7-3"),
+  ("7-20877", "Village 7-20877"),
+  ("10-0", "Village 10-0"),
+]
+
+test "every begun village has just one card, in order" (games: [Progress; 6]) {
+  tab = open_blank_tab()
+  var begun = List<Text>()
+  for at, game in games {
+    (code, title) = places[at]
+    moves = Moves { porches: if game.has_count { [1] } else { [] }, is_solved: game.is_solved }
+    visit = Visit { moves, best_stars: if game.has_stars { 2 } else { 0 } }
+    store(tab, Puzzle.from_code(code) else panic("it's a code"), visit)
+    if game.has_count and not game.is_solved { begun.push(title) }
+  }
+
+  tab.visit("/")
+  tab.click("Little Tally: choose a village")
+  expect tab.count(css(".stop small"), showing: "begun") == begun.size
+  expect other_cards(tab) == begun.filter(title => title.starts_with("Village"))
+  expect tab.count(css(".chooser h3")) == min(1, other_cards(tab).size)
 }
