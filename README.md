@@ -9,14 +9,6 @@ have a half in each room. From those counts, work out who has dealings with whom
 
 It's written in Stet. Stet's pages are experimental, and this one has been tried only in Chromium.
 
-## Open questions for the owner
-
-1. **Should the notebook write sums that nobody could follow?** It leaves out any that must be
-   divided by more than 60. So with only random splits, about 7 in 100 games of ten villagers pass
-   through a spell when the counts fix the whole web, but pairs are still shown as open.
-2. **Should begun villages be listed?** A random one, or an earlier day's, stays saved, but only its
-   address leads back to it.
-
 ## How to play
 
 1. Click or drag villagers between the rooms, and **ask the clerk**.
@@ -27,7 +19,8 @@ It's written in Stet. Stet's pages are experimental, and this one has been tried
 
 The innkeeper teaches you in the first of seven villages. There's also a village of the day, and
 random ones of 4 to 10 people. The address names the village, so you can send it to a friend.
-Press `?` for the keys.
+Any other village that has a count and isn't won is listed under “Where to tonight?”. Press `?` for
+the keys.
 
 Once a village has been started over after a count or a win, every game there is a **later try**.
 That earns stars only if its own counts have proved the whole web. A right guess still wins, but has
@@ -47,6 +40,15 @@ Each village's game and stars are saved in the browser, in a text of their own.
   couldn't be read.
 - A move in one village never undoes a move in another. **Two tabs that move in the same village at
   the same instant may still lose one of the moves,** since a browser has no lock on its storage.
+
+## Limits
+
+- The notebook leaves out any sum that must be divided by more than 60. So with only random splits,
+  about 7 in 100 games of ten villagers pass through a spell when the counts fix the whole web, but
+  pairs are still shown as open. A later try goes by the notebook, and needs more counts then.
+- An edited save's hints, fines and stars are trusted, and so is which try it's on. Damage that
+  leaves a readable save, such as a changed digit, can't be told from play.
+- The village is dealt in the browser from the code in the address, so a determined player can peek.
 
 ## The rules that it keeps
 
@@ -117,8 +119,6 @@ proved functions. These are **only tested**:
 Some things are **checked at run time**: indexes and arithmetic that the compiler couldn't prove
 safe, that a village's sticks are between its own people, and that a sum under Why? has the limits
 that it uses.
-
-The village is dealt in the browser from the code in the address, so a determined player can peek.
 
 ## The code
 

@@ -24,6 +24,8 @@ pub fn Visit.read(text: Str) -> Visit? {
   json.decode_saved<Visit>(text) catch _ { return none }
 }
 
+pub fn Visit.is_begun(self) -> Bool { not @moves.porches.is_empty() and not @moves.is_solved }
+
 // Whether a new game here would be a later try, since the player may know something of the web.
 pub fn Visit.is_first_try_used(self) -> Bool {
   @is_later_try or not @moves.porches.is_empty() or @moves.is_solved
@@ -47,6 +49,22 @@ pub fn Saves.visit(self, puzzle: Puzzle) -> Visit { @visits.get(puzzle) else Vis
 
 pub fn Saves.is_new_player(self) -> Bool {
   @visits.all((_, visit) => visit.moves.porches.is_empty())
+}
+
+// The begun villages, other than those in `shown`.
+pub fn Saves.begun(self, shown: [Puzzle]) -> List<Puzzle> {
+  claim every puzzle: Puzzle {
+    moves = @visit(puzzle).moves
+    result.has(puzzle) == (moves.porches.size > 0 and not moves.is_solved and not shown.has(puzzle))
+  }
+
+  claim every at in 1..result.size {
+    (result[at - 1].population, result[at - 1].seed) <= (result[at].population, result[at].seed)
+  }
+
+  @visits.keys()
+    .filter(puzzle => @visit(puzzle).is_begun() and not shown.has(puzzle))
+    .sorted_by(puzzle => (puzzle.population, puzzle.seed))
 }
 
 // Saves `game` in place of `seen`, which is what it was played on from. It returns false if another

@@ -3,8 +3,9 @@
 
 .chooser { width: min(44rem, 100vw - 1rem); max-width: none }
 h2 { margin: 0; font-size: 1.4rem }
+h3 { margin: 1rem 0 0; font-size: 1.1rem }
 
-.cards { display: grid; gap: 0.5rem; grid-template-columns: repeat(auto-fit, minmax(min(17rem, 100%), 1fr)); margin-top: 0.8rem }
+.cards { display: grid; gap: 0.5rem; grid-template-columns: repeat(auto-fill, minmax(min(17rem, 100%), 1fr)); margin-top: 0.8rem }
 
 .stop {
   display: grid;
@@ -21,9 +22,9 @@ h2 { margin: 0; font-size: 1.4rem }
 .stop[aria-current="true"] { border-color: var(--wax); box-shadow: 0 0 0 1px var(--wax) }
 .stop b { font-size: 1.1rem }
 .stop > :global(:nth-child(2n)) { justify-self: end }
-.stop small { color: var(--faded); white-space: nowrap }
+.stop small { color: var(--faded); line-height: 1.1; text-align: right }
 
-.faces { display: flex }
+.faces { display: flex; padding-right: 0.6rem }
 .faces :global(svg) { flex: none; width: 1.6rem; height: 1.6rem; margin-right: -0.6rem; border-radius: 50%; background: #f8dba4; box-shadow: 0 0 0 1px var(--paper) }
 
 .anywhere { display: flex; align-items: end; gap: 1rem; margin-top: 0.9rem }

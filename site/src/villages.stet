@@ -65,6 +65,7 @@ pub view VillageDialog() {
 view Chooser() {
   var today = daily(Clock.now(), Window.utc_offset_minutes())
   var population: PuzzleSize = play.puzzle.population
+  live unfinished = play.saved.begun(road.map(stop => stop.puzzle) + [@today])
 
   <dialog.Dialog class="chooser" aria-labelledby="chooser-title" on.close={@is_open = false}>
     <h2 id="chooser-title">"Where to tonight?"</h2>
@@ -72,6 +73,14 @@ view Chooser() {
       for stop in road key stop.title { <Card title={stop.title} puzzle={stop.puzzle}/> }
       <Card title="Today’s village" puzzle={@today}/>
     </div>
+    if not @unfinished.is_empty() {
+      <h3>"Other villages that you’ve begun"</h3>
+      <div class="cards">
+        for puzzle in @unfinished key puzzle.code() {
+          <Card title={title_of(puzzle)} puzzle={puzzle}/>
+        }
+      </div>
+    }
     <div class="anywhere">
       <label>
         "Or somewhere new, with {@population} villagers"
@@ -88,7 +97,6 @@ view Chooser() {
 
 view Card(title: Str, puzzle: Puzzle) {
   live visit = play.saved.visit(puzzle)
-  live is_begun = not @visit.moves.porches.is_empty() and not @visit.moves.is_solved
 
   <button class="plain stop" aria-current={puzzle == play.puzzle} on.click={go_to(puzzle)}>
     <b>{title}</b>
@@ -99,7 +107,7 @@ view Card(title: Str, puzzle: Puzzle) {
       }
     </span>
     <small>
-      "{puzzle.population} villagers" if @is_begun { ", begun" }
+      "{puzzle.population} villagers" if @visit.is_begun() { ", begun" }
     </small>
   </button>
 }

@@ -148,3 +148,30 @@ test "every begun village has just one card, in order" (games: [Progress; 6]) {
   expect other_cards(tab) == begun.filter(title => title.starts_with("Village"))
   expect tab.count(css(".chooser h3")) == min(1, other_cards(tab).size)
 }
+
+test "forty begun villages can all be reached on a small phone" {
+  set_time_limit(180s)
+  tab = open_blank_tab()
+  tab.resize(360, 700)
+  for at in 0..40 {
+    puzzle = Puzzle { population: 4 + at % 7, seed: 999_999 - at }
+    store(tab, puzzle, Visit { moves: Moves { porches: [1] } })
+  }
+
+  tab.visit("/")
+  tab.click("Little Tally: choose a village")
+  expect other_cards(tab).size == 40
+  expect not tab.overflows_horizontally(css("html"))
+  expect not tab.overflows_horizontally(css(".chooser"))
+  expect tab.bounding_boxes(css(".chooser button"))
+    .all(box => box.x >= 0 and box.x + box.width <= 360)
+  cards = tab.texts(css(".stop b")).map(title => css(".stop b", text: title))
+  for target in cards + ["Set off", "Start this village over", "Close"] {
+    tab.hover(target)
+    box = tab.bounding_box(target)
+    expect box.y >= 0 and box.y + box.height <= 700
+  }
+
+  tab.click(css(".stop b", text: "Village 10-999993"))
+  expect tab.address().ends_with("=10-999993")
+}
