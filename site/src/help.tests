@@ -25,3 +25,20 @@ test "keys do nothing to the game while the help is open" {
   tab.click("Close")
   expect tab.count(css(".villager[aria-pressed=true]")) == 0
 }
+
+test "no letter rubs out a count or hands in a guess" {
+  tab = open_tab("/")
+  for key in ["a", "q"] { tab.press(key) }
+  for name in ["Ada", "Bram", "Ada", "Cora", "Ada", "Dunstan"] {
+    tab.press_in("Draw from {name}", "enter")
+  }
+
+  // Q comes first, while the rooms stand as they've been counted.
+  for letter in "qrstuvwxyzabcdefghijklmnop".chars {
+    tab.press("{letter}")
+    expect tab.texts(css(".purse b")) == ["1 penny"] and tab.is_enabled("Hand it in")
+  }
+
+  tab.reload()
+  expect tab.texts(css(".totals .claim")) == ["3 sticks between Ada and Bram Cora Dunstan"]
+}
