@@ -10,6 +10,7 @@ import ./pages { Pages }
 import ./play
 import ./rooms { Rooms }
 import ./saves
+import ./shelf { Shelf }
 import ./villages { VillageButton, VillageDialog }
 import ./why { WhyDialog }
 import ./wording { pence_phrase }
@@ -22,10 +23,16 @@ claim before play.hand_in() {
 
 claim before play.start_over() { dialog.confirm returned true }
 
-// There's no way round those two, apart from opening a saved game.
+// There's no way round those two. `replay` can't be one, since it only gets the moves that are
+// saved.
 claim never uses Game.hand_in except [play.hand_in, saves.replay]
 claim never uses Game.new except [saves.replay]
+claim never uses saves.replay except [play.saved_game]
+
+// And those moves change only by play, by starting over, or by what's read from the browser.
+claim never uses saves.Saves.keep except [play.advance]
 claim never uses saves.Saves.start_over except [play.start_over]
+claim never uses Storage.set except [Shelf.write, Shelf.set_latest, Shelf.bring_in]
 
 view Page() {
   <div class="light page" on.keydown={help.press(event)}>

@@ -43,6 +43,14 @@ pub spec fn is_the_web(drawing: Drawing, village: Village) -> Bool {
   }
 }
 
+// Whether this game has all the counts, hints and fines of an earlier one, and its win.
+pub fn Game.follows(self, earlier: Game) -> Bool {
+  earlier.notebook.counts.all(count => @notebook.counts.has(count))
+    and earlier.hints.all(hint => @hints.has(hint))
+    and @wrong_webs >= earlier.wrong_webs
+    and (@is_solved or not earlier.is_solved)
+}
+
 pub fn Game.new(village: Village, hints: List<Int> = [], wrong_webs: Int = 0) -> Game {
   Game { village, notebook: Notebook(village.population), hints, wrong_webs }
 }

@@ -101,6 +101,14 @@ test "a hint is charged once between counts" {
   expect game.pence() == 2 and not game.has_hint()
 }
 
+test "a game doesn't follow one that has a count or a hint that it lacks" {
+  var hinted = game_after("A")
+  hinted.charge_for_hint()
+  for later in [game_after("A B"), hinted] {
+    expect later.follows(game_after("A")) and not game_after("A").follows(later)
+  }
+}
+
 test "setting a pair leaves the rest of a drawing alone" {
   var drawing = drawn("AB AC AC")
   drawing.set(pair("AC"), 99)

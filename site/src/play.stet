@@ -8,7 +8,7 @@ import ./game { Game }
 import ./solving { foresee }
 import ./innkeeper
 import ./puzzle { Puzzle, first_puzzle }
-import ./saves { Moves, moves_in, replay }
+import ./saves { moves_in, replay }
 import ./shelf { Shelf, village_prefix }
 import ./sticks { Group, Pair, Villager, doorway, pairs }
 import ./wording { loss_notice }
@@ -18,7 +18,8 @@ live other_tabs = storage.watch(village_prefix, on.outside_change: catch_up())
 pub live saved = @shelf.saves
 
 pub var puzzle = wanted_puzzle()
-pub var game = replay(@puzzle, @saved.visit(@puzzle).moves)
+pub live visit = @saved.visit(@puzzle)
+pub var game = saved_game()
 pub var porch = Group {}
 pub var selected: Pair? = none
 
@@ -33,7 +34,6 @@ var history = undo.History<Drawing>.new()
 pub live notebook = @game.notebook
 
 pub live par = innkeeper.par(@puzzle.deal())
-pub live visit = @saved.visit(@puzzle)
 pub live earned = @visit.stars_for(@game, @par)
 pub live population = @game.population()
 pub live split = doorway(@porch, @population)
@@ -68,7 +68,7 @@ task follow_address {
   wanted = wanted_puzzle()
   if wanted != @puzzle {
     @puzzle = wanted
-    load(@saved.visit(wanted).moves)
+    load()
   }
 
   code = wanted.code()
@@ -96,12 +96,14 @@ task warn_while_unsaved {
 // Another tab may have played on in the same village.
 fn catch_up() {
   @shelf.read_again()
-  moves = @saved.visit(@puzzle).moves
-  if moves != moves_in(@game) { load(moves) }
+  if @visit.moves != moves_in(@game) { load() }
 }
 
-fn load(moves: Moves) {
-  @game = replay(@puzzle, moves)
+// Only this may call `replay` (app.stet). It takes no moves, so a caller can't make any up.
+fn saved_game() -> Game { replay(@puzzle, @visit.moves) }
+
+fn load() {
+  @game = saved_game()
   (@porch, @selected, @rebuttal, @newly_settled) = (Group {}, none, none, 0)
   @history.clear()
 }
@@ -109,6 +111,7 @@ fn load(moves: Moves) {
 // Saves the game that a move leads to, and then shows it. Saving can bring news of another tab's
 // game here. Then that one is shown, the move is dropped, and this returns false.
 fn advance(take next: Game) -> ignorable Bool {
+  if not next.follows(@game) { panic("only starting over takes a move back") }
   if not @shelf.keep(@puzzle, next, @par) {
     drop_stale_move()
     return false
@@ -119,7 +122,7 @@ fn advance(take next: Game) -> ignorable Bool {
 }
 
 pub fn start_over() {
-  if @shelf.start_over(@puzzle) { load(Moves {}) } else { drop_stale_move() }
+  if @shelf.start_over(@puzzle) { load() } else { drop_stale_move() }
 }
 
 fn drop_stale_move() {

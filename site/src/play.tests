@@ -1,6 +1,6 @@
 import json
 import test_tabs { BrowserTab, css, open_blank_tab, open_tab, wait }
-import ./saves { Visit }
+import ./saves { Moves, Visit }
 import ./shelf { key_of }
 import ./steps { at_the_same_instant, draw, spent_in, strokes }
 

@@ -139,6 +139,10 @@ pub fn replay(puzzle: Puzzle, moves: Moves) -> Game {
   // However the saved text was changed, every count is true of the village that the code deals.
   claim agrees(puzzle.deal().sticks, result.notebook.counts)
 
+  // It drops no hint or fine, and hands in no web that the player hadn't.
+  claim result.hints == moves.hints and result.wrong_webs >= moves.wrong_webs
+  claim moves.is_solved or Game.hand_in never called
+
   var game = Game(puzzle.deal(), hints: moves.hints, wrong_webs: moves.wrong_webs)
   var drawing = Drawing {}
   for bits in moves.porches { game.ask(Group { bits }) }
