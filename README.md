@@ -83,14 +83,27 @@ And about the game:
 - A count costs a penny. An empty room or a repeated split is refused and costs nothing, and until
   the game is won he refuses no count that could tell you anything (`Game.can_ask`, `Game.ask`).
 - Three stars are for spending no more than the score to beat, and two are for up to a third more,
-  rounded up. Saving a game never takes away stars, or changes a game that's saved under another
-  code. It's refused if, and only if, the saved game is no longer the one that the move was made in
-  (`stars`, `Saves.keep`).
-- However saved text has been changed, every count on replay is true of the village that its code
-  deals (`replay`). The hints, fines and stars in it are taken on trust.
+  rounded up. A first try's win earns them, and a later try's does if, and only if, its web is all
+  proved (`stars`, `Visit.stars_for`).
+- **A later try gains no star while its own counts leave room for another web** (`Saves.keep`).
+  Starting over leads to a later try just when there has been a count, a win or a later try already
+  (`Saves.start_over`).
 - The page asks before it starts a village over, and before it hands in a web that isn't all proved
-  (app.stet). Nothing else starts a game or hands one in, apart from `replay`, which opens saved
-  games and asks nothing. These rest on Stet's experimental model of a page.
+  (app.stet). Nothing else starts a game or hands one in, apart from `replay`, and only the
+  one-line `saved_game` may call that. These rest on Stet's experimental model of a page.
+
+And about saves:
+
+- **Saving a game or starting it over changes no other village's game or stars,** and takes away
+  none of its own stars. Either is refused if, and only if, what's saved there is no longer what the
+  move was made in (`Saves.keep`, `Saves.start_over`).
+- Whatever a village's own text holds, reading it changes no other village, and writing it touches
+  no other village's key (`Shelf.read`, `Shelf.write`). Bringing in an old save replaces no game that
+  the page has read (`Shelf.bring_in`).
+- However saved text has been changed, every count on replay is true of the village that its code
+  deals. A replay drops no hint or fine, and hands in only a web that's saved as won (`replay`).
+- The list of begun villages has just those with a count and no win, less those that it's told have
+  cards, by size and then by number (`Saves.begun`).
 
 ### Where the proofs stop
 
@@ -114,11 +127,15 @@ proved functions. These are **only tested**:
   reload. Only moves are saved, and the counts are worked out again.
 - That a tab which has missed another's moves in its village drops its own next move, says so, and
   shows the newer game.
+- That a damaged old save gives up its other games, that damage is told once and set aside, and
+  that an old save's villages are on the right try.
+- That a game goes on while storage is full, and is saved once there's room.
+- That the questions, the reckoning and the challenge say the right thing of a later try.
 - Dragging, touch, the keys, and fitting a phone.
 
 Some things are **checked at run time**: indexes and arithmetic that the compiler couldn't prove
-safe, that a village's sticks are between its own people, and that a sum under Why? has the limits
-that it uses.
+safe, that a village's sticks are between its own people, that a sum under Why? has the limits that
+it uses, and that no move takes back a count, a hint, a fine or a win.
 
 ## The code
 
@@ -127,7 +144,8 @@ one, and is the only code that can make a `Fact`.
 
 | Part | Files |
 |-|-|
-| The village and the game | sticks, village, puzzle, tour, game, drawing, innkeeper, saves |
+| The village and the game | sticks, village, puzzle, tour, game, drawing, innkeeper |
+| What's saved | saves, shelf, old_saves |
 | The proved core | fact, sums, notebook |
 | The search | deduce, narrowing, grouping, leads, reach, solving, algebra |
 | What's said and shown | findings, working, wording, coaching, cast, ring |
@@ -137,4 +155,5 @@ one, and is the only code that can make a `Fact`.
 It uses Stet's look, icons, dialogs, tabs, toasts, tooltips, shortcuts, undo and data table, and the
 dragging helper from extra/sortable. It leaves two parts that might have fitted. `Sortable` puts
 rows in order, and villagers keep their own spot in either room. The Pairs page isn't a data table,
-since it's a triangle of buttons with no rows to sort or filter.
+since it's a triangle of buttons with no rows to sort or filter. It also leaves `storage.slot` and
+`storage.records`, for the reasons at the top of shelf.stet.
