@@ -27,6 +27,40 @@ That earns stars only if its own counts have proved the whole web. A right guess
 no stars, and its pence aren't offered as a score. Both questions warn of this. In a save from the
 first release, a village with stars and an unwon game is on a later try.
 
+## Keeping the notebook by hand
+
+Every game begins with the notebook doing the sums. Until its first count or hint, you can switch it
+to **by hand** and back. After that you can only hand it over to the notebook, for good, and the
+page asks first. Your sums stay when you do. Starting over rubs them out, and offers the choice again.
+
+**Make a sum** by taking each count from −9 to 9 times. The page shows how many times each unsettled
+pair is counted, and the total, less the sticks of the pairs already settled. **Write it down** is
+free, and goes by the unsettled pairs that the sum still counts:
+
+1. If all are counted negatively, every sign is turned round.
+2. If some are added and others taken away, it settles nothing.
+3. Otherwise, any pair that's counted more times than the total has no sticks.
+4. If just one pair is then left, it has the total divided by its times.
+
+A sum that settles nothing isn't written, and the page says why. A written sum stays, and is never
+read again to settle more, though you can make the same sum again.
+
+- Findings, Pairs and the web's marks go by written sums alone, so Findings lists your sums in place
+  of the totals to pin down. No count is foretold, and a face's badge needs that villager's own count.
+- A web is all proved only if written sums settle every pair. Anything else is a guess.
+- A hint costs a penny, once until the next count or written sum. It sets out a sum if one count, or
+  a pair's own three, would settle something. Otherwise it suggests a count, even if some cleverer
+  sum would do. The innkeeper's lesson in Little Tally is free, and isn't a hint.
+- An all-proved win by hand, with no hint in that game, earns a **quill**, on any try. It's kept as
+  stars are.
+
+These must always hold:
+
+- By hand, a pair is shown as settled, proved or ruled out only if a sum that the player wrote
+  settles it.
+- No sum, even in an edited save, marks anything that its counts don't force.
+- A quill is earned only by a web that the player's own sums prove, with no hint.
+
 ## Saved games
 
 Each village's game and stars are saved in the browser, in a text of their own.
