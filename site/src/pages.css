@@ -26,7 +26,10 @@ li.new { background: var(--selected) }
 .claim { margin: 0; font-size: 1rem; line-height: 1.5 }
 small { margin-right: 0.2rem; color: var(--faded); font-size: 0.85rem }
 
+.more { margin-top: 0.3rem }
+
 @media (max-width: 620px) {
+  .debts { order: -1 }
   .progress { order: -1 }
   h2 { order: -2; padding-top: 0.4rem }
   header :global([role="tablist"]) { width: 100% }

@@ -9,6 +9,8 @@ import ./sticks { pairs }
 import ./why { WhyButton }
 import ./wording { cite, quantity }
 
+const max_totals = 6
+
 pub table NotebookPage | title: Str {
   findings             | "Findings"
   counts               | "Counts"
@@ -35,7 +37,7 @@ pub view Pages() {
     </header>
     <tabs.Panel id="notebook" class="sheet">
       match @shown {
-        :findings => <Findings/>
+        :findings => <Findings key={play.puzzle.code()}/>
         :counts => <Ledger/>
         :pairs => <PairGrid/>
       }
@@ -44,6 +46,7 @@ pub view Pages() {
 }
 
 view Findings() {
+  var shows_all = false
   live totals = group_totals(play.notebook)
   live debts = proved_debts(play.notebook)
 
@@ -59,7 +62,7 @@ view Findings() {
       <FindingList
         class="totals"
         title="Totals to pin down"
-        findings={@totals}
+        findings={if @shows_all { @totals[..] } else { @totals[..min(@totals.size, max_totals)] }}
         empty={
           if play.open_pairs.is_empty() {
             "None. Every pair is settled."
@@ -67,13 +70,29 @@ view Findings() {
             "None just now. Ask for another count."
           }
         }
-      />
+      >
+        if @totals.size > max_totals {
+          <button
+            class="small more"
+            aria-expanded={@shows_all}
+            on.click={@shows_all = not @shows_all}
+          >
+            if @shows_all { "Show fewer" } else { "Show {@totals.size - max_totals} more" }
+          </button>
+        }
+      </FindingList>
       <FindingList class="debts" title="Proved debts" findings={@debts} empty="None yet."/>
     </div>
   }
 }
 
-view FindingList(title: Str, findings: [Finding], empty: Str, ...section) {
+view FindingList(
+  title: Str,
+  findings: [Finding],
+  empty: Str,
+  children: view() = view() {},
+  ...section,
+) {
   <section ...>
     <h3>{title}</h3>
     if findings.is_empty() { <p class="muted">{empty}</p> }
@@ -91,5 +110,6 @@ view FindingList(title: Str, findings: [Finding], empty: Str, ...section) {
         </li>
       }
     </ul>
+    children()
   </section>
 }

@@ -1,5 +1,6 @@
 import test_tabs { css, open_tab }
-import ./steps { ask, draw }
+import ./puzzle { Puzzle }
+import ./steps { ask, draw, resume }
 
 with test_tabs
 
@@ -73,4 +74,26 @@ test "a total says how many of its sticks are pinned down, and not how many pair
   ask(tab, "D CD")
   expect tab.texts(css(".debts .claim")) == ["3 to 4 sticks between Cora and Dunstan"]
   expect tab.has_text(css(".totals"), "By count 1. 3 already pinned down.")
+}
+
+test "six totals are shown, with a button for the rest" {
+  set_time_limit(120s)
+  tab = resume(Puzzle { population: 10, seed: 3 }, "A B C D E F")
+  expect tab.count(css(".totals li")) == 6 and tab.count(css(".more")) == 0
+  ask(tab, "G H")
+  first = tab.texts(css(".totals .claim"))
+  tab.click("Show 2 more")
+  expect first.size == 6 and tab.texts(css(".totals .claim"))[..6] == first
+  expect tab.count(css(".totals li")) == 8
+  tab.click("Show fewer")
+  expect tab.texts(css(".totals .claim")) == first
+}
+
+test "the proved debts come first on a phone, and beside the totals on a wide screen" {
+  tab = open_tab("/")
+  ask(tab, "A B AB")
+  tab.resize(360, 700)
+  expect tab.bounding_box(css(".debts")).y < tab.bounding_box(css(".totals")).y
+  tab.resize(1280, 800)
+  expect tab.bounding_box(css(".debts")).x > tab.bounding_box(css(".totals")).x
 }

@@ -192,6 +192,7 @@ fn follow(tab: BrowserTab, link: Str, note: Note) {
 fn read_findings(puzzle: Puzzle, porches: Str) -> List<Note> {
   (tab, notebook) = (resume(puzzle, porches), played(puzzle, porches).notebook)
   var read = List<Note>()
+  if group_totals(notebook).size > 6 { tab.click(css(".more")) }
   for (list, findings) in [
     (".totals", group_totals(notebook)),
     (".debts", proved_debts(notebook)),
