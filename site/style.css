@@ -68,6 +68,9 @@ body { background: radial-gradient(90rem 50rem at 30% 0, #3a281c, var(--night)) 
 @media (min-width: 1000px) {
   .page { height: 100dvh; min-height: 44rem; max-height: 66rem }
   .table { grid-template: "stage board" auto "notebook board" minmax(0, 1fr) / minmax(0, 58fr) minmax(0, 42fr) }
+
+  /* Nothing can be scrolled out from under a notice here, so it keeps away from “Hand it in”. */
+  .toasts { --toasts-inset: auto auto 1.5rem 1.5rem }
 }
 
 @media (max-width: 620px) {

@@ -33,3 +33,12 @@ test "a finger can move a villager and draw a stick" with test_tabs {
   expect strokes(tab, "AC", "guessed") == 1 and strokes(tab, "BD", "guessed") == 1
   expect tab.count(css("#web .stroke")) == 2
 }
+
+test "a notice that stays is clear of the web's panel on a wide screen" with test_tabs {
+  tab = open_blank_tab()
+  tab.resize(each(1000, 1280, 1920), 800)
+  tab.store(:local, "sticks-across-the-room/6-123", "spoiled")
+  tab.visit("/")
+  notice = tab.bounding_box(css(".toast"))
+  expect notice.x >= 0 and notice.x + notice.width <= tab.bounding_box(css(".board")).x
+}

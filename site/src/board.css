@@ -22,6 +22,7 @@ p { margin: 0; line-height: 1.3 }
 .legend i { width: 1.6rem; border-top: 2px solid #cdb88d }
 .legend .across { border-color: #7785c4 }
 .legend svg { width: 2.1rem; height: 0.9rem }
+.holding b { padding: 0 0.3rem; border: 1px solid #a86c08; border-radius: 1rem; background: #fffaf0; color: var(--ink); line-height: 1.3 }
 
 .pair {
   display: flex;

@@ -70,6 +70,7 @@ view Legend() {
         {legend(mark)}
       </li>
     }
+    <li class="holding"><b>"0/3"</b> "sticks drawn, of all that a villager holds"</li>
   </ul>
 }
 

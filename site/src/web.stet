@@ -175,6 +175,7 @@ pub view Stroke(mark: Mark, line: Segment, seal_at: F64 = 0.5) {
 
   <g class="stroke {mark.name}">
     <path class="edge" d={line.path()}/>
+    if mark == :waiting { <path class="ribbon" d={line.path()}/> }
     <path class="face" d={line.path()}/>
     if mark == :proved { <path class="notches" d={line.shifted(0.35).path()}/> }
     <g transform="translate({@badge.x} {@badge.y})">

@@ -100,6 +100,8 @@ test "the legend names each kind of stick beside its own picture" {
   expect tab.texts(css(".legend li:has(.waiting)")) == ["proved, to draw"]
   expect tab.texts(css(".legend li:has(.proved)")) == ["proved"]
   expect tab.texts(css(".legend li:has(.ruled_out)")) == ["ruled out"]
+  expect tab.has_text(css(".legend .holding"), "sticks drawn, of all that a villager holds")
+  expect tab.texts(css(".legend .holding b")) == ["0/3"]
 }
 
 test "every pair in the largest village shows just the sticks that the notebook has proved" {

@@ -7,7 +7,7 @@ import ./notebook { Note }
 import ./play
 import ./ring { chord, seat }
 import ./sticks { Group, Span, pairs }
-import ./wording { amount, capitalized, conclusion, pair_names, signed }
+import ./wording { amount, capitalized, conclusion, pair_names, signed, sticks_phrase }
 import ./working { Row, Working, workings }
 
 // The notes that have been opened, each from the one before it.
@@ -104,7 +104,7 @@ view Term(row: Row) {
         "Count {number}, with " <Names group={row.fact.span.one}/> "on the porch"
       } else {
         if row.fact.exactly() is not none {
-          "Already shown: "
+          "Already shown: {sticks_phrase(row.sticks)} "
         } else if row.sticks == row.fact.high {
           "At most {row.sticks} "
         } else {

@@ -42,6 +42,7 @@ test "a step that leans on an earlier one can be followed back" {
   tab.click(css(".verdict button"))
   expect tab.texts(css(".sum b")) == ["+3", "−2", "1"]
   expect tab.has_text(css(".total"), "That makes at most 1.")
+  expect tab.texts(css(".term p")).last() == "Already shown: 2 sticks between Ada and Bram Why?"
   tab.click(css(".term button"))
   expect tab.texts(css("dialog h2")) == ["Exactly 2 sticks between Ada and Bram"]
   tab.click("Back")
@@ -172,7 +173,7 @@ fn read_row(notebook: Notebook, row: Row, relation: Relation) -> Text {
   words = if notebook.notes[row.note].reason is :counted(number) {
     "Count {number}, with {read_out(notebook.counts[number - 1].span.one)} on the porch"
   } else if row.fact.high == row.fact.low {
-    "Already shown: {read_span(row.fact.span)} Why?"
+    "Already shown: {sticks_phrase(row.sticks)} {read_span(row.fact.span)} Why?"
   } else if (row.times > 0) == (relation == :at_most) {
     "At most {row.sticks} {read_span(row.fact.span)} Why?"
   } else {
