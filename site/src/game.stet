@@ -1,4 +1,5 @@
 // One evening in one village: the counts, the drawing, the hand-in and the bill.
+import ./by_hand { Times, Written, write_sum }
 import ./deduce { deduce, is_up_to_date }
 import ./drawing { Drawing, Mark, marks }
 import ./fact { Count, agrees }
@@ -11,11 +12,16 @@ import ./village { Village }
 // A count or a hint costs a penny. A wrong web costs this, besides the count that disproves it.
 pub const fine = 2
 
+// Who makes the sums. A game that was handed over remembers how many counts it had by then.
+pub type Keeper = notebook | player | handed_over(counts: Int)
+
 pub type Game {
   village: Village,
+  pub readonly keeper: Keeper = :notebook,
+  pub readonly sums: List<Written> = [],
   pub readonly notebook: Notebook,
   pub readonly drawing: Drawing = Drawing {},
-  // How many counts there were when each hint was given, so that none is charged twice.
+  // How many counts and sums there were when each hint was given, so that none is charged twice.
   pub readonly hints: List<Int> = [],
   pub readonly wrong_webs: Int = 0,
   pub readonly is_solved: Bool = false,
@@ -32,8 +38,8 @@ pub type Game {
   }
   // The notebook is about the same people as the village.
   claim @notebook.population == @village.population
-  // Counting two villagers alone and then together always settles their pair.
-  claim is_up_to_date(@notebook)
+  // Unless it's by hand, counting two villagers alone and then together always settles their pair.
+  claim @keeper == :player or is_up_to_date(@notebook)
 
 pub spec fn is_the_web(drawing: Drawing, village: Village) -> Bool {
   every pair: Pair {
@@ -43,16 +49,61 @@ pub spec fn is_the_web(drawing: Drawing, village: Village) -> Bool {
   }
 }
 
-// Whether this game has all the counts, hints and fines of an earlier one, and its win.
+// Whether this game has all the counts, sums, hints and fines of an earlier one, and its win, and
+// hasn't gone back to being by hand.
 pub fn Game.follows(self, earlier: Game) -> Bool {
   earlier.notebook.counts.all(count => @notebook.counts.has(count))
+    and earlier.sums.all(sum => @sums.has(sum))
+    and (earlier.can_choose() or earlier.is_by_hand() or not @is_by_hand())
     and earlier.hints.all(hint => @hints.has(hint))
     and @wrong_webs >= earlier.wrong_webs
     and (@is_solved or not earlier.is_solved)
 }
 
-pub fn Game.new(village: Village, hints: List<Int> = [], wrong_webs: Int = 0) -> Game {
-  Game { village, notebook: Notebook(village.population), hints, wrong_webs }
+pub fn Game.new(
+  village: Village,
+  hints: List<Int> = [],
+  wrong_webs: Int = 0,
+  is_by_hand: Bool = false,
+) -> Game {
+  keeper: Keeper = if is_by_hand { :player } else { :notebook }
+  Game { village, keeper, notebook: Notebook(village.population), hints, wrong_webs }
+}
+
+pub fn Game.is_by_hand(self) -> Bool { @keeper == :player }
+
+// Whether the player can still switch to by hand and back.
+pub fn Game.can_choose(self) -> Bool {
+  not @is_solved and @notebook.counts.is_empty() and @hints.is_empty()
+}
+
+pub fn Game.choose(edit self, is_by_hand: Bool) {
+  claim if old @can_choose() { @is_by_hand() == is_by_hand } else { identical(self, old self) }
+  claim @pence() == old @pence() and @drawing == old @drawing
+
+  if not @can_choose() { return }
+  @keeper = if is_by_hand { :player } else { :notebook }
+  @notebook = Notebook(@population())
+}
+
+// The notebook takes over from the player's sums, which stay.
+pub fn Game.hand_over(edit self) {
+  claim @is_solved or not @is_by_hand()
+  claim @pence() == old @pence() and @notebook.counts == old @notebook.counts
+  claim identical(self, Game { ..old self, keeper: @keeper, notebook: @notebook })
+
+  if @is_solved or not @is_by_hand() { return }
+  @keeper = :handed_over(@notebook.counts.size)
+  deduce(edit @notebook)
+}
+
+// It's free, and does nothing unless the game is by hand and the sum settles a pair.
+pub fn Game.write_down(edit self, times: [Times]) {
+  claim @pence() == old @pence() and @notebook.counts == old @notebook.counts
+  claim identical(self, Game { ..old self, sums: @sums, notebook: @notebook })
+
+  if @is_solved or not @is_by_hand() { return }
+  if write_sum(edit @notebook, times) is some(written) { @sums.push(written) }
 }
 
 pub fn Game.population(self) -> Population { @village.population }
@@ -106,7 +157,7 @@ pub fn Game.ask(edit self, porch: Group) {
 
   if not @can_ask(porch) { return }
   @notebook.record(doorway(porch, @population()), @village.count_across(porch))
-  deduce(edit @notebook)
+  if not @is_by_hand() { deduce(edit @notebook) }
 }
 
 pub fn Game.draw(edit self, drawing: Drawing) {
@@ -120,11 +171,13 @@ pub fn Game.charge_for_hint(edit self) {
   claim @is_solved or @has_hint()
   claim identical(self, Game { ..old self, hints: @hints })
 
-  if not @is_solved and not @has_hint() { @hints.push(@notebook.counts.size) }
+  if not @is_solved and not @has_hint() { @hints.push(@entries()) }
 }
 
-// Whether a hint has been paid for since the last count.
-pub fn Game.has_hint(self) -> Bool { @hints.has(@notebook.counts.size) }
+// Whether a hint has been paid for since the last count or written sum.
+pub fn Game.has_hint(self) -> Bool { @hints.has(@entries()) }
+
+fn Game.entries(self) -> Int { @notebook.counts.size + @sums.size }
 
 pub fn Game.marks(self, pair: Pair) -> List<Mark> {
   spec real = pair.span().count(@village.sticks)
@@ -180,6 +233,10 @@ pub fn Game.is_all_proved(self) -> Bool {
   claim if result { is_the_web(@drawing, @village) }
 
   pairs(@population()).all(pair => @notebook.about(pair).exactly() == @drawing.between(pair))
+}
+
+pub fn Game.earns_quill(self) -> Bool {
+  @is_solved and @is_by_hand() and @hints.is_empty() and @is_all_proved()
 }
 
 // The counts that the drawing doesn't yet account for.

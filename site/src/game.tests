@@ -4,8 +4,8 @@ import ./puzzle { Puzzle, Seed }
 
 fn drawn(debts: Str) -> Drawing { Drawing { sticks: village_of(10, debts).sticks } }
 
-fn game_after(porches: Str) -> Game {
-  var game = Game(village_of(4, "BA AB AD DB DC"))
+fn game_after(porches: Str, is_by_hand: Bool = false) -> Game {
+  var game = Game(village_of(4, "BA AB AD DB DC"), is_by_hand: is_by_hand)
   for porch in porches.words() { game.ask(group(porch)) }
   game
 }
@@ -107,6 +107,64 @@ test "a game doesn't follow one that has a count or a hint that it lacks" {
   for later in [game_after("A B"), hinted] {
     expect later.follows(game_after("A")) and not game_after("A").follows(later)
   }
+}
+
+test "the choice can be changed until the first count or hint" {
+  (is_by_hand, is_hinted) = (each(true, false), each(true, false))
+  var game = game_after("")
+  game.draw(drawn("AB"))
+  for choice in [true, false, is_by_hand] { game.choose(choice) }
+  if is_hinted { game.charge_for_hint() } else { game.ask(group("A")) }
+  game.choose(not is_by_hand)
+  expect game.is_by_hand() == is_by_hand and game.drawing == drawn("AB")
+}
+
+test "by hand, nothing is marked until a sum is written, and that's free" {
+  var game = game_after("A B AB", is_by_hand: true)
+  game.draw(drawn("AC AC"))
+  expect game.marks(pair("AB")).is_empty() and game.marks(pair("AC")) == [:guessed, :guessed]
+  game.write_down([1, 1, -1])
+  game.write_down([1])
+  expect game.marks(pair("AB")) == [:waiting, :waiting] and game.sums.size == 1
+  expect game.marks(pair("AC")) == [:guessed, :guessed] and game.pence() == 3
+}
+
+test "a game that's handed over keeps its sums, takes no more, and can't go back" {
+  var game = game_after("A B AB", is_by_hand: true)
+  game.write_down([1, 1, -1])
+  earlier = copy game
+  game.hand_over()
+  game.choose(true)
+  expect not game.is_by_hand() and game.notebook.about(pair("AC")).high == 1
+  expect game.follows(earlier) and not earlier.follows(game)
+  for porch in ["C", "D"] { game.ask(group(porch)) }
+  game.write_down([0, 0, 1, -1, -1])
+  expect game.notebook.is_complete() and game.sums == earlier.sums
+}
+
+test "a hint is charged again after a written sum, but not after a refused one" {
+  var game = game_after("A B AB", is_by_hand: true)
+  game.charge_for_hint()
+  game.write_down([1])
+  expect game.has_hint()
+  game.write_down([1, 1, -1])
+  game.charge_for_hint()
+  expect game.pence() == 5
+}
+
+type Lapse = no_lapse | hint | last_sum_missed | handed_over | not_handed_in
+
+test "a quill needs a win by hand, with every pair settled and no hint" {
+  lapse = each(Lapse.all)
+  var game = game_after("A B AB C D", is_by_hand: true)
+  sums: List<List<Times>> = [[1, 1, -1], [0, 0, 1, -1, -1], [0, 0, 0, 1], [1]]
+  for times in sums { game.write_down(times) }
+  if lapse == :hint { game.charge_for_hint() }
+  if lapse != :last_sum_missed { game.write_down([0, 1]) }
+  if lapse == :handed_over { game.hand_over() }
+  game.draw(drawn("AB AB AD BD CD"))
+  if lapse != :not_handed_in { game.hand_in() }
+  expect game.earns_quill() == (lapse == :no_lapse)
 }
 
 test "setting a pair leaves the rest of a drawing alone" {
