@@ -1,6 +1,7 @@
 // What's kept between visits. Only the player's moves are saved, and never a count or a note. Those
 // are worked out again, so saved text that has been changed can't put anything false on the page.
 import json { Json }
+import ./by_hand { Times }
 import ./drawing { Drawing }
 import ./fact { agrees }
 import ./game { Game, is_the_web, stars }
@@ -8,16 +9,30 @@ import ./puzzle { Puzzle }
 import ./sticks { Group, Stick, pairs }
 import ./village { Village }
 
+// Each sum is as long as the list of counts was when it was written.
+pub data Handwork { sums: List<List<Times>> = [], handed_over_at: Int? = none }
+
 pub data Moves {
   porches: List<u16> = [],
   drawn: List<Stick> = [],
   hints: List<Int> = [],
   wrong_webs: u16 = 0,
   is_solved: Bool = false,
+  by_hand: Handwork? = none,
 }
 
-pub data Visit { moves: Moves = Moves {}, best_stars: Int = 0, is_later_try: Bool = false }
-pub Visit is Json { is_saved = true }
+pub data Visit {
+  moves: Moves = Moves {},
+  best_stars: Int = 0,
+  is_later_try: Bool = false,
+  has_quill: Bool = false,
+}
+
+// An earlier release takes a field that it doesn't know for damage, so none is written needlessly.
+pub Visit is Json {
+  is_saved = true
+  omits_defaults = true
+}
 
 // It's none if the text is damaged. A field whose name has been changed counts as damage.
 pub fn Visit.read(text: Str) -> Visit? {
@@ -76,13 +91,15 @@ pub fn Saves.keep(edit self, puzzle: Puzzle, seen: Visit, game: Game, par: Int) 
     @visit(puzzle).moves == moves_in(game)
       and @visit(puzzle).best_stars == max(seen.stars_for(game, par), seen.best_stars)
       and @visit(puzzle).is_later_try == seen.is_later_try
+      and @visit(puzzle).has_quill == (seen.has_quill or game.earns_quill())
   } else {
     identical(self, old self)
   }
 
-  // No village's stars are ever lost, and nor is another village's game.
+  // No village's stars or quill are ever lost, and nor is another village's game.
   claim every other: Puzzle {
     @visit(other).best_stars >= old @visit(other).best_stars
+      and (@visit(other).has_quill or not old @visit(other).has_quill)
       and (other == puzzle or @visit(other) == old @visit(other))
   }
 
@@ -98,7 +115,8 @@ pub fn Saves.keep(edit self, puzzle: Puzzle, seen: Visit, game: Game, par: Int) 
 
   if @visit(puzzle) != seen { return false }
   best_stars = max(seen.stars_for(game, par), seen.best_stars)
-  @visits[puzzle] = Visit { ..seen, moves: moves_in(game), best_stars }
+  has_quill = seen.has_quill or game.earns_quill()
+  @visits[puzzle] = Visit { ..seen, moves: moves_in(game), best_stars, has_quill }
   true
 }
 
@@ -113,9 +131,10 @@ pub fn Saves.start_over(edit self, puzzle: Puzzle, seen: Visit) -> Bool {
     identical(self, old self)
   }
 
-  // Every star stays, and so does every other village's game.
+  // Every star and quill stays, and so does every other village's game.
   claim every other: Puzzle {
     @visit(other).best_stars == old @visit(other).best_stars
+      and @visit(other).has_quill == old @visit(other).has_quill
       and (other == puzzle or @visit(other) == old @visit(other))
   }
 
@@ -132,6 +151,16 @@ pub fn moves_in(game: Game) -> Moves {
     // Saved text that has been changed can start this at its limit.
     wrong_webs: u16(min(game.wrong_webs, Int(u16.max_value()))),
     is_solved: game.is_solved,
+    by_hand: handwork_in(game),
+  }
+}
+
+fn handwork_in(game: Game) -> Handwork? {
+  sums = game.sums.map(written => written.times)
+  match game.keeper {
+    :notebook => none
+    :player => Handwork { sums }
+    :handed_over(counts) => Handwork { sums, handed_over_at: counts }
   }
 }
 
@@ -143,9 +172,25 @@ pub fn replay(puzzle: Puzzle, moves: Moves) -> Game {
   claim result.hints == moves.hints and result.wrong_webs >= moves.wrong_webs
   claim moves.is_solved or Game.hand_in never called
 
-  var game = Game(puzzle.deal(), hints: moves.hints, wrong_webs: moves.wrong_webs)
+  var game = Game(
+    puzzle.deal(),
+    hints: moves.hints,
+    wrong_webs: moves.wrong_webs,
+    is_by_hand: moves.by_hand is not none,
+  )
   var drawing = Drawing {}
-  for bits in moves.porches { game.ask(Group { bits }) }
+
+  // What the notebook finds once it takes over depends on the order, so each move has its turn.
+  work = moves.by_hand else Handwork {}
+  for asked in 0..=moves.porches.size {
+    for times in work.sums {
+      if times.size == asked { game.write_down(times) }
+    }
+
+    if work.handed_over_at == asked { game.hand_over() }
+    if moves.porches.get(asked) is some(bits) { game.ask(Group { bits }) }
+  }
+
   for pair in pairs(puzzle.population) { drawing.set(pair, pair.span().count(moves.drawn)) }
   game.draw(drawing)
   if moves.is_solved { game.hand_in() }

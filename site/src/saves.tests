@@ -176,3 +176,65 @@ test "a game of any size is the same after it's saved and read back" (
   expect all.all(pair => again.drawing.between(pair) == game.drawing.between(pair))
   expect (again.hints, again.pence(), again.is_solved) == (game.hints, game.pence(), game.is_solved)
 }
+
+fn by_hand(sums: List<List<Times>>) -> Game {
+  replay(first_puzzle, Moves { porches: [1, 2, 3], by_hand: Handwork { sums } })
+}
+
+test "a saved sum is worked out again, and is dropped if it settles nothing" {
+  expect by_hand([[1, 1, -1]]).notebook.open_pairs().size == 5
+  game = by_hand([each([1, 1, 0, -1], [1, 1, -1, 1], [1, 1, 0], [1, 1], [])])
+  expect game.is_by_hand() and game.sums.is_empty() and game.notebook.open_pairs().size == 6
+}
+
+test "a game that was never by hand is saved with no field that the last release lacks" {
+  text = json.encode(Visit { moves: Moves { porches: [1] }, best_stars: 2, is_later_try: true })
+  expect text
+    == `{"moves":{"porches":[1],"drawn":[],"hints":[],"wrong_webs":0,"is_solved":false},`
+      + `"best_stars":2,"is_later_try":true}`
+}
+
+test "a quill outlasts starting over, and a later game that earns none" {
+  sums: List<List<Times>> = [
+    [1, 1, -1],
+    [0, 0, 1, -1, -1],
+    [0, 0, 0, 1, 0],
+    [1, 0, 0, 0, 0],
+    [0, 1, 0, 0, 0],
+  ]
+  drawn = first_puzzle.deal().sticks
+  moves = Moves { porches: [1, 2, 3, 4, 8], drawn, is_solved: true, by_hand: Handwork { sums } }
+  var saves = Saves {}
+  expect saves.keep(first_puzzle, Visit {}, replay(first_puzzle, moves), 5)
+  expect saves.start_over(first_puzzle, saves.visit(first_puzzle))
+  expect saves.visit(first_puzzle).moves.by_hand is none
+  expect saves.keep(first_puzzle, saves.visit(first_puzzle), Game(first_puzzle.deal()), 5)
+  expect saves.visit(first_puzzle).has_quill
+}
+
+type HandStep = count(u8) | sum(a: u8, b: u8, c: u8) | hint | hand_over
+type HandSteps = List<HandStep> where it.size <= 40
+
+test "a game by hand is just the same after a reload, whenever it was handed over" (
+  seed: Seed,
+  steps: HandSteps,
+) {
+  puzzle = Puzzle { population: 4 + seed % 3, seed }
+  var game = Game(puzzle.deal(), is_by_hand: true)
+  for porch in ["A", "B", "AB"] { game.ask(group(porch)) }
+  game.write_down([1, 1, -1])
+  for step in steps {
+    match step {
+      :count(bits) => game.ask(Group { bits })
+      :sum(a, b, c) => {
+        var times: List<Times> = List.filled(game.notebook.counts.size, 0)
+        for (at, sign) in [(a, 1), (b, 1), (c, -1)] { times[Int(at) % times.size] += sign }
+        game.write_down(times)
+      }
+      :hint => game.charge_for_hint()
+      :hand_over => game.hand_over()
+    }
+  }
+
+  expect reloaded(puzzle, game) == game
+}
