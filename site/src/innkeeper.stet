@@ -1,5 +1,6 @@
 // The innkeeper's way of asking, which gives the hints and sets the score to beat. She reads only
 // the notebook, so she knows no more than the player does.
+import ./by_hand { Times, read_sum }
 import ./deduce { deduce, is_up_to_date }
 import ./solving { foresee }
 import ./notebook { Notebook, has_count }
@@ -33,13 +34,56 @@ pub fn advise(notebook: Notebook) -> Advice? {
     }
   }
 
-  unasked = choices(notebook, notebook.open_pairs())
-    .filter(advice => notebook.count_for(advice.split(notebook.population)) is none)
+  unasked = unasked_choices(notebook)
 
   // Now and then every count can be foreseen, though the sums for the pairs are too long to write.
   // Asking anyway makes them short.
   unasked.first_where(advice => foresee(notebook, advice.split(notebook.population)) is none)
     else unasked.first()
+}
+
+pub type Hint = count(Advice) | sum(List<Times>)
+
+// By hand, she sets out a simple sum if there's one that would settle a pair. A count that could be
+// foreseen is still worth asking for, since it may be one of a pair's own three.
+pub fn advise_by_hand(notebook: Notebook) -> Hint? {
+  claim if result is some(:sum(times)) { would_settle(notebook, times) }
+  claim if result is some(:count(advice)) {
+    not has_count(notebook.counts, advice.split(notebook.population))
+  }
+
+  simple = notebook.counts.map(count => by_itself(notebook, count.span))
+    + notebook.open_pairs().filter_map(pair => own_three(notebook, pair))
+  if simple.first_where(times => would_settle(notebook, times)) is some(times) {
+    return :sum(times)
+  }
+
+  :count(try unasked_choices(notebook).first())
+}
+
+fn would_settle(notebook: Notebook, times: [Times]) -> Bool {
+  read_sum(notebook, times).refusal() is none
+}
+
+fn by_itself(notebook: Notebook, split: Span) -> List<Times> {
+  notebook.counts.map(count => if count.span == split { 1 } else { 0 })
+}
+
+// The pair's two villagers alone, less the two together, if all three have been counted.
+pub fn own_three(notebook: Notebook, pair: Pair) -> List<Times>? {
+  span = pair.span()
+  var times: List<Times> = List.filled(notebook.counts.size, 0)
+  for (porch, sign) in [(span.one, 1), (span.other, 1), (span.people(), -1)] {
+    count = try notebook.count_for(doorway(porch, notebook.population))
+    times[count.number - 1] += sign
+  }
+
+  times
+}
+
+fn unasked_choices(notebook: Notebook) -> List<Advice> {
+  choices(notebook, notebook.open_pairs())
+    .filter(advice => notebook.count_for(advice.split(notebook.population)) is none)
 }
 
 // The three counts of each open pair, in the order that she would ask for them.
