@@ -16,16 +16,18 @@ import ./why { WhyDialog }
 import ./wording { pence_phrase }
 
 // A web is handed in only if it's all proved or the player has agreed to risk it, and a game is
-// rubbed out only if they've agreed to that.
+// rubbed out or handed over to the notebook only if they've agreed to that.
 claim before play.hand_in() {
   Game.is_all_proved returned true or dialog.confirm returned true
 }
 
 claim before play.start_over() { dialog.confirm returned true }
+claim before play.hand_over() { dialog.confirm returned true }
 
-// There's no way round those two. `replay` can't be one, since it only gets the moves that are
+// There's no way round those three. `replay` can't be one, since it only gets the moves that are
 // saved.
 claim never uses Game.hand_in except [play.hand_in, saves.replay]
+claim never uses Game.hand_over except [play.hand_over, saves.replay]
 claim never uses Game.new except [saves.replay]
 claim never uses saves.replay except [play.saved_game]
 

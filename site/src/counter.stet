@@ -1,6 +1,7 @@
 // The bar under the rooms, where the clerk is asked and answers.
 import ./coaching { hint, lesson, premise }
 import ./figures { Innkeeper }
+import ./keeper { KeeperBar }
 import ./play
 import ./puzzle { first_puzzle }
 import ./sticks { Group }
@@ -27,6 +28,7 @@ pub view Counter() {
       </button>
     </div>
   </div>
+  <KeeperBar/>
   <div role="status">
     if @counsel is some(words) { <div class="counsel"><Innkeeper/><p>{words}</p></div> }
   </div>

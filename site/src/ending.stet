@@ -36,8 +36,9 @@ action hand_in() {
 }
 
 fn confirm_guess() -> Bool {
+  prover = if play.game.is_by_hand() { "Your sums haven’t" } else { "The notebook hasn’t" }
   var detail =
-    "The notebook hasn’t proved all of it. If it’s wrong, the clerk will show you a count "
+    "{prover} proved all of it. If it’s wrong, the clerk will show you a count "
       + "that it doesn’t fit, and charge you {pence_phrase(fine + 1)}."
   if play.visit.is_later_try {
     detail += " You’ve started this village over, so even a right guess earns no stars."

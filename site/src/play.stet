@@ -45,7 +45,7 @@ pub live advice = innkeeper.advise(@notebook)
 live is_advised = @advice is some(advice) and advice.split(@population).matches(@split)
 
 // What the clerk would say, if the notebook can tell and the count isn't worth asking for anyway.
-pub live foreseen = if @game.can_ask(@porch) and not @is_advised {
+pub live foreseen = if not @game.is_by_hand() and @game.can_ask(@porch) and not @is_advised {
   foresee(@notebook, @split)
 } else {
   none
@@ -128,6 +128,18 @@ pub fn start_over() {
 fn drop_stale_move() {
   catch_up()
   toasts.show("This game has changed in another tab, so your move wasn’t made.")
+}
+
+pub fn choose(is_by_hand: Bool) {
+  var next = copy @game
+  next.choose(is_by_hand)
+  advance(next)
+}
+
+pub fn hand_over() {
+  var next = copy @game
+  next.hand_over()
+  advance(next)
 }
 
 pub fn move(villager: Villager) { @porch = @porch.toggled(villager) }

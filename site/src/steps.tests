@@ -1,6 +1,6 @@
 // Steps that the page tests share. The first village's sticks are AB, AB, AD, BD and CD.
 import json
-import test_tabs { BrowserTab, css, open_blank_tab }
+import test_tabs { BrowserTab, css, open_blank_tab, open_tab }
 import ./cast { name_of }
 import ./helpers { group, villager }
 import ./puzzle { Puzzle }
@@ -23,6 +23,16 @@ pub fn ask(tab: BrowserTab, porches: Str) {
     for initial in porch.bytes { tab.click("{name_of(villager(initial))} on the porch") }
     tab.click("Ask the clerk")
   }
+}
+
+pub const by_hand_switch = "Keep the notebook by hand"
+
+// Begins a game by hand in the village that has this code, with these counts.
+pub fn open_by_hand(code: Str, porches: Str) -> BrowserTab {
+  tab = open_tab("/?village={code}")
+  tab.click(by_hand_switch)
+  ask(tab, porches)
+  tab
 }
 
 // Draws a stick for each word of `debts`.

@@ -4,6 +4,7 @@ import page
 import extra/sortable/dragging
 import ./cast { initial_of, name_of, person }
 import ./drawing { Mark }
+import ./fact { Fact }
 import ./figures { Portrait }
 import ./play
 import ./ring { Point, Segment, chord, seat, seated_near }
@@ -110,10 +111,16 @@ view Seat(villager: Villager, ...button) {
   </button>
 }
 
-// How many of a villager's sticks have been drawn, once the notebook knows their total.
+// How many of a villager's sticks have been drawn, once the notebook knows their total. By hand,
+// that takes their own count.
 view Remainder(villager: Villager) {
   live alone = doorway(Group.of([villager]), play.population)
-  live held = foresee(play.notebook, @alone)
+  live is_by_hand = play.game.is_by_hand()
+  live held = if @is_by_hand {
+    play.notebook.count_for(@alone).map(Fact.counted)
+  } else {
+    foresee(play.notebook, @alone)
+  }
 
   if @held is some(fact) {
     drawn = play.game.drawing.predict(@alone)
