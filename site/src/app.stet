@@ -11,6 +11,7 @@ import ./play
 import ./rooms { Rooms }
 import ./saves
 import ./shelf { Shelf }
+import ./summing { SumDialog }
 import ./villages { VillageButton, VillageDialog }
 import ./why { WhyDialog }
 import ./wording { pence_phrase }
@@ -57,6 +58,7 @@ view Page() {
       <Board key={play.puzzle.code()}/>
       <Pages/>
     </main>
+    <SumDialog/>
     <WhyDialog/>
     <Reckoning/>
     <VillageDialog/>

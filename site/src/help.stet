@@ -7,10 +7,11 @@ import ./game { fine }
 import ./play
 import ./sticks { Group, Villager }
 
-type Shortcut = move(Villager) | ask | everyone_in | draw_proved | undo | help
+type Shortcut = move(Villager) | ask | make_sum | everyone_in | draw_proved | undo | help
 
 const general: List<Command<Shortcut>> = [
   Command { id: :ask, label: "Ask the clerk", keys: "q" },
+  Command { id: :make_sum, label: "Make a sum, in a game by hand", keys: "s" },
   Command { id: :everyone_in, label: "Call everyone in", keys: "x" },
   Command { id: :draw_proved, label: "Draw what’s proved", keys: "p" },
   Command { id: :undo, label: "Undo a change to the web", keys: "mod+z" },
@@ -32,6 +33,7 @@ pub fn press(key: KeyEvent) {
   match @listener.press(key, general + @moves) else return {
     :move(villager) => play.move(villager)
     :ask => play.ask()
+    :make_sum => play.open_sum()
     :everyone_in => play.arrange(Group {})
     :draw_proved => play.draw_all_proved()
     :undo => play.undo_drawing()

@@ -15,9 +15,7 @@ action hand_over() {
 }
 
 pub view KeeperBar() {
-  live is_summing = play.game.is_by_hand() and not play.game.is_solved
-
-  if not play.game.can_choose() and not @is_summing { return }
+  if not play.game.can_choose() and not play.can_sum { return }
 
   <div class="keeper">
     if play.game.can_choose() {
@@ -33,6 +31,7 @@ pub view KeeperBar() {
       <small>"Make the sums yourself, and earn a quill."</small>
     } else {
       <button class="ghost small" on.click={hand_over()}>"Hand over to the notebook"</button>
+      <button on.click={play.open_sum()}>"Make a sum"</button>
     }
   </div>
 }

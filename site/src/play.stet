@@ -3,6 +3,7 @@ import router
 import storage
 import extra/undo
 import widgets/toasts
+import ./by_hand { Refusal, Times, Written, read_sum }
 import ./drawing { Drawing }
 import ./game { Game }
 import ./solving { foresee }
@@ -28,6 +29,14 @@ pub var rebuttal: Int? = none
 
 // How many pairs the latest count settled.
 pub var newly_settled = 0
+
+// The sum that's being made, by each count's number, and why it was turned down if it just was.
+pub var is_making_sum = false
+var draft = Map<Int, Times>()
+pub var refusal: Refusal? = none
+
+// The sum that was written down, until the player does something else.
+pub var just_written: Written? = none
 var history = undo.History<Drawing>.new()
 
 // Formulas that read this aren't worked out again when only the drawing changes.
@@ -53,6 +62,10 @@ pub live foreseen = if not @game.is_by_hand() and @game.can_ask(@porch) and not 
 
 pub live open_pairs = @notebook.open_pairs()
 pub live has_waiting_sticks = pairs(@population).any(pair => @game.marks(pair).has(:waiting))
+
+pub live can_sum = @game.is_by_hand() and not @game.is_solved
+pub live chosen: List<Times> = @notebook.counts.map(count => @draft.get(count.number) else 0)
+pub live reading = read_sum(@notebook, @chosen)
 
 pub live can_undo = @history.can_undo() and not @game.is_solved
 
@@ -105,6 +118,8 @@ fn saved_game() -> Game { replay(@puzzle, @visit.moves) }
 fn load() {
   @game = saved_game()
   (@porch, @selected, @rebuttal, @newly_settled) = (Group {}, none, none, 0)
+  (@is_making_sum, @just_written) = (false, none)
+  clear_sum()
   @history.clear()
 }
 
@@ -118,6 +133,7 @@ fn advance(take next: Game) -> ignorable Bool {
   }
 
   @game = next
+  @just_written = none
   true
 }
 
@@ -142,9 +158,31 @@ pub fn hand_over() {
   advance(next)
 }
 
-pub fn move(villager: Villager) { @porch = @porch.toggled(villager) }
+pub fn open_sum() { (@is_making_sum, @refusal) = (@can_sum, none) }
 
-pub fn arrange(group: Group) { @porch = group }
+pub fn close_sum() { @is_making_sum = false }
+
+pub fn take_count(number: Int, times: Times) {
+  @draft[number] = times
+  @refusal = none
+}
+
+pub fn clear_sum() { (@draft, @refusal) = (Map(), none) }
+
+pub fn write_down() {
+  @refusal = @reading.refusal()
+  if @refusal is not none { return }
+  var next = copy @game
+  next.write_down(@chosen)
+  if not advance(next) { return }
+  @just_written = @game.sums.last()
+  clear_sum()
+  close_sum()
+}
+
+pub fn move(villager: Villager) { arrange(@porch.toggled(villager)) }
+
+pub fn arrange(group: Group) { (@porch, @just_written) = (group, none) }
 
 pub fn ask() {
   if not @game.can_ask(@porch) { return }

@@ -35,6 +35,22 @@ pub fn open_by_hand(code: Str, porches: Str) -> BrowserTab {
   tab
 }
 
+// Opens a new sum, and takes each count so many times.
+pub fn choose_sum(tab: BrowserTab, times: [Int]) {
+  if tab.count(css(".summing")) == 0 { tab.click("Make a sum") }
+  tab.click("Clear")
+  for at, often in times {
+    for _ in 0..often.abs() {
+      tab.click(if often > 0 { "Add count {at + 1}" } else { "Take away count {at + 1}" })
+    }
+  }
+}
+
+pub fn write(tab: BrowserTab, times: [Int]) {
+  choose_sum(tab, times)
+  tab.click("Write it down")
+}
+
 // Draws a stick for each word of `debts`.
 pub fn draw(tab: BrowserTab, debts: Str) {
   for debt in debts.words() {

@@ -1,5 +1,6 @@
 import ./helpers { between }
 import ./puzzle { Puzzle }
+import ./sticks { pairs }
 import ./working { Relation, Row }
 
 fn count(number: Int, sticks: Int) -> Count { Count { number, span: between("A", "B"), sticks } }
@@ -62,4 +63,17 @@ test "a notice names every village that was lost" {
   expect loss_notice(Losses {}) is none
   expect loss_notice(Losses { villages, has_nameless: true })
     == "Some saved games couldn’t be read. The saved games in Notchley and Village 6-123 couldn’t be read, so they start afresh."
+}
+
+fn summed_up(times: [Int]) -> Text {
+  summary(List.filled_by(times.size, at => Counted { pair: pairs(10)[at], times: times[at] }))
+}
+
+test summed_up {
+  [-2]                 => "It counts Ada–Bram −2 times."
+  [-1, 1, 1]           => "It counts Ada–Cora and Bram–Cora once each; Ada–Bram −1 times."
+  [2, 2, 2, 2]         => "It counts 4 pairs twice each."
+  [1, 1, 1, 1, 3]      => "It adds 5 pairs."
+  [-1, -1, -1, -1, -1] => "It takes away 5 pairs."
+  [1, -1, -1, -1, -1]  => "It adds 1 pair, and takes away 4."
 }

@@ -1,0 +1,137 @@
+import json
+import test_tabs { BrowserTab, css, open_blank_tab }
+import ./helpers { group }
+import ./saves { Handwork, Moves, Visit }
+import ./steps { ask, choose_sum, open_by_hand, strokes, write }
+
+with test_tabs
+
+fn total(tab: BrowserTab) -> Text { tab.texts(css(".triangle .total b")).join("") }
+
+fn said(tab: BrowserTab) -> Text { tab.texts(css(".words p")).join(" | ") }
+
+fn status(tab: BrowserTab) -> Text { tab.texts(css(".counter p")).join("") }
+
+test "a sum shows what it counts as it's made, and settles a pair when it's written" {
+  tab = open_by_hand("4-8", "A B AB")
+  expect tab.count(css("#web .stroke")) == 0 and tab.is_disabled("Draw what’s proved")
+  choose_sum(tab, [1, 1, -1])
+  expect tab.texts(css(".cell")) == ["+2", "", "", "", "", ""] and total(tab) == "4"
+  expect said(tab) == "count 1 + count 2 − count 3 | It counts Ada–Bram twice. The total is 4."
+  expect tab.is_visible("0 of 6 pairs settled")
+  tab.click("Write it down")
+  expect status(tab) == "Your sum settles Ada–Bram at 2." and strokes(tab, "AB", "waiting") == 2
+  expect tab.is_visible("1 of 6 pairs settled") and tab.texts(css(".purse b")) == ["3 pence"]
+  tab.click("Cora on the porch")
+  expect status(tab) == "For a penny, he’ll count the sticks across the doorway."
+}
+
+test "a sum that settles nothing is refused with its own reason, and nothing is written or charged" {
+  set_time_limit(120s)
+  tab = open_by_hand("4-8", "A B AB")
+  write(tab, [1, 1, -1])
+  saved = tab.stored(:local, "sticks-across-the-room/4-8")
+  choose_sum(tab, [1])
+  expect tab.texts(css(".cell")) == ["✓", "+1", "", "+1", "", ""] and total(tab) == "1"
+  expect tab.texts(css(".total small")) == ["3, less 2 settled"]
+  tab.click("Write it down")
+  expect said(tab)
+    == "Not written. This sum leaves more than one pair, and counts none of them more times than the total."
+  tab.click("Take away count 2")
+  expect tab.texts(css(".cell")) == ["✓", "+1", "−1", "+1", "−1", ""]
+  expect tab.count(css(".refusal")) == 0
+  tab.click("Write it down")
+  expect said(tab)
+    == "Not written. This sum adds some pairs and takes away others, so it settles nothing."
+  write(tab, [1, 1, -1])
+  expect said(tab)
+    == "Not written. This sum counts no unsettled pair, so it has nothing new to say."
+  write(tab, [])
+  expect said(tab) == "Not written. This sum has no counts in it. Add one, or take one away."
+  expect tab.stored(:local, "sticks-across-the-room/4-8") == saved
+  expect tab.is_visible("1 of 6 pairs settled") and tab.texts(css(".purse b")) == ["3 pence"]
+}
+
+test "a sum clears the pairs that it counts more times than its total" {
+  set_time_limit(120s)
+  tab = open_by_hand("5-5", "A BC ABC")
+  choose_sum(tab, [2, 1, -1])
+  expect said(tab)
+    == "2 × count 1 + count 2 − count 3 | It counts Ada–Bram and Ada–Cora 3 times each; "
+      + "Ada–Dunstan and Ada–Edith once each. The total is 1."
+  tab.click("Write it down")
+  expect status(tab) == "Your sum settles Ada–Bram and Ada–Cora at none."
+  expect tab.is_visible("2 of 10 pairs settled")
+}
+
+test "the same sum settles one more pair if another has been settled first" {
+  set_time_limit(120s)
+  tab = open_by_hand("5-5", "A E AE")
+  write(tab, [1, 1, -1])
+  expect status(tab) == "Your sum settles Ada–Edith at none."
+  ask(tab, "BC ABC")
+  write(tab, [2, 0, 0, 1, -1])
+  expect status(tab) == "Your sum settles Ada–Bram and Ada–Cora at none, and Ada–Dunstan at 1."
+}
+
+test "a count can be taken up to nine times either way" {
+  tab = open_by_hand("4-8", "A B")
+  choose_sum(tab, [10, -10])
+  expect tab.texts(css(".summing .times")) == ["+9", "−9"]
+  tab.press("0")
+  expect tab.texts(css(".summing .times")) == ["+9", "0"] and total(tab) == "27"
+}
+
+// Great Reckoning on a small phone, with 26 counts. Ada and Bram are the first two, and the last.
+fn on_a_phone() -> BrowserTab {
+  porches = "A B C D E F G H I J BF DF FI AH GJ GH BD CE AJ ACEGI BDFH ABCDE DEFGH CDIJ EFG AB"
+  moves = Moves {
+    porches: porches.words().list().map(porch => group(porch).bits),
+    by_hand: Handwork {},
+  }
+
+  tab = open_blank_tab()
+  tab.add_touch_screen()
+  tab.resize(360, 700)
+  tab.store(:local, "sticks-across-the-room/10-3", json.encode(Visit { moves }))
+  tab.visit("/?village=10-3")
+  tab
+}
+
+// The count that's being chosen, the total, the pairs and the buttons are all in view at once.
+fn expect_readable(tab: BrowserTab, number: Int) {
+  (list, row) = (tab.bounding_box(css(".choices ul")), tab.bounding_box("Add count {number}"))
+  expect row.y >= list.y and row.y + row.height <= list.y + list.height and list.height >= 200
+  expect row.width >= 40 and row.height >= 40
+  parts = tab.bounding_boxes(css(".summing :is(.total, .cell, .words, footer button)"))
+  expect parts.size == 50
+  expect parts.all(box => box.y >= list.y + list.height and box.y + box.height <= 700)
+  expect parts.all(box => box.x >= 0 and box.x + box.width <= 360)
+  for part in ["html", ".summing", ".choices ul"] {
+    expect not tab.overflows_horizontally(css(part))
+  }
+}
+
+test "a sum of the first, second and last of 26 counts is made on a phone, by touch or by keys" {
+  set_time_limit(180s)
+  (tab, is_by_touch) = (on_a_phone(), each(true, false))
+  if is_by_touch { tab.tap("Make a sum") } else { tab.press("s") }
+  for (number, button, keys, sum) in [
+    (1, "Add count 1", "home right", "2"),
+    (2, "Add count 2", "down right", "6"),
+    (26, "Take away count 26", "end left", "0"),
+  ] {
+    if is_by_touch {
+      tab.tap(button)
+    } else {
+      for key in keys.words() { tab.press(key) }
+    }
+
+    expect total(tab) == sum
+    expect_readable(tab, number)
+  }
+
+  expect tab.texts(css(".cell.added")) == ["+2"] and tab.count(css(".cell.less")) == 0
+  if is_by_touch { tab.tap("Write it down") } else { tab.press("enter") }
+  expect status(tab) == "Your sum settles Ada–Bram at none." and tab.is_visible("26 pence")
+}
