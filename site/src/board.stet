@@ -107,16 +107,18 @@ view PairCard(pair: Pair) {
 view Verdict(pair: Pair) {
   live known = play.notebook.about(pair)
   live sources = play.notebook.sources_for(pair)
+  live prover = if play.is_by_hand { "Your sum" } else { "The notebook" }
 
   <p class="verdict">
     match (@sources.floor, @sources.ceiling) {
+      (none, none) if play.is_by_hand => "No sum of yours has settled it."
       (none, none) => "The notebook knows nothing yet."
       (some(floor), some(ceiling)) if floor != ceiling => {
         "The notebook proves " <WhyButton note={floor} label="at least {@known.low}"/> " and "
         <WhyButton note={ceiling} label="at most {@known.high else @known.low}"/> "."
       }
       (some(note), _) | (_, some(note)) => {
-        "The notebook proves {amount(@known)}. " <WhyButton note={note}/>
+        "{@prover} proves {amount(@known)}. " <WhyButton note={note}/>
       }
     }
   </p>

@@ -31,6 +31,8 @@ pub type Written {
   pub readonly first_note: Int,
 }
 
+pub fn Written.last_note(self) -> Int { @first_note + @settled.size - 1 }
+
 pub fn read_sum(notebook: Notebook, times: [Times]) -> Reading {
   require times.size <= notebook.counts.size
 

@@ -1,19 +1,22 @@
 // What the innkeeper says: her hints, and the lesson that she gives in the first village.
+import ./by_hand { Times, read_sum }
 import ./cast { name_of }
 import ./game { Game }
-import ./innkeeper { Advice }
+import ./innkeeper { Hint, own_three }
+import ./notebook { Notebook }
 import ./sticks { Group, Pair, doorway }
-import ./wording { pair_names, sticks_phrase }
+import ./wording { formula, pair_names, sticks_phrase }
 
 pub const premise = "Who has dealings with whom? Each debt is a split stick, and each party holds half. The clerk will say only how many sticks have a half in each room."
 
 const ada_and_bram = Pair { first: 0, second: 1 }
 
-pub fn hint(advice: Advice) -> Text {
-  match advice {
-    :alone(villager) =>
+pub fn hint(notebook: Notebook, suggestion: Hint) -> Text {
+  match suggestion {
+    :sum(times) => "Try {formula(read_sum(notebook, times).taken)}. That sum has something to settle."
+    :count(:alone(villager)) =>
       "Count {name_of(villager)} alone. It pays to know how many sticks each of them holds."
-    :together(pair) =>
+    :count(:together(pair)) =>
       "Count {pair_names(pair)} together. Beside what they hold alone, that will settle their pair."
   }
 }
@@ -33,11 +36,37 @@ pub fn lesson(game: Game) -> Text {
   both = answer(game, ada_and_bram.span().people())
     else return "Now count Ada and Bram together. Any stick that they share will stop spanning the doorway."
 
+  if game.is_by_hand() and game.sums.is_empty() {
+    return "Those three counts are enough for a sum. Press “Make a sum”, and I’ll talk you through it for nothing."
+  }
+
   if game.marks(ada_and_bram).has(:waiting) {
     return "Apart they make {ada} + {bram}, but together only {both}. Each stick that they share dropped out twice, so they share {(ada + bram - both) / 2}. Draw them in your web."
   }
 
   "That’s the trick of it. The rest is yours: settle every pair, for as few pence as you can."
+}
+
+// The lesson's part for a first sum by hand, which follows what the player has chosen so far.
+pub fn sum_lesson(game: Game, chosen: [Times]) -> Text? {
+  if not game.sums.is_empty() { return none }
+  wanted = try own_three(game.notebook, ada_and_bram)
+  for at, times in chosen {
+    if times != 0 and wanted[at] == 0 { return "Count {at + 1} isn’t needed for this one. Put it back to 0." }
+  }
+
+  span = ada_and_bram.span()
+  for (porch, step, reason) in [
+    (span.one, "Add", "It counts each of Ada’s pairs."),
+    (span.other, "Now add", "Ada–Bram is one of Bram’s pairs too, so it will be counted twice."),
+    (span.people(), "Now take away", "It has all of their other pairs, so those will cancel."),
+  ] {
+    number = (try game.notebook.count_for(doorway(porch, game.population()))).number
+    if chosen[number - 1] != wanted[number - 1] { return "{step} count {number}, just once. {reason}" }
+  }
+
+  total = read_sum(game.notebook, chosen).total
+  "Only Ada–Bram is left. It’s counted twice and the total is {total}, so they share {total / 2}. Write it down."
 }
 
 fn answer(game: Game, porch: Group) -> Int? {

@@ -14,8 +14,14 @@ pub view Counter() {
       <button
         class="ghost"
         aria-label="Hint"
-        disabled={play.game.is_solved or play.advice is none}
-        data-tip="For a penny, the innkeeper suggests a count."
+        disabled={play.game.is_solved or play.hint is none}
+        data-tip={
+          if play.is_by_hand {
+            "For a penny, the innkeeper sets out a sum or suggests a count. This game then earns no quill."
+          } else {
+            "For a penny, the innkeeper suggests a count."
+          }
+        }
         on.click={play.take_hint()}
       >
         "Hint" <small aria-hidden="true">"1p"</small>
@@ -29,15 +35,19 @@ pub view Counter() {
     </div>
   </div>
   <KeeperBar/>
-  <div role="status">
-    if @counsel is some(words) { <div class="counsel"><Innkeeper/><p>{words}</p></div> }
+  <Counsel words={@counsel}/>
+}
+
+pub view Counsel(words: Text?, ...div) {
+  <div role="status" ...>
+    if words is some(said) { <div class="counsel"><Innkeeper/><p>{said}</p></div> }
   </div>
 }
 
 live counsel: Text? = if play.game.is_solved {
   none
-} else if play.game.has_hint() and play.advice is some(advice) {
-  hint(advice)
+} else if play.game.has_hint() and play.hint is some(suggestion) {
+  hint(play.notebook, suggestion)
 } else if play.puzzle == first_puzzle {
   lesson(play.game)
 } else if play.saved.is_new_player() {

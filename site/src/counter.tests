@@ -1,6 +1,6 @@
 import test_tabs { css, open_tab }
 import ./helpers { tangled_porches, tangled_puzzle }
-import ./steps { ask, draw, resume }
+import ./steps { ask, draw, open_by_hand, resume }
 
 with test_tabs
 
@@ -59,4 +59,46 @@ test "the notebook doesn't warn against the count that a hint suggests" {
   tab.click("Hint")
   expect tab.has_text(css(".counsel"), "Count Cora alone.")
   expect tab.texts(css(".counter p")) == ["For a penny, he’ll count the sticks across the doorway."]
+}
+
+test "by hand, the innkeeper talks the player through a first sum for nothing" {
+  set_time_limit(120s)
+  tab = open_by_hand("4-8", "C AB A B")
+  expect tab.has_text(css(".counsel"), "Press “Make a sum”")
+  tab.click("Make a sum")
+  for (said, button) in [
+    ("Add count 3, just once.", "Add count 3"),
+    ("Now add count 4, just once.", "Add count 1"),
+    ("Count 1 isn’t needed", "Take away count 1"),
+    ("Now add count 4, just once.", "Add count 4"),
+    ("Now take away count 2, just once.", "Take away count 2"),
+    ("It’s counted twice and the total is 4, so they share 2.", "Write it down"),
+  ] {
+    expect tab.has_text(css(".coach"), said)
+    tab.click(button)
+  }
+
+  expect tab.has_text(css(".counsel"), "Draw them in your web.")
+  expect tab.texts(css(".purse b")) == ["4 pence"]
+  tab.click("Make a sum")
+  expect tab.count(css(".coach .counsel")) == 0
+}
+
+test "by hand, a hint sets out a sum without writing it, and is free until something is" {
+  set_time_limit(120s)
+  tab = open_by_hand("4-8", "A B AB")
+  for _ in 0..2 {
+    tab.click("Hint")
+    expect tab.texts(css(".summing .times")) == ["+1", "+1", "−1"]
+    expect tab.has_text(css(".coach"), "Try count 1 + count 2 − count 3.")
+    expect tab.texts(css(".purse b")) == ["4 pence"] and tab.is_visible("0 of 6 pairs settled")
+    tab.click("Add count 1")
+    tab.click("Close")
+  }
+
+  tab.click("Hint")
+  tab.click("Write it down")
+  tab.click("Hint")
+  expect tab.has_text(css(".counsel"), "Count Cora alone.") and tab.count(css(".summing")) == 0
+  expect tab.texts(css(".purse b")) == ["5 pence"]
 }

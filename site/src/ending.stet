@@ -36,7 +36,7 @@ action hand_in() {
 }
 
 fn confirm_guess() -> Bool {
-  prover = if play.game.is_by_hand() { "Your sums haven’t" } else { "The notebook hasn’t" }
+  prover = if play.is_by_hand { "Your sums haven’t" } else { "The notebook hasn’t" }
   var detail =
     "{prover} proved all of it. If it’s wrong, the clerk will show you a count "
       + "that it doesn’t fit, and charge you {pence_phrase(fine + 1)}."

@@ -23,7 +23,7 @@ pub view KeeperBar() {
         <input
           type="checkbox"
           role="switch"
-          checked={play.game.is_by_hand()}
+          checked={play.is_by_hand}
           on.change={play.choose(checked)}
         />
         "Keep the notebook by hand"

@@ -7,7 +7,7 @@ import ./pair_grid { PairGrid }
 import ./play
 import ./sticks { pairs }
 import ./why { WhyButton }
-import ./wording { cite, quantity }
+import ./wording { cite, formula, quantity, settlements }
 
 const max_totals = 6
 
@@ -46,44 +46,67 @@ pub view Pages() {
 }
 
 view Findings() {
-  var shows_all = false
-  live totals = group_totals(play.notebook)
   live debts = proved_debts(play.notebook)
 
   if play.notebook.counts.is_empty() {
     <div class="blank">
       <p>"Nothing is written yet."</p>
       <p>
-        "The notebook will add and subtract the clerk’s counts, to find what they say about smaller groups. Whatever it writes here, it can show you why."
+        if play.is_by_hand {
+          "The sums are yours to make. Add and subtract the clerk’s counts, and whatever your sums settle will be written here."
+        } else {
+          "The notebook will add and subtract the clerk’s counts, to find what they say about smaller groups. Whatever it writes here, it can show you why."
+        }
       </p>
     </div>
   } else {
     <div class="findings">
-      <FindingList
-        class="totals"
-        title="Totals to pin down"
-        findings={if @shows_all { @totals[..] } else { @totals[..min(@totals.size, max_totals)] }}
-        empty={
-          if play.open_pairs.is_empty() {
-            "None. Every pair is settled."
-          } else {
-            "None just now. Ask for another count."
-          }
-        }
-      >
-        if @totals.size > max_totals {
-          <button
-            class="small more"
-            aria-expanded={@shows_all}
-            on.click={@shows_all = not @shows_all}
-          >
-            if @shows_all { "Show fewer" } else { "Show {@totals.size - max_totals} more" }
-          </button>
-        }
-      </FindingList>
+      if play.is_by_hand { <Sums/> } else { <Totals/> }
       <FindingList class="debts" title="Proved debts" findings={@debts} empty="None yet."/>
+      if not play.is_by_hand and not play.game.sums.is_empty() { <Sums/> }
     </div>
   }
+}
+
+view Totals() {
+  var shows_all = false
+  live totals = group_totals(play.notebook)
+
+  <FindingList
+    class="totals"
+    title="Totals to pin down"
+    findings={if @shows_all { @totals[..] } else { @totals[..min(@totals.size, max_totals)] }}
+    empty={
+      if play.open_pairs.is_empty() {
+        "None. Every pair is settled."
+      } else {
+        "None just now. Ask for another count."
+      }
+    }
+  >
+    if @totals.size > max_totals {
+      <button class="small more" aria-expanded={@shows_all} on.click={@shows_all = not @shows_all}>
+        if @shows_all { "Show fewer" } else { "Show {@totals.size - max_totals} more" }
+      </button>
+    }
+  </FindingList>
+}
+
+// The player's own sums, with the newest first.
+view Sums() {
+  <section class="sums">
+    <h3>"Your sums"</h3>
+    if play.game.sums.is_empty() { <p class="muted">"None yet. Press “Make a sum”."</p> }
+    <ul>
+      for written in play.game.sums.reversed() key written.first_note {
+        <li class.new={play.just_written?.first_note == written.first_note}>
+          <p class="claim">{formula(written.reading.taken)}</p>
+          <small>"Settles {settlements(written.settled)}."</small>
+          <WhyButton note={written.last_note()}/>
+        </li>
+      }
+    </ul>
+  </section>
 }
 
 view FindingList(

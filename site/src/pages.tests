@@ -1,6 +1,6 @@
 import test_tabs { css, open_tab }
 import ./puzzle { Puzzle }
-import ./steps { ask, draw, resume }
+import ./steps { ask, draw, open_by_hand, resume, write }
 
 with test_tabs
 
@@ -96,4 +96,22 @@ test "the proved debts come first on a phone, and beside the totals on a wide sc
   expect tab.bounding_box(css(".debts")).y < tab.bounding_box(css(".totals")).y
   tab.resize(1280, 800)
   expect tab.bounding_box(css(".debts")).x > tab.bounding_box(css(".totals")).x
+}
+
+test "by hand, the findings are only the written sums, which stay after a handover" {
+  set_time_limit(120s)
+  tab = open_by_hand("4-8", "A B AB C D")
+  expect tab.count(css(".findings li")) == 0
+  write(tab, [1, 1, -1])
+  write(tab, [0, 0, -1, 1, 1])
+  sums: List<Text> = [
+    "− count 3 + count 4 + count 5 Settles Cora–Dunstan at 1.Why?",
+    "count 1 + count 2 − count 3 Settles Ada–Bram at 2.Why?",
+  ]
+  expect tab.texts(css(".sums li")) == sums and tab.count(css(".totals")) == 0
+  expect tab.texts(css(".debts .claim"))
+    == ["1 stick between Cora and Dunstan", "2 sticks between Ada and Bram"]
+  tab.click("Hand over to the notebook")
+  tab.click("Hand it over")
+  expect tab.texts(css(".sums li")) == sums and tab.count(css(".debts li")) == 4
 }

@@ -7,7 +7,7 @@ import ./by_hand { Refusal, Times, Written, read_sum }
 import ./drawing { Drawing }
 import ./game { Game }
 import ./solving { foresee }
-import ./innkeeper
+import ./innkeeper { Hint }
 import ./puzzle { Puzzle, first_puzzle }
 import ./saves { moves_in, replay }
 import ./shelf { Shelf, village_prefix }
@@ -39,8 +39,9 @@ pub var refusal: Refusal? = none
 pub var just_written: Written? = none
 var history = undo.History<Drawing>.new()
 
-// Formulas that read this aren't worked out again when only the drawing changes.
+// Formulas that read these aren't worked out again when only the drawing changes.
 pub live notebook = @game.notebook
+pub live is_by_hand = @game.is_by_hand()
 
 pub live par = innkeeper.par(@puzzle.deal())
 pub live earned = @visit.stars_for(@game, @par)
@@ -50,11 +51,16 @@ pub live is_divided = not @split.one.is_empty() and not @split.other.is_empty()
 
 // The clerk's count for the rooms as they stand, if he has given one.
 pub live answer = @notebook.count_for(@split)
-pub live advice = innkeeper.advise(@notebook)
-live is_advised = @advice is some(advice) and advice.split(@population).matches(@split)
+pub live hint: Hint? = if @is_by_hand {
+  innkeeper.advise_by_hand(@notebook)
+} else {
+  innkeeper.advise(@notebook).map(advice => Hint.count(advice))
+}
+
+live is_advised = @hint is some(:count(advice)) and advice.split(@population).matches(@split)
 
 // What the clerk would say, if the notebook can tell and the count isn't worth asking for anyway.
-pub live foreseen = if not @game.is_by_hand() and @game.can_ask(@porch) and not @is_advised {
+pub live foreseen = if not @is_by_hand and @game.can_ask(@porch) and not @is_advised {
   foresee(@notebook, @split)
 } else {
   none
@@ -63,7 +69,7 @@ pub live foreseen = if not @game.is_by_hand() and @game.can_ask(@porch) and not 
 pub live open_pairs = @notebook.open_pairs()
 pub live has_waiting_sticks = pairs(@population).any(pair => @game.marks(pair).has(:waiting))
 
-pub live can_sum = @game.is_by_hand() and not @game.is_solved
+pub live can_sum = @is_by_hand and not @game.is_solved
 pub live chosen: List<Times> = @notebook.counts.map(count => @draft.get(count.number) else 0)
 pub live reading = read_sum(@notebook, @chosen)
 
@@ -194,10 +200,17 @@ pub fn ask() {
 
 pub fn take_hint() {
   if @game.is_solved { return }
-  suggestion = @advice else return
+  suggestion = @hint else return
   var next = copy @game
   next.charge_for_hint()
-  if advance(next) { @porch = suggestion.porch() }
+  if not advance(next) { return }
+  match suggestion {
+    :count(advice) => @porch = advice.porch()
+    :sum(times) => {
+      for at, often in times { take_count(at + 1, often) }
+      open_sum()
+    }
+  }
 }
 
 pub fn hand_in() {

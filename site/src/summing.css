@@ -14,7 +14,10 @@ footer { grid-area: footer; margin-top: 0.6rem }
 footer .ghost { margin-right: auto }
 p { margin: 0; line-height: 1.3 }
 
-.choices { grid-area: choices; display: flex; flex-direction: column; gap: 0.4rem; min-height: 0 }
+.coach { grid-area: counsel; margin: 0 }
+.coach :global(.counsel) { min-height: 4rem; margin-bottom: 0.6rem; border-radius: 8px }
+
+.choices { grid-area: choices; margin: 0; display: flex; flex-direction: column; gap: 0.4rem; min-height: 0 }
 ul { margin: 0; padding: 0; overflow-y: auto; overscroll-behavior: contain; border-block: 1px solid var(--rule); list-style: none; scroll-padding-block: 0.4rem }
 li {
   display: grid;
@@ -35,7 +38,7 @@ small { color: var(--faded) }
 .added { background: #dbe7f3; color: #23507c }
 .less { background: #f6dcd3; color: #9c1f1f }
 
-.readout { grid-area: readout; display: flex; flex-direction: column; gap: 0.5rem; min-height: 0 }
+.readout { grid-area: readout; margin: 0; display: flex; flex-direction: column; gap: 0.5rem; min-height: 0 }
 .triangle { position: relative; display: grid; grid-template: repeat(var(--people), 1.8rem) / repeat(var(--people), minmax(0, 3rem)); gap: 2px }
 .cell, .initial { grid-area: var(--row) / var(--column); display: grid; place-items: center; font-size: 0.9rem; font-weight: 700; line-height: 1 }
 .cell { border: 1px solid var(--rule); border-radius: 4px }
@@ -50,6 +53,8 @@ small { color: var(--faded) }
 
 @media (max-width: 620px) and (min-height: 480px) {
   .summing { grid-template: "title" auto "counsel" auto "choices" minmax(5.8rem, 1fr) "readout" auto "footer" auto / minmax(0, 1fr); max-height: calc(100dvh - 1rem); margin-top: 0.5rem; padding: 0.7rem }
+  .coach :global(.counsel) { min-height: 4.7rem; padding-inline: 0.5rem }
+  .coach :global(p) { font-size: 0.95rem }
   .readout { margin-top: 0.6rem }
   .triangle { grid-template-rows: repeat(var(--people), 1.15rem) }
   .words { height: 3.8rem; min-height: 0; font-size: 0.95rem }

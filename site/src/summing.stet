@@ -4,17 +4,29 @@ import widgets/dialog
 import widgets/list_keys
 import ./by_hand { Times }
 import ./cast { initial_of, person }
+import ./coaching { hint, sum_lesson }
+import ./counter { Counsel }
 import ./fact { Count }
 import ./names { Names }
 import ./play
+import ./puzzle { first_puzzle }
 import ./sticks { Group, Pair, pairs }
 import ./wording { figure, formula, how_often, pair_names, refusal_reason, signed, summary }
+
+live counsel: Text? = if play.game.has_hint() and play.hint is some(:sum(times)) {
+  hint(play.notebook, :sum(times))
+} else if play.puzzle == first_puzzle {
+  sum_lesson(play.game, play.chosen)
+} else {
+  none
+}
 
 pub view SumDialog() {
   if not play.is_making_sum { return }
 
   <dialog.Dialog class="summing" aria-labelledby="sum-title" on.close={play.close_sum()}>
     <h2 id="sum-title">"Make a sum"</h2>
+    <Counsel class="coach" words={@counsel}/>
     <Choices/>
     <div class="readout">
       <Triangle/>

@@ -115,8 +115,7 @@ view Seat(villager: Villager, ...button) {
 // that takes their own count.
 view Remainder(villager: Villager) {
   live alone = doorway(Group.of([villager]), play.population)
-  live is_by_hand = play.game.is_by_hand()
-  live held = if @is_by_hand {
+  live held = if play.is_by_hand {
     play.notebook.count_for(@alone).map(Fact.counted)
   } else {
     foresee(play.notebook, @alone)

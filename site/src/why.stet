@@ -1,14 +1,17 @@
 // The dialog that shows why a note is true: its sum, and the counts that force it.
 import widgets/dialog
+import ./by_hand { Written }
 import ./cast { initial_of, person }
 import ./fact { Count }
 import ./names { Names, SpanNames }
 import ./notebook { Note }
 import ./play
 import ./ring { chord, seat }
-import ./sticks { Group, Span, pairs }
-import ./wording { amount, capitalized, conclusion, pair_names, signed, sticks_phrase }
-import ./working { Row, Working, workings }
+import ./sticks { Group, Pair, Span, pairs }
+import ./wording {
+  amount, capitalized, conclusion, explanation, figure, pair_names, signed, sticks_phrase,
+}
+import ./working { Row, exact_rows, workings }
 
 // The notes that have been opened, each from the one before it.
 var trail: List<Int> = []
@@ -29,19 +32,24 @@ fn go_back() {
 
 // A note's number means something else in another game.
 task close_for_new_game {
-  restart on play.puzzle, play.notebook.counts
+  restart on play.puzzle, play.notebook.counts, play.game.sums, play.game.keeper
 
   @trail = []
 }
 
 pub view WhyDialog() {
-  note = play.notebook.notes.get(@trail.last() else return) else return
+  at = @trail.last() else return
+  note = play.notebook.notes.get(at) else return
 
   <dialog.Dialog class="why-dialog" aria-labelledby="why-title" on.close={@trail = []}>
     <h2 id="why-title" tabindex="-1" autofocus>
       "{capitalized(amount(note.fact))} " <SpanNames span={note.fact.span}/>
     </h2>
-    <Reasoning note={note}/>
+    if play.game.sums.first_where(sum => sum.first_note <= at <= sum.last_note()) is some(written) {
+      <OwnSum written={written}/>
+    } else {
+      <Reasoning note={note}/>
+    }
     <Evidence counts={note.fact.evidence.sorted_by(count => count.number)}/>
     <footer>
       if @trail.size > 1 { <button on.click={go_back()}>"Back"</button> }
@@ -50,11 +58,20 @@ pub view WhyDialog() {
   </dialog.Dialog>
 }
 
+// The player's sum is shown as they made it, whichever of its pairs was asked about.
+view OwnSum(written: Written) {
+  <Addition
+    rows={exact_rows(play.notebook, written.reading.lines)}
+    counted={written.reading.open.map(counted => counted.pair)}
+    words={explanation(written.reading)}
+  />
+}
+
 view Reasoning(note: Note) {
   match note.reason {
     :counted(number) => <p>"The clerk said so himself, in count {number}."</p>
     :summed(sum) => for working in workings(play.notebook, note.fact, sum) key working.relation {
-      <Addition working={working} span={note.fact.span}/>
+      <Addition rows={working.rows} counted={pairs_in(note.fact.span)} words={conclusion(working)}/>
     }
     :squeezed(floor, ceiling) => {
       <p>"Two limits meet, which leaves only one number."</p>
@@ -71,24 +88,24 @@ view Limit(note: Int, words: Str) {
 
   <li>
     <span></span>
-    <Diagram span={span}/>
+    <Diagram counted={pairs_in(span)}/>
     <p>"{words} " <SpanNames span={span}/> <WhyButton note={note}/></p>
   </li>
 }
 
-view Addition(working: Working, span: Span) {
-  live cleared = working.rows.filter(row => row.is_cleared_pair())
+view Addition(rows: [Row], counted: [Pair], words: Str) {
+  live cleared = rows.filter(row => row.is_cleared_pair())
 
   <ul class="sum">
-    for row in working.rows.filter(row => not row.is_cleared_pair()) key row.note {
+    for row in rows.filter(row => not row.is_cleared_pair()) key row.note {
       <Term row={row}/>
     }
     if not @cleared.is_empty() { <Cleared rows={@cleared}/> }
     <li class="total">
       <span class="times">"="</span>
-      <Diagram span={span}/>
-      <p>{conclusion(working)}</p>
-      <b>{working.total()}</b>
+      <Diagram counted={counted}/>
+      <p>{words}</p>
+      <b>{figure(rows.sum(row => row.amount()))}</b>
     </li>
   </ul>
 }
@@ -98,7 +115,7 @@ view Term(row: Row) {
     <span class="times">
       {if row.times.abs() > 1 { "{signed(row.times)}×" } else if row.times > 0 { "+" } else { "−" }}
     </span>
-    <Diagram span={row.fact.span}/>
+    <Diagram counted={pairs_in(row.fact.span)}/>
     <p>
       if play.notebook.notes[row.note].reason is :counted(number) {
         "Count {number}, with " <Names group={row.fact.span.one}/> "on the porch"
@@ -138,10 +155,12 @@ view Cleared(rows: [Row]) {
   </li>
 }
 
-// A small web, with a line for each pair that the span takes in.
-view Diagram(span: Span) {
+fn pairs_in(span: Span) -> List<Pair> { pairs(play.population).filter(pair => span.includes(pair)) }
+
+// A small web, with a line for each pair that's counted.
+view Diagram(counted: [Pair]) {
   <svg class="diagram" viewBox="0 0 100 100" aria-hidden="true">
-    for pair in pairs(play.population).filter(pair => span.includes(pair)) key pair.index() {
+    for pair in counted key pair.index() {
       <path d={chord(pair, play.population).path()}/>
     }
     for villager in Group.everyone(play.population).members() {

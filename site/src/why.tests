@@ -4,9 +4,9 @@ import ./findings { group_totals, proved_debts }
 import ./helpers { crowded_porches, crowded_puzzle, played, tangled_porches, tangled_puzzle }
 import ./notebook { Notebook }
 import ./puzzle { Puzzle }
-import ./steps { ask, resume }
+import ./steps { ask, open_by_hand, resume, write }
 import ./wording { quantity }
-import ./working { Relation }
+import ./working { Relation, Working }
 
 with test_tabs
 
@@ -223,4 +223,52 @@ test "the sums that lean on earlier notes name them, and lead to them" {
   set_time_limit(180s)
   expect read_findings(Puzzle { population: 6, seed: 1357 }, "EF ABDF DF BCF AC AF").size == 7
   expect read_findings(tangled_puzzle, "{tangled_porches} C").size == 8
+}
+
+fn why(tab: BrowserTab, square: Str) {
+  tab.click("Pairs")
+  tab.click(square)
+  tab.click(css(".verdict button"))
+}
+
+test "a sum by hand is shown as it was made, with the counts behind the pairs that it takes out" {
+  set_time_limit(120s)
+  tab = open_by_hand("4-8", "A B AB C D")
+  write(tab, [1, 1, -1])
+  tab.click(css(".debts button"))
+  expect tab.texts(css(".evidence small")) == ["No. 1", "No. 2", "No. 3"]
+  expect tab.texts(css(".total p"))
+    == ["Your sum counts Ada–Bram twice. That leaves Ada–Bram, with 4 ÷ 2 = 2."]
+  tab.click("Close")
+  write(tab, [0, 0, 1, -1, -1])
+  why(tab, "Cora and Dunstan: exactly 1 stick")
+  expect tab.texts(css(".sum b")) == ["+2", "−1", "−3", "−2"]
+  expect tab.has_text(css(".total"), "−2 times. With every sign turned round, the total is 2.")
+  tab.click("Close")
+  write(tab, [0, 0, 0, 1])
+  why(tab, "Ada and Cora: no sticks")
+  expect tab.texts(css(".term p"))
+    == ["Count 4, with Cora on the porch", "Already shown: 1 stick between Cora and Dunstan Why?"]
+  expect tab.has_text(css(".total p"), "has no sticks, which clears Ada–Cora and Bram–Cora.")
+  tab.click("Close")
+  write(tab, [1])
+  why(tab, "Ada and Dunstan: exactly 1 stick")
+  expect tab.texts(css(".sum b")) == ["+3", "−2", "0", "1"]
+  expect tab.texts(css(".evidence small")) == ["No. 1", "No. 2", "No. 3", "No. 4", "No. 5"]
+  tab.click("Why none between Ada and Cora?")
+  expect tab.texts(css(".evidence small")) == ["No. 3", "No. 4", "No. 5"]
+}
+
+test "a sum that clears some pairs and settles a last one is explained whole" {
+  set_time_limit(120s)
+  tab = open_by_hand("5-5", "A E AE BC ABC")
+  write(tab, [1, 1, -1])
+  write(tab, [2, 0, 0, 1, -1])
+  tab.click(css(".sums li:first-child button"))
+  expect tab.texts(css("dialog h2")) == ["Exactly 1 stick between Ada and Dunstan"]
+  expect tab.texts(css(".sum b")) == ["+2", "+3", "−4", "0", "1"]
+  expect tab.texts(css(".total p")) == [
+    "Your sum counts Ada–Bram and Ada–Cora 3 times each; Ada–Dunstan once. A pair that’s counted more times than the total has no sticks, which clears Ada–Bram and Ada–Cora. That leaves Ada–Dunstan, with 1 ÷ 1 = 1.",
+  ]
+  expect tab.count(css(".evidence li")) == 5 and tab.count(css(".total .diagram path")) == 3
 }

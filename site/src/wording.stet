@@ -1,5 +1,5 @@
 // Puts numbers and lists into words.
-import ./by_hand { Counted, Refusal, Settled, Taken }
+import ./by_hand { Counted, Reading, Refusal, Settled, Taken }
 import ./cast { name_of }
 import ./fact { Count, Fact }
 import ./game { Game }
@@ -106,6 +106,24 @@ pub fn settlements(settled: [Settled]) -> Text {
     .map(found => "{pair_label(found.pair)} at {found.sticks}")
   if not cleared.is_empty() { parts.insert(0, "{some_pairs(cleared)} at none") }
   parts.join(", and ")
+}
+
+// Takes a written sum through the rule's steps.
+pub fn explanation(reading: Reading) -> Text {
+  (total, cleared) = (reading.sign() * reading.total, reading.cleared())
+  var text = "Your sum counts {tally(reading.open)}."
+  if reading.sign() < 0 { text += " With every sign turned round, the total is {total}." }
+  if not cleared.is_empty() {
+    text += " A pair that’s counted more times than the total has no sticks, which clears "
+      + "{listed(cleared.map(counted => pair_label(counted.pair)))}."
+  }
+
+  if reading.left() is [last] {
+    times = last.times.abs()
+    text += " That leaves {pair_label(last.pair)}, with {total} ÷ {times} = {total / times}."
+  }
+
+  text
 }
 
 pub table refusal_reason(refusal: Refusal) -> Str {

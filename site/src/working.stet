@@ -31,6 +31,11 @@ pub fn workings(notebook: Notebook, fact: Fact, sum: Sum) -> List<Working> {
   found
 }
 
+// The lines of a sum whose notes are all exact, as the player's own are.
+pub fn exact_rows(notebook: Notebook, lines: [Line]) -> List<Row> {
+  lines.map(line => row(notebook, line, :exactly))
+}
+
 fn working(notebook: Notebook, sum: Sum, relation: Relation, answer: Int) -> Working {
   Working {
     relation,
