@@ -20,3 +20,8 @@ h2 { margin: 0.3rem 0 0; outline: 0; font-size: 1.6rem; text-align: center }
 
 .gossip { margin: 0.9rem 0 0; padding: 0.6rem 0.9rem; border-radius: 8px; background: var(--paper); list-style: none }
 .gossip li { margin: 0.2rem 0 }
+
+.quill { display: inline-flex; color: var(--wax) }
+.award { display: flex; align-items: center; justify-content: center; gap: 0.6rem; margin: 0.7rem 0 0; padding: 0.5rem 0.9rem; border-radius: 8px; background: var(--selected); line-height: 1.3 }
+.award .quill { flex: none; animation: pop 0.4s 0.6s ease-out backwards }
+.award .quill :global(svg) { width: 2rem; height: 2rem }

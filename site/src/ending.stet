@@ -1,5 +1,6 @@
 // Handing the web in, and the reckoning that follows.
 import browser
+import icons { Icon }
 import widgets/dialog
 import widgets/toasts
 import ./cast { owed_for }
@@ -54,8 +55,9 @@ fn travel_on() {
 
 fn copy_challenge() {
   boast = "I untangled the debts of {title_of(play.puzzle)}"
+  quill = if play.game.earns_quill() { ", and earned a quill for proving it all by hand" } else { "" }
   challenge = if @is_scored {
-    "{boast} for {pence_phrase(play.game.pence())}. Can you do it for less?"
+    "{boast} for {pence_phrase(play.game.pence())}{quill}. Can you do it for less?"
   } else {
     "{boast}. Can you?"
   }
@@ -107,6 +109,10 @@ pub view Stars(count: Int, ...span) {
   </span>
 }
 
+pub view Quill() {
+  <span class="quill" role="img" aria-label="A quill"><Icon name={icons.feather}/></span>
+}
+
 pub view Reckoning() {
   if not @is_reckoning_open or not play.game.is_solved { return }
 
@@ -118,6 +124,9 @@ pub view Reckoning() {
     <Stars class="large" count={play.earned}/>
     <h2 id="reckoning-title" tabindex="-1" autofocus>"Every stick accounted for"</h2>
     <p class="bill">"{bill(play.game)} {@judgment}"</p>
+    if play.game.earns_quill() {
+      <p class="award"><Quill/> "You’ve earned a quill: your own sums proved it all, with no hint."</p>
+    }
     <Gossip/>
     <footer>
       <button on.click={@is_reckoning_open = false}>"Look at the web"</button>

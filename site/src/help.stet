@@ -84,6 +84,20 @@ pub view HelpDialog() {
       <b>"To beat her:"</b>
       " she only sends out ones and twos. Once you know what each person holds, a count of three or four who share nothing clears all their pairs at once."
     </p>
+    <h3>"Keeping the notebook by hand"</h3>
+    <p>
+      "Before your first count or hint, you can choose to make the sums yourself. Under “Make a sum”, add or take away each count up to nine times. You’ll see how many times each unsettled pair is counted, and the total, less the sticks of the pairs already settled. Writing it down is free:"
+    </p>
+    <ol>
+      <li>"If all the pairs are counted negatively, every sign is turned round."</li>
+      <li>"If some are added and others taken away, it settles nothing."</li>
+      <li>"Otherwise, any pair that’s counted more times than the total has no sticks."</li>
+      <li>"If just one pair is then left, it has the total divided by its times."</li>
+    </ol>
+    <p>
+      "Two villagers alone, less the two together, always settles their pair. A written sum isn’t read again, but you can make it again. Only your sums prove anything, and a win that they prove whole, with no hint, earns a "
+      <b>"quill"</b> ". If you’re stuck, you can hand the game over to the notebook, for good."
+    </p>
     <div class="wide-only">
       <h3>"Keys"</h3>
       <p>"Type a villager’s initial to move them."</p>

@@ -21,6 +21,7 @@ test "keys do nothing to the game while the help is open" {
   tab.press("?")
   expect tab.texts(css("dialog h2")) == ["How to play"]
   expect tab.has_text(css("dialog"), "earns stars only if its own counts prove the whole web")
+  expect tab.has_text(css("dialog"), "with no hint, earns a quill.")
   tab.press("a")
   tab.click("Close")
   expect tab.count(css(".villager[aria-pressed=true]")) == 0

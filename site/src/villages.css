@@ -24,6 +24,8 @@ h3 { margin: 1rem 0 0; font-size: 1.1rem }
 .stop > :global(:nth-child(2n)) { justify-self: end }
 .stop small { color: var(--faded); line-height: 1.1; text-align: right }
 
+.honors { display: flex; align-items: center; gap: 0.4rem }
+
 .faces { display: flex; padding-right: 0.6rem }
 .faces :global(svg) { flex: none; width: 1.6rem; height: 1.6rem; margin-right: -0.6rem; border-radius: 50%; background: #f8dba4; box-shadow: 0 0 0 1px var(--paper) }
 

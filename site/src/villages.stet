@@ -2,7 +2,7 @@
 import icons { Icon }
 import router
 import widgets/dialog
-import ./ending { Stars }
+import ./ending { Quill, Stars }
 import ./figures { Portrait }
 import ./play
 import ./puzzle { Puzzle, PuzzleSize, seed_count }
@@ -35,7 +35,9 @@ action start_over() {
 }
 
 fn confirm_start_over() -> Bool {
-  var detail = "Your counts and your web here will be rubbed out. Any stars are kept."
+  work = if play.game.sums.is_empty() { "counts" } else { "counts, your sums" }
+  kept = if play.visit.has_quill { "Your quill and any stars" } else { "Any stars" }
+  var detail = "Your {work} and your web here will be rubbed out. {kept} are kept."
   if play.visit.is_first_try_used() {
     detail += " From now on a guess earns no stars here, so your counts will have to prove the whole web."
   }
@@ -100,7 +102,10 @@ view Card(title: Str, puzzle: Puzzle) {
 
   <button class="plain stop" aria-current={puzzle == play.puzzle} on.click={go_to(puzzle)}>
     <b>{title}</b>
-    <Stars count={@visit.best_stars}/>
+    <span class="honors">
+      if @visit.has_quill { <Quill/> }
+      <Stars count={@visit.best_stars}/>
+    </span>
     <span class="faces">
       for villager in Group.everyone(puzzle.population).members() {
         <Portrait villager={villager}/>

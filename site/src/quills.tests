@@ -1,0 +1,90 @@
+// What a game by hand earns.
+import test_tabs { BrowserTab, css }
+import ./steps { ask, by_hand_switch, draw, open_by_hand, start_over, write }
+
+with test_tabs
+
+const five_counts = "A B AB C D"
+
+fn hand_in_proved(tab: BrowserTab) {
+  tab.click("Draw what’s proved")
+  tab.click("Hand it in")
+  expect tab.count(css("dialog.confirm")) == 0
+}
+
+// The stars and quills in the open reckoning, which it closes.
+fn won(tab: BrowserTab) -> (Int, Int) {
+  earned = (tab.count(css(".reckoning .earned")), tab.count(css(".reckoning .quill")))
+  tab.click("Challenge a friend")
+  expect (tab.copied() else "").contains("quill") == (earned.1 == 1)
+  tab.click("Look at the web")
+  earned
+}
+
+fn cards_with_quills(tab: BrowserTab) -> List<Text> {
+  tab.click(css("button.village"))
+  titles = tab.texts(css(".stop:has(.quill) b"))
+  tab.click("Close")
+  titles
+}
+
+fn begin_again(tab: BrowserTab) {
+  start_over(tab)
+  tab.click(by_hand_switch)
+  ask(tab, five_counts)
+}
+
+test "a web that the player's own sums prove earns a quill, which is kept" {
+  set_time_limit(180s)
+  tab = open_by_hand("4-8", "A B AB")
+  write(tab, [1, 1, -1])
+  ask(tab, "C D")
+  sums: List<(List<Int>, Int)> = [([0, 0, 1, -1, -1], 1), ([0, 0, 0, 1], 2), ([1], 4), ([0, 1], 5)]
+  for (times, settled_before) in sums {
+    expect tab.is_visible("{settled_before} of 6 pairs settled")
+    write(tab, times)
+  }
+
+  expect cards_with_quills(tab).is_empty()
+  hand_in_proved(tab)
+  expect tab.has_text(css(".bill"), "You spent 5 pence, on 5 counts.") and won(tab) == (3, 1)
+  expect (tab.copied() else "").starts_with(
+    "I untangled the debts of Little Tally for 5 pence, and earned a quill for proving it all by hand."
+  )
+  tab.reload()
+  tab.click("See the reckoning")
+  expect won(tab) == (3, 1) and cards_with_quills(tab) == ["Little Tally"]
+  start_over(tab)
+  tab.reload()
+  expect cards_with_quills(tab) == ["Little Tally"] and tab.count(css(".sums li")) == 0
+}
+
+test "a web with no sums is a guess, and neither that nor a game that's handed over earns a quill" {
+  set_time_limit(180s)
+  tab = open_by_hand("4-8", five_counts)
+  for stars in [3, 0] {
+    draw(tab, "AB AB AD BD CD")
+    tab.click("Hand it in")
+    expect tab.has_text(css("dialog"), "Your sums haven’t proved all of it.")
+    tab.click("Risk it")
+    expect won(tab) == (stars, 0)
+    begin_again(tab)
+  }
+
+  tab.click("Hand over to the notebook")
+  tab.click("Hand it over")
+  hand_in_proved(tab)
+  expect won(tab) == (3, 0) and cards_with_quills(tab).is_empty()
+}
+
+test "following hints proves the whole web, but earns no quill" {
+  set_time_limit(180s)
+  tab = open_by_hand("4-8", "A B AB")
+  while tab.is_enabled("Hint") {
+    tab.click("Hint")
+    tab.click(if tab.count(css(".summing")) == 1 { "Write it down" } else { "Ask the clerk" })
+  }
+
+  hand_in_proved(tab)
+  expect won(tab) == (1, 0) and cards_with_quills(tab).is_empty()
+}
