@@ -1,9 +1,17 @@
 import test_tabs { css, open_blank_tab, open_tab }
-import ./steps { strokes }
+import ./steps { open_by_hand, strokes, write }
 
 test "the page can be used at random without a panic" with test_tabs {
   set_time_limit(180s)
   open_tab("/").run_random_steps(60)
+}
+
+test "so can a game by hand" with test_tabs {
+  set_time_limit(180s)
+  tab = open_by_hand("4-8", "A B AB C")
+  write(tab, [1, 1, -1])
+  tab.click("Make a sum")
+  tab.run_random_steps(60)
 }
 
 test "the largest village fits a small phone, on every page of the notebook" with test_tabs {

@@ -1,0 +1,104 @@
+// What the page does with a game by hand that's reloaded, edited, or played in two tabs.
+import test_tabs { BrowserTab, css, open_blank_tab, open_tab, wait }
+import ./steps {
+  ask, at_the_same_instant, by_hand_switch, choose_sum, open_by_hand, start_over, write,
+}
+
+with test_tabs
+
+const key = "sticks-across-the-room/4-8"
+const notchley_key = "sticks-across-the-room/5-5"
+
+fn saved(tab: BrowserTab) -> Text { tab.stored(:local, key) else "" }
+
+fn expect_by_hand(tab: BrowserTab, sums: Int) {
+  expect tab.is_visible("Make a sum") and tab.count(css(".sums li")) == sums
+  expect tab.is_visible("{sums} of 6 pairs settled")
+  expect tab.count(css("#web .bundle")) == sums and tab.count(css(".debts li")) == sums
+}
+
+test "a sum is there after a reload and in a second tab, and settles nothing once it's edited" {
+  set_time_limit(120s)
+  open_by_hand("5-5", "A").close()
+  tab = open_by_hand("4-8", "A B AB")
+  write(tab, [1, 1, -1])
+  tab.reload()
+  other = open_tab("/")
+  for one in [tab, other] { expect_by_hand(one, 1) }
+  (text, notchley) = (saved(tab), tab.stored(:local, notchley_key))
+  expect text.contains("[[1,1,-1]]")
+  for edited in ["[[1,1,0,-1]]", "[[1,1,0]]"] {
+    tab.store(:local, key, text.replace("[[1,1,-1]]", edited))
+    wait(1s)
+    tab.reload()
+    for one in [tab, other] { expect_by_hand(one, 0) }
+    expect tab.texts(css(".purse b")) == ["3 pence"]
+      and tab.stored(:local, notchley_key) == notchley
+  }
+}
+
+test "a save from the last release opens with its game, stars and try, and no quill" {
+  tab = open_blank_tab()
+  text = `{"moves":{"porches":[1,2,3],"drawn":[],"hints":[3],"wrong_webs":0,"is_solved":false},`
+    + `"best_stars":2,"is_later_try":true}`
+  tab.store(:local, key, text)
+  tab.visit("/")
+  expect tab.is_visible("1 of 6 pairs settled") and tab.count(css(".keeper")) == 0
+  tab.click("Hint")
+  expect tab.texts(css(".purse b")) == ["4 pence"] and saved(tab) == text
+  tab.click(css("button.village"))
+  expect tab.count(css(".stop .earned")) == 2 and tab.count(css(".quill")) == 0
+}
+
+type Move = switch | write | hand_over
+
+test "a tab that has fallen behind doesn't switch, write or hand over a game that it hasn't seen" {
+  set_time_limit(120s)
+  move = each(Move.all)
+  tab = if move == :switch { open_tab("/") } else { open_by_hand("4-8", "A B AB") }
+  newer = `{"moves":{"porches":[4,8],"drawn":[],"hints":[],"wrong_webs":0,"is_solved":false,`
+    + `"by_hand":{"sums":[]}}}`
+  tab.store(:local, key, newer, is_heard: false)
+  match move {
+    :switch => tab.click(by_hand_switch)
+    :write => write(tab, [1, 1, -1])
+    :hand_over => for button in ["Hand over to the notebook", "Hand it over"] { tab.click(button) }
+  }
+
+  expect tab.is_visible("This game has changed in another tab, so your move wasn’t made.")
+  expect saved(tab) == newer and tab.count(css(".summing")) == 0
+  expect_by_hand(tab, 0)
+}
+
+test "a sum that two tabs are both making is written once, and closes in the other" {
+  set_time_limit(120s)
+  (tab, other) = (open_by_hand("4-8", "A B AB"), open_tab("/"))
+  for one in [tab, other] { choose_sum(one, [1, 1, -1]) }
+  tab.click("Write it down")
+  wait(1s)
+  expect other.count(css(".summing")) == 0
+  for one in [tab, other] { expect_by_hand(one, 1) }
+}
+
+test "two tabs in different villages each keep a sum that they write at the same instant" {
+  set_time_limit(120s)
+  (tab, other) = (open_by_hand("4-8", "A B AB"), open_by_hand("4-85", "A B AB"))
+  for one in [tab, other] { choose_sum(one, [1, 1, -1]) }
+  at_the_same_instant(other, () => tab.click("Write it down"), () => other.click("Write it down"))
+  for one in [tab, other] {
+    one.reload()
+    expect_by_hand(one, 1)
+  }
+}
+
+test "a sum that's half made is dropped when another tab starts over" {
+  set_time_limit(120s)
+  (tab, other) = (open_by_hand("4-8", "A B AB"), open_tab("/"))
+  choose_sum(tab, [1, 1, -1])
+  start_over(other)
+  other.click(by_hand_switch)
+  ask(other, "C")
+  wait(1s)
+  tab.click("Make a sum")
+  expect tab.texts(css(".summing .times")) == ["0"]
+}
