@@ -32,7 +32,10 @@ claim never uses Game.hand_over except [play.hand_over, saves.replay]
 claim never uses Game.new except [saves.replay]
 claim never uses saves.replay except [play.saved_game]
 
-// And those moves change only by play, by starting over, or by what's read from the browser.
+// A sum is written only by “Write it down”, or when it's read from a save.
+claim never uses Game.write_down except [play.write_down, saves.replay]
+
+// And the saved moves change only by play, by starting over, or by what's read from the browser.
 claim never uses saves.Saves.keep except [play.advance]
 claim never uses saves.Saves.start_over except [play.start_over]
 claim never uses Storage.set except [Shelf.write, Shelf.set_latest, Shelf.bring_in]

@@ -1,15 +1,15 @@
 // The rule for a sum that the player makes by hand. It says which pairs a sum settles. The notebook
 // then checks each of them as it would its own, so a slip here can't make it wrong.
-import ./fact { Count }
+import ./fact { Count, agrees }
 import ./notebook { Line, Notebook, Sum }
-import ./sticks { Pair, pairs }
+import ./sticks { Pair, Stick, pairs }
 
 // How often a sum takes a count. A sum has one of these for each count that had been given.
 pub type Times = Int where -9 <= it <= 9
 
 // One of a sum's counts, and one of the pairs that it takes in.
 pub data Taken { count: Count, times: Int }
-pub data Counted { pair: Pair, times: Int }
+pub data Counted { pair: Pair, times: Int } where times != 0
 
 // A sum, as it stands once the pairs that are already settled have been taken out.
 pub data Reading {
@@ -30,17 +30,32 @@ pub type Written {
   pub readonly settled: List<Settled>,
   pub readonly first_note: Int,
 }
+  // It settles something, and only what the rule gives.
+  claim @settled.size > 0 and every found in @settled { is_settled_by_the_rule(@reading, found) }
+
+pub spec fn Written.settles(self, pair: Pair) -> Bool {
+  any found in @settled { found.pair == pair }
+}
 
 pub fn Written.last_note(self) -> Int { @first_note + @settled.size - 1 }
 
 pub fn read_sum(notebook: Notebook, times: [Times]) -> Reading {
   require times.size <= notebook.counts.size
 
-  // It lists just the unsettled pairs that the sum counts.
-  claim every counted in result.open {
-    counted.times != 0
-      and counted.times == times_counted(result.taken, counted.pair)
-      and notebook.about(counted.pair).exactly() is none
+  // It takes just the counts that were chosen, and lists just the unsettled pairs that they count.
+  claim every one in result.taken {
+    any at, often in times { one.count == notebook.counts[at] and one.times == often }
+  }
+
+  claim every at, often in times {
+    often == 0 or result.taken.has(Taken { count: notebook.counts[at], times: often })
+  }
+
+  claim every counted: Counted {
+    result.open.has(counted)
+      == (counted.pair.second < notebook.population
+        and counted.times == times_counted(result.taken, counted.pair)
+        and notebook.about(counted.pair).exactly() is none)
   }
 
   var taken = List<Taken>(), open = List<Counted>(), lines = List<Line>()
@@ -52,7 +67,15 @@ pub fn read_sum(notebook: Notebook, times: [Times]) -> Reading {
     lines.push(Line { times: often, note })
   }
 
-  for pair in pairs(notebook.population) {
+  all = pairs(notebook.population)
+  for at, pair in all {
+    invariant every counted: Counted {
+      open.has(counted)
+        == (all[..at].has(counted.pair)
+          and counted.times == times_counted(taken, counted.pair)
+          and notebook.about(counted.pair).exactly() is none)
+    }
+
     often = times_counted(taken, pair)
     if often == 0 { continue }
     if notebook.about(pair).exactly() is none {
@@ -132,13 +155,35 @@ pub fn Reading.refusal(self) -> Refusal? {
 pub fn write_sum(edit notebook: Notebook, times: [Times]) -> Written? {
   claim notebook.counts == old notebook.counts
   claim result is not none or identical(notebook, old notebook)
+  claim if result is some(written) {
+    written.times == times and written.reading == read_sum(old notebook, times)
+  }
+
+  // It changes nothing about a pair that it doesn't settle.
+  claim every pair: Pair {
+    (result is some(written) and written.settles(pair))
+      or notebook.sources_for(pair) == (old notebook).sources_for(pair)
+  }
+
+  // No village could have given the counts, and have another number than the sum says.
+  claim every sticks: List<Stick> {
+    if result is some(written) and agrees(sticks, notebook.counts) {
+      every found in written.settled { found.pair.span().count(sticks) == found.sticks }
+    }
+  }
 
   if times.size > notebook.counts.size { return none }
   reading = read_sum(notebook, times)
   settled = reading.settles()
   if settled.is_empty() { return none }
   first_note = notebook.notes.size
-  for found in settled {
+  for at, found in settled {
+    invariant every done in settled[..at] {
+      every sticks: List<Stick> {
+        if agrees(sticks, notebook.counts) { done.pair.span().count(sticks) == done.sticks }
+      }
+    }
+
     // Reading it again takes out the pairs that it has just cleared, which the last one rests on.
     lines = read_sum(notebook, times).lines
     sum = Sum {

@@ -13,7 +13,8 @@ const ada_and_bram = Pair { first: 0, second: 1 }
 
 pub fn hint(notebook: Notebook, suggestion: Hint) -> Text {
   match suggestion {
-    :sum(times) => "Try {formula(read_sum(notebook, times).taken)}. That sum has something to settle."
+    :sum(times) =>
+      "Try {formula(read_sum(notebook, times).taken)}. That sum has something to settle."
     :count(:alone(villager)) =>
       "Count {name_of(villager)} alone. It pays to know how many sticks each of them holds."
     :count(:together(pair)) =>
@@ -52,7 +53,9 @@ pub fn sum_lesson(game: Game, chosen: [Times]) -> Text? {
   if not game.sums.is_empty() { return none }
   wanted = try own_three(game.notebook, ada_and_bram)
   for at, times in chosen {
-    if times != 0 and wanted[at] == 0 { return "Count {at + 1} isn’t needed for this one. Put it back to 0." }
+    if times != 0 and wanted[at] == 0 {
+      return "Count {at + 1} isn’t needed for this one. Put it back to 0."
+    }
   }
 
   span = ada_and_bram.span()
@@ -62,7 +65,9 @@ pub fn sum_lesson(game: Game, chosen: [Times]) -> Text? {
     (span.people(), "Now take away", "It has all of their other pairs, so those will cancel."),
   ] {
     number = (try game.notebook.count_for(doorway(porch, game.population()))).number
-    if chosen[number - 1] != wanted[number - 1] { return "{step} count {number}, just once. {reason}" }
+    if chosen[number - 1] != wanted[number - 1] {
+      return "{step} count {number}, just once. {reason}"
+    }
   }
 
   total = read_sum(game.notebook, chosen).total

@@ -38,9 +38,8 @@ action hand_in() {
 
 fn confirm_guess() -> Bool {
   prover = if play.is_by_hand { "Your sums haven’t" } else { "The notebook hasn’t" }
-  var detail =
-    "{prover} proved all of it. If it’s wrong, the clerk will show you a count "
-      + "that it doesn’t fit, and charge you {pence_phrase(fine + 1)}."
+  var detail = "{prover} proved all of it. If it’s wrong, the clerk will show you a count "
+    + "that it doesn’t fit, and charge you {pence_phrase(fine + 1)}."
   if play.visit.is_later_try {
     detail += " You’ve started this village over, so even a right guess earns no stars."
   }
@@ -55,7 +54,12 @@ fn travel_on() {
 
 fn copy_challenge() {
   boast = "I untangled the debts of {title_of(play.puzzle)}"
-  quill = if play.game.earns_quill() { ", and earned a quill for proving it all by hand" } else { "" }
+  quill = if play.game.earns_quill() {
+    ", and earned a quill for proving it all by hand"
+  } else {
+    ""
+  }
+
   challenge = if @is_scored {
     "{boast} for {pence_phrase(play.game.pence())}{quill}. Can you do it for less?"
   } else {
@@ -125,7 +129,9 @@ pub view Reckoning() {
     <h2 id="reckoning-title" tabindex="-1" autofocus>"Every stick accounted for"</h2>
     <p class="bill">"{bill(play.game)} {@judgment}"</p>
     if play.game.earns_quill() {
-      <p class="award"><Quill/> "You’ve earned a quill: your own sums proved it all, with no hint."</p>
+      <p class="award">
+        <Quill/> "You’ve earned a quill: your own sums proved it all, with no hint."
+      </p>
     }
     <Gossip/>
     <footer>

@@ -3,7 +3,7 @@ import ./by_hand { Times, Written, write_sum }
 import ./deduce { deduce, is_up_to_date }
 import ./drawing { Drawing, Mark, marks }
 import ./fact { Count, agrees }
-import ./notebook { Notebook }
+import ./notebook { Notebook, Sources }
 import ./sticks {
   Group, Pair, Population, Stick, Villager, doorway, pairs, three_counts_give_a_pair,
 }
@@ -40,6 +40,24 @@ pub type Game {
   claim @notebook.population == @village.population
   // Unless it's by hand, counting two villagers alone and then together always settles their pair.
   claim @keeper == :player or is_up_to_date(@notebook)
+  // By hand, the notebook knows nothing at all of a pair until a written sum settles it.
+  claim every pair: Pair {
+    if @keeper == :player and not is_settled_by(@sums, pair) {
+      @notebook.sources_for(pair) == Sources {}
+    }
+  }
+  // A written sum stays, and only writing one down adds to them.
+  claim every method except [write_down] { @sums == old @sums }
+  // Once there's been a count or a hint, no game becomes one by hand.
+  claim every method {
+    if @keeper == :player and old @keeper != :player {
+      (old @notebook.counts).is_empty() and (old @hints).is_empty()
+    }
+  }
+
+pub spec fn is_settled_by(sums: [Written], pair: Pair) -> Bool {
+  any written in sums { written.settles(pair) }
+}
 
 pub spec fn is_the_web(drawing: Drawing, village: Village) -> Bool {
   every pair: Pair {
@@ -82,8 +100,8 @@ pub fn Game.choose(edit self, is_by_hand: Bool) {
   claim @pence() == old @pence() and @drawing == old @drawing
 
   if not @can_choose() { return }
-  @keeper = if is_by_hand { :player } else { :notebook }
   @notebook = Notebook(@population())
+  @keeper = if is_by_hand { :player } else { :notebook }
 }
 
 // The notebook takes over from the player's sums, which stay.
@@ -101,6 +119,8 @@ pub fn Game.hand_over(edit self) {
 pub fn Game.write_down(edit self, times: [Times]) {
   claim @pence() == old @pence() and @notebook.counts == old @notebook.counts
   claim identical(self, Game { ..old self, sums: @sums, notebook: @notebook })
+  claim identical(self, old self)
+    or (@sums.last() is some(written) and written.times == times and @sums == old @sums + [written])
 
   if @is_solved or not @is_by_hand() { return }
   if write_sum(edit @notebook, times) is some(written) { @sums.push(written) }
@@ -157,7 +177,7 @@ pub fn Game.ask(edit self, porch: Group) {
 
   if not @can_ask(porch) { return }
   @notebook.record(doorway(porch, @population()), @village.count_across(porch))
-  if not @is_by_hand() { deduce(edit @notebook) }
+  if @keeper != :player { deduce(edit @notebook) }
 }
 
 pub fn Game.draw(edit self, drawing: Drawing) {
@@ -202,6 +222,13 @@ pub fn Game.marks(self, pair: Pair) -> List<Mark> {
     if mark == :ruled_out { at >= real }
   }
 
+  // By hand, nothing is proved, ruled out or settled unless a written sum settles the pair.
+  claim if @is_by_hand() and not is_settled_by(@sums, pair) {
+    @notebook.about(pair).low == 0
+      and @notebook.about(pair).high is none
+      and every mark in result { mark == :guessed }
+  }
+
   // Once a pair is settled, every one of its real sticks is marked as proved.
   claim if @notebook.is_settled(pair) {
     @notebook.about(pair).exactly() == real
@@ -236,6 +263,13 @@ pub fn Game.is_all_proved(self) -> Bool {
 }
 
 pub fn Game.earns_quill(self) -> Bool {
+  claim result == (@is_solved and @keeper == :player and @hints.size == 0 and @is_all_proved())
+
+  // The player's own sums have settled every pair.
+  claim every pair: Pair {
+    if result and pair.second < @village.population { is_settled_by(@sums, pair) }
+  }
+
   @is_solved and @is_by_hand() and @hints.is_empty() and @is_all_proved()
 }
 

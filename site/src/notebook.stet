@@ -179,6 +179,9 @@ pub fn Notebook.narrow(edit self, pair: Pair, sum: Sum) -> Bool {
   claim @counts == old @counts
   claim if not result { identical(self, old self) }
   claim if not result and @gives_exactly(pair.span(), sum) { @is_settled(pair) }
+  claim every other: Pair {
+    other == pair or @sources_for(other) == (old self).sources_for(other)
+  }
 
   known = @about(pair)
   fact = @work_out(pair.span(), sum)

@@ -51,6 +51,7 @@ pub live is_divided = not @split.one.is_empty() and not @split.other.is_empty()
 
 // The clerk's count for the rooms as they stand, if he has given one.
 pub live answer = @notebook.count_for(@split)
+
 pub live hint: Hint? = if @is_by_hand {
   innkeeper.advise_by_hand(@notebook)
 } else {

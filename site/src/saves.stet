@@ -4,9 +4,9 @@ import json { Json }
 import ./by_hand { Times }
 import ./drawing { Drawing }
 import ./fact { agrees }
-import ./game { Game, is_the_web, stars }
+import ./game { Game, is_settled_by, is_the_web, stars }
 import ./puzzle { Puzzle }
-import ./sticks { Group, Stick, pairs }
+import ./sticks { Group, Pair, Stick, pairs }
 import ./village { Village }
 
 // Each sum is as long as the list of counts was when it was written.
@@ -113,6 +113,22 @@ pub fn Saves.keep(edit self, puzzle: Puzzle, seen: Visit, game: Game, par: Int) 
     }
   }
 
+  // A quill is gained only by a win with no hint, in which the player's sums settle every pair, and
+  // whose counts leave room for no other web.
+  claim if @visit(puzzle).has_quill and not old @visit(puzzle).has_quill {
+    game.is_solved
+      and game.hints.is_empty()
+      and (every pair: Pair {
+        pair.second >= game.population() or is_settled_by(game.sums, pair)
+      })
+      and every village: Village {
+        if village.population == game.population()
+            and agrees(village.sticks, game.notebook.counts) {
+          is_the_web(game.drawing, village)
+        }
+      }
+  }
+
   if @visit(puzzle) != seen { return false }
   best_stars = max(seen.stars_for(game, par), seen.best_stars)
   has_quill = seen.has_quill or game.earns_quill()
@@ -171,6 +187,11 @@ pub fn replay(puzzle: Puzzle, moves: Moves) -> Game {
   // It drops no hint or fine, and hands in no web that the player hadn't.
   claim result.hints == moves.hints and result.wrong_webs >= moves.wrong_webs
   claim moves.is_solved or Game.hand_in never called
+
+  // It writes no sum but those that are saved.
+  claim every written in result.sums {
+    moves.by_hand is some(work) and work.sums.has(written.times)
+  }
 
   var game = Game(
     puzzle.deal(),

@@ -112,7 +112,10 @@ pub fn settlements(settled: [Settled]) -> Text {
 pub fn explanation(reading: Reading) -> Text {
   (total, cleared) = (reading.sign() * reading.total, reading.cleared())
   var text = "Your sum counts {tally(reading.open)}."
-  if reading.sign() < 0 { text += " With every sign turned round, the total is {total}." }
+  if reading.sign() < 0 {
+    text += " With every sign turned round, the total is {total}."
+  }
+
   if not cleared.is_empty() {
     text += " A pair that’s counted more times than the total has no sticks, which clears "
       + "{listed(cleared.map(counted => pair_label(counted.pair)))}."
