@@ -14,7 +14,7 @@ const ada_and_bram = Pair { first: 0, second: 1 }
 pub fn hint(notebook: Notebook, suggestion: Hint) -> Text {
   match suggestion {
     :sum(times) =>
-      "Try {formula(read_sum(notebook, times).taken)}. That sum has something to settle."
+      "Try this sum: {formula(read_sum(notebook, times).taken)}. It has something to settle."
     :count(:alone(villager)) =>
       "Count {name_of(villager)} alone. It pays to know how many sticks each of them holds."
     :count(:together(pair)) =>
@@ -71,7 +71,7 @@ pub fn sum_lesson(game: Game, chosen: [Times]) -> Text? {
   }
 
   total = read_sum(game.notebook, chosen).total
-  "Only Ada–Bram is left. It’s counted twice and the total is {total}, so they share {total / 2}. Write it down."
+  "Only Ada–Bram is left. It’s counted twice and the total is {total}, so they must share half of that. Write it down."
 }
 
 fn answer(game: Game, porch: Group) -> Int? {

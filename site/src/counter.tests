@@ -72,7 +72,7 @@ test "by hand, the innkeeper talks the player through a first sum for nothing" {
     ("Count 1 isn’t needed", "Take away count 1"),
     ("Now add count 4, just once.", "Add count 4"),
     ("Now take away count 2, just once.", "Take away count 2"),
-    ("It’s counted twice and the total is 4, so they share 2.", "Write it down"),
+    ("It’s counted twice and the total is 4, so they must share half", "Write it down"),
   ] {
     expect tab.has_text(css(".coach"), said)
     tab.click(button)
@@ -90,7 +90,7 @@ test "by hand, a hint sets out a sum without writing it, and is free until somet
   for _ in 0..2 {
     tab.click("Hint")
     expect tab.texts(css(".summing .times")) == ["+1", "+1", "−1"]
-    expect tab.has_text(css(".coach"), "Try count 1 + count 2 − count 3.")
+    expect tab.has_text(css(".coach"), "Try this sum: count 1 + count 2 − count 3.")
     expect tab.texts(css(".purse b")) == ["4 pence"] and tab.is_visible("0 of 6 pairs settled")
     tab.click("Add count 1")
     tab.click("Close")

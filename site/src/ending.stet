@@ -20,7 +20,8 @@ live is_scored = play.earned > 0
 live judgment: Text = if @is_scored {
   verdict(play.game.pence(), play.par)
 } else {
-  "This guess earns no stars, since you’ve started the village over. To earn them now, your counts have to prove the whole web."
+  means = if play.is_by_hand { "sums" } else { "counts" }
+  "This guess earns no stars, since you’ve started the village over. To earn them now, your {means} have to prove the whole web."
 }
 
 action hand_in() {
