@@ -14,6 +14,7 @@ It's written in Stet. Stet's pages are experimental, and this one has been tried
 1. Click or drag villagers between the rooms, and **ask the clerk**.
 2. Read the **notebook**. It adds and subtracts your counts to find totals for smaller groups, and
    at last for single pairs. **Why?** shows the sum behind any line, and the counts that force it.
+   Or keep it **by hand**, and make the sums yourself.
 3. **Draw** a stick by dragging from one face to another, or by clicking one and then the other.
 4. **Hand the web in** once it fits every count. It needn't be proved, if you're willing to guess.
 
@@ -54,17 +55,13 @@ read again to settle more, though you can make the same sum again.
 - An all-proved win by hand, with no hint in that game, earns a **quill**, on any try. It's kept as
   stars are.
 
-These must always hold:
-
-- By hand, a pair is shown as settled, proved or ruled out only if a sum that the player wrote
-  settles it.
-- No sum, even in an edited save, marks anything that its counts don't force.
-- A quill is earned only by a web that the player's own sums prove, with no hint.
-
 ## Saved games
 
-Each village's game and stars are saved in the browser, in a text of their own.
+Each village's game, stars and quill are saved in the browser, in a text of their own.
 
+- A sum is saved as the number of times that it takes each count, and is worked out again on
+  loading. One that takes a count which wasn't given, or settles nothing, is dropped. One that takes
+  a count more than nine times is damage.
 - A village whose text can't be read starts afresh, stars and all. The page says so once, by name,
   and copies the text to a key under `sticks-across-the-room.unread/`. A tab that had already read
   the game plays on, and its next move there saves it again.
@@ -80,8 +77,13 @@ Each village's game and stars are saved in the browser, in a text of their own.
 - The notebook leaves out any sum that must be divided by more than 60. So with only random splits,
   about 7 in 100 games of ten villagers pass through a spell when the counts fix the whole web, but
   pairs are still shown as open. A later try goes by the notebook, and needs more counts then.
-- An edited save's hints, fines and stars are trusted, and so is which try it's on. Damage that
-  leaves a readable save, such as a changed digit, can't be told from play.
+- A notebook that's handed many counts at once can miss something that it would have found from one
+  at a time. That happened in 1 of 400 games that were tried, and further counts put it right.
+- An edited save's hints, fines, stars and quill are trusted, and so are which try it's on and who
+  kept the notebook. Damage that leaves a readable save, such as a changed digit, can't be told from
+  play.
+- The release before this one takes a village that has a game by hand, or a quill, for a damaged
+  one. It can still read every other.
 - The village is dealt in the browser from the code in the address, so a determined player can peek.
 
 ## The rules that it keeps
@@ -97,14 +99,31 @@ From the brief, and **proved** by `stet prove`:
 Also **proved**, about the notebook:
 
 - A stick that's marked as proved is a real one, and a real one is never struck out (`Game.marks`).
-- Counting two villagers alone and then together settles their pair, whatever was asked before. The
-  innkeeper has a hint for as long as any pair is unsettled, and it's never a count that has been
-  given (`Game`, `advise`).
+- Unless the game is by hand, counting two villagers alone and then together settles their pair,
+  whatever was asked before. The innkeeper then has a hint for as long as any pair is unsettled, and
+  it's never a count that has been given (`Game`, `advise`).
 - The list of proved debts leaves none out, and each names a note whose counts force that debt. A
   note's reason uses only earlier notes, so Why? can't go in a circle (`proved_debts`, `Notebook`).
 - A count that the notebook foresees is the one that the clerk would give (`foresee`).
 - A web is all proved if, and only if, every pair is settled and drawn that way. No other web could
   then have given the counts (`Game.is_all_proved`).
+
+And about a game by hand:
+
+- **A pair is settled, or has a stick marked as proved or ruled out, only if a written sum settles
+  it** (`Game`, `Game.marks`). A written sum settles only what the four steps give, from the pairs
+  and the total that were read for it (`Written`, `write_sum`). Working out the times and the total
+  is only tested.
+- **No sum, even in an edited save, marks anything that its counts don't force.** Its marks are facts
+  in the notebook, like any others (`Fact`, `Game.marks`, `replay`).
+- **A quill is gained only by a win with no hint, in which written sums settle every pair,** and whose
+  counts leave room for no other web. Every all-proved win by hand with no hint gains one, and neither
+  saving nor starting over takes one away (`Game.earns_quill`, `Saves.keep`, `Saves.start_over`).
+- Writing a sum is free, and no move changes one that's written. Nothing writes one but
+  `play.write_down`, and `replay`, which writes only those that are saved (`Game`, app.stet).
+- Once there has been a count or a hint, no game becomes one by hand (`Game`).
+- A hint's sum is one that the rule doesn't refuse, and a hint's count is never one that has been
+  given (`advise_by_hand`).
 
 And about the game:
 
@@ -122,9 +141,9 @@ And about the game:
 - **A later try gains no star while its own counts leave room for another web** (`Saves.keep`).
   Starting over leads to a later try just when there has been a count, a win or a later try already
   (`Saves.start_over`).
-- The page asks before it starts a village over, and before it hands in a web that isn't all proved
-  (app.stet). Nothing else starts a game or hands one in, apart from `replay`, and only the
-  one-line `saved_game` may call that. These rest on Stet's experimental model of a page.
+- The page asks before it starts a village over, hands a game over to the notebook, or hands in a
+  web that isn't all proved (app.stet). Nothing else does any of those, apart from `replay`, and only
+  the one-line `saved_game` may call that. These rest on Stet's experimental model of a page.
 
 And about saves:
 
@@ -153,7 +172,13 @@ proved functions. These are **only tested**:
 - That once everyone has been counted alone, counting a group that shares nothing clears its pairs.
 - That the clerk will take each hint, so that following them finishes a village of 4 to 10, and
   that the score to beat is the number of counts that takes.
-- That a hint costs a penny, and only once between counts.
+- That a hint costs a penny, and only once until the next count or written sum.
+- That a sum by hand settles all that the four steps give, and has the right total. It's compared
+  with a plain model, in villages of 4 to 10.
+- That by hand, following hints finishes a village of 4 to 10, and none suggests a count while one
+  count or a pair's own three would settle something.
+- That by hand, no count is foretold, and a badge needs its villager's own count.
+- That handing over leaves every settled pair settled.
 - That the items on the bill add up. The answer to a wrong web isn't listed among its counts.
 - That a code always deals the same village. The road's seven are written out, and a thousand of
   each size are fingerprinted. Saves and links rely on this, so never change those tests to pass.
@@ -169,25 +194,27 @@ proved functions. These are **only tested**:
 
 Some things are **checked at run time**: indexes and arithmetic that the compiler couldn't prove
 safe, that a village's sticks are between its own people, that a sum under Why? has the limits that
-it uses, and that no move takes back a count, a hint, a fine or a win.
+it uses, and that no move takes back a count, a hint, a fine or a win. Each time that a sum is
+written by hand, the notebook checks that it forces just the numbers that the four steps gave.
 
 ## The code
 
-It's all in site/src. The search for deductions only proposes sums. A small proved core checks each
-one, and is the only code that can make a `Fact`.
+It's all in site/src. The search for deductions only proposes sums, and so does the player. A small
+proved core checks each one, and is the only code that can make a `Fact`.
 
 | Part | Files |
 |-|-|
-| The village and the game | sticks, village, puzzle, tour, game, drawing, innkeeper |
+| The village and the game | sticks, village, puzzle, tour, game, by_hand, drawing, innkeeper |
 | What's saved | saves, shelf, old_saves |
 | The proved core | fact, sums, notebook |
 | The search | deduce, narrowing, grouping, leads, reach, solving, algebra |
 | What's said and shown | findings, working, wording, coaching, cast, ring |
 | The state | play |
-| The views | app, rooms, scenery, figures, counter, board, web, pages, ledger, pair_grid, why, ending, villages, help, names |
+| The views | app, rooms, scenery, figures, counter, keeper, summing, board, web, pages, ledger, pair_grid, why, ending, villages, help, names |
 
-It uses Stet's look, icons, dialogs, tabs, toasts, tooltips, shortcuts, undo and data table, and the
-dragging helper from extra/sortable. It leaves two parts that might have fitted. `Sortable` puts
-rows in order, and villagers keep their own spot in either room. The Pairs page isn't a data table,
-since it's a triangle of buttons with no rows to sort or filter. It also leaves `storage.slot` and
-`storage.records`, for the reasons at the top of shelf.stet.
+It uses Stet's look, icons, dialogs, tabs, toasts, tooltips, shortcuts, list keys, undo and data
+table, and the dragging helper from extra/sortable. It leaves two parts that might have fitted.
+`Sortable` puts rows in order, and villagers keep their own spot in either room. The Pairs page and
+a sum's pairs aren't data tables, since they're triangles with no rows to sort or filter. Nor are a
+sum's counts, which are a list of controls that the arrow keys move through. It also leaves
+`storage.slot` and `storage.records`, for the reasons at the top of shelf.stet.
