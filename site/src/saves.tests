@@ -187,6 +187,12 @@ test "a saved sum is worked out again, and is dropped if it settles nothing" {
   expect game.is_by_hand() and game.sums.is_empty() and game.notebook.open_pairs().size == 6
 }
 
+test "a saved sum that takes a count more than nine times is damage" {
+  times = each(-10, -9, 9, 10)
+  text = json.fill(`{"moves":{"porches":[1],"by_hand":{"sums":[[?]]}}}`, times)
+  expect (Visit.read(text) is none) == (times.abs() == 10)
+}
+
 test "a game that was never by hand is saved with no field that the last release lacks" {
   text = json.encode(Visit { moves: Moves { porches: [1] }, best_stars: 2, is_later_try: true })
   expect text
