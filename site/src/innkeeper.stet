@@ -3,7 +3,7 @@
 import ./by_hand { Times, read_sum }
 import ./deduce { deduce, is_up_to_date }
 import ./solving { foresee }
-import ./notebook { Notebook, has_count }
+import ./notebook { Notebook, has_count, has_three_counts }
 import ./sticks { Group, Pair, Population, Span, Villager, doorway, pairs }
 import ./village { Village }
 
@@ -82,8 +82,39 @@ pub fn own_three(notebook: Notebook, pair: Pair) -> List<Times>? {
 }
 
 fn unasked_choices(notebook: Notebook) -> List<Advice> {
-  choices(notebook, notebook.open_pairs())
-    .filter(advice => notebook.count_for(advice.split(notebook.population)) is none)
+  claim every advice in result {
+    not has_count(notebook.counts, advice.split(notebook.population))
+  }
+
+  claim every pair: Pair {
+    if result.is_empty() and pair.second < notebook.population {
+      notebook.is_settled(pair) or has_three_counts(notebook.counts, pair, notebook.population)
+    }
+  }
+
+  open = notebook.open_pairs()
+  all = choices(notebook, open)
+  unasked = all.filter(advice => notebook.count_for(advice.split(notebook.population)) is none)
+  prove every advice in all {
+    if unasked.is_empty() {
+      has_count(notebook.counts, advice.split(notebook.population))
+    }
+  }
+
+  prove every pair: Pair {
+    Advice.alone(pair.first).porch() == pair.span().one
+      and Advice.alone(pair.second).porch() == pair.span().other
+  }
+
+  prove every pair in open {
+    if unasked.is_empty() {
+      has_count(notebook.counts, Advice.alone(pair.first).split(notebook.population))
+        and has_count(notebook.counts, Advice.alone(pair.second).split(notebook.population))
+        and has_count(notebook.counts, Advice.together(pair).split(notebook.population))
+    }
+  }
+
+  unasked
 }
 
 // The three counts of each open pair, in the order that she would ask for them.
