@@ -55,6 +55,20 @@ read again to settle more, though you can make the same sum again.
 - An all-proved win by hand, with no hint in that game, earns a **quill**, on any try. It's kept as
   stars are.
 
+### No more for Finn
+
+A villager whose badge is full, even at 0/0, and who has an open pair, gets a button at the top of
+the notebook. `N` goes to the first of them. A press writes down that villager's own count as a sum,
+which settles all their open pairs at none. It's free, isn't a hint, and is like any other sum of
+yours from then on. There are no buttons once the game is won or handed over.
+
+A badge counts every stick that's drawn, but a guess proves nothing. So the page says why it can't
+be done, and nothing changes, if:
+
+- one of the villager's open pairs has a stick drawn. That holds even if the guess is right, or if
+  the sum would rule it out, since the button leaves every drawn stick as it is.
+- or their settled pairs don't hold all their sticks, as when one that's ruled out fills the badge.
+
 ## Saved games
 
 Each village's game, stars and quill are saved in the browser, in a text of their own.
