@@ -238,7 +238,7 @@ test "a sum by hand is shown as it was made, with the counts behind the pairs th
   tab.click(css(".debts button"))
   expect tab.texts(css(".evidence small")) == ["No. 1", "No. 2", "No. 3"]
   expect tab.texts(css(".total p"))
-    == ["Your sum counts Ada–Bram twice. That leaves Ada–Bram, with 4 ÷ 2 = 2."]
+    == ["Your sum counts Ada–Bram twice. So that pair has 4 ÷ 2 = 2 sticks."]
   tab.click("Close")
   write(tab, [0, 0, 1, -1, -1])
   why(tab, "Cora and Dunstan: exactly 1 stick")
@@ -254,6 +254,8 @@ test "a sum by hand is shown as it was made, with the counts behind the pairs th
   write(tab, [1])
   why(tab, "Ada and Dunstan: exactly 1 stick")
   expect tab.texts(css(".sum b")) == ["+3", "−2", "0", "1"]
+  expect tab.texts(css(".total p"))
+    == ["Your sum counts Ada–Dunstan once. So that pair has 1 stick."]
   expect tab.texts(css(".evidence small")) == ["No. 1", "No. 2", "No. 3", "No. 4", "No. 5"]
   tab.click("Why none between Ada and Cora?")
   expect tab.texts(css(".evidence small")) == ["No. 3", "No. 4", "No. 5"]
@@ -268,7 +270,7 @@ test "a sum that clears some pairs and settles a last one is explained whole" {
   expect tab.texts(css("dialog h2")) == ["Exactly 1 stick between Ada and Dunstan"]
   expect tab.texts(css(".sum b")) == ["+2", "+3", "−4", "0", "1"]
   expect tab.texts(css(".total p")) == [
-    "Your sum counts Ada–Bram and Ada–Cora 3 times each; Ada–Dunstan once. A pair that’s counted more times than the total has no sticks, which clears Ada–Bram and Ada–Cora. That leaves Ada–Dunstan, with 1 ÷ 1 = 1.",
+    "Your sum counts Ada–Bram and Ada–Cora 3 times each; Ada–Dunstan once. A pair that’s counted more times than the total has no sticks, which clears Ada–Bram and Ada–Cora. That leaves Ada–Dunstan, with 1 stick.",
   ]
   expect tab.count(css(".evidence li")) == 5 and tab.count(css(".total .diagram path")) == 3
 }

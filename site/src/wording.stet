@@ -123,7 +123,13 @@ pub fn explanation(reading: Reading) -> Text {
 
   if reading.left() is [last] {
     times = last.times.abs()
-    text += " That leaves {pair_label(last.pair)}, with {total} ÷ {times} = {total / times}."
+    division = if times == 1 { "" } else { "{total} ÷ {times} = " }
+    share = "{division}{sticks_phrase(total / times)}"
+    text += if cleared.is_empty() {
+      " So that pair has {share}."
+    } else {
+      " That leaves {pair_label(last.pair)}, with {share}."
+    }
   }
 
   text

@@ -77,3 +77,19 @@ test summed_up {
   [-1, -1, -1, -1, -1] => "It takes away 5 pairs."
   [1, -1, -1, -1, -1]  => "It adds 1 pair, and takes away 4."
 }
+
+// How the explanation ends, for a sum that counts the first pairs so many times.
+fn last_step(times: [Int], total: Int) -> Text {
+  open = List.filled_by(times.size, at => Counted { pair: pairs(10)[at], times: times[at] })
+  words = explanation(Reading { taken: [], open, total, lines: [] })
+  words.split_text(". ").list().last() else ""
+}
+
+test last_step {
+  [1], 3    => "So that pair has 3 sticks."
+  [-1], -1  => "So that pair has 1 stick."
+  [-2], -2  => "So that pair has 2 ÷ 2 = 1 stick."
+  [1, 3], 2 => "That leaves Ada–Bram, with 2 sticks."
+  [5, 2], 4 => "That leaves Ada–Cora, with 4 ÷ 2 = 2 sticks."
+  [1], 0    => "A pair that’s counted more times than the total has no sticks, which clears Ada–Bram."
+}
