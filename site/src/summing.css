@@ -42,10 +42,12 @@ small { color: var(--faded) }
 .triangle { position: relative; display: grid; grid-template: repeat(var(--people), 1.8rem) / repeat(var(--people), minmax(0, 3rem)); gap: 2px }
 .cell, .initial { grid-area: var(--row) / var(--column); display: grid; place-items: center; font-size: 0.9rem; font-weight: 700; line-height: 1 }
 .cell { border: 1px solid var(--rule); border-radius: 4px }
-.cell.settled { border-color: #0000; background: var(--paper-shade); color: var(--faded); font-size: 0.7rem }
+.cell.settled { border-color: #0000; background: var(--paper-shade); color: var(--faded); font-size: 0.8rem; font-weight: 400 }
+.cell.debt { background: #2f6b3c; color: #fff; font-weight: 700 }
 .initial { justify-self: center; width: 1.5rem; border-radius: 1rem; color: #fff }
 .total { position: absolute; top: 0; right: 0; display: grid; text-align: right }
 .total b { font-size: 1.7rem; line-height: 1 }
+.key { color: var(--faded); font-size: 0.8rem }
 
 .words { min-height: 4.2rem; overflow-y: auto }
 .formula { color: var(--faded) }

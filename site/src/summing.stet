@@ -11,7 +11,9 @@ import ./names { Names }
 import ./play
 import ./puzzle { first_puzzle }
 import ./sticks { Group, Pair, pairs }
-import ./wording { figure, formula, how_often, pair_names, refusal_reason, signed, summary }
+import ./wording {
+  figure, formula, how_often, pair_names, refusal_reason, signed, sticks_phrase, summary,
+}
 
 live counsel: Text? = if play.game.has_hint() and play.hint is some(:sum(times)) {
   hint(play.notebook, :sum(times))
@@ -145,6 +147,9 @@ view Triangle() {
       if @gross != play.reading.total {
         <small>"{figure(@gross)}, less {figure(@gross - play.reading.total)} settled"</small>
       }
+      if play.open_pairs.size < pairs(play.population).size {
+        <span class="key">"✓ sticks settled"</span>
+      }
     </p>
     for villager in Group.everyone(play.population).members() {
       <b
@@ -162,10 +167,10 @@ view Triangle() {
 }
 
 view Cell(pair: Pair) {
-  live is_open = play.open_pairs.has(pair)
+  live settled_at = play.notebook.about(pair).exactly()
   live times = play.reading.open.first_where(counted => counted.pair == pair)?.times else 0
-  live state = if not @is_open {
-    "settled"
+  live state = if @settled_at is some(sticks) {
+    "settled at {sticks_phrase(sticks)}"
   } else if @times == 0 {
     "not counted"
   } else {
@@ -174,7 +179,8 @@ view Cell(pair: Pair) {
 
   <span
     class="cell"
-    class.settled={not @is_open}
+    class.settled={@settled_at is not none}
+    class.debt={@settled_at is some(sticks) and sticks > 0}
     class.added={@times > 0}
     class.less={@times < 0}
     role="img"
@@ -182,7 +188,7 @@ view Cell(pair: Pair) {
     style.--row={pair.second + 1}
     style.--column={pair.first + 1}
   >
-    if not @is_open { "✓" } else if @times != 0 { {signed(@times)} }
+    if @settled_at is some(sticks) { "✓{sticks}" } else if @times != 0 { {signed(@times)} }
   </span>
 }
 

@@ -32,13 +32,13 @@ test "a sum that settles nothing is refused with its own reason, and nothing is 
   write(tab, [1, 1, -1])
   saved = tab.stored(:local, "sticks-across-the-room/4-8")
   choose_sum(tab, [1])
-  expect tab.texts(css(".cell")) == ["✓", "+1", "", "+1", "", ""] and total(tab) == "1"
+  expect tab.texts(css(".cell")) == ["✓2", "+1", "", "+1", "", ""] and total(tab) == "1"
   expect tab.texts(css(".total small")) == ["3, less 2 settled"]
   tab.click("Write it down")
   expect said(tab)
     == "Not written. This sum leaves more than one pair, and counts none of them more times than the total."
   tab.click("Take away count 2")
-  expect tab.texts(css(".cell")) == ["✓", "+1", "−1", "+1", "−1", ""]
+  expect tab.texts(css(".cell")) == ["✓2", "+1", "−1", "+1", "−1", ""]
   expect tab.count(css(".refusal")) == 0
   tab.click("Write it down")
   expect said(tab)
@@ -72,6 +72,21 @@ test "the same sum settles one more pair if another has been settled first" {
   ask(tab, "BC ABC")
   write(tab, [2, 0, 0, 1, -1])
   expect status(tab) == "Your sum settles Ada–Bram and Ada–Cora at none, and Ada–Dunstan at 1."
+}
+
+test "a settled pair shows its sticks, which don't look like the times that a pair is counted" {
+  set_time_limit(120s)
+  tab = open_by_hand("4-8", "A B C AB AC")
+  write(tab, [1, 1, 0, -1])
+  write(tab, [1, 0, 1, 0, -1])
+  choose_sum(tab, [2])
+  expect tab.texts(css(".cell")) == ["✓2", "✓0", "", "+2", "", ""]
+  expect tab.texts(css(".cell.debt")) == ["✓2"] and tab.is_visible("✓ sticks settled")
+  expect [1, 2, 4].map(at => tab.name_of(css("span.cell:nth-of-type({at})"))) == [
+    "Ada and Bram: settled at 2 sticks",
+    "Ada and Cora: settled at no sticks",
+    "Ada and Dunstan: counted twice",
+  ]
 }
 
 test "a count can be taken up to nine times either way" {
