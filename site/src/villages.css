@@ -2,7 +2,7 @@
 .village:hover { background: #f6d58e2e }
 
 .chooser { width: min(44rem, 100vw - 1rem); max-width: none }
-h2 { margin: 0; font-size: 1.4rem }
+h2 { margin: 0; outline: 0; font-size: 1.4rem }
 h3 { margin: 1rem 0 0; font-size: 1.1rem }
 
 .cards { display: grid; gap: 0.5rem; grid-template-columns: repeat(auto-fill, minmax(min(17rem, 100%), 1fr)); margin-top: 0.8rem }
@@ -18,7 +18,11 @@ h3 { margin: 1rem 0 0; font-size: 1.1rem }
   background: var(--paper);
   text-align: left;
 }
-.stop:hover { background: var(--selected) }
+/* A tap leaves a hover behind it, on whichever card opens under the finger. */
+@media (hover: hover) {
+  .stop:hover { background: var(--selected) }
+}
+.stop:focus-visible { outline: 2px dotted var(--ink); outline-offset: 2px }
 .stop[aria-current="true"] { border-color: var(--wax); box-shadow: 0 0 0 1px var(--wax) }
 .stop b { font-size: 1.1rem }
 .stop > :global(:nth-child(2n)) { justify-self: end }

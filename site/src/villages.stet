@@ -70,7 +70,7 @@ view Chooser() {
   live unfinished = play.saved.begun(road.map(stop => stop.puzzle) + [@today])
 
   <dialog.Dialog class="chooser" aria-labelledby="chooser-title" on.close={@is_open = false}>
-    <h2 id="chooser-title">"Where to tonight?"</h2>
+    <h2 id="chooser-title" tabindex="-1" autofocus>"Where to tonight?"</h2>
     <div class="cards">
       for stop in road key stop.title { <Card title={stop.title} puzzle={stop.puzzle}/> }
       <Card title="Today’s village" puzzle={@today}/>

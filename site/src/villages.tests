@@ -175,3 +175,14 @@ test "forty begun villages can all be reached on a small phone" {
   tab.click(css(".stop b", text: "Village 10-999993"))
   expect tab.address().ends_with("=10-999993")
 }
+
+// A card that has the focus has a ring round it.
+test "only the village that the player is in looks marked, by mouse or by keys" {
+  (tab, button) = (open_tab("/?village=10-3"), "Great Reckoning: choose a village")
+  if each(true, false) { tab.click(button) } else { tab.press_in(button, "enter") }
+  expect tab.texts(css(".stop[aria-current=true] b")) == ["Great Reckoning"]
+  expect tab.is_focused(css("#chooser-title"))
+  tab.press("tab")
+  tab.press("enter")
+  expect tab.address().ends_with("=4-8")
+}
