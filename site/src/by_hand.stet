@@ -2,7 +2,7 @@
 // then checks each of them as it would its own, so a slip here can't make it wrong.
 import ./fact { Count, agrees }
 import ./notebook { Line, Notebook, Sum }
-import ./sticks { Pair, Stick, pairs }
+import ./sticks { Pair, Span, Stick, pairs }
 
 // How often a sum takes a count. A sum has one of these for each count that had been given.
 pub type Times = Int where -9 <= it <= 9
@@ -38,6 +38,11 @@ pub spec fn Written.settles(self, pair: Pair) -> Bool {
 }
 
 pub fn Written.last_note(self) -> Int { @first_note + @settled.size - 1 }
+
+// The sum that takes this split's count once, and no other.
+pub fn by_itself(notebook: Notebook, split: Span) -> List<Times> {
+  notebook.counts.map(count => if count.span == split { 1 } else { 0 })
+}
 
 pub fn read_sum(notebook: Notebook, times: [Times]) -> Reading {
   require times.size <= notebook.counts.size

@@ -1,6 +1,6 @@
 // The innkeeper's way of asking, which gives the hints and sets the score to beat. She reads only
 // the notebook, so she knows no more than the player does.
-import ./by_hand { Times, read_sum }
+import ./by_hand { Times, by_itself, read_sum }
 import ./deduce { deduce, is_up_to_date }
 import ./solving { foresee }
 import ./notebook { Notebook, has_count, has_three_counts }
@@ -63,10 +63,6 @@ pub fn advise_by_hand(notebook: Notebook) -> Hint? {
 
 fn would_settle(notebook: Notebook, times: [Times]) -> Bool {
   read_sum(notebook, times).refusal() is none
-}
-
-fn by_itself(notebook: Notebook, split: Span) -> List<Times> {
-  notebook.counts.map(count => if count.span == split { 1 } else { 0 })
 }
 
 // The pair's two villagers alone, less the two together, if all three have been counted.
