@@ -4,6 +4,7 @@ import widgets/tooltips
 import ./board { Board }
 import ./counter { Counter }
 import ./ending { Reckoning }
+import ./finishing
 import ./game { Game }
 import ./help { HelpButton, HelpDialog }
 import ./pages { Pages }
@@ -32,8 +33,9 @@ claim never uses Game.hand_over except [play.hand_over, saves.replay]
 claim never uses Game.new except [saves.replay]
 claim never uses saves.replay except [play.saved_game]
 
-// A sum is written only by “Write it down”, or when it's read from a save.
-claim never uses Game.write_down except [play.write_down, saves.replay]
+// A sum is written only by “Write it down” or “No more for…”, or when it's read from a save.
+claim never uses Game.write_down except [play.write_down, finishing.finish_off, saves.replay]
+claim never uses finishing.finish_off except [play.finish_off]
 
 // And the saved moves change only by play, by starting over, or by what's read from the browser.
 claim never uses saves.Saves.keep except [play.advance]

@@ -5,7 +5,7 @@ import ./keeper { KeeperBar }
 import ./play
 import ./puzzle { first_puzzle }
 import ./sticks { Group }
-import ./wording { cite, settlements, sticks_phrase }
+import ./wording { cite, sticks_phrase, sum_news }
 
 pub view Counter() {
   <div id="counter" class="counter">
@@ -59,7 +59,7 @@ live counsel: Text? = if play.game.is_solved {
 live status: Text = if play.game.is_solved {
   "The clerk has shut his book for the night."
 } else if play.just_written is some(written) {
-  "Your sum settles {settlements(written.settled)}."
+  sum_news(written)
 } else if play.answer is some(count)
     and play.rebuttal == count.number
     and not play.game.drawing.fits(count) {

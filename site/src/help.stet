@@ -3,15 +3,17 @@ import icons { Icon }
 import widgets/dialog
 import widgets/shortcuts { Command }
 import ./cast { initial_of, name_of }
+import ./finish_bar { focus_first_offer }
 import ./game { fine }
 import ./play
 import ./sticks { Group, Villager }
 
-type Shortcut = move(Villager) | ask | make_sum | everyone_in | draw_proved | undo | help
+type Shortcut = move(Villager) | ask | make_sum | no_more | everyone_in | draw_proved | undo | help
 
 const general: List<Command<Shortcut>> = [
   Command { id: :ask, label: "Ask the clerk", keys: "q" },
   Command { id: :make_sum, label: "Make a sum, in a game by hand", keys: "s" },
+  Command { id: :no_more, label: "Go to the “No more for…” buttons", keys: "n" },
   Command { id: :everyone_in, label: "Call everyone in", keys: "x" },
   Command { id: :draw_proved, label: "Draw what’s proved", keys: "p" },
   Command { id: :undo, label: "Undo a change to the web", keys: "mod+z" },
@@ -34,6 +36,7 @@ pub fn press(key: KeyEvent) {
     :move(villager) => play.move(villager)
     :ask => play.ask()
     :make_sum => play.open_sum()
+    :no_more => focus_first_offer()
     :everyone_in => play.arrange(Group {})
     :draw_proved => play.draw_all_proved()
     :undo => play.undo_drawing()
@@ -97,6 +100,10 @@ pub view HelpDialog() {
     <p>
       "Two villagers alone, less the two together, always settles their pair. A written sum isn’t read again, but you can make it again. Only your sums prove anything, and a win that they prove whole, with no hint, earns a "
       <b>"quill"</b> ". If you’re stuck, you can hand the game over to the notebook, for good."
+    </p>
+    <p>
+      "Once a villager’s badge is full, a button such as " <b>"“No more for Finn”"</b>
+      " appears at the top of the notebook. It writes down their own count as one of your sums, which settles the rest of their pairs at none. It’s free, and isn’t a hint, but it won’t work while a guess is filling the badge."
     </p>
     <div class="wide-only">
       <h3>"Keys"</h3>

@@ -22,6 +22,7 @@ test "keys do nothing to the game while the help is open" {
   expect tab.texts(css("dialog h2")) == ["How to play"]
   expect tab.has_text(css("dialog"), "earns stars only if its own counts prove the whole web")
   expect tab.has_text(css("dialog"), "with no hint, earns a quill.")
+  expect tab.has_text(css("dialog"), "a button such as “No more for Finn”")
   tab.press("a")
   tab.click("Close")
   expect tab.count(css(".villager[aria-pressed=true]")) == 0

@@ -1,6 +1,7 @@
 // The notebook's panel, with a tab for each of its pages.
 import widgets/tabs
 import ./findings { Finding, group_totals, proved_debts }
+import ./finish_bar { FinishBar }
 import ./ledger { Ledger }
 import ./names { SpanNames }
 import ./pair_grid { PairGrid }
@@ -22,6 +23,7 @@ pub view Pages() {
   live pair_count = pairs(play.population).size
 
   <section class="panel notebook" aria-label="The notebook">
+    <FinishBar/>
     <header>
       <h2>"Notebook"</h2>
       <tabs.Tabs

@@ -5,6 +5,7 @@ import extra/undo
 import widgets/toasts
 import ./by_hand { Refusal, Times, Written, read_sum }
 import ./drawing { Drawing }
+import ./finishing
 import ./game { Game }
 import ./solving { foresee }
 import ./innkeeper { Hint }
@@ -37,6 +38,10 @@ pub var refusal: Refusal? = none
 
 // The sum that was written down, until the player does something else.
 pub var just_written: Written? = none
+
+// Likewise the villager whose “No more” was pressed, and all who had a button at the first press.
+pub data Press { villager: Villager, row: List<Villager> }
+pub var just_pressed: Press? = none
 var history = undo.History<Drawing>.new()
 
 // Formulas that read these aren't worked out again when only the drawing changes.
@@ -73,6 +78,10 @@ pub live has_waiting_sticks = pairs(@population).any(pair => @game.marks(pair).h
 pub live can_sum = @is_by_hand and not @game.is_solved
 pub live chosen: List<Times> = @notebook.counts.map(count => @draft.get(count.number) else 0)
 pub live reading = read_sum(@notebook, @chosen)
+
+// A button that has gone keeps its place for a while, so that a double press can't hit the next.
+pub live offers = finishing.offers(@game)
+pub live offer_row = @just_pressed?.row else @offers
 
 pub live can_undo = @history.can_undo() and not @game.is_solved
 
@@ -125,7 +134,7 @@ fn saved_game() -> Game { replay(@puzzle, @visit.moves) }
 fn load() {
   @game = saved_game()
   (@porch, @selected, @rebuttal, @newly_settled) = (Group {}, none, none, 0)
-  (@is_making_sum, @just_written) = (false, none)
+  (@is_making_sum, @just_written, @just_pressed) = (false, none, none)
   clear_sum()
   @history.clear()
 }
@@ -140,7 +149,7 @@ fn advance(take next: Game) -> ignorable Bool {
   }
 
   @game = next
-  @just_written = none
+  (@just_written, @just_pressed) = (none, none)
   true
 }
 
@@ -187,9 +196,26 @@ pub fn write_down() {
   close_sum()
 }
 
+pub fn finish_off(villager: Villager) {
+  if not @offers.has(villager) { return }
+  press = Press { villager, row: @offer_row }
+  if finishing.obstacle(@game, villager) is not none {
+    (@just_written, @just_pressed) = (none, press)
+    return
+  }
+
+  var next = copy @game
+  finishing.finish_off(edit next, villager)
+  if not advance(next) { return }
+  (@just_written, @just_pressed) = (@game.sums.last(), press)
+
+  // A half-made sum is kept, unless it's this very one, which a hint may have set out.
+  if @just_written?.times == @chosen { clear_sum() }
+}
+
 pub fn move(villager: Villager) { arrange(@porch.toggled(villager)) }
 
-pub fn arrange(group: Group) { (@porch, @just_written) = (group, none) }
+pub fn arrange(group: Group) { (@porch, @just_written, @just_pressed) = (group, none, none) }
 
 pub fn ask() {
   if not @game.can_ask(@porch) { return }

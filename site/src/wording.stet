@@ -1,10 +1,11 @@
 // Puts numbers and lists into words.
-import ./by_hand { Counted, Reading, Refusal, Settled, Taken }
+import ./by_hand { Counted, Reading, Refusal, Settled, Taken, Written }
 import ./cast { name_of }
 import ./fact { Count, Fact }
+import ./finishing { Obstacle }
 import ./game { Game }
 import ./shelf { Losses }
-import ./sticks { Pair }
+import ./sticks { Pair, Villager }
 import ./tour { title_of }
 import ./working { Working }
 
@@ -108,6 +109,8 @@ pub fn settlements(settled: [Settled]) -> Text {
   parts.join(", and ")
 }
 
+pub fn sum_news(written: Written) -> Text { "Your sum settles {settlements(written.settled)}." }
+
 // Takes a written sum through the rule's steps.
 pub fn explanation(reading: Reading) -> Text {
   (total, cleared) = (reading.sign() * reading.total, reading.cleared())
@@ -140,6 +143,16 @@ pub table refusal_reason(refusal: Refusal) -> Str {
   :no_open_pair  => "This sum counts no unsettled pair, so it has nothing new to say."
   :both_ways     => "This sum adds some pairs and takes away others, so it settles nothing."
   :too_many_ways => "This sum leaves more than one pair, and counts none of them more times than the total."
+}
+
+pub fn obstacle_reason(villager: Villager, obstacle: Obstacle) -> Text {
+  badge = "{name_of(villager)}’s badge"
+  match obstacle {
+    :guesses(pairs) =>
+      "{badge} is full only with what you’ve guessed for {listed(pairs.map(pair_label))}. A guess proves nothing, so settle that with a sum first."
+    :unplaced(sticks) =>
+      "{badge} is full only with sticks that are ruled out. Your sums have {sticks_phrase(sticks)} still to place."
+  }
 }
 
 // Says what a sum's total means for the sticks that it's about.

@@ -1,0 +1,36 @@
+// The buttons that finish off villagers. They're outside the web's panel, so that no face moves
+// when one of them appears in the middle of drawing.
+import ./cast { name_of }
+import ./finishing { obstacle }
+import ./play
+import ./wording { obstacle_reason, sum_news }
+
+pub fn focus_first_offer() {
+  if play.offers.first() is some(villager) { Window.focus("no-more-{villager}") }
+}
+
+pub view FinishBar() {
+  if play.offer_row.is_empty() { return }
+
+  <div class="finishing" role="group" aria-label="Villagers whose badges are full" tabindex="-1">
+    <div class="offers">
+      for villager in play.offer_row {
+        if play.offers.has(villager) {
+          <button id="no-more-{villager}" on.click={play.finish_off(villager)}>
+            "No more for {name_of(villager)}"
+          </button>
+        } else {
+          <span class="done">"{name_of(villager)} is done"</span>
+        }
+      }
+    </div>
+    <div role="status">
+      if play.just_pressed is some(press) and obstacle(play.game, press.villager) is some(found) {
+        <p class="refusal"><b>"Not written. "</b> {obstacle_reason(press.villager, found)}</p>
+      }
+    </div>
+    if play.just_pressed is not none and play.just_written is some(written) {
+      <p class="news">{sum_news(written)}</p>
+    }
+  </div>
+}

@@ -1,0 +1,130 @@
+import test_tabs { BrowserTab, css, open_tab, wait }
+import ./steps { ask, choose_sum, draw, open_by_hand, strokes, write }
+
+with test_tabs
+
+const notchley_key = "sticks-across-the-room/5-5"
+
+// The names on the buttons.
+fn offered(tab: BrowserTab) -> Text {
+  tab.texts(css(".finishing button")).join(" ").replace("No more for ", "")
+}
+
+fn badges(tab: BrowserTab) -> Text { tab.texts(css(".remainder")).join(" ") }
+
+fn purse(tab: BrowserTab) -> Text { tab.texts(css(".purse b")).join("") }
+
+fn status(tab: BrowserTab) -> Text { tab.texts(css(".counter p")).join("") }
+
+// The counts that the newest sum's Why? cites, and its last words.
+fn newest_why(tab: BrowserTab) -> (Text, Text) {
+  tab.click(css(".sums li:first-child button"))
+  cited = tab.texts(css(".evidence small")).join(" ").replace("No. ", "")
+  words = tab.texts(css(".total p")).join("")
+  tab.click("Close")
+  (cited, words)
+}
+
+fn with_adas_button() -> BrowserTab {
+  tab = open_by_hand("5-5", "A D AD")
+  write(tab, [1, 1, -1])
+  expect offered(tab) == ""
+  tab.click("Draw what’s proved")
+  expect badges(tab) == "1/1 1/3" and offered(tab) == "Ada"
+  tab
+}
+
+test "one press settles the rest of a villager's pairs, as a sum that's saved and shared" {
+  set_time_limit(120s)
+  (tab, other) = (with_adas_button(), open_tab("/"))
+  tab.click("No more for Ada")
+  expect status(tab) == "Your sum settles Ada–Bram, Ada–Cora and Ada–Edith at none."
+  for is_reloaded in [false, true] {
+    if is_reloaded { tab.reload() } else { wait(1s) }
+    for one in [tab, other] {
+      expect one.is_visible("4 of 10 pairs settled") and newest_why(one).0 == "1 2 3"
+      expect one.texts(css(".sums .claim")) == ["count 1", "count 1 + count 2 − count 3"]
+      expect purse(one) == "3 pence" and offered(one) == ""
+      expect strokes(one, "AD", "proved") == 1 and one.count(css("#web .stroke")) == 1
+    }
+  }
+}
+
+test "a win that has used the button earns a quill" {
+  set_time_limit(180s)
+  tab = open_by_hand("4-8", "A B AB C D")
+  write(tab, [1, 1, -1])
+  write(tab, [0, 0, 1, -1, -1])
+  tab.click("Draw what’s proved")
+  tab.click("No more for Cora")
+  expect status(tab) == "Your sum settles Ada–Cora and Bram–Cora at none."
+  write(tab, [1])
+  expect newest_why(tab).1 == "Your sum counts Ada–Dunstan once. So that pair has 1 stick."
+  write(tab, [0, 1])
+  tab.click("Draw what’s proved")
+  expect badges(tab) == "3/3 3/3 1/1 3/3" and tab.count(css(".finishing")) == 0
+  tab.click("Hand it in")
+  expect purse(tab) == "5 pence"
+  expect tab.count(css(".reckoning .earned")) == 3 and tab.count(css(".reckoning .quill")) == 1
+}
+
+test "a badge of 0/0 is full, and pressing one button leaves the others" {
+  tab = open_by_hand("6-3", "B D")
+  expect badges(tab) == "0/0 0/0" and offered(tab) == "Bram Dunstan"
+  tab.click("No more for Bram")
+  expect tab.is_visible("5 of 15 pairs settled") and offered(tab) == "Dunstan"
+  tab.click("No more for Dunstan")
+  expect tab.is_visible("9 of 15 pairs settled") and offered(tab) == ""
+}
+
+test "a hint is charged again after a press, and the sum that it had set out is cleared" {
+  tab = open_by_hand("6-3", "B")
+  for button in ["Hint", "Close", "No more for Bram", "Make a sum"] { tab.click(button) }
+  expect purse(tab) == "2 pence" and tab.texts(css(".summing .times")) == ["0"]
+  for button in ["Close", "Hint"] { tab.click(button) }
+  expect purse(tab) == "3 pence"
+}
+
+test "a press neither uses nor loses another sum that's half made" {
+  tab = open_by_hand("6-3", "B A")
+  choose_sum(tab, [0, -2])
+  for button in ["Close", "No more for Bram", "Make a sum"] { tab.click(button) }
+  expect tab.texts(css(".sums .claim")) == ["count 1"]
+  expect tab.texts(css(".summing .times")) == ["0", "−2"]
+}
+
+test "a game that the notebook keeps has no button, though a badge is full" {
+  set_time_limit(120s)
+  is_handed_over = each(true, false)
+  tab = if is_handed_over { with_adas_button() } else { open_tab("/?village=5-5") }
+  if is_handed_over {
+    for button in ["Hand over to the notebook", "Hand it over"] { tab.click(button) }
+  } else {
+    ask(tab, "A D AD")
+    tab.click("Draw what’s proved")
+  }
+
+  expect badges(tab) == "1/1 1/3" and tab.count(css(".finishing")) == 0
+}
+
+test "a badge that's full of guesses or mistakes is refused with its reason, and nothing changes" {
+  set_time_limit(120s)
+  tab = open_by_hand("5-5", "A B AB")
+  write(tab, [1, 1, -1])
+  for (debt, reason) in [
+    (
+      "AC",
+      "what you’ve guessed for Ada–Cora. A guess proves nothing, so settle that with a sum first.",
+    ),
+    ("AB", "sticks that are ruled out. Your sums have 1 stick still to place."),
+  ] {
+    draw(tab, debt)
+    saved = tab.stored(:local, notchley_key)
+    tab.click("No more for Ada")
+    expect tab.texts(css(".finishing p")) == ["Not written. Ada’s badge is full only with {reason}"]
+    expect tab.stored(:local, notchley_key) == saved and tab.is_visible("1 of 10 pairs settled")
+    expect offered(tab) == "Ada" and purse(tab) == "3 pence"
+    tab.click("Undo")
+    expect tab.count(css(".finishing")) == 0
+  }
+}
