@@ -24,6 +24,19 @@ pub view FinishBar() {
         }
       }
     </div>
+    <Outcome/>
+  </div>
+}
+
+// On a phone the clerk's bar is out of sight, so what a press has settled is said here too.
+view Outcome() {
+  task show_it {
+    restart on play.just_pressed
+
+    if play.just_pressed is not none { Window.scroll_into_view("outcome") }
+  }
+
+  <div id="outcome" class="outcome">
     <div role="status">
       if play.just_pressed is some(press) and obstacle(play.game, press.villager) is some(found) {
         <p class="refusal"><b>"Not written. "</b> {obstacle_reason(press.villager, found)}</p>

@@ -1,4 +1,8 @@
-import test_tabs { BrowserTab, css, open_tab, wait }
+import json
+import test_tabs { BrowserTab, css, open_blank_tab, open_tab, wait }
+import ./helpers { group }
+import ./puzzle { Puzzle }
+import ./saves { Handwork, Moves, Visit }
 import ./steps { ask, choose_sum, draw, open_by_hand, strokes, write }
 
 with test_tabs
@@ -127,4 +131,106 @@ test "a badge that's full of guesses or mistakes is refused with its reason, and
     tab.click("Undo")
     expect tab.count(css(".finishing")) == 0
   }
+}
+
+test "a tab that has fallen behind doesn't finish off a villager in a game that it hasn't seen" {
+  tab = with_adas_button()
+  newer = `{"moves":{"porches":[4],"by_hand":{"sums":[]}}}`
+  tab.store(:local, notchley_key, newer, is_heard: false)
+  tab.click("No more for Ada")
+  expect tab.is_visible("This game has changed in another tab, so your move wasn’t made.")
+  expect tab.stored(:local, notchley_key) == newer and tab.count(css(".finishing, .sums li")) == 0
+}
+
+// A saved game by hand in Great Reckoning, on a touch screen.
+fn great_reckoning(width: Int, porches: Str, moves: Moves) -> BrowserTab {
+  bits = porches.words().list().map(porch => group(porch).bits)
+  visit = Visit { moves: Moves { ..moves, porches: bits } }
+  tab = open_blank_tab()
+  tab.add_touch_screen()
+  tab.resize(width, 700)
+  tab.store(:local, "sticks-across-the-room/10-3", json.encode(visit))
+  tab.visit("/?village=10-3")
+  tab
+}
+
+fn with_finns_debts_proved(width: Int) -> BrowserTab {
+  work = Handwork { sums: [[1, 1, 0, 0, -1, 0, 0], [1, 0, 1, 0, 0, -1, 0], [1, 0, 0, 1, 0, 0, -1]] }
+  great_reckoning(width, "F B D I BF DF FI", Moves { by_hand: work })
+}
+
+// No face is covered, nothing scrolls sideways, and the page's answer is on the screen.
+fn expect_clear(tab: BrowserTab, width: Int) {
+  (bar, said) = (tab.bounding_box(css(".finishing")), tab.bounding_box(css(".outcome")))
+  expect tab.bounding_boxes(css(".seat")).all(face => not face.overlaps(bar))
+  expect not tab.overflows_horizontally(css("html"))
+  expect tab.bounding_boxes(css(".offers > *"))
+    .all(box => box.height >= 40 and box.x >= 0 and box.x + box.width <= F64(width))
+  expect said.height > 0 and said.y >= 0 and said.y + said.height <= 700
+}
+
+test "Finn and Isolde are finished off on a small phone, by touch or by keys" {
+  set_time_limit(180s)
+  (tab, is_by_touch) = (with_finns_debts_proved(360), each(true, false))
+  if is_by_touch { tab.tap("Draw what’s proved") } else { tab.press("p") }
+  expect offered(tab) == "Finn Isolde"
+  for (name, key, pairs, settled) in [("Finn", "n", 6, 9), ("Isolde", "tab", 8, 17)] {
+    if is_by_touch {
+      tab.tap("No more for {name}")
+    } else {
+      for pressed in [key, "enter"] { tab.press(pressed) }
+    }
+
+    expect tab.is_visible("{settled} of 45 pairs settled")
+    expect tab.texts(css(".finishing p")) == ["Your sum settles {pairs} pairs at none."]
+    expect_clear(tab, 360)
+  }
+
+  expect newest_why(tab).0 == "1 4 7"
+  tab.click(css(".sums li:nth-child(2) button"))
+  expect tab.count(css(".evidence li")) == 7
+  for button in ["Close", "Make a sum"] { tab.click(button) }
+  expect tab.texts(css(".cell[aria-label='Bram and Finn: settled at 3 sticks']")) == ["✓3"]
+  expect tab.texts(css(".cell[aria-label='Ada and Finn: settled at no sticks']")) == ["✓0"]
+}
+
+// Where each face is within the web's panel.
+fn faces(tab: BrowserTab) -> List<(F64, F64)> {
+  board = tab.bounding_box(css(".board"))
+  tab.bounding_boxes(css(".seat")).map(face => (face.x - board.x, face.y - board.y))
+}
+
+test "the buttons move no face, and a stick can still be drawn from a villager who has one" {
+  set_time_limit(120s)
+  tab = with_finns_debts_proved(each(360, 1280))
+  before = faces(tab)
+  tab.press("p")
+  expect offered(tab) == "Finn Isolde" and faces(tab) == before
+  for name in ["Finn", "Ada"] { tab.tap("Draw from {name}") }
+  expect strokes(tab, "AF", "guessed") == 1 and offered(tab) == "Isolde"
+}
+
+test "pressing twice, by mouse or by keys, doesn't press the next villager's button" {
+  set_time_limit(120s)
+  tab = open_by_hand("6-3", "B D")
+  tab.resize(1280, 800)
+  if each(true, false) {
+    tab.double_click("No more for Bram")
+  } else {
+    for key in ["n", "enter", "enter"] { tab.press(key) }
+  }
+
+  expect tab.is_visible("5 of 15 pairs settled") and offered(tab) == "Dunstan"
+}
+
+test "all ten buttons fit, and so does the reason for refusing one" {
+  set_time_limit(120s)
+  (width, drawn) = (each(360, 1000), Puzzle { population: 10, seed: 3 }.deal().sticks)
+  tab = great_reckoning(width, "A B C D E F G H I J", Moves { drawn, by_hand: Handwork {} })
+  expect tab.count(css(".finishing button")) == 10
+  tab.tap("No more for Finn")
+  expect tab.has_text(css(".finishing"), "guessed for Bram–Finn, Dunstan–Finn and Finn–Isolde.")
+  expect_clear(tab, width)
+  tab.tap("Counts")
+  expect tab.bounding_box(css(".sheet")).height >= 120
 }

@@ -14,6 +14,10 @@ h2 { margin: 0; font-size: 1.15rem }
 
 .sheet { flex: 1; min-height: 0; margin: 0; padding: 0.6rem 0.9rem; overflow-y: auto }
 
+/* In a low window, many “No more for…” buttons would leave no room for the pages. */
+.notebook:has(:global(.finishing)) { overflow-y: auto }
+:global(.finishing) ~ .sheet { min-height: 8rem }
+
 .blank { max-width: 38rem; margin: auto; color: var(--faded); font-size: 1.1rem; font-style: italic; text-align: center }
 .blank p { margin: 0.7rem 0 }
 
