@@ -59,7 +59,7 @@ pub fn read_sum(notebook: Notebook, times: [Times]) -> Reading {
   claim every counted: Counted {
     result.open.has(counted)
       == (counted.pair.second < notebook.population
-        and counted.times == times_counted(result.taken, counted.pair)
+        and counted.times == weight(result.taken, counted.pair)
         and notebook.about(counted.pair).exactly() is none)
   }
 
@@ -77,7 +77,7 @@ pub fn read_sum(notebook: Notebook, times: [Times]) -> Reading {
     invariant every counted: Counted {
       open.has(counted)
         == (all[..at].has(counted.pair)
-          and counted.times == times_counted(taken, counted.pair)
+          and counted.times == weight(taken, counted.pair)
           and notebook.about(counted.pair).exactly() is none)
     }
 
@@ -95,8 +95,54 @@ pub fn read_sum(notebook: Notebook, times: [Times]) -> Reading {
   Reading { taken, open, total, lines }
 }
 
+// One count by itself adds just the unsettled pairs that span its doorway.
+pub fn read_by_itself(notebook: Notebook, count: Count) -> Reading {
+  proved require notebook.counts.has(count)
+  claim result == read_sum(notebook, by_itself(notebook, count.span))
+  claim every counted in result.open { counted.times > 0 and count.span.includes(counted.pair) }
+  claim every pair: Pair {
+    (any counted in result.open { counted.pair == pair })
+      == (count.span.includes(pair)
+        and pair.second < notebook.population
+        and notebook.about(pair).exactly() is none)
+  }
+
+  reading = read_sum(notebook, by_itself(notebook, count.span))
+  prove reading.taken.has(Taken { count, times: 1 })
+  prove every one in reading.taken {
+    one.times == (if one.count.span == count.span { 1 } else { 0 })
+  }
+
+  prove every pair: Pair {
+    weight(reading.taken, pair) >= 0
+      and (weight(reading.taken, pair) > 0) == count.span.includes(pair)
+  }
+
+  prove every pair: Pair {
+    if count.span.includes(pair)
+        and pair.second < notebook.population
+        and notebook.about(pair).exactly() is none {
+      reading.open.has(Counted { pair, times: weight(reading.taken, pair) })
+    }
+  }
+
+  reading
+}
+
 fn times_counted(taken: [Taken], pair: Pair) -> Int {
+  claim result == weight(taken, pair)
+
   taken.sum(one => if one.count.span.includes(pair) { one.times } else { 0 })
+}
+
+// The same for proofs, where a sum can't overflow.
+spec fn weight(taken: [Taken], pair: Pair) -> Int {
+  taken.sum(one => if one.count.span.includes(pair) { one.times } else { 0 })
+}
+
+// Whether the sum only adds pairs, and comes to nothing.
+pub spec fn Reading.clears_all(self) -> Bool {
+  @total == 0 and every counted in @open { counted.times > 0 }
 }
 
 // It's −1 if every sign has to be turned round.
@@ -120,6 +166,11 @@ pub fn Reading.left(self) -> List<Counted> {
 
 pub fn Reading.settles(self) -> List<Settled> {
   claim every found in result { is_settled_by_the_rule(self, found) }
+
+  // A total of nothing leaves no room for any stick.
+  claim if @clears_all() {
+    every counted in @open { result.has(Settled { pair: counted.pair, sticks: 0 }) }
+  }
 
   if @goes_both_ways() { return [] }
   var settled = @cleared().map(counted => Settled { pair: counted.pair, sticks: 0 })
@@ -164,10 +215,20 @@ pub fn write_sum(edit notebook: Notebook, times: [Times]) -> Written? {
     written.times == times and written.reading == read_sum(old notebook, times)
   }
 
+  // A sum that only adds, and comes to nothing, settles at none every pair that it counts.
+  claim if times.size <= notebook.counts.size and read_sum(old notebook, times).clears_all() {
+    every counted in read_sum(old notebook, times).open {
+      result is some(written)
+        and written.settled.has(Settled { pair: counted.pair, sticks: 0 })
+        and notebook.is_settled(counted.pair)
+    }
+  }
+
   // It changes nothing about a pair that it doesn't settle.
   claim every pair: Pair {
     (result is some(written) and written.settles(pair))
-      or notebook.sources_for(pair) == (old notebook).sources_for(pair)
+      or (notebook.sources_for(pair) == (old notebook).sources_for(pair)
+        and notebook.about(pair) == (old notebook).about(pair))
   }
 
   // No village could have given the counts, and have another number than the sum says.
@@ -188,6 +249,8 @@ pub fn write_sum(edit notebook: Notebook, times: [Times]) -> Written? {
         if agrees(sticks, notebook.counts) { done.pair.span().count(sticks) == done.sticks }
       }
     }
+
+    invariant every done in settled[..at] { notebook.is_settled(done.pair) }
 
     // Reading it again takes out the pairs that it has just cleared, which the last one rests on.
     lines = read_sum(notebook, times).lines

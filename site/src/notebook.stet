@@ -146,6 +146,10 @@ pub fn Notebook.open_pairs(self) -> List<Pair> {
     if pair.second < @population { result.has(pair) or @is_settled(pair) }
   }
 
+  claim every pair: Pair {
+    result.has(pair) == (pair.second < @population and @about(pair).exactly() is none)
+  }
+
   pairs(@population).filter(pair => @about(pair).exactly() is none)
 }
 
@@ -182,6 +186,8 @@ pub fn Notebook.narrow(edit self, pair: Pair, sum: Sum) -> Bool {
   claim every other: Pair {
     other == pair or @sources_for(other) == (old self).sources_for(other)
   }
+
+  claim every other: Pair { other == pair or @about(other) == (old self).about(other) }
 
   known = @about(pair)
   fact = @work_out(pair.span(), sum)

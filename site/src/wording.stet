@@ -148,10 +148,8 @@ pub table refusal_reason(refusal: Refusal) -> Str {
 pub fn obstacle_reason(villager: Villager, obstacle: Obstacle) -> Text {
   badge = "{name_of(villager)}’s badge"
   match obstacle {
-    :guesses(pairs) =>
-      "{badge} is full only with what you’ve guessed for {listed(pairs.map(pair_label))}. A guess proves nothing, so settle that with a sum first."
-    :unplaced(sticks) =>
-      "{badge} is full only with sticks that are ruled out. Your sums have {sticks_phrase(sticks)} still to place."
+    :guesses(pairs) => "{badge} is full only with what you’ve guessed for {listed(pairs.map(pair_label))}. A guess proves nothing, so settle that with a sum first."
+    :unplaced(sticks) => "{badge} is full only with sticks that are ruled out. Your sums have {sticks_phrase(sticks)} still to place."
   }
 }
 
