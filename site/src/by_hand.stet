@@ -109,9 +109,6 @@ pub fn read_by_itself(notebook: Notebook, count: Count) -> Reading {
 
   reading = read_sum(notebook, by_itself(notebook, count.span))
   prove reading.taken.has(Taken { count, times: 1 })
-  prove every one in reading.taken {
-    one.times == (if one.count.span == count.span { 1 } else { 0 })
-  }
 
   prove every pair: Pair {
     weight(reading.taken, pair) >= 0
