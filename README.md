@@ -35,8 +35,9 @@ to **by hand** and back. After that you can only hand it over to the notebook, f
 page asks first. Your sums stay when you do. Starting over rubs them out, and offers the choice again.
 
 **Make a sum** by taking each count from −9 to 9 times. The page shows how many times each unsettled
-pair is counted, and the total, less the sticks of the pairs already settled. **Write it down** is
-free, and goes by the unsettled pairs that the sum still counts:
+pair is counted, and the total, less the sticks of the pairs already settled. Each of those has a
+tick and its sticks, as in ✓3. **Write it down** is free, and goes by the unsettled pairs that the
+sum still counts:
 
 1. If all are counted negatively, every sign is turned round.
 2. If some are added and others taken away, it settles nothing.
@@ -60,7 +61,8 @@ read again to settle more, though you can make the same sum again.
 A villager whose badge is full, even at 0/0, and who has an open pair, gets a button at the top of
 the notebook. `N` goes to the first of them. A press writes down that villager's own count as a sum,
 which settles all their open pairs at none. It's free, isn't a hint, and is like any other sum of
-yours from then on. There are no buttons once the game is won or handed over.
+yours from then on. Another sum that's half made is kept. There are no buttons once the game is won
+or handed over.
 
 A badge counts every stick that's drawn, but a guess proves nothing. So the page says why it can't
 be done, and nothing changes, if:
@@ -134,7 +136,15 @@ And about a game by hand:
   counts leave room for no other web. Every all-proved win by hand with no hint gains one, and neither
   saving nor starting over takes one away (`Game.earns_quill`, `Saves.keep`, `Saves.start_over`).
 - Writing a sum is free, and no move changes one that's written. Nothing writes one but
-  `play.write_down`, and `replay`, which writes only those that are saved (`Game`, app.stet).
+  `play.write_down`, `play.finish_off`, and `replay`, which writes only those that are saved
+  (`Game`, app.stet).
+- **“No more for…” is free, isn't a hint, and changes no drawn stick or what's known of its pair.**
+  It does nothing to a game that the notebook keeps, or when it's refused (`finish_off`).
+- A press that isn't refused adds one sum, which settles each of the villager's open pairs at none
+  and changes no other. No village could give the counts and have a stick there, whatever has been
+  drawn. Just which presses are refused is only tested (`finish_off`).
+- A villager has a button if, and only if, the game is by hand and unwon, the drawing fits their own
+  count, and they have an open pair (`offers`).
 - Once there has been a count or a hint, no game becomes one by hand (`Game`).
 - A hint's sum is one that the rule doesn't refuse, and a hint's count is never one that has been
   given (`advise_by_hand`).
@@ -192,6 +202,8 @@ proved functions. These are **only tested**:
 - That by hand, following hints finishes a village of 4 to 10, and none suggests a count while one
   count or a pair's own three would settle something.
 - That by hand, no count is foretold, and a badge needs its villager's own count.
+- That “No more for…” is refused only for its two reasons, and gives the right one. Runs of presses
+  are compared with a plain model, in villages of 4 to 10, and are the same after a reload.
 - That handing over leaves every settled pair settled.
 - That the items on the bill add up. The answer to a wrong web isn't listed among its counts.
 - That a code always deals the same village. The road's seven are written out, and a thousand of
@@ -205,6 +217,7 @@ proved functions. These are **only tested**:
 - That a game goes on while storage is full, and is saved once there's room.
 - That the questions, the reckoning and the challenge say the right thing of a later try.
 - Dragging, touch, the keys, and fitting a phone.
+- That “Where to tonight?” opens with no card in focus. How its rings look was only checked by eye.
 
 Some things are **checked at run time**: indexes and arithmetic that the compiler couldn't prove
 safe, that a village's sticks are between its own people, that a sum under Why? has the limits that
@@ -218,13 +231,13 @@ proved core checks each one, and is the only code that can make a `Fact`.
 
 | Part | Files |
 |-|-|
-| The village and the game | sticks, village, puzzle, tour, game, by_hand, drawing, innkeeper |
+| The village and the game | sticks, village, puzzle, tour, game, by_hand, finishing, drawing, innkeeper |
 | What's saved | saves, shelf, old_saves |
 | The proved core | fact, sums, notebook |
 | The search | deduce, narrowing, grouping, leads, reach, solving, algebra |
 | What's said and shown | findings, working, wording, coaching, cast, ring |
 | The state | play |
-| The views | app, rooms, scenery, figures, counter, keeper, summing, board, web, pages, ledger, pair_grid, why, ending, villages, help, names |
+| The views | app, rooms, scenery, figures, counter, keeper, summing, finish_bar, board, web, pages, ledger, pair_grid, why, ending, villages, help, names |
 
 It uses Stet's look, icons, dialogs, tabs, toasts, tooltips, shortcuts, list keys, undo and data
 table, and the dragging helper from extra/sortable. It leaves two parts that might have fitted.
