@@ -94,12 +94,13 @@ Each village's game, stars and quill are saved in the browser, in a text of thei
   about 7 in 100 games of ten villagers pass through a spell when the counts fix the whole web, but
   pairs are still shown as open. A later try goes by the notebook, and needs more counts then.
 - A notebook that's handed many counts at once can miss something that it would have found from one
-  at a time. That happened in 1 of 400 games that were tried, and further counts put it right.
+  at a time. That happened in 1 of 400 games that were tried, but in over half of those with ten
+  villagers and 45 random splits. Further counts put it right.
 - An edited save's hints, fines, stars and quill are trusted, and so are which try it's on and who
   kept the notebook. Damage that leaves a readable save, such as a changed digit, can't be told from
   play.
-- The release before this one takes a village that has a game by hand, or a quill, for a damaged
-  one. It can still read every other.
+- A tab that still runs a release from before games by hand takes a village that has one, or a
+  quill, for damaged. It starts that village afresh in every tab, stars and all.
 - The village is dealt in the browser from the code in the address, so a determined player can peek.
 
 ## The rules that it keeps
@@ -115,11 +116,12 @@ From the brief, and **proved** by `stet prove`:
 Also **proved**, about the notebook:
 
 - A stick that's marked as proved is a real one, and a real one is never struck out (`Game.marks`).
-- Unless the game is by hand, counting two villagers alone and then together settles their pair,
-  whatever was asked before. The innkeeper then has a hint for as long as any pair is unsettled, and
-  it's never a count that has been given (`Game`, `advise`).
-- The list of proved debts leaves none out, and each names a note whose counts force that debt. A
-  note's reason uses only earlier notes, so Why? can't go in a circle (`proved_debts`, `Notebook`).
+- When the notebook makes the sums, counting two villagers alone and then together settles their
+  pair, whatever was asked before (`Game`).
+- In such a game, the innkeeper has a hint for as long as any pair is unsettled, and it's never a
+  count that has been given (`advise`).
+- The list of proved debts has every one that the notebook has found, each with counts that force
+  it. A reason rests only on earlier ones, so Why? can't go in a circle (`proved_debts`, `Notebook`).
 - A count that the notebook foresees is the one that the clerk would give (`foresee`).
 - A web is all proved if, and only if, every pair is settled and drawn that way. No other web could
   then have given the counts (`Game.is_all_proved`).
@@ -127,65 +129,73 @@ Also **proved**, about the notebook:
 And about a game by hand:
 
 - **A pair is settled, or has a stick marked as proved or ruled out, only if a written sum settles
-  it** (`Game`, `Game.marks`). A written sum settles only what the four steps give, from the pairs
-  and the total that were read for it (`Written`, `write_sum`). Working out the times and the total
-  is only tested.
-- **No sum, even in an edited save, marks anything that its counts don't force.** Its marks are facts
-  in the notebook, like any others (`Fact`, `Game.marks`, `replay`).
+  it** (`Game`, `Game.marks`).
+- A written sum settles only what the four steps above give (`Written`, `write_sum`). Working out
+  its total, and how many times it counts each pair, is only tested.
+- **No sum, even in an edited save, marks anything that the counts don't force** (`Fact`,
+  `Game.marks`, `replay`). That the counts force each number that a sum says it settles is checked
+  every time that one is written, by “No more for…” too. That the check always passes is only tested.
 - **A quill is gained only by a win with no hint, in which written sums settle every pair,** and whose
   counts leave room for no other web. Every all-proved win by hand with no hint gains one, and neither
   saving nor starting over takes one away (`Game.earns_quill`, `Saves.keep`, `Saves.start_over`).
-- Writing a sum is free, and no move changes one that's written. Nothing writes one but
-  `play.write_down`, `play.finish_off`, and `replay`, which writes only those that are saved
-  (`Game`, app.stet).
+  That the page records each hint that it shows is only tested.
+- Writing a sum is free, and a written sum stays until the village is started over. Only “Write it
+  down” and “No more for…” write one, and loading a game writes only those that it had saved
+  (`Game`, `replay`, app.stet).
 - **“No more for…” is free, isn't a hint, and changes no drawn stick or what's known of its pair.**
   It does nothing to a game that the notebook keeps, or when it's refused (`finish_off`).
 - A press that isn't refused adds one sum, which settles each of the villager's open pairs at none
-  and changes no other. No village could give the counts and have a stick there, whatever has been
-  drawn. Just which presses are refused is only tested (`finish_off`).
-- A villager has a button if, and only if, the game is by hand and unwon, the drawing fits their own
-  count, and they have an open pair (`offers`).
-- Once there has been a count or a hint, no game becomes one by hand (`Game`).
-- A hint's sum is one that the rule doesn't refuse, and a hint's count is never one that has been
-  given (`advise_by_hand`).
+  and changes no other (`finish_off`). Which presses are refused is only tested.
+- A villager has a button only if the game is by hand and unwon, their badge is full, and they have
+  an open pair (`offers`). They always have one then, as long as their own count is found. Finding
+  it is only tested.
+- After its first count or hint, a game can't be switched to by hand (`Game`).
+- A hint never sets out a sum that would be refused, or suggests a count that has been given
+  (`advise_by_hand`).
 
 And about the game:
 
-- No move changes the village, and none changes a game that's won. The list of who owes whom is
-  empty until then (`Game`, `Game.revealed`).
+- No move changes the village, and only starting over changes a game that's won. The list of who
+  owes whom is empty until the win (`Game`, `Game.revealed`).
 - Until the game is won, a web can be handed in if it isn't empty and fits every count. It wins if,
   and only if, it has the right number of sticks for every pair. Any other costs three pence, and
-  is answered with one new, true count that it doesn't fit (`Game.hand_in`). The counts that a web
-  is said not to fit are just those that it doesn't (`Game.misfits`).
+  is answered with one new, true count that it doesn't fit (`Game.hand_in`).
+- The list of counts that a web doesn't fit has all of those, and no others (`Game.misfits`).
 - A count costs a penny. An empty room or a repeated split is refused and costs nothing, and until
-  the game is won he refuses no count that could tell you anything (`Game.can_ask`, `Game.ask`).
+  the game is won the clerk refuses no count that could tell you anything (`Game.can_ask`,
+  `Game.ask`).
 - Three stars are for spending no more than the score to beat, and two are for up to a third more,
   rounded up. A first try's win earns them, and a later try's does if, and only if, its web is all
-  proved (`stars`, `Visit.stars_for`).
+  proved (`stars`, `Visit.stars_for`). That goes by the pairs that are settled on the page, so it
+  isn't always enough that the counts leave only one web.
 - **A later try gains no star while its own counts leave room for another web** (`Saves.keep`).
   Starting over leads to a later try just when there has been a count, a win or a later try already
   (`Saves.start_over`).
-- The page asks before it starts a village over, hands a game over to the notebook, or hands in a
-  web that isn't all proved (app.stet). Nothing else does any of those, apart from `replay`, and only
-  the one-line `saved_game` may call that. These rest on Stet's experimental model of a page.
+- The page needs a yes before it starts a village over, hands a game over to the notebook, or hands
+  in a web that isn't all proved (app.stet). Loading a game repeats its saved moves without asking.
+  What the question says is only tested, and a yes applies to the game as it is by then, even if
+  another tab has changed it. This rests on Stet's experimental model of a page.
 
-And about saves:
+And about saves. **What's proved of keeping games, stars and quills is about the copy that a tab
+holds in memory.** That the browser stores that copy and gives it back is only tested, and “Saved
+games” and “Limits” above say how one can still be lost.
 
 - **Saving a game or starting it over changes no other village's game or stars,** and takes away
-  none of its own stars. Either is refused if, and only if, what's saved there is no longer what the
-  move was made in (`Saves.keep`, `Saves.start_over`).
+  none of its own stars. Either is refused if, and only if, the tab has found that village's save
+  changed since the game that it was showing (`Saves.keep`, `Saves.start_over`).
 - Whatever a village's own text holds, reading it changes no other village, and writing it touches
   no other village's key (`Shelf.read`, `Shelf.write`). Bringing in an old save replaces no game that
   the page has read (`Shelf.bring_in`).
-- However saved text has been changed, every count on replay is true of the village that its code
-  deals. A replay drops no hint or fine, and hands in only a web that's saved as won (`replay`).
-- The list of begun villages has just those with a count and no win, less those that it's told have
-  cards, by size and then by number (`Saves.begun`).
+- However a save has been edited, every count in the game that it loads is true of its village.
+  Loading drops no saved hint or fine, and hands in only a web that's saved as won (`replay`).
+- The list of other begun villages has just those whose game has a count and isn't won, in order of
+  size and then number (`Saves.begun`). That the ones it leaves out are the road's and today's is
+  only tested.
 
 ### Where the proofs stop
 
 They're about calls that return. That the search for deductions ends, and doesn't panic, is only
-tested. They say nothing of what's drawn, or of which values the views and play.stet pass to the
+tested. They say nothing of what's shown on the screen, or of which values the page passes to the
 proved functions. These are **only tested**:
 
 - That the page shows the proved counts, marks and findings, and that each Why? opens the right
@@ -221,8 +231,7 @@ proved functions. These are **only tested**:
 
 Some things are **checked at run time**: indexes and arithmetic that the compiler couldn't prove
 safe, that a village's sticks are between its own people, that a sum under Why? has the limits that
-it uses, and that no move takes back a count, a hint, a fine or a win. Each time that a sum is
-written by hand, the notebook checks that it forces just the numbers that the four steps gave.
+it uses, and that no move takes back a count, a hint, a fine or a win.
 
 ## The code
 
