@@ -56,3 +56,63 @@ All of it was on the built page in Chromium, apart from the second item.
 5. **“Risk it” hands in the web as it is then, which may not be the one that was asked about.** In
    Notchley draw the real web with no counts, and press “Hand it in”. In a second tab, add Ada–Bram.
    “Risk it” in the first then hands in the changed web, and costs 3 pence.
+
+## 2027-01-09, at bd49311
+
+**One bug found,** which is small and loses nothing. Four more gaps are listed for the owner.
+
+### What I tried
+
+I looked where the review above didn't. All but the last item was on the built page in Chromium.
+
+- Whether each control is what a click on it reaches, at eleven sizes from 320 to 2560 wide, and
+  the same for each villager's name and each stick's seal. Also dark mode and high contrast.
+- 939 Why? dialogs in 70 games of 4 to 10 villagers, a third of them handed over, followed up to
+  four deep. I checked each from its words alone against the real web, and all were right.
+- The Counts page and its sorting, Caps Lock, Ctrl and Alt, Enter held down on each of the three
+  questions, two fingers at once, other mouse buttons, and Back in the middle of a drag.
+- A script that's slow to load, a tab that's frozen or comes back from Back's cache, 1,000 begun
+  villages, and a save made by a real build of the first release (13fc58e).
+- The rules alone, in 5,100 games on the road. Every hint that promised to settle a pair did, and
+  no “Save your penny” put off a count that would have settled one. The innkeeper finished 28,000
+  more villages, among them the next 4,000 days'.
+
+### Bug
+
+1. **Clicking a villager's name in the inn can move somebody else.**
+   - Input: open Great Reckoning (`?village=10-3`) at 1280 by 800, and click the middle of the
+     label “Cora”, which is in plain view under her feet.
+   - Right answer: Cora goes to the porch. The README says to click or drag villagers between the
+     rooms, and the same click on her name moves her in Notchley, and on a phone.
+   - What it did: Dunstan went to the porch, and Cora stayed. Dragging the name carries him too,
+     and so does a tap at 768 by 1024. A player who doesn't notice pays a penny for his count (3)
+     in place of hers (1), and can't take it back.
+   - How far it goes: there, the middle of “Ada” moves Bram, “Edith” Finn, “Greta” Hugh and
+     “Isolde” Jory. No part of the label works for Cora, Edith, Greta or Isolde. Five names go
+     wrong in Arrears Green, and two or three in Much Borrowing. In a village of seven, such as the
+     day's, the middles work, but about two thirds of “Cora” and “Edith” belong to a neighbor. It's
+     much the same at 1366 by 768 and 1920 by 1080. Clicking the middle of a figure works.
+
+### Gaps for the owner to decide, worst first
+
+1. **A win in a first-release tab that was left open is thrown away, with no notice.** In that
+   release, count Ada in Notchley. Open today's release in a second tab, and the first drops to 0
+   pence. Win Notchley in the first tab, for three stars, and reload it. The game is back at its
+   one count with no stars, and the win isn't set aside. The README does say that a village with a
+   text of its own is left alone, but not that stars can be lost by it.
+
+2. **A win that couldn't be saved is lost when another tab moves, and the warning just goes.** Open
+   Notchley in two tabs, count Ada, and fill the storage. Win it in the first tab, which warns that
+   it couldn't save. Make room, and count Cora in the second. The first drops to that game, its
+   three stars are gone, and neither tab says so. The README says that a game “is saved once
+   there's room”, but that waits for the first tab's next move or its “Try again”.
+
+3. **In high contrast, unearned stars look earned.** With `forced-colors: active` and no saves of
+   their own, the other villages under “Where to tonight?” each show three solid stars. So does the
+   reckoning of a later try's guess, above “This guess earns no stars”.
+
+4. **Where two sticks cross, one's seal can pass for the other's.** In Hazel End count Bram, Finn,
+   and the two together, draw what's proved, and guess Ada–Cora. Bram–Finn's green tick sits
+   exactly on the guess, though the two sticks still look different. If Ada–Cora is proved too,
+   its “+” is wholly hidden, and clicking there only ever draws Bram–Finn. Seals are partly or
+   wholly covered in Owing-on-Wye and Arrears Green as well.
