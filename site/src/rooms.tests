@@ -1,4 +1,4 @@
-import test_tabs { css, open_tab }
+import test_tabs { css, open_blank_tab, open_tab }
 
 with test_tabs
 
@@ -39,4 +39,27 @@ test "a large count has a stick on the threshold for each one" {
   tab = open_tab("/?village=10-3")
   for key in ["c", "f", "h", "j", "q"] { tab.press(key) }
   expect tab.texts(css(".speech")) == ["12"] and tab.count(css(".threshold .stick")) == 12
+}
+
+type Press = click | drag | tap
+
+// Her name is beside Dunstan's hat.
+test "a press on Cora's name moves her alone, in the largest village" {
+  set_time_limit(120s)
+  (tab, press, name) = (open_blank_tab(), each(Press.all), css(".villager .name", text: "Cora"))
+  if press == :tap {
+    tab.add_touch_screen()
+    tab.resize(768, 1024)
+  }
+
+  tab.visit("/?village=10-3")
+  match press {
+    :click => tab.click(name)
+    :drag => tab.drag(name, css(".sign.porch"))
+    :tap => tab.tap(name)
+  }
+
+  expect tab.texts(css(".villager[aria-pressed=true] .name")) == ["Cora"]
+  tab.click("Ask the clerk")
+  expect tab.texts(css(".speech")) == ["1"]
 }
