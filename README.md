@@ -11,7 +11,7 @@ It's written in Stet. Stet's pages are experimental, and this one has been tried
 
 ## How to play
 
-1. Click or drag villagers between the rooms, and **ask the clerk**.
+1. Click or drag villagers between the rooms, by figure or by name, and **ask the clerk**.
 2. Read the **notebook**. It adds and subtracts your counts to find totals for smaller groups, and
    at last for single pairs. **Why?** shows the sum behind any line, and the counts that force it.
    Or keep it **by hand**, and make the sums yourself.
@@ -227,6 +227,8 @@ proved functions. These are **only tested**:
 - That a game goes on while storage is full, and is saved once there's room.
 - That the questions, the reckoning and the challenge say the right thing of a later try.
 - Dragging, touch, the keys, and fitting a phone.
+- That a press in the inn moves whoever shows at that spot. It's read from pictures of the road's
+  villages, at seven screen sizes.
 - That “Where to tonight?” opens with no card in focus. How its rings look was only checked by eye.
 
 Some things are **checked at run time**: indexes and arithmetic that the compiler couldn't prove
@@ -247,6 +249,8 @@ proved core checks each one, and is the only code that can make a `Fact`.
 | What's said and shown | findings, working, wording, coaching, cast, ring |
 | The state | play |
 | The views | app, rooms, scenery, figures, counter, keeper, summing, finish_bar, board, web, pages, ledger, pair_grid, why, ending, villages, help, names |
+
+The scripts in test/ check pictures of the built page, and need Python 3 and Chromium.
 
 It uses Stet's look, icons, dialogs, tabs, toasts, tooltips, shortcuts, list keys, undo and data
 table, and the dragging helper from extra/sortable. It leaves two parts that might have fitted.

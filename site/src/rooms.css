@@ -82,25 +82,33 @@
 /* Each villager has the same spot in either room. They stand in a zigzag, so that ten can fit. */
 .villager {
   --spot: calc(2.5% + 40.5% * (var(--place) + 0.75) / (var(--people) + 0.5));
+  --width: min(9%, 76% / var(--people));
+  --depth: var(--lane);
   position: absolute;
-  z-index: calc(1 + var(--lane));
   left: var(--spot);
   bottom: calc(31% - 29% * var(--lane));
   display: grid;
   justify-content: center;
   justify-items: center;
   grid-template-columns: 100%;
-  width: min(9%, 76% / var(--people));
+  width: var(--width);
+  margin: 0 0 calc(var(--pull-y) * -1px) calc(var(--pull-x) * 1px - var(--width) / 2);
   padding: 0;
   border: 0;
   background: none;
-  translate: calc(-50% + var(--pull-x) * 1px) calc(var(--pull-y) * 1px);
-  transition: left 0.45s ease-in-out, translate 0.45s ease-in-out;
+  transition: left 0.45s ease-in-out, margin 0.45s ease-in-out;
   cursor: pointer;
 }
 .villager[aria-pressed="true"] { left: calc(var(--spot) + 54.5%) }
 .villager:focus-visible { outline: 2px solid var(--candle) }
 .villager.carried { z-index: 9; transition: none; cursor: grabbing }
+
+/* The buttons overlap. So each one's blank box lies under every figure and name, and takes only the
+   presses that hit nobody. A z-index or a transform on a standing villager would undo that. */
+.villager::before { content: ""; position: absolute; inset: 0; z-index: calc(1 + var(--depth)) }
+.figure, .name { position: relative; z-index: calc(5 + var(--depth)) }
+.figure { pointer-events: none }
+.figure :global(svg *) { pointer-events: visiblePainted }
 
 .figure { width: 100%; transform-origin: bottom; transition: scale 0.15s }
 .figure :global(svg) { display: block; width: 100%; height: auto }
@@ -131,9 +139,9 @@
 
   .villager {
     --spot: calc(1% + 43.5% * (var(--column) + 0.5) / var(--columns));
-    z-index: calc(1 + var(--row));
+    --width: 42px;
+    --depth: var(--row);
     bottom: calc(6px + (var(--rows) - 1 - var(--row)) * 81px);
-    width: 42px;
   }
   .name { font-size: 0.7rem }
 }
