@@ -2,6 +2,7 @@ import test_tabs { BrowserTab, css, open_tab }
 import ./helpers { played }
 import ./puzzle { Puzzle }
 import ./steps { ask, draw, resume, strokes }
+import ./tour { road }
 
 with test_tabs
 
@@ -127,4 +128,78 @@ test "the buttons draw up to five sticks between a pair" {
   draw(tab, "AB")
   for _ in 0..4 { tab.click("Draw a stick") }
   expect strokes(tab, "AB", "guessed") == 5 and tab.is_disabled("Draw a stick")
+}
+
+// Each of a pair's seals, in the picture's own units.
+fn seals_of(tab: BrowserTab, pair: Str) -> List<Point> {
+  web = tab.bounding_box(css("#web"))
+  tab.bounding_boxes(css("#web [data-pair={pair}] .seal circle")).map(box => Point {
+    x: (box.x + box.width / 2.0 - web.x) * 100.0 / web.width,
+    y: (box.y + box.height / 2.0 - web.y) * 100.0 / web.height,
+  })
+}
+
+// Clicks whatever is at that point of the picture.
+fn click_at(tab: BrowserTab, point: Point) {
+  scale = tab.bounding_box(css("#web")).width / 100.0
+  tab.point_at(css("#web"), point.x * scale, point.y * scale)
+  tab.pointer_down()
+  tab.pointer_up()
+}
+
+fn distance(from: Point, to: Point) -> F64 { Segment { from, to }.length() }
+
+// How far a point is to one side of the line between a pair.
+fn distance_aside(point: Point, pair: Pair, population: Int) -> F64 {
+  Segment { from, to } = chord(pair, population)
+  ((to.x - from.x) * (point.y - from.y) - (to.y - from.y) * (point.x - from.x)).abs()
+    / distance(from, to)
+}
+
+// A seal is 4 across, and a guess is 1.1 wide.
+test "a tick doesn't touch a guess that crosses its stick" {
+  set_time_limit(120s)
+  tab = resume(Puzzle { population: 6, seed: 6 }, "B F BF")
+  tab.set_reduced_motion(true)
+  tab.click("Draw what’s proved")
+  draw(tab, "AC")
+  expect strokes(tab, "BF", "proved") == 1 and strokes(tab, "AC", "guessed") == 1
+  expect distance_aside(seals_of(tab, "BF")[0], Pair { first: 0, second: 2 }, 6) > 2.55
+}
+
+test "where two proved sticks cross, both seals show, and a click on one draws its own" {
+  set_time_limit(120s)
+  tab = resume(Puzzle { population: 6, seed: 6 }, "B F BF A C AC")
+  tab.set_reduced_motion(true)
+  expect distance(seals_of(tab, "AC")[0], seals_of(tab, "BF")[0]) > 4.0
+  click_at(tab, seals_of(tab, "AC")[0])
+  expect strokes(tab, "AC", "proved") == 1 and tab.count(css("#web .proved")) == 1
+}
+
+test "on the road, every seal is clear of the others, and a click on it draws its own pair" {
+  set_time_limit(180s)
+  puzzle = road[each(0..road.size)].puzzle
+  (population, web) = (puzzle.population, puzzle.deal().sticks)
+  alone = Group.everyone(population).members().map(villager => "{initial_of(villager)}")
+  tab = resume(puzzle, (alone + pairs(population).map(label)).join(" "))
+  tab.set_reduced_motion(true)
+  expect tab.count(css(".thread")) == 0
+  debts = pairs(population).filter(pair => pair.span().count(web) > 0)
+  seals = Map.of(debts, pair => (pair, seals_of(tab, label(pair))))
+  for pair, own in seals {
+    for seal in own {
+      for other, theirs in seals {
+        if other == pair { continue }
+        expect theirs.all(their => distance(seal, their) >= 3.7)
+
+        // Sticks are 2.1 wide, and lie 2.7 apart.
+        expect distance_aside(seal, other, population) > 1.05 + 1.35 * F64(theirs.size - 1)
+      }
+
+      click_at(tab, seal)
+      expect strokes(tab, label(pair), "proved") == own.size
+      expect tab.count(css("#web .proved")) == own.size
+      tab.press("ctrl+z")
+    }
+  }
 }
