@@ -6,7 +6,7 @@ import ./names { Names }
 import ./play
 import ./ring { Point, Segment }
 import ./sticks { Pair }
-import ./web { Stroke, Web }
+import ./web { Seal, Stroke, Web }
 import ./why { WhyButton }
 import ./wording { amount }
 
@@ -66,6 +66,7 @@ view Legend() {
             mark={mark}
             line={Segment { from: Point { x: 1.2, y: 2.5 }, to: Point { x: 10.8, y: 2.5 } }}
           />
+          <Seal mark={mark} spot={Point { x: 6.0, y: 2.5 }}/>
         </svg>
         {legend(mark)}
       </li>

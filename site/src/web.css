@@ -18,18 +18,18 @@ path { fill: none; stroke-linecap: round; stroke-linejoin: round }
 .proved .edge { stroke: #5c3a1b; stroke-width: 2.1 }
 .proved .face { stroke: #dfae62; stroke-width: 1.5 }
 .proved .notches { stroke: #7d5226; stroke-width: 0.8; stroke-dasharray: 0.35 1.1 0.35 1.1 0.35 5; stroke-linecap: butt }
-.proved circle { fill: #2f6b3c; stroke: #1f4a29; stroke-width: 0.3 }
+.tick circle { fill: #2f6b3c; stroke: #1f4a29; stroke-width: 0.3 }
 
 /* The dots lie on a ribbon with an edge, so that one stick passes over another where they cross. */
 .waiting .edge { stroke: #c98a1b; stroke-width: 2.1 }
 .waiting .ribbon { stroke: #fdf3d6; stroke-width: 1.7 }
 .waiting .face { stroke: #c98a1b; stroke-width: 1.05; stroke-dasharray: 0 2.4; animation: march 1.2s linear 4 }
-.waiting circle { fill: #a86c08 }
+.plus circle { fill: #a86c08 }
 
 .guessed .face { stroke: var(--pencil); stroke-width: 1.1 }
 
 .ruled_out .face { stroke: #c22f2f; stroke-width: 1; stroke-dasharray: 2 2 }
-.ruled_out circle { fill: #c22f2f }
+.cross circle { fill: #c22f2f }
 
 .seat {
   position: absolute;

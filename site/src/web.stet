@@ -8,9 +8,15 @@ import ./fact { Fact }
 import ./figures { Portrait }
 import ./play
 import ./ring { Point, Segment, chord, seat, seated_near }
+import ./seals { lay, place_seals }
 import ./solving { foresee }
 import ./sticks { Group, Pair, Villager, doorway, pairs }
 import ./wording { cite, sticks_phrase }
+
+live laid =
+  pairs(play.population).flat_map(pair => lay(pair, play.game.marks(pair), play.population))
+
+live sealed = place_seals(@laid, play.population)
 
 pub view Web() {
   // The villager at the first end of a stick that's being drawn, and where its loose end is.
@@ -151,50 +157,42 @@ view Thread(pair: Pair, anchor: Villager?) {
   </g>
 }
 
-// All the sticks between one pair, side by side.
 view Bundle(pair: Pair) {
-  live marks = play.game.marks(pair)
-  live line = chord(pair, play.population)
+  live sticks = @laid.filter(stick => stick.pair == pair)
 
-  // Sticks that cross the ring crowd together in its middle, so their seals go nearer one end.
-  live are_neighbors = [1, play.population - 1].has(pair.second - pair.first)
-  live seal_at = if @are_neighbors { 0.5 } else { 0.33 }
-
-  if not @marks.is_empty() {
+  if not @sticks.is_empty() {
     <g class="bundle" role="presentation" data-pair={label(pair)} on.click={play.touch(pair)}>
-      <path class="target" d={@line.path()} style.--sticks={@marks.size}/>
-      for at, mark in @marks key at {
-        offset = 2.7 * (F64(at) - F64(@marks.size - 1) / 2.0)
-        <Stroke
-          mark={mark}
-          line={@line.shifted(offset)}
-          seal_at={@seal_at + offset / @line.length()}
-          key={mark}
-        />
+      <path class="target" d={chord(pair, play.population).path()} style.--sticks={@sticks.size}/>
+      for stick in @sticks key stick.at {
+        <Stroke mark={stick.mark} line={stick.line} key={stick.mark}/>
+      }
+      for seal in @sealed.filter(one => one.stick.pair == pair) key seal.stick.at {
+        <Seal mark={seal.stick.mark} spot={seal.spot} key={seal.stick.mark}/>
       }
     </g>
   }
 }
 
-pub view Stroke(mark: Mark, line: Segment, seal_at: F64 = 0.5) {
-  live badge = line.along(seal_at)
-
+pub view Stroke(mark: Mark, line: Segment) {
   <g class="stroke {mark.name}">
     <path class="edge" d={line.path()}/>
     if mark == :waiting { <path class="ribbon" d={line.path()}/> }
     <path class="face" d={line.path()}/>
     if mark == :proved { <path class="notches" d={line.shifted(0.35).path()}/> }
-    <g transform="translate({@badge.x} {@badge.y})">
-      match mark {
-        :proved => <Badge glyph="M-.9 0l.65.7 1.15-1.35"/>
-        :waiting => <Badge glyph="M-.95 0h1.9M0-.95v1.9"/>
-        :ruled_out => <Badge glyph="M-.75-.75l1.5 1.5m0-1.5l-1.5 1.5"/>
-        :guessed => {}
-      }
-    </g>
   </g>
 }
 
-view Badge(glyph: Str) {
-  <g class="seal"><circle r="1.85"/><path d={glyph}/></g>
+pub view Seal(mark: Mark, spot: Point) {
+  <g transform="translate({spot.x} {spot.y})">
+    match mark {
+      :proved => <Badge kind="tick" glyph="M-.9 0l.65.7 1.15-1.35"/>
+      :waiting => <Badge kind="plus" glyph="M-.95 0h1.9M0-.95v1.9"/>
+      :ruled_out => <Badge kind="cross" glyph="M-.75-.75l1.5 1.5m0-1.5l-1.5 1.5"/>
+      :guessed => {}
+    }
+  </g>
+}
+
+view Badge(kind: Literal, glyph: Str) {
+  <g class="seal {kind}"><circle r="1.85"/><path d={glyph}/></g>
 }
