@@ -101,6 +101,11 @@ Each village's game, stars and quill are saved in the browser, in a text of thei
   play.
 - A tab that still runs a release from before games by hand takes a village that has one, or a
   quill, for damaged. It starts that village afresh in every tab, stars and all.
+- A seal (a tick, plus or cross) sits on its own stick, clear of faces and of other pairs' sticks
+  and seals, wherever its stick has room. **In a web that's too crowded for that, all that holds is
+  that no stick covers a seal,** and that a click goes to the seal that shows. A seal may then lie on
+  another stick, a name or a badge, or even hide another seal. With just the real sticks, about 1 in
+  10 villages of nine or ten have a seal that touches another stick, and none on the road does.
 - The village is dealt in the browser from the code in the address, so a determined player can peek.
 
 ## The rules that it keeps
@@ -229,6 +234,8 @@ proved functions. These are **only tested**:
 - Dragging, touch, the keys, and fitting a phone.
 - That a press in the inn moves whoever shows at that spot. It's read from pictures of the road's
   villages, at seven screen sizes.
+- That each seal is clear wherever its stick has room, in villages of 4 to 10 with up to eight more
+  sticks drawn, and that a click on a seal goes to its own pair.
 - That “Where to tonight?” opens with no card in focus. How its rings look was only checked by eye.
 
 Some things are **checked at run time**: indexes and arithmetic that the compiler couldn't prove
@@ -246,7 +253,7 @@ proved core checks each one, and is the only code that can make a `Fact`.
 | What's saved | saves, shelf, old_saves |
 | The proved core | fact, sums, notebook |
 | The search | deduce, narrowing, grouping, leads, reach, solving, algebra |
-| What's said and shown | findings, working, wording, coaching, cast, ring |
+| What's said and shown | findings, working, wording, coaching, cast, ring, seals |
 | The state | play |
 | The views | app, rooms, scenery, figures, counter, keeper, summing, finish_bar, board, web, pages, ledger, pair_grid, why, ending, villages, help, names |
 

@@ -14,6 +14,9 @@ pub fn seat(villager: Villager, population: Population) -> Point {
   on_ring(seat_radius, villager, population)
 }
 
+// A seat in the top half has its name above it, and its badge at the bottom.
+pub fn Point.is_high(self) -> Bool { @y < 49.0 }
+
 // The villagers go clockwise round a ring, with the first two at the top.
 fn on_ring(radius: F64, villager: Villager, population: Population) -> Point {
   angle = math.pi * (2.0 * F64(villager) - 1.0) / F64(population)
@@ -54,4 +57,13 @@ pub fn Segment.shifted(self, distance: F64) -> Segment {
     from: Point { x: @from.x + dx, y: @from.y + dy },
     to: Point { x: @to.x + dx, y: @to.y + dy },
   }
+}
+
+// How far a point is from the nearest part of the segment.
+pub fn Segment.distance_to(self, point: Point) -> F64 {
+  (dx, dy) = (@to.x - @from.x, @to.y - @from.y)
+  (x, y, square) = (point.x - @from.x, point.y - @from.y, dx * dx + dy * dy)
+  fraction = if square == 0.0 { 0.0 } else { ((x * dx + y * dy) / square).clamp(0.0, 1.0) }
+  (across, down) = (x - dx * fraction, y - dy * fraction)
+  (across * across + down * down).sqrt()
 }

@@ -12,6 +12,8 @@ path { fill: none; stroke-linecap: round; stroke-linejoin: round }
 .thread:hover .line, .offered .line { stroke: var(--ink); stroke-width: 0.45 }
 
 .stroke { pointer-events: none; animation: appear 0.35s ease-out }
+.seals { position: absolute; inset: 0; pointer-events: none }
+.seals circle { pointer-events: auto; cursor: pointer }
 .seal { animation: pop 0.4s ease-out }
 .seal path { stroke: #fff6e0; stroke-width: 0.5 }
 

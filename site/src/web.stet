@@ -87,7 +87,23 @@ pub view Web() {
         on.click={pick(villager)}
       />
     }
+    <Seals on.click={let_go()}/>
   </div>
+}
+
+// These lie over everything else, so that nothing can hide a seal or take a click that's on it.
+view Seals(...svg) {
+  <svg class="seals" viewBox="0 0 100 100" aria-hidden="true" role="presentation" ...>
+    for seal in @sealed key (seal.stick.pair.index(), seal.stick.at) {
+      <g
+        role="presentation"
+        data-pair={label(seal.stick.pair)}
+        on.click={play.touch(seal.stick.pair)}
+      >
+        <Seal mark={seal.stick.mark} spot={seal.spot} key={seal.stick.mark}/>
+      </g>
+    }
+  </svg>
 }
 
 fn in_picture(pointer: dragging.Point) -> Point? {
@@ -103,7 +119,7 @@ view Seat(villager: Villager, ...button) {
   <button
     class="plain seat"
     class.outside={play.porch.has(villager)}
-    class.high={@place.y < 49.0}
+    class.high={@place.is_high()}
     aria-label="Draw from {name_of(villager)}"
     disabled={play.game.is_solved}
     style.left="{@place.x}%"
@@ -165,9 +181,6 @@ view Bundle(pair: Pair) {
       <path class="target" d={chord(pair, play.population).path()} style.--sticks={@sticks.size}/>
       for stick in @sticks key stick.at {
         <Stroke mark={stick.mark} line={stick.line} key={stick.mark}/>
-      }
-      for seal in @sealed.filter(one => one.stick.pair == pair) key seal.stick.at {
-        <Seal mark={seal.stick.mark} spot={seal.spot} key={seal.stick.mark}/>
       }
     </g>
   }

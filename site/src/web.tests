@@ -1,7 +1,11 @@
-import test_tabs { BrowserTab, css, open_tab }
+import json
+import test_tabs { BrowserTab, css, open_blank_tab, open_tab }
 import ./helpers { played }
 import ./puzzle { Puzzle }
+import ./saves { Moves, Visit }
+import ./shelf { key_of }
 import ./steps { ask, draw, resume, strokes }
+import ./sticks { Stick }
 import ./tour { road }
 
 with test_tabs
@@ -201,5 +205,24 @@ test "on the road, every seal is clear of the others, and a click on it draws it
       expect tab.count(css("#web .proved")) == own.size
       tab.press("ctrl+z")
     }
+  }
+}
+
+test "with a stick between every pair, on a phone, a click on any seal goes to its own pair" {
+  set_time_limit(180s)
+  (tab, puzzle) = (open_blank_tab(), Puzzle { population: 10, seed: 3 })
+  alone = Group.everyone(10).members().map(villager => Group.of([villager]).bits)
+  moves = Moves {
+    porches: alone + pairs(10).map(pair => pair.span().people().bits),
+    drawn: pairs(10).map(pair => Stick { debtor: pair.first, creditor: pair.second }),
+  }
+
+  tab.store(:local, key_of(puzzle), json.encode(Visit { moves }))
+  tab.resize(360, 1200)
+  tab.set_reduced_motion(true)
+  tab.visit("/?village=10-3")
+  for pair in pairs(10) {
+    click_at(tab, seals_of(tab, label(pair))[0])
+    expect tab.texts(css(".pair .name")) == [name_of(pair.first), name_of(pair.second)]
   }
 }
