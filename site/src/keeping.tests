@@ -1,7 +1,7 @@
 // What the page does with saved text that's old, damaged, or written by two tabs at once.
-import test_tabs { BrowserTab, css, open_blank_tab, open_tab }
+import test_tabs { BrowserTab, css, open_blank_tab, open_tab, wait }
 import ./helpers { old_save }
-import ./steps { ask, at_the_same_instant, risk, spent_in }
+import ./steps { ask, at_the_same_instant, open_by_hand, risk, spent_in, start_over, write }
 
 with test_tabs
 
@@ -126,4 +126,94 @@ test "two tabs in different villages each keep a count that they make at the sam
     tab.reload()
     expect counts(tab) == ["3"]
   }
+}
+
+const unsaved = "Your changes couldn't be saved on this device."
+
+fn dropped_in(title: Str) -> Text {
+  "Another tab has played in {title}, so your unsaved moves there were dropped."
+}
+
+// The stars and quills on a village's card.
+fn honors(tab: BrowserTab, title: Str) -> (Int, Int) {
+  tab.click(css("button.village"))
+  at = tab.texts(css(".stop b")).find(title) else panic("{title} has a card")
+  card = ".stop:nth-child({at + 1})"
+  found = (tab.count(css("{card} .earned")), tab.count(css("{card} .quill")))
+  tab.click("Close")
+  found
+}
+
+// Two tabs in Notchley, of which the first has won while storage was full.
+fn with_unsaved_win() -> (BrowserTab, BrowserTab) {
+  one = open_tab("/?village=5-5")
+  ask(one, "A")
+  two = open_tab("/?village=5-5")
+  one.set_storage_full(true)
+  risk(one, "AD BC BE CD CD")
+  expect one.count(css(".reckoning .earned")) == 3 and one.is_visible(unsaved)
+  (one, two)
+}
+
+test "an unsaved win keeps its stars when another tab moves, and its tab says what was dropped" {
+  set_time_limit(120s)
+  (one, two) = with_unsaved_win()
+  one.set_storage_full(false)
+  ask(two, "C")
+  wait(1m)
+  expect warnings(one) == [dropped_in("Notchley")] and warnings(two).is_empty()
+  expect not one.is_visible(unsaved)
+  for _ in 0..2 {
+    for tab in [one, two] {
+      expect tab.texts(css(".purse b")) == ["2 pence"] and tab.is_disabled("Hand it in")
+      expect honors(tab, "Notchley") == (3, 0)
+    }
+
+    for tab in [one, two] { tab.reload() }
+  }
+}
+
+test "an unsaved quill is kept when another tab starts the village over" {
+  set_time_limit(180s)
+  one = open_by_hand("4-8", "A")
+  two = open_tab("/")
+  one.set_storage_full(true)
+  ask(one, "B AB C D")
+  sums: List<List<Int>> = [[1, 1, -1], [0, 0, 1, -1, -1], [0, 0, 0, 1], [1], [0, 1]]
+  for times in sums { write(one, times) }
+  for button in ["Draw what’s proved", "Hand it in"] { one.click(button) }
+  expect one.count(css(".reckoning .earned")) == 3 and one.count(css(".reckoning .quill")) == 1
+  one.set_storage_full(false)
+  start_over(two)
+  wait(1s)
+  expect warnings(one) == [dropped_in("Little Tally")]
+  for _ in 0..2 {
+    for tab in [one, two] {
+      expect tab.texts(css(".purse b")) == ["0 pence"] and honors(tab, "Little Tally") == (3, 1)
+    }
+
+    expect (one.stored(:local, "sticks-across-the-room/4-8") else "").contains(
+      `"is_later_try":true`
+    )
+    for tab in [one, two] { tab.reload() }
+  }
+}
+
+test "stars that there's still no room for keep their warning, even from the next village" {
+  set_time_limit(120s)
+  (one, two) = with_unsaved_win()
+  one.click("On to Hazel End")
+
+  // Another tab's game can fit where this one's doesn't. Only the first of them drops any moves.
+  for porches in ["1,4", "1,4,8"] {
+    one.store(:local, "sticks-across-the-room/5-5", `{"moves":{"porches":[` + porches + "]}}")
+    wait(1s)
+    expect warnings(one) == [dropped_in("Notchley")] and one.is_visible(unsaved)
+    expect honors(one, "Notchley") == (3, 0)
+  }
+
+  one.set_storage_full(false)
+  one.click("Try again")
+  expect not one.is_visible(unsaved) and spent_in(two, "5-5") == "3 pence"
+  expect honors(two, "Notchley") == (3, 0)
 }
