@@ -79,6 +79,13 @@ fn Shelf.read(edit self, puzzle: Puzzle) {
     other == puzzle or @saves.visit(other) == old @saves.visit(other)
   }
 
+  // Nothing that another tab writes takes away a star or a quill. They go only if the village's
+  // text has been removed, and this tab had nothing left to save there.
+  spec was = old @saves.visit(puzzle)
+  claim (@saves.visit(puzzle).best_stars >= was.best_stars
+      and (@saves.visit(puzzle).has_quill or not was.has_quill))
+    or (Storage.get returned none and not old @unsaved.has(puzzle))
+
   stored = Storage.get(:local, key_of(puzzle))
   if stored == @texts.get(puzzle) { return }
   text = stored else {

@@ -1,7 +1,7 @@
 import page { FakeStorage }
 import ./helpers { old_save }
 import ./puzzle { first_puzzle }
-import ./saves { replay }
+import ./saves { Handwork, Moves, replay }
 import ./sticks { Group }
 
 with Storage = FakeStorage()
@@ -93,4 +93,95 @@ test "two tabs lose no move, whatever becomes of another village's text" (steps:
 
   shelf = Shelf.open()
   for place in [0, 2] { expect shelf.counts_in(places[place]) == made[place] }
+}
+
+// A win in Little Tally for 5 pence, in which the player's own sums prove everything.
+fn proved_win(is_by_hand: Bool) -> Game {
+  work = Handwork {
+    sums: [[1, 1, -1], [0, 0, 1, -1, -1], [0, 0, 0, 1, 0], [1, 0, 0, 0, 0], [0, 1, 0, 0, 0]],
+  }
+
+  replay(first_puzzle, Moves {
+    porches: [1, 2, 3, 4, 8],
+    drawn: first_puzzle.deal().sticks,
+    is_solved: true,
+    by_hand: if is_by_hand { work } else { none },
+  })
+}
+
+type Par = Int where 2 <= it <= 5
+type Move = count | win(par: Par, is_by_hand: Bool) | start_over
+
+// `race` is a tab that was in the middle of saving, and so puts back the game that it last saw.
+type Event = move(Tab, Move) | hear(Tab) | reload(Tab) | race(Tab) | fill(Bool)
+type Events = List<Event> where it.size <= 24
+
+fn Shelf.make(edit self, move: Move) -> Bool {
+  match move {
+    :count => @play_on(first_puzzle)
+    :win(par, is_by_hand) => @keep(first_puzzle, proved_win(is_by_hand), par)
+    :start_over => @start_over(first_puzzle)
+  }
+}
+
+fn stored_visit() -> Visit {
+  Visit.read(Storage.get(:local, key_of(first_puzzle)) else "") else Visit {}
+}
+
+fn game_of(visit: Visit) -> (Moves, Bool) { (visit.moves, visit.is_later_try) }
+
+// Has a tab catch up, or make a move, and checks where that leaves it. `last_seen` is what was
+// stored when it last looked.
+fn Shelf.expect_fair_turn(edit self, move: Move?, last_seen: Visit, has_room: Bool) {
+  (mine, theirs) = (@saves.visit(first_puzzle), stored_visit())
+  if move is none { @read_again() }
+  is_moved = move is some(made) and @make(made)
+  now = @saves.visit(first_puzzle)
+  (stars, has_quill) = (max(mine.best_stars, theirs.best_stars), mine.has_quill or theirs.has_quill)
+  expect now.best_stars >= stars and (now.has_quill or not has_quill)
+  if not is_moved {
+    expect (now.best_stars, now.has_quill) == (stars, has_quill)
+    expect game_of(now) == game_of(if theirs == last_seen { mine } else { theirs })
+  }
+
+  had_unsaved_moves = game_of(mine) != game_of(last_seen)
+  is_replaced = not is_moved and game_of(now) != game_of(mine)
+  expect (@take_losses() != Losses {}) == (had_unsaved_moves and is_replaced)
+
+  // It's all saved at once if there's room, and the warning stays for as long as it isn't.
+  expect (@is_saved() or not has_room) and (now == stored_visit() or not @is_saved())
+}
+
+test "whatever two tabs do, each keeps the best stars and quill, and is told what it loses" (
+  events: Events,
+) {
+  var storage = FakeStorage(), tabs = [Shelf.open(), Shelf.open()], last_seen = [Visit {}, Visit {}]
+  for event in events {
+    if event is :fill(is_full) { storage.is_full = is_full }
+    has_room = not storage.is_full
+    with Storage = edit storage {
+      match event {
+        :move(tab, move) => tabs[tab].expect_fair_turn(move, last_seen[tab], has_room)
+        :hear(tab) => tabs[tab].expect_fair_turn(none, last_seen[tab], has_room)
+        :reload(tab) => tabs[tab] = Shelf.open()
+        :race(tab) => _ = Storage.set(:local, key_of(first_puzzle), json.encode(last_seen[tab]))
+        :fill(_) => {}
+      }
+
+      if event is :move(tab, _) | :hear(tab) | :reload(tab) { last_seen[tab] = stored_visit() }
+    }
+  }
+}
+
+test "an unsaved win outlasts clearing the storage to make room, and a saved one doesn't" {
+  var shelf = Shelf.open()
+  is_saved = each(true, false)
+  expect shelf.make(:count)
+  if not is_saved { Storage.set.answer_next(false) }
+  expect shelf.make(:win(5, true)) and Storage.set(:local, key_of(first_puzzle), none)
+  shelf.read_again()
+  for visit in [shelf.saves.visit(first_puzzle), stored_visit()] {
+    expect (visit.best_stars, visit.moves.is_solved)
+      == (if is_saved { (0, false) } else { (3, true) })
+  }
 }
