@@ -80,11 +80,22 @@ Each village's game, stars and quill are saved in the browser, in a text of thei
   a count more than nine times is damage.
 - A village whose text can't be read starts afresh, stars and all. The page says so once, by name,
   and copies the text to a key under `sticks-across-the-room.unread/`. A tab that had already read
-  the game plays on, and its next move there saves it again.
+  the game plays on, and its next move there saves it again. If another tab starts it afresh first,
+  the open tab gives back only the stars and quill.
 - The first release kept every village in one text. Its games are moved to their own when the page
   opens, except where a village has one already, and then it's removed. Each game in it that can
   still be read is kept. If there's no telling which were lost, the page says that some saved games
   couldn't be read.
+- If storage is full, the game goes on, with a warning. **A failed save is tried again** when you
+  press “Try again”, make a move that's saved in any village, or go to another village, and when
+  another tab saves a game. Making room isn't enough by itself, and closing or reloading the tab
+  loses what's unsaved.
+- Another tab's move replaces your game in that village, on whichever try that tab is on. If you had
+  unsaved moves there, your tab says that they were dropped. **The village keeps the better of the
+  two tabs' stars, and a quill that either earned.** Those are saved at once if there's room, and
+  otherwise the warning stays.
+- Clearing the browser's storage starts every village afresh, except one that an open tab has yet to
+  save.
 - A move in one village never undoes a move in another. **Two tabs that move in the same village at
   the same instant may still lose one of the moves,** since a browser has no lock on its storage.
 
@@ -100,7 +111,8 @@ Each village's game, stars and quill are saved in the browser, in a text of thei
   kept the notebook. Damage that leaves a readable save, such as a changed digit, can't be told from
   play.
 - A tab that still runs a release from before games by hand takes a village that has one, or a
-  quill, for damaged. It starts that village afresh in every tab, stars and all.
+  quill, for damaged. It starts that village afresh in every tab. The stars and quill go too, unless
+  a newer tab is open to give them back.
 - A seal (a tick, plus or cross) sits on its own stick, clear of faces and of other pairs' sticks
   and seals, wherever its stick has room. **In a web that's too crowded for that, all that holds is
   that no stick covers a seal,** and that a click goes to the seal that shows. A seal may then lie on
@@ -191,6 +203,9 @@ games” and “Limits” above say how one can still be lost.
 - Whatever a village's own text holds, reading it changes no other village, and writing it touches
   no other village's key (`Shelf.read`, `Shelf.write`). Bringing in an old save replaces no game that
   the page has read (`Shelf.bring_in`).
+- **Reading what another tab has saved never takes away a star or a quill.** The village gets the
+  better stars and either's quill, and is marked as unsaved if that's more than was stored
+  (`Shelf.read`, `Shelf.take_in`).
 - However a save has been edited, every count in the game that it loads is true of its village.
   Loading drops no saved hint or fine, and hands in only a web that's saved as won (`replay`).
 - The list of other begun villages has just those whose game has a count and isn't won, in order of
@@ -229,7 +244,9 @@ proved functions. These are **only tested**:
   shows the newer game.
 - That a damaged old save gives up its other games, that damage is told once and set aside, and
   that an old save's villages are on the right try.
-- That a game goes on while storage is full, and is saved once there's room.
+- That a game goes on while storage is full, and is saved at the first new try that has room.
+- That stars and a quill which another tab's save lacks are written back, and that a tab says so just
+  when its unsaved moves are dropped. Runs of two tabs are drawn, with races and full storage.
 - That the questions, the reckoning and the challenge say the right thing of a later try.
 - Dragging, touch, the keys, and fitting a phone.
 - That a press in the inn moves whoever shows at that spot. It's read from pictures of the road's

@@ -46,6 +46,19 @@ pub fn Visit.is_first_try_used(self) -> Bool {
   @is_later_try or not @moves.porches.is_empty() or @moves.is_solved
 }
 
+pub fn Visit.is_same_game(self, other: Visit) -> Bool {
+  @moves == other.moves and @is_later_try == other.is_later_try
+}
+
+// The same game, with the better of the two visits' stars, and a quill if either has one.
+pub fn Visit.with_honors_of(self, other: Visit) -> Visit {
+  Visit {
+    ..self,
+    best_stars: max(@best_stars, other.best_stars),
+    has_quill: @has_quill or other.has_quill,
+  }
+}
+
 // What a game earns on this try.
 pub fn Visit.stars_for(self, game: Game, par: Int) -> Int {
   claim if not game.is_solved { result == 0 }

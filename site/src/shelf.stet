@@ -12,8 +12,12 @@ const latest_key = "sticks-across-the-room.latest"
 const aside_prefix = "sticks-across-the-room.unread/"
 const old_key = "sticks-across-the-room"
 
-// Saved games that couldn't be read.
-pub data Losses { villages: List<Puzzle> = [], has_nameless: Bool = false }
+// Saved games that couldn't be read, and villages whose unsaved moves gave way to another tab's.
+pub data Losses {
+  villages: List<Puzzle> = [],
+  has_nameless: Bool = false,
+  overtaken: List<Puzzle> = [],
+}
 
 pub type Shelf {
   pub readonly saves: Saves = Saves {},
@@ -63,7 +67,7 @@ fn Shelf.change(edit self, puzzle: Puzzle, make_change: fn(edit Saves, Visit) ->
   true
 }
 
-// Takes in what other tabs have saved, and then writes what this one couldn't write before.
+// Takes in what other tabs have saved, and then writes whatever this one has that they lack.
 pub fn Shelf.read_again(edit self) {
   stored =
     Storage.keys(:local).filter_map(key => Puzzle.from_code(try key.strip_prefix(village_prefix)))
@@ -90,20 +94,52 @@ fn Shelf.read(edit self, puzzle: Puzzle) {
   if stored == @texts.get(puzzle) { return }
   text = stored else {
     @texts.swap_remove(puzzle)
-    @saves.visits.swap_remove(puzzle)
+
+    // Clearing the storage is a way to make room, so it spares a game that's waiting for that.
+    if not @unsaved.has(puzzle) { @saves.visits.swap_remove(puzzle) }
     return
   }
 
-  @texts[puzzle] = text
-  if Visit.read(text) is some(visit) {
-    @saves.visits[puzzle] = visit
-    @unsaved.swap_remove(puzzle)
+  if Visit.read(text) is some(theirs) {
+    @take_in(puzzle, theirs)
   } else if not @saves.visits.has(puzzle) {
     // A tab that read the game before it was damaged has lost nothing, and plays on.
     @saves.visits[puzzle] = Visit {}
     @unsaved.add(puzzle)
     @untold.villages.push(puzzle)
   }
+
+  @texts[puzzle] = text
+}
+
+// Joins what another tab has saved with this tab's copy. `texts` still has the text from before.
+fn Shelf.take_in(edit self, puzzle: Puzzle, theirs: Visit) {
+  spec was = old @saves.visit(puzzle)
+
+  // The village has the better stars and either's quill, and is unsaved if it has more than they
+  // do.
+  claim @saves.visit(puzzle).best_stars == max(was.best_stars, theirs.best_stars)
+  claim @saves.visit(puzzle).has_quill == (was.has_quill or theirs.has_quill)
+  claim @unsaved.has(puzzle) == (@saves.visit(puzzle) != theirs)
+
+  // Only a game that's unsaved can outlast the other tab's.
+  claim @saves.visit(puzzle).is_same_game(theirs)
+    or (old @unsaved.has(puzzle) and @saves.visit(puzzle).is_same_game(was))
+
+  mine = @saves.visit(puzzle)
+  var kept = theirs.with_honors_of(mine)
+  if @unsaved.has(puzzle) {
+    before = Visit.read(@texts.get(puzzle) else "") else Visit {}
+    if theirs.is_same_game(before) {
+      // They've made no move, though they may have saved some stars.
+      kept = mine.with_honors_of(theirs)
+    } else if not mine.is_same_game(before) and not mine.is_same_game(theirs) {
+      @untold.overtaken.push(puzzle)
+    }
+  }
+
+  if kept == theirs { @unsaved.swap_remove(puzzle) } else { @unsaved.add(puzzle) }
+  @saves.visits[puzzle] = kept
 }
 
 fn Shelf.write(edit self, puzzle: Puzzle) {

@@ -141,7 +141,8 @@ fn Shelf.expect_fair_turn(edit self, move: Move?, last_seen: Visit, has_room: Bo
   expect now.best_stars >= stars and (now.has_quill or not has_quill)
   if not is_moved {
     expect (now.best_stars, now.has_quill) == (stars, has_quill)
-    expect game_of(now) == game_of(if theirs == last_seen { mine } else { theirs })
+    expect game_of(now)
+      == game_of(if game_of(theirs) == game_of(last_seen) { mine } else { theirs })
   }
 
   had_unsaved_moves = game_of(mine) != game_of(last_seen)
@@ -171,6 +172,18 @@ test "whatever two tabs do, each keeps the best stars and quill, and is told wha
       if event is :move(tab, _) | :hear(tab) | :reload(tab) { last_seen[tab] = stored_visit() }
     }
   }
+}
+
+test "a tab that only saves its stars drops none of another's unsaved moves" {
+  var one = Shelf.open(), two = Shelf.open()
+  Storage.set.answer_next(false)
+  expect one.make(:win(5, true)) and two.make(:count)
+  Storage.set.answer_next(false)
+  expect two.make(:count)
+  one.read_again()
+  two.read_again()
+  expect one.untold.overtaken == [first_puzzle] and two.untold == Losses {}
+  expect stored_visit().moves.porches == [1, 2] and stored_visit().has_quill
 }
 
 test "an unsaved win outlasts clearing the storage to make room, and a saved one doesn't" {

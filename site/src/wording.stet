@@ -207,6 +207,11 @@ pub fn loss_notice(losses: Losses) -> Text? {
   }
 
   if losses.has_nameless { sentences.insert(0, "Some saved games couldn’t be read.") }
+  if not losses.overtaken.is_empty() {
+    places = listed(losses.overtaken.map(title_of))
+    sentences.push("Another tab has played in {places}, so your unsaved moves there were dropped.")
+  }
+
   if sentences.is_empty() { none } else { sentences.join(" ") }
 }
 
