@@ -112,3 +112,28 @@ test "a question has no warning on a first try, and is asked again if another ta
   expect is_warned(tab) and other.count(css("#web .guessed")) == 5
   expect other.is_enabled("Hand it in")
 }
+
+const true_rule = "every pair has to be settled, by the notebook or by your own sums"
+
+// Only the real web fits these counts, but the notebook makes nothing of them.
+test "a later try is told the true rule, and how many pairs are settled" {
+  set_time_limit(120s)
+  tab = open_tab("/?village=5-5")
+  ask(tab, "A")
+  ask_to_start_over(tab)
+  expect tab.has_text(css("dialog.confirm"), true_rule)
+  tab.click("Start over")
+  ask(tab, "AD AE DE AB BD AC")
+  draw(tab, notchley_web)
+  tab.click("Hand it in")
+  for words in [true_rule, "0 of 10 pairs are settled"] {
+    expect tab.has_text(css("dialog.confirm"), words)
+  }
+
+  tab.click("Risk it")
+  for words in ["You spent 6 pence", true_rule, "0 of 10 pairs are settled"] {
+    expect tab.has_text(css(".bill"), words)
+  }
+
+  expect stars_won_and_kept(tab) == (0, 0)
+}
