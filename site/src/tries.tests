@@ -1,6 +1,10 @@
 // What a village's first try and its later ones earn.
-import test_tabs { BrowserTab, css, open_tab, wait }
-import ./steps { ask, ask_to_start_over, draw, risk, start_over }
+import json
+import test_tabs { BrowserTab, css, open_blank_tab, open_tab, wait }
+import ./puzzle { first_puzzle }
+import ./saves { Handwork, Moves, Visit }
+import ./shelf { key_of }
+import ./steps { ask, ask_to_start_over, by_hand_switch, draw, risk, start_over }
 
 with test_tabs
 
@@ -136,4 +140,50 @@ test "a later try is told the true rule, and how many pairs are settled" {
   }
 
   expect stars_won_and_kept(tab) == (0, 0)
+}
+
+fn expect_true_rule(tab: BrowserTab, target: Str) {
+  expect tab.has_text(css(target), true_rule)
+  expect not tab.screen().contains("prove the whole web")
+}
+
+test "at each stage of a later try, by hand or not, the page's rule is the one the stars go by" {
+  set_time_limit(120s)
+  porches: List<u16> = [1, 2, 3, 4, 8]
+  work = Handwork {
+    sums: [[1, 1, -1], [0, 0, 1, -1, -1], [0, 0, 0, 1, 0], [1, 0, 0, 0, 0], [0, 1, 0, 0, 0]],
+  }
+
+  moves = Moves {
+    porches: porches[..each(0..=5)],
+    drawn: first_puzzle.deal().sticks,
+    by_hand: if each(true, false) { work } else { none },
+  }
+
+  tab = open_blank_tab()
+  tab.store(:local, key_of(first_puzzle), json.encode(Visit { moves, is_later_try: true }))
+  tab.visit("/")
+  settled = 6 - tab.count(css(".thread"))
+  progress = "{settled} of 6 pairs {if settled == 1 { "is" } else { "are" }} settled"
+  tab.click("Hand it in")
+  if settled < 6 {
+    expect_true_rule(tab, "dialog.confirm")
+    expect tab.has_text(css("dialog.confirm"), progress)
+    tab.click("Risk it")
+    expect_true_rule(tab, ".bill")
+    expect tab.has_text(css(".bill"), progress)
+  }
+
+  expect (tab.count(css(".reckoning .earned")) > 0) == (settled == 6)
+}
+
+test "the help and the question about starting over give the same rule" {
+  tab = open_tab("/")
+  if each(true, false) { tab.click(by_hand_switch) }
+  ask(tab, "A")
+  tab.click("How to play")
+  expect_true_rule(tab, ".help")
+  tab.click("Close")
+  ask_to_start_over(tab)
+  expect_true_rule(tab, "dialog.confirm")
 }
