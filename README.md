@@ -24,9 +24,11 @@ Any other village that has a count and isn't won is listed under “Where to ton
 the keys.
 
 Once a village has been started over after a count or a win, every game there is a **later try**.
-That earns stars only if its own counts have proved the whole web. A right guess still wins, but has
-no stars, and its pence aren't offered as a score. Both questions warn of this. In a save from the
-first release, a village with stars and an unwon game is on a later try.
+That earns stars only if every pair is settled, by the notebook or by your own sums. It isn't enough
+that the counts leave only one web. A right guess still wins, but has no stars, and its pence aren't
+offered as a score. The questions before starting over and before a guess warn of this. The second
+also says how many pairs are settled, and so does the reckoning after it. In a save from the first
+release, a village with stars and an unwon game is on a later try.
 
 ## Keeping the notebook by hand
 
@@ -104,6 +106,9 @@ Each village's game, stars and quill are saved in the browser, in a text of thei
 - The notebook leaves out any sum that must be divided by more than 60. So with only random splits,
   about 7 in 100 games of ten villagers pass through a spell when the counts fix the whole web, but
   pairs are still shown as open. A later try goes by the notebook, and needs more counts then.
+- **The notebook can miss what the counts force in a small village too.** In Notchley, only one web
+  fits the six counts of Ada with each of the others, and of Dunstan with Bram and with Edith. Yet
+  the notebook settles 0 of 10 pairs from them, so handing that web in is a guess.
 - A notebook that's handed many counts at once can miss something that it would have found from one
   at a time. That happened in 1 of 400 games that were tried, but in over half of those with ten
   villagers and 45 random splits. Further counts put it right.

@@ -10,7 +10,7 @@ import ./play
 import ./sticks { Group }
 import ./tour { stop_after, title_of }
 import ./villages { choose_village, go_to }
-import ./wording { bill, cite, pence_phrase, verdict }
+import ./wording { bill, cite, later_try_standing, pence_phrase, verdict }
 
 var is_reckoning_open = false
 
@@ -20,8 +20,7 @@ live is_scored = play.earned > 0
 live judgment: Text = if @is_scored {
   verdict(play.game.pence(), play.par)
 } else {
-  means = if play.is_by_hand { "sums" } else { "counts" }
-  "This guess earns no stars, since you’ve started the village over. To earn them now, your {means} have to prove the whole web."
+  "This guess earns no stars, since you’ve started the village over. {later_try_standing(play.game)}"
 }
 
 action hand_in() {
@@ -42,7 +41,8 @@ fn confirm_guess() -> Bool {
   var detail = "{prover} proved all of it. If it’s wrong, the clerk will show you a count "
     + "that it doesn’t fit, and charge you {pence_phrase(fine + 1)}."
   if play.visit.is_later_try {
-    detail += " You’ve started this village over, so even a right guess earns no stars."
+    detail += " You’ve started this village over, so even a right guess earns no stars. "
+      + later_try_standing(play.game)
   }
 
   await dialog.confirm("Hand in a guess?", detail: detail, accept: "Risk it", decline: "Not yet")

@@ -7,6 +7,7 @@ import ./finish_bar { focus_first_offer }
 import ./game { fine }
 import ./play
 import ./sticks { Group, Villager }
+import ./wording { later_try_rule }
 
 type Shortcut = move(Villager) | ask | make_sum | no_more | everyone_in | draw_proved | undo | help
 
@@ -81,7 +82,7 @@ pub view HelpDialog() {
     </p>
     <p>
       <b>"Starting over:"</b>
-      " once you start a village over after a count or a win, every game there is a later try. That earns stars only if its own counts prove the whole web. A right guess still wins, but with no stars. Stars that you’ve earned stay."
+      " once you start a village over after a count or a win, every game there is a later try. For that to earn stars, {later_try_rule}. A right guess still wins, but with no stars. Stars that you’ve earned stay."
     </p>
     <p>
       <b>"To beat her:"</b>

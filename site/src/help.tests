@@ -20,7 +20,7 @@ test "keys do nothing to the game while the help is open" {
   tab = open_tab("/")
   tab.press("?")
   expect tab.texts(css("dialog h2")) == ["How to play"]
-  expect tab.has_text(css("dialog"), "earns stars only if its own counts prove the whole web")
+  expect tab.has_text(css("dialog"), "For that to earn stars, every pair has to be settled")
   expect tab.has_text(css("dialog"), "with no hint, earns a quill.")
   expect tab.has_text(css("dialog"), "a button such as “No more for Finn”")
   tab.press("a")

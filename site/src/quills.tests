@@ -67,7 +67,8 @@ test "a web with no sums is a guess, and neither that nor a game that's handed o
     tab.click("Hand it in")
     expect tab.has_text(css("dialog"), "Your sums haven’t proved all of it.")
     tab.click("Risk it")
-    expect tab.has_text(css(".bill"), "your sums have to prove the whole web") == (stars == 0)
+    expect tab.has_text(css(".bill"), "or by your own sums. In this game, 0 of 6 pairs are settled")
+      == (stars == 0)
     expect won(tab) == (stars, 0)
     begin_again(tab)
   }

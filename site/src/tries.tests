@@ -91,7 +91,7 @@ test "a later try's guess is warned of, and its pence aren't offered as a score"
   for _ in 0..2 {
     expect tab.attribute(css(".reckoning .stars"), "aria-label") == "0 of 3 stars"
     expect tab.texts(css(".bill")) == [
-      "You spent 0 pence, on 0 counts. This guess earns no stars, since you’ve started the village over. To earn them now, your counts have to prove the whole web.",
+      "You spent 0 pence, on 0 counts. This guess earns no stars, since you’ve started the village over. To earn them, every pair has to be settled, by the notebook or by your own sums. In this game, 0 of 6 pairs are settled.",
     ]
     tab.click("Challenge a friend")
     copied = tab.copied() else ""

@@ -8,6 +8,7 @@ import ./play
 import ./puzzle { Puzzle, PuzzleSize, seed_count }
 import ./sticks { Group }
 import ./tour { daily, road, title_of }
+import ./wording { later_try_rule }
 
 var is_open = false
 
@@ -39,7 +40,7 @@ fn confirm_start_over() -> Bool {
   kept = if play.visit.has_quill { "Your quill and any stars" } else { "Any stars" }
   var detail = "Your {work} and your web here will be rubbed out. {kept} are kept."
   if play.visit.is_first_try_used() {
-    detail += " From now on a guess earns no stars here, so your counts will have to prove the whole web."
+    detail += " From now on a guess earns no stars here. To earn them, {later_try_rule}."
   }
 
   await dialog.confirm(

@@ -5,7 +5,7 @@ import ./fact { Count, Fact }
 import ./finishing { Obstacle }
 import ./game { Game }
 import ./shelf { Losses }
-import ./sticks { Pair, Villager }
+import ./sticks { Pair, Villager, pairs }
 import ./tour { title_of }
 import ./working { Working }
 
@@ -190,6 +190,15 @@ pub fn verdict(pence: Int, par: Int) -> Text {
   } else {
     "The innkeeper can do it for {par}."
   }
+}
+
+// What a later try needs for stars. It isn't always enough that the counts leave only one web.
+pub const later_try_rule = "every pair has to be settled, by the notebook or by your own sums"
+
+pub fn later_try_standing(game: Game) -> Text {
+  all = pairs(game.population()).size
+  settled = all - game.notebook.open_pairs().size
+  "To earn them, {later_try_rule}. In this game, {settled} of {all} pairs {if settled == 1 { "is" } else { "are" }} settled."
 }
 
 pub fn cite(counts: [Count]) -> Text {
