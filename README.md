@@ -258,6 +258,8 @@ proved functions. These are **only tested**:
   villages, at seven screen sizes.
 - That each seal is clear wherever its stick has room, in villages of 4 to 10 with up to eight more
   sticks drawn, and that a click on a seal goes to its own pair.
+- That only an earned star is solid, and that with forced colors, light or dark, the text and a
+  guessed stick stand out. It's measured through one game in Notchley, on Chromium's two themes.
 - That “Where to tonight?” opens with no card in focus. How its rings look was only checked by eye.
 
 Some things are **checked at run time**: indexes and arithmetic that the compiler couldn't prove

@@ -9,7 +9,7 @@
 .hand-in p { margin: 0; line-height: 1.3 }
 .hand-in button { flex: none }
 
-.stars { color: #d3c39f; white-space: nowrap }
+.stars { color: #9a8663; white-space: nowrap }
 .earned { color: #cf8c0c }
 .stars.large { display: block; font-size: 3.2rem; line-height: 1; text-align: center }
 .large .earned { display: inline-block; animation: pop 0.4s calc(var(--at) * 0.2s) ease-out backwards }

@@ -35,3 +35,9 @@ h3 { margin: 1rem 0 0; font-size: 1.1rem }
 
 .anywhere { display: flex; align-items: end; gap: 1rem; margin-top: 0.9rem }
 .anywhere label { flex: 1 }
+
+/* The look gives this card the color of highlighted text, which can't be read on parchment. */
+@media (forced-colors: active) {
+  .stop[aria-current="true"] { border-color: Highlight; box-shadow: 0 0 0 2px Highlight; background: ButtonFace; color: ButtonText }
+  .stop > * { forced-color-adjust: auto }
+}

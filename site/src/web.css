@@ -87,3 +87,10 @@ path { fill: none; stroke-linecap: round; stroke-linejoin: round }
 .high .remainder { top: auto; bottom: -0.3rem }
 .remainder.done { border-color: #2f6b3c; background: #dcebd2 }
 .remainder.over { border-color: #c22f2f; background: #c22f2f; color: #fff }
+
+/* Forced colors change the background, but leave alone a picture's lines and a pressed button. */
+@media (forced-colors: active) {
+  .guessed .face, .loose, .thread:hover .line, .offered .line { stroke: CanvasText }
+  .selection { stroke: Highlight; opacity: 0.2 }
+  .seat > * { forced-color-adjust: auto }
+}

@@ -32,3 +32,7 @@ ul { margin: 0; padding: 0; list-style: none }
 .evidence li { margin: 0; padding: 0.2rem 0.5rem; border-radius: 6px; background: var(--paper-shade) }
 .evidence b { margin-left: 0.2rem }
 .evidence b::before { content: "→ "; color: var(--faded); font-weight: 400 }
+
+@media (forced-colors: active) {
+  .total .diagram { stroke: CanvasText }
+}
