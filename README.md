@@ -119,10 +119,11 @@ Each village's game, stars and quill are saved in the browser, in a text of thei
   quill, for damaged. It starts that village afresh in every tab. The stars and quill go too, unless
   a newer tab is open to give them back.
 - A seal (a tick, plus or cross) sits on its own stick, clear of faces and of other pairs' sticks
-  and seals, wherever its stick has room. **In a web that's too crowded for that, all that holds is
-  that no stick covers a seal,** and that a click goes to the seal that shows. A seal may then lie on
-  another stick, a name or a badge, or even hide another seal. With just the real sticks, about 1 in
-  10 villages of nine or ten have a seal that touches another stick, and none on the road does.
+  and seals, wherever its stick has room. It also keeps off names and badges if it can. **In a web
+  that's too crowded for that, all that holds is that no stick covers a seal,** and that a click
+  goes to the seal that shows. A seal may then lie on another stick, or even hide another seal. With
+  just the real sticks, about 1 in 10 villages of nine or ten have a seal that touches another
+  pair's stick, and none on the road does.
 - The village is dealt in the browser from the code in the address, so a determined player can peek.
 
 ## The rules that it keeps

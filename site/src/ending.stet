@@ -109,7 +109,9 @@ pub view HandIn() {
 pub view Stars(count: Int, ...span) {
   <span class="stars" role="img" aria-label="{count} of 3 stars" ...>
     for at in 0..3 {
-      <span class.earned={at < count} style.--at={at}>{if at < count { "★" } else { "☆" }}</span>
+      <span class.earned={at < count} style.--at={at}>
+        {if at < count { "★" } else { "☆" }}
+      </span>
     }
   </span>
 }
