@@ -124,6 +124,11 @@ Each village's game, stars and quill are saved in the browser, in a text of thei
   goes to the seal that shows. A seal may then lie on another stick, or even hide another seal. With
   just the real sticks, about 1 in 10 villages of nine or ten have a seal that touches another
   pair's stick, and none on the road does.
+- A win in a first-release tab that was left open can be lost.
+- “Risk it” hands in the web as it is by then, even if another tab has changed it.
+- With forced colors, the inn has no floor, and the legend's “unsettled” and “spans the doorway”
+  lines look alike.
+- Drawing slows down in a web with several sticks on every pair.
 - The village is dealt in the browser from the code in the address, so a determined player can peek.
 
 ## The rules that it keeps
