@@ -1,10 +1,8 @@
 import random
-import ./helpers { group, pair }
+import ./helpers { cited, group, notchley, pair }
 import ./puzzle { Puzzle, Seed, first_puzzle }
 import ./sticks { Group, doorway }
 import ./village { Village }
-
-const notchley = Puzzle { population: 5, seed: 5 }
 
 fn count(edit notebook: Notebook, village: Village, porch: Group) {
   split = doorway(porch, village.population)
@@ -30,10 +28,6 @@ fn shown(notebook: Notebook, times: [Times]) -> Text {
 fn write(edit notebook: Notebook, times: [Times]) -> Text {
   written = write_sum(edit notebook, times) else return "nothing"
   written.settled.map(found => "{initials(found.pair)} {found.sticks}").join(", ")
-}
-
-fn cited(notebook: Notebook, initials: Str) -> List<Int> {
-  notebook.about(pair(initials)).evidence.map(count => count.number).sorted()
 }
 
 test "each kind of sum that settles nothing has its own reason, and isn't written" {

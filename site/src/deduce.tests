@@ -1,6 +1,6 @@
 import random
 import ./solving { foresee }
-import ./helpers { between, crowded_porches, crowded_puzzle, group, pair, village_of }
+import ./helpers { between, cited, crowded_porches, crowded_puzzle, group, pair, village_of }
 import ./leads { narrowest_leads, open_in }
 import ./puzzle { Puzzle, Seed }
 import ./sticks { Group, Span, Stick, doorway }
@@ -16,10 +16,6 @@ fn notebook_after(village: Village, porches: Str) -> Notebook {
   var notebook = Notebook(village.population)
   for porch in porches.words() { take_count(edit notebook, village, group(porch)) }
   notebook
-}
-
-fn cited(notebook: Notebook, initials: Str) -> List<Int> {
-  notebook.about(pair(initials)).evidence.map(count => count.number).sorted()
 }
 
 test "a count of none clears every pair across the doorway, and no other" {

@@ -1,4 +1,5 @@
 import test_tabs { css, open_tab }
+import ./helpers { little_tally_web }
 import ./steps { ask, draw }
 
 with test_tabs
@@ -30,7 +31,7 @@ test "a web that's all proved is accepted, and the debts are told" {
 test "a lucky guess wins, but its sticks aren't marked as proved" {
   tab = open_tab("/")
   ask(tab, "A")
-  draw(tab, "AB AB AD BD CD")
+  draw(tab, little_tally_web)
   tab.click("Hand it in")
   tab.click("Not yet")
   expect tab.count(css("dialog")) == 0
@@ -82,7 +83,7 @@ test "hints and wrong webs count against the stars, and there are none before a 
   expect tab.count(css(".earned")) == 0
   tab.click("Close")
   for _ in 0..3 { tab.click("Undo") }
-  draw(tab, "AB AB AD BD CD")
+  draw(tab, little_tally_web)
   tab.click("Hand it in")
   tab.click("Risk it")
   expect tab.texts(css(".bill"))
@@ -100,7 +101,7 @@ test "the bill for a game with a wrong web adds up at the prices in the help" {
   tab.click("Hand it in")
   tab.click("Risk it")
   for _ in 0..3 { tab.click("Undo") }
-  draw(tab, "AB AB AD BD CD")
+  draw(tab, little_tally_web)
   tab.click("Hand it in")
   tab.click("Risk it")
   expect tab.has_text(css(".bill"), "You spent 4 pence, on 1 count and 1 wrong web.")

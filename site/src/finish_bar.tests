@@ -1,7 +1,6 @@
 import json
 import test_tabs { BrowserTab, css, open_blank_tab, open_tab, wait }
-import ./helpers { group }
-import ./puzzle { Puzzle }
+import ./helpers { great_reckoning, saved_porches, winning_porches, winning_sums }
 import ./saves { Handwork, Moves, Visit }
 import ./steps { ask, choose_sum, draw, open_by_hand, strokes, write }
 
@@ -56,15 +55,14 @@ test "one press settles the rest of a villager's pairs, as a sum that's saved an
 
 test "a win that has used the button earns a quill" {
   set_time_limit(180s)
-  tab = open_by_hand("4-8", "A B AB C D")
-  write(tab, [1, 1, -1])
-  write(tab, [0, 0, 1, -1, -1])
+  tab = open_by_hand("4-8", winning_porches)
+  for times in winning_sums[..2] { write(tab, times) }
   tab.click("Draw what’s proved")
   tab.click("No more for Cora")
   expect status(tab) == "Your sum settles Ada–Cora and Bram–Cora at none."
-  write(tab, [1])
+  write(tab, winning_sums[3])
   expect newest_why(tab).1 == "Your sum counts Ada–Dunstan once. So that pair has 1 stick."
-  write(tab, [0, 1])
+  write(tab, winning_sums[4])
   tab.click("Draw what’s proved")
   expect badges(tab) == "3/3 3/3 1/1 3/3" and tab.count(css(".finishing")) == 0
   tab.click("Hand it in")
@@ -143,8 +141,8 @@ test "a tab that has fallen behind doesn't finish off a villager in a game that 
 }
 
 // A saved game by hand in Great Reckoning, on a touch screen.
-fn great_reckoning(width: Int, porches: Str, moves: Moves) -> BrowserTab {
-  bits = porches.words().list().map(porch => group(porch).bits)
+fn on_touch_screen(width: Int, porches: Str, moves: Moves) -> BrowserTab {
+  bits = saved_porches(porches)
   visit = Visit { moves: Moves { ..moves, porches: bits } }
   tab = open_blank_tab()
   tab.add_touch_screen()
@@ -156,7 +154,7 @@ fn great_reckoning(width: Int, porches: Str, moves: Moves) -> BrowserTab {
 
 fn with_finns_debts_proved(width: Int) -> BrowserTab {
   work = Handwork { sums: [[1, 1, 0, 0, -1, 0, 0], [1, 0, 1, 0, 0, -1, 0], [1, 0, 0, 1, 0, 0, -1]] }
-  great_reckoning(width, "F B D I BF DF FI", Moves { by_hand: work })
+  on_touch_screen(width, "F B D I BF DF FI", Moves { by_hand: work })
 }
 
 // No face is covered, nothing scrolls sideways, and the page's answer is on the screen.
@@ -225,8 +223,8 @@ test "pressing twice, by mouse or by keys, doesn't press the next villager's but
 
 test "all ten buttons fit, and so does the reason for refusing one" {
   set_time_limit(120s)
-  (width, drawn) = (each(360, 1000), Puzzle { population: 10, seed: 3 }.deal().sticks)
-  tab = great_reckoning(width, "A B C D E F G H I J", Moves { drawn, by_hand: Handwork {} })
+  (width, drawn) = (each(360, 1000), great_reckoning.deal().sticks)
+  tab = on_touch_screen(width, "A B C D E F G H I J", Moves { drawn, by_hand: Handwork {} })
   expect tab.count(css(".finishing button")) == 10
   tab.tap("No more for Finn")
   expect tab.has_text(css(".finishing"), "guessed for Bram–Finn, Dunstan–Finn and Finn–Isolde.")

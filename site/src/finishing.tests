@@ -1,12 +1,10 @@
 import random
 import ./drawing { Drawing }
-import ./helpers { group, pair, village_of, villager }
+import ./helpers { group, notchley, notchley_web, pair, village_of, villager }
 import ./innkeeper { own_three }
 import ./puzzle { Puzzle, Seed, first_puzzle }
 import ./saves { moves_in, replay }
 import ./sticks { pairs }
-
-const notchley = Puzzle { population: 5, seed: 5 }
 
 // A game by hand, in which each pair in `settled` has been settled from its own three counts.
 fn game_after(puzzle: Puzzle, porches: Str, settled: Str, drawn: Str) -> Game {
@@ -61,7 +59,7 @@ test "a villager's last open pair is never settled at more than none" {
 }
 
 test "there's no button once the game is won or handed over" {
-  var game = game_after(notchley, "A D AD", "AD", "AD BC BE CD CD")
+  var game = game_after(notchley, "A D AD", "AD", notchley_web)
   expect offers(game) == [villager('A'), villager('D')]
   if each(true, false) { game.hand_in() } else { game.hand_over() }
   before = copy game

@@ -1,5 +1,5 @@
 import random
-import ./helpers { group, pair, village_of }
+import ./helpers { group, little_tally_web, pair, village_of, winning_porches, winning_sums }
 import ./puzzle { Puzzle, Seed }
 
 fn drawn(debts: Str) -> Drawing { Drawing { sticks: village_of(10, debts).sticks } }
@@ -29,7 +29,7 @@ test "each stick of a pair is marked by itself" {
 
 test "the real web wins without being proved, and then nothing changes" {
   var game = game_after("A")
-  game.draw(drawn("AB AB AD BD CD"))
+  game.draw(drawn(little_tally_web))
   expect game.revealed().is_empty()
   game.hand_in()
   expect game.is_solved and game.revealed().size == 5
@@ -156,13 +156,12 @@ type Lapse = no_lapse | hint | last_sum_missed | handed_over | not_handed_in
 
 test "a quill needs a win by hand, with every pair settled and no hint" {
   lapse = each(Lapse.all)
-  var game = game_after("A B AB C D", is_by_hand: true)
-  sums: List<List<Times>> = [[1, 1, -1], [0, 0, 1, -1, -1], [0, 0, 0, 1], [1]]
-  for times in sums { game.write_down(times) }
+  var game = game_after(winning_porches, is_by_hand: true)
+  for times in winning_sums[..4] { game.write_down(times) }
   if lapse == :hint { game.charge_for_hint() }
-  if lapse != :last_sum_missed { game.write_down([0, 1]) }
+  if lapse != :last_sum_missed { game.write_down(winning_sums[4]) }
   if lapse == :handed_over { game.hand_over() }
-  game.draw(drawn("AB AB AD BD CD"))
+  game.draw(drawn(little_tally_web))
   if lapse != :not_handed_in { game.hand_in() }
   expect game.earns_quill() == (lapse == :no_lapse)
 }

@@ -1,5 +1,9 @@
+// Villages, games and saves that the tests share. Steps on the page are in steps.tests.
+import ./by_hand { Times }
 import ./game { Game }
-import ./puzzle { Puzzle }
+import ./notebook { Notebook }
+import ./puzzle { Puzzle, first_puzzle }
+import ./saves { Handwork, Moves }
 import ./sticks { Group, Pair, Population, Span, Stick, Villager }
 import ./village { Village }
 
@@ -22,6 +26,47 @@ pub fn pair(initials: Str) -> Pair {
   Pair { first: villager(initials[0]), second: villager(initials[1]) }
 }
 
+// The numbers of the counts behind all that's known of a pair.
+pub fn cited(notebook: Notebook, initials: Str) -> List<Int> {
+  notebook.about(pair(initials)).evidence.map(count => count.number).sorted()
+}
+
+// Each word of `porches` is a group that's sent outside. This gives them as they're saved.
+pub fn saved_porches(porches: Str) -> List<u16> {
+  porches.words().list().map(porch => group(porch).bits)
+}
+
+pub const notchley = Puzzle { population: 5, seed: 5 }
+pub const hazel_end = Puzzle { population: 6, seed: 6 }
+pub const great_reckoning = Puzzle { population: 10, seed: 3 }
+
+// This one isn't on the road.
+pub const far_village = Puzzle { population: 6, seed: 123 }
+
+pub const little_tally_web = "AB AB AD BD CD"
+pub const notchley_web = "AD BC BE CD CD"
+
+// These five counts and five sums settle all of Little Tally. Each sum is as it would be saved.
+pub const winning_porches = "A B AB C D"
+
+pub const winning_sums: List<List<Times>> = [
+  [1, 1, -1],
+  [0, 0, 1, -1, -1],
+  [0, 0, 0, 1, 0],
+  [1, 0, 0, 0, 0],
+  [0, 1, 0, 0, 0],
+]
+
+// A win in Little Tally for 5 pence, in which everything is proved.
+pub fn winning_moves(is_by_hand: Bool) -> Moves {
+  Moves {
+    porches: saved_porches(winning_porches),
+    drawn: first_puzzle.deal().sticks,
+    is_solved: true,
+    by_hand: if is_by_hand { Handwork { sums: winning_sums } } else { none },
+  }
+}
+
 // After these counts in village 9-13054, the notebook can foresee every villager alone and every
 // two together, but the sums for the pairs themselves are too long to write.
 pub const tangled_porches = "DF ABCDFGI ABFI ADFGH ABGI ADFHI DEF DEFHI DEHI GH ABCDEGH ABCFHI "
@@ -36,7 +81,6 @@ pub const crowded_porches = "ABCFGJ ACDEFGHJ ADFG BDFHI BCDFGHJ EFHI CFJ CDFGIJ 
 
 pub const crowded_puzzle = Puzzle { population: 10, seed: 0 }
 
-// Each word of `porches` is a group that's sent outside.
 pub fn played(puzzle: Puzzle, porches: Str) -> Game {
   var game = Game(puzzle.deal())
   for porch in porches.words() { game.ask(group(porch)) }

@@ -1,6 +1,6 @@
 // What the page does with saved text that's old, damaged, or written by two tabs at once.
 import test_tabs { BrowserTab, css, open_blank_tab, open_tab, wait }
-import ./helpers { old_save }
+import ./helpers { notchley_web, old_save, winning_sums }
 import ./steps { ask, at_the_same_instant, open_by_hand, risk, spent_in, start_over, write }
 
 with test_tabs
@@ -16,7 +16,7 @@ fn with_three_games(release: Release) -> BrowserTab {
   }
 
   tab = open_tab("/?village=5-5")
-  risk(tab, "AD BC BE CD CD")
+  risk(tab, notchley_web)
   for code in ["6-123", "4-8"] {
     tab.visit("/?village={code}")
     ask(tab, "A B AB")
@@ -150,7 +150,7 @@ fn with_unsaved_win() -> (BrowserTab, BrowserTab) {
   ask(one, "A")
   two = open_tab("/?village=5-5")
   one.set_storage_full(true)
-  risk(one, "AD BC BE CD CD")
+  risk(one, notchley_web)
   expect one.count(css(".reckoning .earned")) == 3 and one.is_visible(unsaved)
   (one, two)
 }
@@ -179,8 +179,7 @@ test "an unsaved quill is kept when another tab starts the village over" {
   two = open_tab("/")
   one.set_storage_full(true)
   ask(one, "B AB C D")
-  sums: List<List<Int>> = [[1, 1, -1], [0, 0, 1, -1, -1], [0, 0, 0, 1], [1], [0, 1]]
-  for times in sums { write(one, times) }
+  for times in winning_sums { write(one, times) }
   for button in ["Draw what’s proved", "Hand it in"] { one.click(button) }
   expect one.count(css(".reckoning .earned")) == 3 and one.count(css(".reckoning .quill")) == 1
   one.set_storage_full(false)

@@ -25,7 +25,7 @@ test "a sum is there after a reload and in a second tab, and settles nothing onc
   tab.reload()
   other = open_tab("/")
   for one in [tab, other] { expect_by_hand(one, 1) }
-  (text, notchley) = (saved(tab), tab.stored(:local, notchley_key))
+  (text, elsewhere) = (saved(tab), tab.stored(:local, notchley_key))
   expect text.contains("[[1,1,-1]]")
   for edited in ["[[1,1,0,-1]]", "[[1,1,0]]"] {
     tab.store(:local, key, text.replace("[[1,1,-1]]", edited))
@@ -33,7 +33,7 @@ test "a sum is there after a reload and in a second tab, and settles nothing onc
     tab.reload()
     for one in [tab, other] { expect_by_hand(one, 0) }
     expect tab.texts(css(".purse b")) == ["3 pence"]
-      and tab.stored(:local, notchley_key) == notchley
+      and tab.stored(:local, notchley_key) == elsewhere
   }
 }
 

@@ -1,13 +1,10 @@
-import ./helpers { old_save, village_of }
+import ./helpers { far_village, notchley, notchley_web, old_save, village_of }
 import ./puzzle { first_puzzle }
 import ./saves { Moves }
 
-const notchley = Puzzle { population: 5, seed: 5 }
-const far_village = Puzzle { population: 6, seed: 123 }
-
 fn as_saved(puzzle: Puzzle) -> Visit {
   if puzzle != notchley { return Visit { moves: Moves { porches: [1, 2, 3] } } }
-  drawn = village_of(5, "AD BC BE CD CD").sticks
+  drawn = village_of(5, notchley_web).sticks
   Visit { moves: Moves { drawn, is_solved: true }, best_stars: 3 }
 }
 

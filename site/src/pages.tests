@@ -1,5 +1,5 @@
 import test_tabs { css, open_tab }
-import ./puzzle { Puzzle }
+import ./helpers { great_reckoning }
 import ./steps { ask, draw, open_by_hand, resume, write }
 
 with test_tabs
@@ -78,7 +78,7 @@ test "a total says how many of its sticks are pinned down, and not how many pair
 
 test "six totals are shown, with a button for the rest" {
   set_time_limit(120s)
-  tab = resume(Puzzle { population: 10, seed: 3 }, "A B C D E F")
+  tab = resume(great_reckoning, "A B C D E F")
   expect tab.count(css(".totals li")) == 6 and tab.count(css(".more")) == 0
   ask(tab, "G H")
   first = tab.texts(css(".totals .claim"))

@@ -1,5 +1,6 @@
 import json
 import test_tabs { BrowserTab, css, open_blank_tab, open_tab, wait }
+import ./helpers { notchley }
 import ./saves { Moves, Visit }
 import ./shelf { key_of }
 import ./steps { at_the_same_instant, draw, spent_in, strokes }
@@ -122,7 +123,7 @@ test "a tab that has fallen behind doesn't save over the counts that it missed" 
 
 test "a move stays on the screen when the tab had missed a save in another village" {
   tab = open_tab("/")
-  save_unheard(tab, Puzzle { population: 5, seed: 5 }, Moves { porches: [1] })
+  save_unheard(tab, notchley, Moves { porches: [1] })
   steps.ask(tab, "A")
   expect tab.texts(css(".purse b")) == ["1 penny"] and tab.texts(css(".speech")) == ["3"]
 }
@@ -179,7 +180,7 @@ test "no move erases a game that the tab hasn't seen" {
 
 test "every move does the same, whether or not the tab missed a save in another village" {
   set_time_limit(120s)
-  (move, elsewhere) = (each(Move.all), Puzzle { population: 5, seed: 5 })
+  (move, elsewhere) = (each(Move.all), notchley)
   (tab, alone) = (ready_for(move, "behind"), ready_for(move, "alone"))
   before = stored(tab, first_puzzle)
   save_unheard(tab, elsewhere, Moves { porches: [1] })

@@ -1,10 +1,9 @@
 // What a game by hand earns.
 import test_tabs { BrowserTab, css }
+import ./helpers { little_tally_web, winning_porches, winning_sums }
 import ./steps { ask, by_hand_switch, draw, open_by_hand, start_over, write }
 
 with test_tabs
-
-const five_counts = "A B AB C D"
 
 fn hand_in_proved(tab: BrowserTab) {
   tab.click("Draw what’s proved")
@@ -31,18 +30,17 @@ fn cards_with_quills(tab: BrowserTab) -> List<Text> {
 fn begin_again(tab: BrowserTab) {
   start_over(tab)
   tab.click(by_hand_switch)
-  ask(tab, five_counts)
+  ask(tab, winning_porches)
 }
 
 test "a web that the player's own sums prove earns a quill, which is kept" {
   set_time_limit(180s)
   tab = open_by_hand("4-8", "A B AB")
-  write(tab, [1, 1, -1])
+  write(tab, winning_sums[0])
   ask(tab, "C D")
-  sums: List<(List<Int>, Int)> = [([0, 0, 1, -1, -1], 1), ([0, 0, 0, 1], 2), ([1], 4), ([0, 1], 5)]
-  for (times, settled_before) in sums {
+  for at, settled_before in [1, 2, 4, 5] {
     expect tab.is_visible("{settled_before} of 6 pairs settled")
-    write(tab, times)
+    write(tab, winning_sums[at + 1])
   }
 
   expect cards_with_quills(tab).is_empty()
@@ -61,9 +59,9 @@ test "a web that the player's own sums prove earns a quill, which is kept" {
 
 test "a web with no sums is a guess, and neither that nor a game that's handed over earns a quill" {
   set_time_limit(180s)
-  tab = open_by_hand("4-8", five_counts)
+  tab = open_by_hand("4-8", winning_porches)
   for stars in [3, 0] {
-    draw(tab, "AB AB AD BD CD")
+    draw(tab, little_tally_web)
     tab.click("Hand it in")
     expect tab.has_text(css("dialog"), "Your sums haven’t proved all of it.")
     tab.click("Risk it")

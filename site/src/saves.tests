@@ -1,5 +1,5 @@
 import random
-import ./helpers { group, village_of }
+import ./helpers { group, little_tally_web, village_of, winning_moves }
 import ./puzzle { Seed, first_puzzle }
 import ./wording { bill }
 
@@ -16,7 +16,7 @@ test "a game is the same after it's saved and replayed" {
 
 test "any moves at all can be replayed, and only the real web counts as solved" (moves: Moves) {
   game = replay(first_puzzle, moves)
-  expect not game.is_solved or game.drawing.sticks == village_of(4, "AB AB AD BD CD").sticks
+  expect not game.is_solved or game.drawing.sticks == village_of(4, little_tally_web).sticks
 }
 
 test "a worse game doesn't take stars away" {
@@ -201,15 +201,7 @@ test "a game that was never by hand is saved with no field that the last release
 }
 
 test "a quill outlasts starting over, and a later game that earns none" {
-  sums: List<List<Times>> = [
-    [1, 1, -1],
-    [0, 0, 1, -1, -1],
-    [0, 0, 0, 1, 0],
-    [1, 0, 0, 0, 0],
-    [0, 1, 0, 0, 0],
-  ]
-  drawn = first_puzzle.deal().sticks
-  moves = Moves { porches: [1, 2, 3, 4, 8], drawn, is_solved: true, by_hand: Handwork { sums } }
+  moves = winning_moves(true)
   var saves = Saves {}
   expect saves.keep(first_puzzle, Visit {}, replay(first_puzzle, moves), 5)
   expect saves.start_over(first_puzzle, saves.visit(first_puzzle))

@@ -1,13 +1,10 @@
 import page { FakeStorage }
-import ./helpers { old_save }
+import ./helpers { far_village, notchley, old_save, winning_moves }
 import ./puzzle { first_puzzle }
 import ./saves { Handwork, Moves, replay }
 import ./sticks { Group }
 
 with Storage = FakeStorage()
-
-const notchley = Puzzle { population: 5, seed: 5 }
-const far_village = Puzzle { population: 6, seed: 123 }
 
 fn texts_aside() -> List<Text> {
   Storage.keys(:local)
@@ -95,20 +92,6 @@ test "two tabs lose no move, whatever becomes of another village's text" (steps:
   for place in [0, 2] { expect shelf.counts_in(places[place]) == made[place] }
 }
 
-// A win in Little Tally for 5 pence, in which the player's own sums prove everything.
-fn proved_win(is_by_hand: Bool) -> Game {
-  work = Handwork {
-    sums: [[1, 1, -1], [0, 0, 1, -1, -1], [0, 0, 0, 1, 0], [1, 0, 0, 0, 0], [0, 1, 0, 0, 0]],
-  }
-
-  replay(first_puzzle, Moves {
-    porches: [1, 2, 3, 4, 8],
-    drawn: first_puzzle.deal().sticks,
-    is_solved: true,
-    by_hand: if is_by_hand { work } else { none },
-  })
-}
-
 type Par = Int where 2 <= it <= 5
 type Move = count | win(par: Par, is_by_hand: Bool) | start_over
 
@@ -119,7 +102,8 @@ type Events = List<Event> where it.size <= 24
 fn Shelf.make(edit self, move: Move) -> Bool {
   match move {
     :count => @play_on(first_puzzle)
-    :win(par, is_by_hand) => @keep(first_puzzle, proved_win(is_by_hand), par)
+    :win(par, is_by_hand) =>
+      @keep(first_puzzle, replay(first_puzzle, winning_moves(is_by_hand)), par)
     :start_over => @start_over(first_puzzle)
   }
 }

@@ -1,15 +1,15 @@
-// Steps that the page tests share. The first village's sticks are AB, AB, AD, BD and CD.
+// Steps that the page tests share.
 import json
 import test_tabs { BrowserTab, css, open_blank_tab, open_tab }
 import ./cast { name_of }
-import ./helpers { group, villager }
+import ./helpers { saved_porches, villager }
 import ./puzzle { Puzzle }
 import ./saves { Moves, Visit }
 import ./shelf { key_of }
 
 // Opens a saved game that has these counts, which is quicker than clicking through a long one.
 pub fn resume(puzzle: Puzzle, porches: Str) -> BrowserTab {
-  moves = Moves { porches: porches.words().list().map(porch => group(porch).bits) }
+  moves = Moves { porches: saved_porches(porches) }
   tab = open_blank_tab()
   tab.store(:local, key_of(puzzle), json.encode(Visit { moves }))
   tab.visit("/?village={puzzle.code()}")

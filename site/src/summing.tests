@@ -1,6 +1,6 @@
 import json
 import test_tabs { BrowserTab, css, open_blank_tab }
-import ./helpers { group }
+import ./helpers { saved_porches }
 import ./saves { Handwork, Moves, Visit }
 import ./steps { ask, choose_sum, open_by_hand, strokes, write }
 
@@ -100,10 +100,7 @@ test "a count can be taken up to nine times either way" {
 // Great Reckoning on a small phone, with 26 counts. Ada and Bram are the first two, and the last.
 fn on_a_phone() -> BrowserTab {
   porches = "A B C D E F G H I J BF DF FI AH GJ GH BD CE AJ ACEGI BDFH ABCDE DEFGH CDIJ EFG AB"
-  moves = Moves {
-    porches: porches.words().list().map(porch => group(porch).bits),
-    by_hand: Handwork {},
-  }
+  moves = Moves { porches: saved_porches(porches), by_hand: Handwork {} }
 
   tab = open_blank_tab()
   tab.add_touch_screen()

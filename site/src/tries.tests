@@ -1,15 +1,13 @@
 // What a village's first try and its later ones earn.
 import json
 import test_tabs { BrowserTab, css, open_blank_tab, open_tab, wait }
+import ./helpers { little_tally_web, notchley_web, winning_moves }
 import ./puzzle { first_puzzle }
 import ./saves { Handwork, Moves, Visit }
 import ./shelf { key_of }
 import ./steps { ask, ask_to_start_over, by_hand_switch, draw, risk, start_over }
 
 with test_tabs
-
-const little_tally_web = "AB AB AD BD CD"
-const notchley_web = "AD BC BE CD CD"
 
 fn hand_in_proved(tab: BrowserTab) {
   tab.click("Draw what’s proved")
@@ -149,17 +147,8 @@ fn expect_true_rule(tab: BrowserTab, target: Str) {
 
 test "at each stage of a later try, by hand or not, the page's rule is the one the stars go by" {
   set_time_limit(120s)
-  porches: List<u16> = [1, 2, 3, 4, 8]
-  work = Handwork {
-    sums: [[1, 1, -1], [0, 0, 1, -1, -1], [0, 0, 0, 1, 0], [1, 0, 0, 0, 0], [0, 1, 0, 0, 0]],
-  }
-
-  moves = Moves {
-    porches: porches[..each(0..=5)],
-    drawn: first_puzzle.deal().sticks,
-    by_hand: if each(true, false) { work } else { none },
-  }
-
+  win = winning_moves(each(true, false))
+  moves = Moves { ..win, porches: win.porches[..each(0..=5)], is_solved: false }
   tab = open_blank_tab()
   tab.store(:local, key_of(first_puzzle), json.encode(Visit { moves, is_later_try: true }))
   tab.visit("/")

@@ -1,6 +1,7 @@
 import json
 import test_tabs { BrowserTab, css, open_blank_tab, open_tab }
 import ./cast { initial_of }
+import ./helpers { far_village, little_tally_web, notchley }
 import ./saves { Moves, Visit }
 import ./shelf { key_of }
 import ./steps { ask, draw, resume, risk }
@@ -10,7 +11,7 @@ with test_tabs
 test "a win leads on to the next village, and its stars outlast starting over" {
   tab = open_tab("/")
   ask(tab, "A")
-  draw(tab, "AB AB AD BD CD")
+  draw(tab, little_tally_web)
   tab.click("Hand it in")
   tab.click("Risk it")
   tab.click("Challenge a friend")
@@ -84,7 +85,7 @@ test "today's village goes by the player's own date" {
 
 // The innkeeper needs 8 counts here, and 5 in the first village.
 test "the stars that are kept go by the village's own score to beat" {
-  tab = resume(Puzzle { population: 5, seed: 5 }, "A B C D E AB AC AD")
+  tab = resume(notchley, "A B C D E AB AC AD")
   draw(tab, "CD CD AD BE BC")
   tab.click("Hand it in")
   tab.click("Risk it")
@@ -109,7 +110,7 @@ test "a begun village that has no card is listed until it's won" {
   expect tab.texts(css(".stop small")).last() == "10 villagers, begun"
   tab.click(css(".stop b", text: "Village 6-123"))
   expect tab.address().ends_with("=6-123") and tab.texts(css(".purse b")) == ["1 penny"]
-  web = Puzzle { population: 6, seed: 123 }.deal().sticks
+  web = far_village.deal().sticks
   risk(tab, web.map(stick => "{initial_of(stick.debtor)}{initial_of(stick.creditor)}").join(" "))
   tab.click("Another village")
   expect other_cards(tab) == ["Village 6-45", "Village 10-77"]

@@ -1,7 +1,6 @@
 import json
 import test_tabs { BrowserTab, css, open_blank_tab, open_tab }
-import ./helpers { played }
-import ./puzzle { Puzzle }
+import ./helpers { great_reckoning, hazel_end, played }
 import ./saves { Moves, Visit }
 import ./shelf { key_of }
 import ./steps { ask, draw, resume, strokes }
@@ -111,7 +110,7 @@ test "the legend names each kind of stick beside its own picture" {
 
 test "every pair in the largest village shows just the sticks that the notebook has proved" {
   set_time_limit(120s)
-  (puzzle, porches) = (Puzzle { population: 10, seed: 3 }, "A B F I J AJ BF FI GJ G CE D")
+  (puzzle, porches) = (great_reckoning, "A B F I J AJ BF FI GJ G CE D")
   (tab, notebook) = (resume(puzzle, porches), played(puzzle, porches).notebook)
   expect not notebook.is_complete() and strokes(tab, "AJ", "waiting") == 1
   for mark in ["waiting", "proved"] {
@@ -163,7 +162,7 @@ fn distance_aside(point: Point, pair: Pair, population: Int) -> F64 {
 // A seal is 4 across, and a guess is 1.1 wide.
 test "a tick doesn't touch a guess that crosses its stick" {
   set_time_limit(120s)
-  tab = resume(Puzzle { population: 6, seed: 6 }, "B F BF")
+  tab = resume(hazel_end, "B F BF")
   tab.set_reduced_motion(true)
   tab.click("Draw what’s proved")
   draw(tab, "AC")
@@ -173,7 +172,7 @@ test "a tick doesn't touch a guess that crosses its stick" {
 
 test "where two proved sticks cross, both seals show, and a click on one draws its own" {
   set_time_limit(120s)
-  tab = resume(Puzzle { population: 6, seed: 6 }, "B F BF A C AC")
+  tab = resume(hazel_end, "B F BF A C AC")
   tab.set_reduced_motion(true)
   expect distance(seals_of(tab, "AC")[0], seals_of(tab, "BF")[0]) > 4.0
   click_at(tab, seals_of(tab, "AC")[0])
@@ -210,7 +209,7 @@ test "on the road, every seal is clear of the others, and a click on it draws it
 
 test "with a stick between every pair, on a phone, a click on any seal goes to its own pair" {
   set_time_limit(180s)
-  (tab, puzzle) = (open_blank_tab(), Puzzle { population: 10, seed: 3 })
+  (tab, puzzle) = (open_blank_tab(), great_reckoning)
   alone = Group.everyone(10).members().map(villager => Group.of([villager]).bits)
   moves = Moves {
     porches: alone + pairs(10).map(pair => pair.span().people().bits),

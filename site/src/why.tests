@@ -1,7 +1,10 @@
 import test_tabs { BrowserTab, css, open_tab }
 import ./cast { name_of }
 import ./findings { group_totals, proved_debts }
-import ./helpers { crowded_porches, crowded_puzzle, played, tangled_porches, tangled_puzzle }
+import ./helpers {
+  crowded_porches, crowded_puzzle, played, tangled_porches, tangled_puzzle, winning_porches,
+  winning_sums,
+}
 import ./notebook { Notebook }
 import ./puzzle { Puzzle }
 import ./steps { ask, open_by_hand, resume, write }
@@ -233,25 +236,25 @@ fn why(tab: BrowserTab, square: Str) {
 
 test "a sum by hand is shown as it was made, with the counts behind the pairs that it takes out" {
   set_time_limit(120s)
-  tab = open_by_hand("4-8", "A B AB C D")
-  write(tab, [1, 1, -1])
+  tab = open_by_hand("4-8", winning_porches)
+  write(tab, winning_sums[0])
   tab.click(css(".debts button"))
   expect tab.texts(css(".evidence small")) == ["No. 1", "No. 2", "No. 3"]
   expect tab.texts(css(".total p"))
     == ["Your sum counts Ada–Bram twice. So that pair has 4 ÷ 2 = 2 sticks."]
   tab.click("Close")
-  write(tab, [0, 0, 1, -1, -1])
+  write(tab, winning_sums[1])
   why(tab, "Cora and Dunstan: exactly 1 stick")
   expect tab.texts(css(".sum b")) == ["+2", "−1", "−3", "−2"]
   expect tab.has_text(css(".total"), "−2 times. With every sign turned round, the total is 2.")
   tab.click("Close")
-  write(tab, [0, 0, 0, 1])
+  write(tab, winning_sums[2])
   why(tab, "Ada and Cora: no sticks")
   expect tab.texts(css(".term p"))
     == ["Count 4, with Cora on the porch", "Already shown: 1 stick between Cora and Dunstan Why?"]
   expect tab.has_text(css(".total p"), "has no sticks, which clears Ada–Cora and Bram–Cora.")
   tab.click("Close")
-  write(tab, [1])
+  write(tab, winning_sums[3])
   why(tab, "Ada and Dunstan: exactly 1 stick")
   expect tab.texts(css(".sum b")) == ["+3", "−2", "0", "1"]
   expect tab.texts(css(".total p"))
