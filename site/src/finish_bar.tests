@@ -1,12 +1,11 @@
-import json
 import test_tabs { BrowserTab, css, open_blank_tab, open_tab, wait }
-import ./helpers { great_reckoning, saved_porches, winning_porches, winning_sums }
+import ./helpers { great_reckoning, notchley, winning_porches, winning_sums }
 import ./saves { Handwork, Moves, Visit }
-import ./steps { ask, choose_sum, draw, open_by_hand, strokes, write }
+import ./steps {
+  ask, choose_sum, draw, key_for, open_by_hand, resume, saved_text, strokes, touch_screen, write,
+}
 
 with test_tabs
-
-const notchley_key = "sticks-across-the-room/5-5"
 
 // The names on the buttons.
 fn offered(tab: BrowserTab) -> Text {
@@ -121,10 +120,10 @@ test "a badge that's full of guesses or mistakes is refused with its reason, and
     ("AB", "sticks that are ruled out. Your sums have 1 stick still to place."),
   ] {
     draw(tab, debt)
-    saved = tab.stored(:local, notchley_key)
+    saved = saved_text(tab, notchley)
     tab.click("No more for Ada")
     expect tab.texts(css(".finishing p")) == ["Not written. Ada’s badge is full only with {reason}"]
-    expect tab.stored(:local, notchley_key) == saved and tab.is_visible("1 of 10 pairs settled")
+    expect saved_text(tab, notchley) == saved and tab.is_visible("1 of 10 pairs settled")
     expect offered(tab) == "Ada" and purse(tab) == "3 pence"
     tab.click("Undo")
     expect tab.count(css(".finishing")) == 0
@@ -134,27 +133,15 @@ test "a badge that's full of guesses or mistakes is refused with its reason, and
 test "a tab that has fallen behind doesn't finish off a villager in a game that it hasn't seen" {
   tab = with_adas_button()
   newer = `{"moves":{"porches":[4],"by_hand":{"sums":[]}}}`
-  tab.store(:local, notchley_key, newer, is_heard: false)
+  tab.store(:local, key_for(notchley), newer, is_heard: false)
   tab.click("No more for Ada")
   expect tab.is_visible("This game has changed in another tab, so your move wasn’t made.")
-  expect tab.stored(:local, notchley_key) == newer and tab.count(css(".finishing, .sums li")) == 0
-}
-
-// A saved game by hand in Great Reckoning, on a touch screen.
-fn on_touch_screen(width: Int, porches: Str, moves: Moves) -> BrowserTab {
-  bits = saved_porches(porches)
-  visit = Visit { moves: Moves { ..moves, porches: bits } }
-  tab = open_blank_tab()
-  tab.add_touch_screen()
-  tab.resize(width, 700)
-  tab.store(:local, "sticks-across-the-room/10-3", json.encode(visit))
-  tab.visit("/?village=10-3")
-  tab
+  expect saved_text(tab, notchley) == newer and tab.count(css(".finishing, .sums li")) == 0
 }
 
 fn with_finns_debts_proved(width: Int) -> BrowserTab {
   work = Handwork { sums: [[1, 1, 0, 0, -1, 0, 0], [1, 0, 1, 0, 0, -1, 0], [1, 0, 0, 1, 0, 0, -1]] }
-  on_touch_screen(width, "F B D I BF DF FI", Moves { by_hand: work })
+  resume(great_reckoning, "F B D I BF DF FI", Moves { by_hand: work }, touch_screen(width))
 }
 
 // No face is covered, nothing scrolls sideways, and the page's answer is on the screen.
@@ -223,8 +210,9 @@ test "pressing twice, by mouse or by keys, doesn't press the next villager's but
 
 test "all ten buttons fit, and so does the reason for refusing one" {
   set_time_limit(120s)
-  (width, drawn) = (each(360, 1000), great_reckoning.deal().sticks)
-  tab = on_touch_screen(width, "A B C D E F G H I J", Moves { drawn, by_hand: Handwork {} })
+  width = each(360, 1000)
+  moves = Moves { drawn: great_reckoning.deal().sticks, by_hand: Handwork {} }
+  tab = resume(great_reckoning, "A B C D E F G H I J", moves, touch_screen(width))
   expect tab.count(css(".finishing button")) == 10
   tab.tap("No more for Finn")
   expect tab.has_text(css(".finishing"), "guessed for Bram–Finn, Dunstan–Finn and Finn–Isolde.")

@@ -1,7 +1,10 @@
 // What the page does with saved text that's old, damaged, or written by two tabs at once.
 import test_tabs { BrowserTab, css, open_blank_tab, open_tab, wait }
-import ./helpers { notchley_web, old_save, winning_sums }
-import ./steps { ask, at_the_same_instant, open_by_hand, risk, spent_in, start_over, write }
+import ./helpers { notchley, notchley_web, old_save, winning_sums }
+import ./puzzle { first_puzzle }
+import ./steps {
+  ask, at_the_same_instant, key_for, open_by_hand, risk, saved_text, spent_in, start_over, write,
+}
 
 with test_tabs
 
@@ -191,9 +194,7 @@ test "an unsaved quill is kept when another tab starts the village over" {
       expect tab.texts(css(".purse b")) == ["0 pence"] and honors(tab, "Little Tally") == (3, 1)
     }
 
-    expect (one.stored(:local, "sticks-across-the-room/4-8") else "").contains(
-      `"is_later_try":true`
-    )
+    expect (saved_text(one, first_puzzle) else "").contains(`"is_later_try":true`)
     for tab in [one, two] { tab.reload() }
   }
 }
@@ -205,7 +206,7 @@ test "stars that there's still no room for keep their warning, even from the nex
 
   // Another tab's game can fit where this one's doesn't. Only the first of them drops any moves.
   for porches in ["1,4", "1,4,8"] {
-    one.store(:local, "sticks-across-the-room/5-5", `{"moves":{"porches":[` + porches + "]}}")
+    one.store(:local, key_for(notchley), `{"moves":{"porches":[` + porches + "]}}")
     wait(1s)
     expect warnings(one) == [dropped_in("Notchley")] and one.is_visible(unsaved)
     expect honors(one, "Notchley") == (3, 0)

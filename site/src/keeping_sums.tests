@@ -1,15 +1,13 @@
 // What the page does with a game by hand that's reloaded, edited, or played in two tabs.
 import test_tabs { BrowserTab, css, open_blank_tab, open_tab, wait }
+import ./helpers { notchley }
+import ./puzzle { first_puzzle }
 import ./steps {
-  ask, at_the_same_instant, by_hand_switch, choose_sum, open_by_hand, start_over, write,
+  ask, at_the_same_instant, by_hand_switch, choose_sum, key_for, open_by_hand, saved_text,
+  start_over, write,
 }
 
 with test_tabs
-
-const key = "sticks-across-the-room/4-8"
-const notchley_key = "sticks-across-the-room/5-5"
-
-fn saved(tab: BrowserTab) -> Text { tab.stored(:local, key) else "" }
 
 fn expect_by_hand(tab: BrowserTab, sums: Int) {
   expect tab.is_visible("Make a sum") and tab.count(css(".sums li")) == sums
@@ -25,15 +23,14 @@ test "a sum is there after a reload and in a second tab, and settles nothing onc
   tab.reload()
   other = open_tab("/")
   for one in [tab, other] { expect_by_hand(one, 1) }
-  (text, elsewhere) = (saved(tab), tab.stored(:local, notchley_key))
+  (text, elsewhere) = (saved_text(tab, first_puzzle) else "", saved_text(tab, notchley))
   expect text.contains("[[1,1,-1]]")
   for edited in ["[[1,1,0,-1]]", "[[1,1,0]]"] {
-    tab.store(:local, key, text.replace("[[1,1,-1]]", edited))
+    tab.store(:local, key_for(first_puzzle), text.replace("[[1,1,-1]]", edited))
     wait(1s)
     tab.reload()
     for one in [tab, other] { expect_by_hand(one, 0) }
-    expect tab.texts(css(".purse b")) == ["3 pence"]
-      and tab.stored(:local, notchley_key) == elsewhere
+    expect tab.texts(css(".purse b")) == ["3 pence"] and saved_text(tab, notchley) == elsewhere
   }
 }
 
@@ -41,11 +38,11 @@ test "a save from the last release opens with its game, stars and try, and no qu
   tab = open_blank_tab()
   text = `{"moves":{"porches":[1,2,3],"drawn":[],"hints":[3],"wrong_webs":0,"is_solved":false},`
     + `"best_stars":2,"is_later_try":true}`
-  tab.store(:local, key, text)
+  tab.store(:local, key_for(first_puzzle), text)
   tab.visit("/")
   expect tab.is_visible("1 of 6 pairs settled") and tab.count(css(".keeper")) == 0
   tab.click("Hint")
-  expect tab.texts(css(".purse b")) == ["4 pence"] and saved(tab) == text
+  expect tab.texts(css(".purse b")) == ["4 pence"] and saved_text(tab, first_puzzle) == text
   tab.click(css("button.village"))
   expect tab.count(css(".stop .earned")) == 2 and tab.count(css(".quill")) == 0
 }
@@ -58,7 +55,7 @@ test "a tab that has fallen behind doesn't switch, write or hand over a game tha
   tab = if move == :switch { open_tab("/") } else { open_by_hand("4-8", "A B AB") }
   newer = `{"moves":{"porches":[4,8],"drawn":[],"hints":[],"wrong_webs":0,"is_solved":false,`
     + `"by_hand":{"sums":[]}}}`
-  tab.store(:local, key, newer, is_heard: false)
+  tab.store(:local, key_for(first_puzzle), newer, is_heard: false)
   match move {
     :switch => tab.click(by_hand_switch)
     :write => write(tab, [1, 1, -1])
@@ -66,7 +63,7 @@ test "a tab that has fallen behind doesn't switch, write or hand over a game tha
   }
 
   expect tab.is_visible("This game has changed in another tab, so your move wasn’t made.")
-  expect saved(tab) == newer and tab.count(css(".summing")) == 0
+  expect saved_text(tab, first_puzzle) == newer and tab.count(css(".summing")) == 0
   expect_by_hand(tab, 0)
 }
 

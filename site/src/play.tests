@@ -1,9 +1,7 @@
-import json
 import test_tabs { BrowserTab, css, open_blank_tab, open_tab, wait }
 import ./helpers { notchley }
 import ./saves { Moves, Visit }
-import ./shelf { key_of }
-import ./steps { at_the_same_instant, draw, spent_in, strokes }
+import ./steps { at_the_same_instant, draw, key_for, plant, saved_text, spent_in, strokes }
 
 with test_tabs
 
@@ -103,19 +101,14 @@ test "a Why? closes when another tab starts over, and doesn't come back with ano
   expect one.texts(css(".totals .claim")) == ["1 stick between Cora and Ada Bram Dunstan"]
 }
 
-// Saves a game as another tab would, but this tab hasn't heard of it yet.
-fn save_unheard(tab: BrowserTab, puzzle: Puzzle, moves: Moves) {
-  tab.store(:local, key_of(puzzle), json.encode(Visit { moves }), is_heard: false)
-}
-
 fn stored(tab: BrowserTab, puzzle: Puzzle) -> Visit {
-  Visit.read(tab.stored(:local, key_of(puzzle)) else "") else panic("the page has saved")
+  Visit.read(saved_text(tab, puzzle) else "") else panic("the page has saved")
 }
 
 test "a tab that has fallen behind doesn't save over the counts that it missed" {
   tab = open_tab("/")
   steps.ask(tab, "A")
-  save_unheard(tab, first_puzzle, Moves { porches: [1, 2, 3] })
+  plant(tab, first_puzzle, Visit { moves: Moves { porches: [1, 2, 3] } }, is_heard: false)
   draw(tab, "CD")
   tab.reload()
   expect tab.texts(css(".purse b")) == ["3 pence"]
@@ -123,7 +116,7 @@ test "a tab that has fallen behind doesn't save over the counts that it missed" 
 
 test "a move stays on the screen when the tab had missed a save in another village" {
   tab = open_tab("/")
-  save_unheard(tab, notchley, Moves { porches: [1] })
+  plant(tab, notchley, Visit { moves: Moves { porches: [1] } }, is_heard: false)
   steps.ask(tab, "A")
   expect tab.texts(css(".purse b")) == ["1 penny"] and tab.texts(css(".speech")) == ["3"]
 }
@@ -171,7 +164,7 @@ test "no move erases a game that the tab hasn't seen" {
   newer = each(Moves { porches: [1, 3, 8] }, Moves { drawn: web, is_solved: true })
   move = each(Move.all)
   tab = ready_for(move, "behind")
-  save_unheard(tab, first_puzzle, newer)
+  plant(tab, first_puzzle, Visit { moves: newer }, is_heard: false)
   make(tab, move)
   expect stored(tab, first_puzzle).moves == newer
   expect tab.is_visible("This game has changed in another tab, so your move wasn’t made.")
@@ -183,7 +176,7 @@ test "every move does the same, whether or not the tab missed a save in another 
   (move, elsewhere) = (each(Move.all), notchley)
   (tab, alone) = (ready_for(move, "behind"), ready_for(move, "alone"))
   before = stored(tab, first_puzzle)
-  save_unheard(tab, elsewhere, Moves { porches: [1] })
+  plant(tab, elsewhere, Visit { moves: Moves { porches: [1] } }, is_heard: false)
   make(tab, move)
   make(alone, move)
   expect tab.screen() == alone.screen()
@@ -211,7 +204,7 @@ test "no move undoes, or is undone by, one that's made at the same instant in an
 test "a game goes on, and is saved again, if its saved text is spoiled meanwhile" {
   tab = open_tab("/")
   steps.ask(tab, "A B")
-  tab.store(:local, key_of(first_puzzle), "spoiled", is_heard: each(true, false))
+  tab.store(:local, key_for(first_puzzle), "spoiled", is_heard: each(true, false))
   steps.ask(tab, "C")
   tab.reload()
   expect tab.texts(css(".purse b")) == ["3 pence"]

@@ -1,18 +1,40 @@
-// Steps that the page tests share.
+// Steps that the page tests share. They have their own copies of the storage keys and the page's
+// words, so that a change to either is noticed.
 import json
 import test_tabs { BrowserTab, css, open_blank_tab, open_tab }
 import ./cast { name_of }
 import ./helpers { saved_porches, villager }
 import ./puzzle { Puzzle }
 import ./saves { Moves, Visit }
-import ./shelf { key_of }
+
+pub fn key_for(puzzle: Puzzle) -> Text { "sticks-across-the-room/{puzzle.code()}" }
+
+pub fn saved_text(tab: BrowserTab, puzzle: Puzzle) -> Text? { tab.stored(:local, key_for(puzzle)) }
+
+// Saves a game as another tab would. If it isn't heard, this tab has fallen behind.
+pub fn plant(tab: BrowserTab, puzzle: Puzzle, visit: Visit, is_heard: Bool = true) {
+  tab.store(:local, key_for(puzzle), json.encode(visit), is_heard: is_heard)
+}
 
 // Opens a saved game that has these counts, which is quicker than clicking through a long one.
-pub fn resume(puzzle: Puzzle, porches: Str) -> BrowserTab {
-  moves = Moves { porches: saved_porches(porches) }
+// `moves` has the rest of the game, and `tab` can be one that's set up as some other device.
+pub fn resume(
+  puzzle: Puzzle,
+  porches: Str,
+  moves: Moves = Moves {},
+  tab: BrowserTab? = none,
+) -> BrowserTab {
+  opened = tab else open_blank_tab()
+  plant(opened, puzzle, Visit { moves: Moves { ..moves, porches: saved_porches(porches) } })
+  opened.visit("/?village={puzzle.code()}")
+  opened
+}
+
+// A blank tab on a touch screen that's 700 high.
+pub fn touch_screen(width: Int) -> BrowserTab {
   tab = open_blank_tab()
-  tab.store(:local, key_of(puzzle), json.encode(Visit { moves }))
-  tab.visit("/?village={puzzle.code()}")
+  tab.add_touch_screen()
+  tab.resize(width, 700)
   tab
 }
 

@@ -1,8 +1,8 @@
-import json
 import test_tabs { BrowserTab, css, open_blank_tab }
-import ./helpers { saved_porches }
+import ./helpers { great_reckoning }
+import ./puzzle { first_puzzle }
 import ./saves { Handwork, Moves, Visit }
-import ./steps { ask, choose_sum, open_by_hand, strokes, write }
+import ./steps { ask, choose_sum, open_by_hand, resume, saved_text, strokes, touch_screen, write }
 
 with test_tabs
 
@@ -30,7 +30,7 @@ test "a sum that settles nothing is refused with its own reason, and nothing is 
   set_time_limit(120s)
   tab = open_by_hand("4-8", "A B AB")
   write(tab, [1, 1, -1])
-  saved = tab.stored(:local, "sticks-across-the-room/4-8")
+  saved = saved_text(tab, first_puzzle)
   choose_sum(tab, [1])
   expect tab.texts(css(".cell")) == ["✓2", "+1", "", "+1", "", ""] and total(tab) == "1"
   expect tab.texts(css(".total small")) == ["3, less 2 settled"]
@@ -48,7 +48,7 @@ test "a sum that settles nothing is refused with its own reason, and nothing is 
     == "Not written. This sum counts no unsettled pair, so it has nothing new to say."
   write(tab, [])
   expect said(tab) == "Not written. This sum has no counts in it. Add one, or take one away."
-  expect tab.stored(:local, "sticks-across-the-room/4-8") == saved
+  expect saved_text(tab, first_puzzle) == saved
   expect tab.is_visible("1 of 6 pairs settled") and tab.texts(css(".purse b")) == ["3 pence"]
 }
 
@@ -97,18 +97,9 @@ test "a count can be taken up to nine times either way" {
   expect tab.texts(css(".summing .times")) == ["+9", "0"] and total(tab) == "27"
 }
 
-// Great Reckoning on a small phone, with 26 counts. Ada and Bram are the first two, and the last.
-fn on_a_phone() -> BrowserTab {
-  porches = "A B C D E F G H I J BF DF FI AH GJ GH BD CE AJ ACEGI BDFH ABCDE DEFGH CDIJ EFG AB"
-  moves = Moves { porches: saved_porches(porches), by_hand: Handwork {} }
-
-  tab = open_blank_tab()
-  tab.add_touch_screen()
-  tab.resize(360, 700)
-  tab.store(:local, "sticks-across-the-room/10-3", json.encode(Visit { moves }))
-  tab.visit("/?village=10-3")
-  tab
-}
+// In Great Reckoning. Ada's and Bram's own are the first two, and the last is the two together.
+const many_porches =
+  "A B C D E F G H I J BF DF FI AH GJ GH BD CE AJ ACEGI BDFH ABCDE DEFGH CDIJ EFG AB"
 
 // The count that's being chosen, the total, the pairs and the buttons are all in view at once.
 fn expect_readable(tab: BrowserTab, number: Int) {
@@ -126,7 +117,8 @@ fn expect_readable(tab: BrowserTab, number: Int) {
 
 test "a sum of the first, second and last of 26 counts is made on a phone, by touch or by keys" {
   set_time_limit(180s)
-  (tab, is_by_touch) = (on_a_phone(), each(true, false))
+  tab = resume(great_reckoning, many_porches, Moves { by_hand: Handwork {} }, touch_screen(360))
+  is_by_touch = each(true, false)
   if is_by_touch { tab.tap("Make a sum") } else { tab.press("s") }
   for (number, button, keys, sum) in [
     (1, "Add count 1", "home right", "2"),

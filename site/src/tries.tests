@@ -5,7 +5,7 @@ import ./helpers { little_tally_web, notchley_web, winning_moves }
 import ./puzzle { first_puzzle }
 import ./saves { Handwork, Moves, Visit }
 import ./shelf { key_of }
-import ./steps { ask, ask_to_start_over, by_hand_switch, draw, risk, start_over }
+import ./steps { ask, ask_to_start_over, by_hand_switch, draw, plant, risk, start_over }
 
 with test_tabs
 
@@ -150,7 +150,7 @@ test "at each stage of a later try, by hand or not, the page's rule is the one t
   win = winning_moves(each(true, false))
   moves = Moves { ..win, porches: win.porches[..each(0..=5)], is_solved: false }
   tab = open_blank_tab()
-  tab.store(:local, key_of(first_puzzle), json.encode(Visit { moves, is_later_try: true }))
+  plant(tab, first_puzzle, Visit { moves, is_later_try: true })
   tab.visit("/")
   settled = 6 - tab.count(css(".thread"))
   progress = "{settled} of 6 pairs {if settled == 1 { "is" } else { "are" }} settled"

@@ -1,10 +1,8 @@
-import json
 import test_tabs { BrowserTab, css, open_blank_tab, open_tab }
 import ./cast { initial_of }
 import ./helpers { far_village, little_tally_web, notchley }
 import ./saves { Moves, Visit }
-import ./shelf { key_of }
-import ./steps { ask, draw, resume, risk }
+import ./steps { ask, draw, plant, resume, risk }
 
 with test_tabs
 
@@ -116,10 +114,6 @@ test "a begun village that has no card is listed until it's won" {
   expect other_cards(tab) == ["Village 6-45", "Village 10-77"]
 }
 
-fn store(tab: BrowserTab, puzzle: Puzzle, visit: Visit) {
-  tab.store(:local, key_of(puzzle), json.encode(visit))
-}
-
 data Progress { has_count: Bool, is_solved: Bool, has_stars: Bool }
 
 // In the order of their cards. The page's clock makes 7-20878 today's, and 7-20877 yesterday's.
@@ -139,7 +133,7 @@ test "every begun village has just one card, in order" (games: [Progress; 6]) {
     (code, title) = places[at]
     moves = Moves { porches: if game.has_count { [1] } else { [] }, is_solved: game.is_solved }
     visit = Visit { moves, best_stars: if game.has_stars { 2 } else { 0 } }
-    store(tab, Puzzle.from_code(code) else panic("it's a code"), visit)
+    plant(tab, Puzzle.from_code(code) else panic("it's a code"), visit)
     if game.has_count and not game.is_solved { begun.push(title) }
   }
 
@@ -156,7 +150,7 @@ test "forty begun villages can all be reached on a small phone" {
   tab.resize(360, 700)
   for at in 0..40 {
     puzzle = Puzzle { population: 4 + at % 7, seed: 999_999 - at }
-    store(tab, puzzle, Visit { moves: Moves { porches: [1] } })
+    plant(tab, puzzle, Visit { moves: Moves { porches: [1] } })
   }
 
   tab.visit("/")

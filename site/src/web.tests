@@ -1,9 +1,7 @@
-import json
 import test_tabs { BrowserTab, css, open_blank_tab, open_tab }
 import ./helpers { great_reckoning, hazel_end, played }
 import ./saves { Moves, Visit }
-import ./shelf { key_of }
-import ./steps { ask, draw, resume, strokes }
+import ./steps { ask, draw, plant, resume, strokes }
 import ./sticks { Stick }
 import ./tour { road }
 
@@ -209,14 +207,14 @@ test "on the road, every seal is clear of the others, and a click on it draws it
 
 test "with a stick between every pair, on a phone, a click on any seal goes to its own pair" {
   set_time_limit(180s)
-  (tab, puzzle) = (open_blank_tab(), great_reckoning)
+  tab = open_blank_tab()
   alone = Group.everyone(10).members().map(villager => Group.of([villager]).bits)
   moves = Moves {
     porches: alone + pairs(10).map(pair => pair.span().people().bits),
     drawn: pairs(10).map(pair => Stick { debtor: pair.first, creditor: pair.second }),
   }
 
-  tab.store(:local, key_of(puzzle), json.encode(Visit { moves }))
+  plant(tab, great_reckoning, Visit { moves })
   tab.resize(360, 1200)
   tab.set_reduced_motion(true)
   tab.visit("/?village=10-3")
