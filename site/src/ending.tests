@@ -1,6 +1,6 @@
 import test_tabs { css, open_tab }
 import ./helpers { little_tally_web }
-import ./steps { ask, draw }
+import ./steps { ask, draw, kept }
 
 with test_tabs
 
@@ -79,9 +79,7 @@ test "hints and wrong webs count against the stars, and there are none before a 
   draw(tab, "AB AC AD")
   tab.click("Hand it in")
   tab.click("Risk it")
-  tab.click("Little Tally: choose a village")
-  expect tab.count(css(".earned")) == 0
-  tab.click("Close")
+  expect kept(tab).is_empty()
   for _ in 0..3 { tab.click("Undo") }
   draw(tab, little_tally_web)
   tab.click("Hand it in")
@@ -90,8 +88,7 @@ test "hints and wrong webs count against the stars, and there are none before a 
     == ["You spent 6 pence, on 1 count, 2 hints and 1 wrong web. The innkeeper can do it for 5."]
   expect tab.attribute(css("dialog .stars"), "aria-label") == "2 of 3 stars"
   tab.click("Look at the web")
-  tab.click("Little Tally: choose a village")
-  expect tab.count(css(".earned")) == 2
+  expect kept(tab) == [("Little Tally", 2, 0)]
 }
 
 test "the bill for a game with a wrong web adds up at the prices in the help" {

@@ -2,7 +2,8 @@ import test_tabs { BrowserTab, css, open_blank_tab, open_tab, wait }
 import ./helpers { great_reckoning, notchley, winning_porches, winning_sums }
 import ./saves { Handwork, Moves, Visit }
 import ./steps {
-  ask, choose_sum, draw, key_for, open_by_hand, resume, saved_text, strokes, touch_screen, write,
+  ask, choose_sum, draw, key_for, open_by_hand, resume, saved_text, strokes, touch_screen, won,
+  write,
 }
 
 with test_tabs
@@ -66,7 +67,7 @@ test "a win that has used the button earns a quill" {
   expect badges(tab) == "3/3 3/3 1/1 3/3" and tab.count(css(".finishing")) == 0
   tab.click("Hand it in")
   expect purse(tab) == "5 pence"
-  expect tab.count(css(".reckoning .earned")) == 3 and tab.count(css(".reckoning .quill")) == 1
+  expect won(tab) == (3, 1)
 }
 
 test "a badge of 0/0 is full, and pressing one button leaves the others" {

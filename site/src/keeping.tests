@@ -3,7 +3,8 @@ import test_tabs { BrowserTab, css, open_blank_tab, open_tab, wait }
 import ./helpers { notchley, notchley_web, old_save, winning_sums }
 import ./puzzle { first_puzzle }
 import ./steps {
-  ask, at_the_same_instant, key_for, open_by_hand, risk, saved_text, spent_in, start_over, write,
+  ask, at_the_same_instant, honors_in, kept, key_for, open_by_hand, risk, saved_text, spent_in,
+  start_over, write,
 }
 
 with test_tabs
@@ -55,12 +56,6 @@ fn counts(tab: BrowserTab) -> List<Text> {
   tab.texts(css(".ledger td:nth-child(3)")).reversed()
 }
 
-fn stars_in_notchley(tab: BrowserTab) -> Int {
-  tab.visit("/?village=5-5")
-  tab.click("Notchley: choose a village")
-  tab.count(css(".stop[aria-current=true] .earned"))
-}
-
 const lost_6_123 = "The saved game in Village 6-123 couldn’t be read, so it starts afresh."
 
 test "only the damaged village starts afresh, and the page says so once" {
@@ -71,7 +66,7 @@ test "only the damaged village starts afresh, and the page says so once" {
   expect warnings(tab) == [lost_6_123] and counts(tab) == ["3", "3", "2"]
   tab.reload()
   expect warnings(tab).is_empty()
-  expect stars_in_notchley(tab) == 3
+  expect spent_in(tab, "5-5") == "0 pence" and kept(tab) == [("Notchley", 3, 0)]
   expect spent_in(tab, "6-123") == "0 pence" and warnings(tab).is_empty()
   ask(tab, "A")
   expect spent_in(tab, "6-123") == "1 penny" and is_stored(tab, damaged)
@@ -92,7 +87,8 @@ test "an old save opens whole where it left off, and never comes back over newer
   tab.visit("/")
   expect tab.address().ends_with("?village=6-123")
   expect counts(tab) == ["3", "1", "4"] and warnings(tab).is_empty()
-  expect stars_in_notchley(tab) == 3 and spent_in(tab, "4-8") == "3 pence"
+  expect spent_in(tab, "5-5") == "0 pence" and kept(tab) == [("Notchley", 3, 0)]
+  expect spent_in(tab, "4-8") == "3 pence"
   ask(tab, "C")
   tab.reload()
 
@@ -118,7 +114,8 @@ test "whatever is typed over one village's game, the others keep their games and
   start = Int(at) % moves_text.size
   end = min(start + length, moves_text.size)
   _ = damage(tab, "6-123", moves_text, moves_text[..start] + typed + moves_text[end..])
-  expect spent_in(tab, "4-8") == "3 pence" and stars_in_notchley(tab) == 3
+  expect spent_in(tab, "4-8") == "3 pence"
+  expect spent_in(tab, "5-5") == "0 pence" and kept(tab) == [("Notchley", 3, 0)]
 }
 
 test "two tabs in different villages each keep a count that they make at the same instant" {
@@ -137,16 +134,6 @@ fn dropped_in(title: Str) -> Text {
   "Another tab has played in {title}, so your unsaved moves there were dropped."
 }
 
-// The stars and quills on a village's card.
-fn honors(tab: BrowserTab, title: Str) -> (Int, Int) {
-  tab.click(css("button.village"))
-  at = tab.texts(css(".stop b")).find(title) else panic("{title} has a card")
-  card = ".stop:nth-child({at + 1})"
-  found = (tab.count(css("{card} .earned")), tab.count(css("{card} .quill")))
-  tab.click("Close")
-  found
-}
-
 // Two tabs in Notchley, of which the first has won while storage was full.
 fn with_unsaved_win() -> (BrowserTab, BrowserTab) {
   one = open_tab("/?village=5-5")
@@ -154,7 +141,7 @@ fn with_unsaved_win() -> (BrowserTab, BrowserTab) {
   two = open_tab("/?village=5-5")
   one.set_storage_full(true)
   risk(one, notchley_web)
-  expect one.count(css(".reckoning .earned")) == 3 and one.is_visible(unsaved)
+  expect honors_in(one, ".reckoning") == (3, 0) and one.is_visible(unsaved)
   (one, two)
 }
 
@@ -169,7 +156,7 @@ test "an unsaved win keeps its stars when another tab moves, and its tab says wh
   for _ in 0..2 {
     for tab in [one, two] {
       expect tab.texts(css(".purse b")) == ["2 pence"] and tab.is_disabled("Hand it in")
-      expect honors(tab, "Notchley") == (3, 0)
+      expect kept(tab) == [("Notchley", 3, 0)]
     }
 
     for tab in [one, two] { tab.reload() }
@@ -184,14 +171,14 @@ test "an unsaved quill is kept when another tab starts the village over" {
   ask(one, "B AB C D")
   for times in winning_sums { write(one, times) }
   for button in ["Draw what’s proved", "Hand it in"] { one.click(button) }
-  expect one.count(css(".reckoning .earned")) == 3 and one.count(css(".reckoning .quill")) == 1
+  expect honors_in(one, ".reckoning") == (3, 1)
   one.set_storage_full(false)
   start_over(two)
   wait(1s)
   expect warnings(one) == [dropped_in("Little Tally")]
   for _ in 0..2 {
     for tab in [one, two] {
-      expect tab.texts(css(".purse b")) == ["0 pence"] and honors(tab, "Little Tally") == (3, 1)
+      expect tab.texts(css(".purse b")) == ["0 pence"] and kept(tab) == [("Little Tally", 3, 1)]
     }
 
     expect (saved_text(one, first_puzzle) else "").contains(`"is_later_try":true`)
@@ -209,11 +196,11 @@ test "stars that there's still no room for keep their warning, even from the nex
     one.store(:local, key_for(notchley), `{"moves":{"porches":[` + porches + "]}}")
     wait(1s)
     expect warnings(one) == [dropped_in("Notchley")] and one.is_visible(unsaved)
-    expect honors(one, "Notchley") == (3, 0)
+    expect kept(one) == [("Notchley", 3, 0)]
   }
 
   one.set_storage_full(false)
   one.click("Try again")
   expect not one.is_visible(unsaved) and spent_in(two, "5-5") == "3 pence"
-  expect honors(two, "Notchley") == (3, 0)
+  expect kept(two) == [("Notchley", 3, 0)]
 }

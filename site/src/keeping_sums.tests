@@ -3,7 +3,7 @@ import test_tabs { BrowserTab, css, open_blank_tab, open_tab, wait }
 import ./helpers { notchley }
 import ./puzzle { first_puzzle }
 import ./steps {
-  ask, at_the_same_instant, by_hand_switch, choose_sum, key_for, open_by_hand, saved_text,
+  ask, at_the_same_instant, by_hand_switch, choose_sum, kept, key_for, open_by_hand, saved_text,
   start_over, write,
 }
 
@@ -43,8 +43,7 @@ test "a save from the last release opens with its game, stars and try, and no qu
   expect tab.is_visible("1 of 6 pairs settled") and tab.count(css(".keeper")) == 0
   tab.click("Hint")
   expect tab.texts(css(".purse b")) == ["4 pence"] and saved_text(tab, first_puzzle) == text
-  tab.click(css("button.village"))
-  expect tab.count(css(".stop .earned")) == 2 and tab.count(css(".quill")) == 0
+  expect kept(tab) == [("Little Tally", 2, 0)]
 }
 
 type Move = switch | write | hand_over

@@ -1,7 +1,7 @@
 // What a game by hand earns.
 import test_tabs { BrowserTab, css }
 import ./helpers { little_tally_web, winning_porches, winning_sums }
-import ./steps { ask, by_hand_switch, draw, open_by_hand, start_over, write }
+import ./steps { ask, by_hand_switch, draw, kept, open_by_hand, start_over, won, write }
 
 with test_tabs
 
@@ -9,22 +9,6 @@ fn hand_in_proved(tab: BrowserTab) {
   tab.click("Draw what’s proved")
   tab.click("Hand it in")
   expect tab.count(css("dialog.confirm")) == 0
-}
-
-// The stars and quills in the open reckoning, which it closes.
-fn won(tab: BrowserTab) -> (Int, Int) {
-  earned = (tab.count(css(".reckoning .earned")), tab.count(css(".reckoning .quill")))
-  tab.click("Challenge a friend")
-  expect (tab.copied() else "").contains("quill") == (earned.1 == 1)
-  tab.click("Look at the web")
-  earned
-}
-
-fn cards_with_quills(tab: BrowserTab) -> List<Text> {
-  tab.click(css("button.village"))
-  titles = tab.texts(css(".stop:has(.quill) b"))
-  tab.click("Close")
-  titles
 }
 
 fn begin_again(tab: BrowserTab) {
@@ -43,7 +27,7 @@ test "a web that the player's own sums prove earns a quill, which is kept" {
     write(tab, winning_sums[at + 1])
   }
 
-  expect cards_with_quills(tab).is_empty()
+  expect kept(tab).is_empty()
   hand_in_proved(tab)
   expect tab.has_text(css(".bill"), "You spent 5 pence, on 5 counts.") and won(tab) == (3, 1)
   expect (tab.copied() else "").starts_with(
@@ -51,10 +35,10 @@ test "a web that the player's own sums prove earns a quill, which is kept" {
   )
   tab.reload()
   tab.click("See the reckoning")
-  expect won(tab) == (3, 1) and cards_with_quills(tab) == ["Little Tally"]
+  expect won(tab) == (3, 1) and kept(tab) == [("Little Tally", 3, 1)]
   start_over(tab)
   tab.reload()
-  expect cards_with_quills(tab) == ["Little Tally"] and tab.count(css(".sums li")) == 0
+  expect kept(tab) == [("Little Tally", 3, 1)] and tab.count(css(".sums li")) == 0
 }
 
 test "a web with no sums is a guess, and neither that nor a game that's handed over earns a quill" {
@@ -74,7 +58,7 @@ test "a web with no sums is a guess, and neither that nor a game that's handed o
   tab.click("Hand over to the notebook")
   tab.click("Hand it over")
   hand_in_proved(tab)
-  expect won(tab) == (3, 0) and cards_with_quills(tab).is_empty()
+  expect won(tab) == (3, 0) and kept(tab) == [("Little Tally", 3, 0)]
 }
 
 test "following hints proves the whole web, but earns no quill" {
@@ -86,5 +70,5 @@ test "following hints proves the whole web, but earns no quill" {
   }
 
   hand_in_proved(tab)
-  expect won(tab) == (1, 0) and cards_with_quills(tab).is_empty()
+  expect won(tab) == (1, 0) and kept(tab) == [("Little Tally", 1, 0)]
 }

@@ -126,3 +126,32 @@ pub fn start_over(tab: BrowserTab) {
   ask_to_start_over(tab)
   tab.click("Start over")
 }
+
+// How many stars and quills a part of the page shows.
+pub fn honors_in(tab: BrowserTab, part: Str) -> (Int, Int) {
+  (tab.count(css("{part} .earned")), tab.count(css("{part} .quill")))
+}
+
+// The stars and quills in the open reckoning, which it closes. Its challenge has to agree.
+pub fn won(tab: BrowserTab) -> (Int, Int) {
+  (stars, quills) = honors_in(tab, ".reckoning")
+  tab.click("Challenge a friend")
+  expect (tab.copied() else "").contains("quill") == (quills == 1)
+  tab.click("Look at the web")
+  (stars, quills)
+}
+
+// The title, stars and quills of each village on the road whose card has any.
+pub fn kept(tab: BrowserTab) -> List<(Text, Int, Int)> {
+  tab.click(css("button.village"))
+  card = ".cards:first-of-type .stop"
+  titles = tab.texts(css("{card} b"))
+  cards = tab.texts(css("{card}:has(.earned, .quill) b")).map(title => {
+    at = titles.find(title) else panic("{title} has a card")
+    (stars, quills) = honors_in(tab, "{card}:nth-child({at + 1})")
+    (title, stars, quills)
+  })
+
+  tab.click("Close")
+  cards
+}

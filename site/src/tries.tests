@@ -5,23 +5,13 @@ import ./helpers { little_tally_web, notchley_web, winning_moves }
 import ./puzzle { first_puzzle }
 import ./saves { Handwork, Moves, Visit }
 import ./shelf { key_of }
-import ./steps { ask, ask_to_start_over, by_hand_switch, draw, plant, risk, start_over }
+import ./steps { ask, ask_to_start_over, by_hand_switch, draw, kept, plant, risk, start_over, won }
 
 with test_tabs
 
 fn hand_in_proved(tab: BrowserTab) {
   tab.click("Draw what’s proved")
   tab.click("Hand it in")
-}
-
-// The stars in the open reckoning, and those on the village's card. It closes the reckoning.
-fn stars_won_and_kept(tab: BrowserTab) -> (Int, Int) {
-  won = tab.count(css(".reckoning .earned"))
-  tab.click("Look at the web")
-  tab.click(css("button.village"))
-  kept = tab.count(css(".stop[aria-current=true] .earned"))
-  tab.click("Close")
-  (won, kept)
 }
 
 test "a web that's copied out from memory earns no stars, and one that's proved again does" {
@@ -33,16 +23,17 @@ test "a web that's copied out from memory earns no stars, and one that's proved 
   }
 
   hand_in_proved(tab)
-  expect tab.texts(css(".purse b")) == ["16 pence"] and stars_won_and_kept(tab) == (1, 1)
+  expect tab.texts(css(".purse b")) == ["16 pence"]
+  expect won(tab) == (1, 0) and kept(tab) == [("Notchley", 1, 0)]
   start_over(tab)
   risk(tab, notchley_web)
-  expect stars_won_and_kept(tab) == (0, 1)
+  expect won(tab) == (0, 0) and kept(tab) == [("Notchley", 1, 0)]
   start_over(tab)
   ask(tab, "A B C D E BC BD AB")
   hand_in_proved(tab)
   expect tab.texts(css(".bill"))
     == ["You spent 8 pence, on 8 counts. That’s just what the innkeeper needs."]
-  expect stars_won_and_kept(tab) == (3, 3)
+  expect won(tab) == (3, 0) and kept(tab) == [("Notchley", 3, 0)]
 }
 
 test "starting over before any count or win doesn't use up the first try" {
@@ -51,7 +42,7 @@ test "starting over before any count or win doesn't use up the first try" {
   tab.click("Hint")
   start_over(tab)
   risk(tab, little_tally_web)
-  expect stars_won_and_kept(tab) == (3, 3)
+  expect won(tab) == (3, 0) and kept(tab) == [("Little Tally", 3, 0)]
 }
 
 test "one count uses up the first try for good, in every tab, but only in its own village" {
@@ -62,10 +53,10 @@ test "one count uses up the first try for good, in every tab, but only in its ow
   tab.reload()
   start_over(tab)
   risk(other, little_tally_web)
-  expect stars_won_and_kept(other) == (0, 0)
+  expect won(other) == (0, 0) and kept(other).is_empty()
   tab.visit("/?village=5-5")
   risk(tab, notchley_web)
-  expect stars_won_and_kept(tab) == (3, 3)
+  expect won(tab) == (3, 0) and kept(tab) == [("Notchley", 3, 0)]
 }
 
 fn is_warned(tab: BrowserTab) -> Bool {
@@ -137,7 +128,7 @@ test "a later try is told the true rule, and how many pairs are settled" {
     expect tab.has_text(css(".bill"), words)
   }
 
-  expect stars_won_and_kept(tab) == (0, 0)
+  expect won(tab) == (0, 0) and kept(tab).is_empty()
 }
 
 fn expect_true_rule(tab: BrowserTab, target: Str) {
@@ -163,7 +154,7 @@ test "at each stage of a later try, by hand or not, the page's rule is the one t
     expect tab.has_text(css(".bill"), progress)
   }
 
-  expect (tab.count(css(".reckoning .earned")) > 0) == (settled == 6)
+  expect (won(tab).0 > 0) == (settled == 6)
 }
 
 test "the help and the question about starting over give the same rule" {

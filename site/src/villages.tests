@@ -2,7 +2,7 @@ import test_tabs { BrowserTab, css, open_blank_tab, open_tab }
 import ./cast { initial_of }
 import ./helpers { far_village, little_tally_web, notchley }
 import ./saves { Moves, Visit }
-import ./steps { ask, draw, plant, resume, risk }
+import ./steps { ask, draw, kept, plant, resume, risk, won }
 
 with test_tabs
 
@@ -24,8 +24,7 @@ test "a win leads on to the next village, and its stars outlast starting over" {
   tab.click("Start this village over")
   tab.click("Start over")
   expect tab.texts(css(".purse b")) == ["0 pence"] and tab.count(css("#web .stroke")) == 0
-  tab.click("Little Tally: choose a village")
-  expect tab.count(css(".stop[aria-current=true] .earned")) == 3 and tab.count(css(".earned")) == 3
+  expect kept(tab) == [("Little Tally", 3, 0)]
 }
 
 test "nothing that was half done in a larger village follows the player to a smaller one" {
@@ -87,9 +86,7 @@ test "the stars that are kept go by the village's own score to beat" {
   draw(tab, "CD CD AD BE BC")
   tab.click("Hand it in")
   tab.click("Risk it")
-  tab.click("Look at the web")
-  tab.click("Notchley: choose a village")
-  expect tab.count(css(".stop[aria-current=true] .earned")) == 3
+  expect won(tab) == (3, 0) and kept(tab) == [("Notchley", 3, 0)]
 }
 
 // The titles that come after the road's seven and today's.
