@@ -1,5 +1,5 @@
 import test_tabs { css, open_blank_tab, open_tab }
-import ./steps { open_by_hand, strokes, write }
+import ./steps { on_porch, open_by_hand, strokes, write }
 
 test "the page can be used at random without a panic" with test_tabs {
   set_time_limit(180s)
@@ -31,7 +31,7 @@ test "a finger can move a villager and draw a stick" with test_tabs {
   tab.add_touch_screen()
   tab.visit("/")
   tab.tap("Bram on the porch")
-  expect tab.texts(css(".villager[aria-pressed=true] .name")) == ["Bram"]
+  expect on_porch(tab) == ["Bram"]
   tab.tap("Draw from Ada")
   tab.tap("Draw from Cora")
   tab.finger_down("Draw from Bram", 20, 20)

@@ -1,6 +1,6 @@
 import test_tabs { css, open_tab }
 import ./helpers { tangled_porches, tangled_puzzle }
-import ./steps { ask, draw, open_by_hand, resume }
+import ./steps { ask, draw, on_porch, open_by_hand, purse, resume, status }
 
 with test_tabs
 
@@ -16,8 +16,7 @@ test "the lesson follows the player through the first village" {
     css(".counsel"),
     "3 + 3, but together only 2. Each stick that they share dropped out twice, so they share 2.",
   )
-  expect tab.texts(css(".counter p"))
-    == ["Count 3: 2 sticks across the doorway. That settles 1 pair."]
+  expect status(tab) == "Count 3: 2 sticks across the doorway. That settles 1 pair."
   draw(tab, "AB AB")
   expect tab.has_text(css(".counsel"), "The rest is yours")
 }
@@ -28,9 +27,9 @@ test "a hint sets up the rooms, and costs one penny however often it's pressed" 
   tab.click("Hint")
   tab.click("Everyone in")
   tab.click("Hint")
-  expect tab.texts(css(".villager[aria-pressed=true] .name")) == ["Bram"]
+  expect on_porch(tab) == ["Bram"]
   expect tab.has_text(css(".counsel"), "Count Bram alone.")
-  expect tab.texts(css(".purse b")) == ["2 pence"]
+  expect purse(tab) == "2 pence"
 }
 
 test "following every hint takes just the counts that the innkeeper is said to need" {
@@ -55,10 +54,10 @@ test "the notebook doesn't warn against the count that a hint suggests" {
   set_time_limit(120s)
   tab = resume(tangled_puzzle, tangled_porches)
   tab.click("Isolde on the porch")
-  expect tab.has_text(css(".counter p"), "Save your penny")
+  expect status(tab).starts_with("Save your penny")
   tab.click("Hint")
   expect tab.has_text(css(".counsel"), "Count Cora alone.")
-  expect tab.texts(css(".counter p")) == ["For a penny, he’ll count the sticks across the doorway."]
+  expect status(tab) == "For a penny, he’ll count the sticks across the doorway."
 }
 
 test "by hand, the innkeeper talks the player through a first sum for nothing" {
@@ -79,7 +78,7 @@ test "by hand, the innkeeper talks the player through a first sum for nothing" {
   }
 
   expect tab.has_text(css(".counsel"), "Draw them in your web.")
-  expect tab.texts(css(".purse b")) == ["4 pence"]
+  expect purse(tab) == "4 pence"
   tab.click("Make a sum")
   expect tab.count(css(".coach .counsel")) == 0
 }
@@ -91,7 +90,7 @@ test "by hand, a hint sets out a sum without writing it, and is free until somet
     tab.click("Hint")
     expect tab.texts(css(".summing .times")) == ["+1", "+1", "−1"]
     expect tab.has_text(css(".coach"), "Try this sum: count 1 + count 2 − count 3.")
-    expect tab.texts(css(".purse b")) == ["4 pence"] and tab.is_visible("0 of 6 pairs settled")
+    expect purse(tab) == "4 pence" and tab.is_visible("0 of 6 pairs settled")
     tab.click("Add count 1")
     tab.click("Close")
   }
@@ -100,5 +99,5 @@ test "by hand, a hint sets out a sum without writing it, and is free until somet
   tab.click("Write it down")
   tab.click("Hint")
   expect tab.has_text(css(".counsel"), "Count Cora alone.") and tab.count(css(".summing")) == 0
-  expect tab.texts(css(".purse b")) == ["5 pence"]
+  expect purse(tab) == "5 pence"
 }

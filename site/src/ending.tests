@@ -1,6 +1,6 @@
 import test_tabs { css, open_tab }
 import ./helpers { little_tally_web }
-import ./steps { ask, draw, kept }
+import ./steps { ask, draw, kept, on_porch, purse, risk, status }
 
 with test_tabs
 
@@ -8,7 +8,7 @@ test "a web that's all proved is accepted, and the debts are told" {
   tab = open_tab("/")
   expect tab.is_disabled("Hand it in")
   ask(tab, "A B AB C D AC")
-  expect tab.texts(css(".purse b")) == ["6 pence"]
+  expect purse(tab) == "6 pence"
   tab.click("Draw what’s proved")
   expect tab.is_visible("Every stick is proved.")
   tab.click("Hand it in")
@@ -35,8 +35,7 @@ test "a lucky guess wins, but its sticks aren't marked as proved" {
   tab.click("Hand it in")
   tab.click("Not yet")
   expect tab.count(css("dialog")) == 0
-  tab.click("Hand it in")
-  tab.click("Risk it")
+  risk(tab)
   expect tab.texts(css(".bill"))
     == ["You spent 1 penny, on 1 count. That beats the innkeeper, who needs 5."]
   expect tab.count(css("#web .proved")) == 0 and tab.count(css("#web .guessed")) == 5
@@ -51,10 +50,9 @@ test "a wrong guess costs three pence, and is answered with a count that it does
   tab.click("Hand it in")
   expect tab.has_text(css("dialog"), "charge you 3 pence.")
   tab.click("Risk it")
-  expect tab.texts(css(".counter p"))
-    == ["Not quite. He counts 3 sticks across this doorway, and your web has 1."]
-  expect tab.texts(css(".villager[aria-pressed=true] .name")) == ["Bram"]
-  expect tab.texts(css(".purse b")) == ["4 pence"]
+  expect status(tab) == "Not quite. He counts 3 sticks across this doorway, and your web has 1."
+  expect on_porch(tab) == ["Bram"]
+  expect purse(tab) == "4 pence"
   expect tab.is_visible("Your web doesn’t fit count 2.") and tab.is_disabled("Hand it in")
 }
 
@@ -76,14 +74,10 @@ test "hints and wrong webs count against the stars, and there are none before a 
   tab.click("Hint")
   tab.click("Ask the clerk")
   tab.click("Hint")
-  draw(tab, "AB AC AD")
-  tab.click("Hand it in")
-  tab.click("Risk it")
+  risk(tab, "AB AC AD")
   expect kept(tab).is_empty()
   for _ in 0..3 { tab.click("Undo") }
-  draw(tab, little_tally_web)
-  tab.click("Hand it in")
-  tab.click("Risk it")
+  risk(tab, little_tally_web)
   expect tab.texts(css(".bill"))
     == ["You spent 6 pence, on 1 count, 2 hints and 1 wrong web. The innkeeper can do it for 5."]
   expect tab.attribute(css("dialog .stars"), "aria-label") == "2 of 3 stars"
@@ -94,12 +88,8 @@ test "hints and wrong webs count against the stars, and there are none before a 
 test "the bill for a game with a wrong web adds up at the prices in the help" {
   tab = open_tab("/")
   ask(tab, "A")
-  draw(tab, "AB AC AD")
-  tab.click("Hand it in")
-  tab.click("Risk it")
+  risk(tab, "AB AC AD")
   for _ in 0..3 { tab.click("Undo") }
-  draw(tab, little_tally_web)
-  tab.click("Hand it in")
-  tab.click("Risk it")
+  risk(tab, little_tally_web)
   expect tab.has_text(css(".bill"), "You spent 4 pence, on 1 count and 1 wrong web.")
 }

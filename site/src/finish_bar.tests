@@ -2,8 +2,8 @@ import test_tabs { BrowserTab, css, open_blank_tab, open_tab, wait }
 import ./helpers { great_reckoning, notchley, winning_porches, winning_sums }
 import ./saves { Handwork, Moves, Visit }
 import ./steps {
-  ask, choose_sum, draw, key_for, open_by_hand, resume, saved_text, strokes, touch_screen, won,
-  write,
+  ask, choose_sum, draw, hand_over, key_for, open_by_hand, purse, resume, saved_text, status,
+  strokes, touch_screen, won, write,
 }
 
 with test_tabs
@@ -14,10 +14,6 @@ fn offered(tab: BrowserTab) -> Text {
 }
 
 fn badges(tab: BrowserTab) -> Text { tab.texts(css(".remainder")).join(" ") }
-
-fn purse(tab: BrowserTab) -> Text { tab.texts(css(".purse b")).join("") }
-
-fn status(tab: BrowserTab) -> Text { tab.texts(css(".counter p")).join("") }
 
 // The counts that the newest sum's Why? cites, and its last words.
 fn newest_why(tab: BrowserTab) -> (Text, Text) {
@@ -100,7 +96,7 @@ test "a game that the notebook keeps has no button, though a badge is full" {
   is_handed_over = each(true, false)
   tab = if is_handed_over { with_adas_button() } else { open_tab("/?village=5-5") }
   if is_handed_over {
-    for button in ["Hand over to the notebook", "Hand it over"] { tab.click(button) }
+    hand_over(tab)
   } else {
     ask(tab, "A D AD")
     tab.click("Draw what’s proved")

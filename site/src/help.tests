@@ -1,16 +1,16 @@
 import test_tabs { css, open_tab }
-import ./steps { strokes }
+import ./steps { on_porch, purse, strokes }
 
 with test_tabs
 
 test "the game can be played from the keyboard" {
   tab = open_tab("/")
   for key in ["q", "j", "a", "q", "q", "b", "q", "x", "b", "q", "p"] { tab.press(key) }
-  expect tab.texts(css(".purse b")) == ["3 pence"] and strokes(tab, "AB", "proved") == 2
+  expect purse(tab) == "3 pence" and strokes(tab, "AB", "proved") == 2
   tab.press("ctrl+z")
   expect strokes(tab, "AB", "waiting") == 2
   tab.press_in("Cora on the porch", "enter")
-  expect tab.texts(css(".villager[aria-pressed=true] .name")) == ["Bram", "Cora"]
+  expect on_porch(tab) == ["Bram", "Cora"]
   tab.press_in("Draw from Cora", "enter")
   tab.press_in("Draw from Ada", "enter")
   expect strokes(tab, "AC", "guessed") == 1
@@ -25,7 +25,7 @@ test "keys do nothing to the game while the help is open" {
   expect tab.has_text(css("dialog"), "a button such as “No more for Finn”")
   tab.press("a")
   tab.click("Close")
-  expect tab.count(css(".villager[aria-pressed=true]")) == 0
+  expect on_porch(tab).is_empty()
 }
 
 test "no letter rubs out a count or hands in a guess" {
@@ -38,7 +38,7 @@ test "no letter rubs out a count or hands in a guess" {
   // Q comes first, while the rooms stand as they've been counted.
   for letter in "qrstuvwxyzabcdefghijklmnop".chars {
     tab.press("{letter}")
-    expect tab.texts(css(".purse b")) == ["1 penny"] and tab.is_enabled("Hand it in")
+    expect purse(tab) == "1 penny" and tab.is_enabled("Hand it in")
   }
 
   tab.reload()

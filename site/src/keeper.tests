@@ -1,5 +1,5 @@
 import test_tabs { css, open_tab, wait }
-import ./steps { ask, by_hand_switch, draw, open_by_hand, start_over }
+import ./steps { ask, by_hand_switch, draw, open_by_hand, start_over, status }
 
 with test_tabs
 
@@ -27,7 +27,7 @@ test "by hand, counts alone settle nothing and foretell nothing" {
   expect tab.is_visible("0 of 6 pairs settled") and tab.is_disabled("Draw what’s proved")
   expect tab.count(css("#web .stroke")) == 1 and tab.count(css("#web .guessed")) == 1
   tab.click("Ada on the porch")
-  expect tab.texts(css(".counter p")) == ["For a penny, he’ll count the sticks across the doorway."]
+  expect status(tab) == "For a penny, he’ll count the sticks across the doorway."
   expect tab.texts(css(".remainder")) == ["1/3", "0/3", "1/1"]
   tab.click("Pairs")
   expect tab.texts(css(".square")) == ["?", "?", "?", "?", "?", "?"]
@@ -43,8 +43,7 @@ test "the page asks before it hands a game over, and then there's no going back"
   tab.click("Hand over to the notebook")
   tab.click("Keep it by hand")
   expect tab.is_visible("0 of 6 pairs settled")
-  tab.click("Hand over to the notebook")
-  tab.click("Hand it over")
+  steps.hand_over(tab)
   for _ in 0..2 {
     expect tab.is_visible("6 of 6 pairs settled") and tab.count(css(".keeper")) == 0
     tab.reload()

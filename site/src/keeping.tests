@@ -3,8 +3,8 @@ import test_tabs { BrowserTab, css, open_blank_tab, open_tab, wait }
 import ./helpers { notchley, notchley_web, old_save, winning_sums }
 import ./puzzle { first_puzzle }
 import ./steps {
-  ask, at_the_same_instant, honors_in, kept, key_for, open_by_hand, risk, saved_text, spent_in,
-  start_over, write,
+  ask, at_the_same_instant, hand_in_proved, honors_in, kept, key_for, open_by_hand, purse, risk,
+  saved_text, spent_in, start_over, write,
 }
 
 with test_tabs
@@ -95,7 +95,7 @@ test "an old save opens whole where it left off, and never comes back over newer
   // A tab that still runs the first release can write its text again.
   tab.store(:local, "sticks-across-the-room", old_save)
   tab.visit("/")
-  expect counts(tab) == ["3", "3", "2", "1"] and tab.texts(css(".purse b")) == ["4 pence"]
+  expect counts(tab) == ["3", "3", "2", "1"] and purse(tab) == "4 pence"
 }
 
 // All of 6-123's moves, which both releases write in the same way.
@@ -155,7 +155,7 @@ test "an unsaved win keeps its stars when another tab moves, and its tab says wh
   expect not one.is_visible(unsaved)
   for _ in 0..2 {
     for tab in [one, two] {
-      expect tab.texts(css(".purse b")) == ["2 pence"] and tab.is_disabled("Hand it in")
+      expect purse(tab) == "2 pence" and tab.is_disabled("Hand it in")
       expect kept(tab) == [("Notchley", 3, 0)]
     }
 
@@ -170,7 +170,7 @@ test "an unsaved quill is kept when another tab starts the village over" {
   one.set_storage_full(true)
   ask(one, "B AB C D")
   for times in winning_sums { write(one, times) }
-  for button in ["Draw what’s proved", "Hand it in"] { one.click(button) }
+  hand_in_proved(one)
   expect honors_in(one, ".reckoning") == (3, 1)
   one.set_storage_full(false)
   start_over(two)
@@ -178,7 +178,7 @@ test "an unsaved quill is kept when another tab starts the village over" {
   expect warnings(one) == [dropped_in("Little Tally")]
   for _ in 0..2 {
     for tab in [one, two] {
-      expect tab.texts(css(".purse b")) == ["0 pence"] and kept(tab) == [("Little Tally", 3, 1)]
+      expect purse(tab) == "0 pence" and kept(tab) == [("Little Tally", 3, 1)]
     }
 
     expect (saved_text(one, first_puzzle) else "").contains(`"is_later_try":true`)

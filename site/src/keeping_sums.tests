@@ -3,8 +3,8 @@ import test_tabs { BrowserTab, css, open_blank_tab, open_tab, wait }
 import ./helpers { notchley }
 import ./puzzle { first_puzzle }
 import ./steps {
-  ask, at_the_same_instant, by_hand_switch, choose_sum, kept, key_for, open_by_hand, saved_text,
-  start_over, write,
+  ask, at_the_same_instant, by_hand_switch, choose_sum, hand_over, kept, key_for, open_by_hand,
+  purse, saved_text, start_over, write,
 }
 
 with test_tabs
@@ -30,7 +30,7 @@ test "a sum is there after a reload and in a second tab, and settles nothing onc
     wait(1s)
     tab.reload()
     for one in [tab, other] { expect_by_hand(one, 0) }
-    expect tab.texts(css(".purse b")) == ["3 pence"] and saved_text(tab, notchley) == elsewhere
+    expect purse(tab) == "3 pence" and saved_text(tab, notchley) == elsewhere
   }
 }
 
@@ -42,7 +42,7 @@ test "a save from the last release opens with its game, stars and try, and no qu
   tab.visit("/")
   expect tab.is_visible("1 of 6 pairs settled") and tab.count(css(".keeper")) == 0
   tab.click("Hint")
-  expect tab.texts(css(".purse b")) == ["4 pence"] and saved_text(tab, first_puzzle) == text
+  expect purse(tab) == "4 pence" and saved_text(tab, first_puzzle) == text
   expect kept(tab) == [("Little Tally", 2, 0)]
 }
 
@@ -58,7 +58,7 @@ test "a tab that has fallen behind doesn't switch, write or hand over a game tha
   match move {
     :switch => tab.click(by_hand_switch)
     :write => write(tab, [1, 1, -1])
-    :hand_over => for button in ["Hand over to the notebook", "Hand it over"] { tab.click(button) }
+    :hand_over => hand_over(tab)
   }
 
   expect tab.is_visible("This game has changed in another tab, so your move wasn’t made.")

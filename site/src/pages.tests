@@ -1,6 +1,6 @@
 import test_tabs { css, open_tab }
 import ./helpers { great_reckoning }
-import ./steps { ask, draw, open_by_hand, resume, write }
+import ./steps { ask, draw, hand_over, on_porch, open_by_hand, resume, status, write }
 
 with test_tabs
 
@@ -28,7 +28,7 @@ test "the counts are listed beside what the drawing would give, and can be set u
   draw(tab, "AB AB AC")
   expect tab.texts(css(".ledger tbody td")) == ["2", "Ada Cora", "4", "2 ✗", "1", "Ada", "3", "3 ✓"]
   tab.click("Set the rooms as for count 1")
-  expect tab.texts(css(".villager[aria-pressed=true] .name")) == ["Ada"]
+  expect on_porch(tab) == ["Ada"]
 }
 
 test "the grid shows each pair's limits, and chooses a pair to draw" {
@@ -46,8 +46,7 @@ test "the notebook warns of a count that it can already work out" {
   tab = open_tab("/")
   ask(tab, "A B C AB AC D")
   tab.click("Ada on the porch")
-  expect tab.texts(css(".counter p"))
-    == ["Save your penny: by counts 1, 2, 3, 4, 5 and 6, he’ll say 4."]
+  expect status(tab) == "Save your penny: by counts 1, 2, 3, 4, 5 and 6, he’ll say 4."
 }
 
 test "a pair's square is below one of their names, and level with the other" {
@@ -64,8 +63,7 @@ test "a foreseen count cites only the counts that it follows from" {
   tab = open_tab("/?village=6-6")
   ask(tab, "F A B C AB AC BC")
   tab.click("Ada on the porch")
-  expect tab.texts(css(".counter p"))
-    == ["Save your penny: by counts 2, 3, 4, 5, 6 and 7, he’ll say 6."]
+  expect status(tab) == "Save your penny: by counts 2, 3, 4, 5, 6 and 7, he’ll say 6."
 }
 
 // This village's sticks are CD, CD, CD and AD.
@@ -111,7 +109,6 @@ test "by hand, the findings are only the written sums, which stay after a handov
   expect tab.texts(css(".sums li")) == sums and tab.count(css(".totals")) == 0
   expect tab.texts(css(".debts .claim"))
     == ["1 stick between Cora and Dunstan", "2 sticks between Ada and Bram"]
-  tab.click("Hand over to the notebook")
-  tab.click("Hand it over")
+  hand_over(tab)
   expect tab.texts(css(".sums li")) == sums and tab.count(css(".debts li")) == 4
 }

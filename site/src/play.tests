@@ -1,7 +1,9 @@
 import test_tabs { BrowserTab, css, open_blank_tab, open_tab, wait }
 import ./helpers { notchley }
 import ./saves { Moves, Visit }
-import ./steps { at_the_same_instant, draw, key_for, plant, saved_text, spent_in, strokes }
+import ./steps {
+  at_the_same_instant, draw, key_for, plant, purse, risk, saved_text, spent_in, strokes,
+}
 
 with test_tabs
 
@@ -9,12 +11,12 @@ test "a reload keeps the counts, the drawing and the bill" {
   tab = open_tab("/")
   tab.click("Hint")
   tab.reload()
-  expect tab.texts(css(".purse b")) == ["1 penny"]
+  expect purse(tab) == "1 penny"
   steps.ask(tab, "A B AB")
   draw(tab, "AB CD BC")
   tab.click("Undo")
   tab.reload()
-  expect tab.texts(css(".purse b")) == ["4 pence"]
+  expect purse(tab) == "4 pence"
   expect strokes(tab, "AB", "proved") == 1 and strokes(tab, "CD", "guessed") == 1
   expect strokes(tab, "BC", "guessed") == 0
 }
@@ -25,7 +27,7 @@ test "a link opens its village, and a bad one goes back to the last" {
   steps.ask(tab, "G")
   tab.visit("/?village=99-1")
   expect tab.address().ends_with("?village=7-123")
-  expect tab.texts(css(".purse b")) == ["1 penny"]
+  expect purse(tab) == "1 penny"
 }
 
 test "two tabs in one village keep in step, and leave another village alone" {
@@ -36,10 +38,10 @@ test "two tabs in one village keep in step, and leave another village alone" {
   steps.ask(two, "A B")
   draw(two, "CD")
   wait(1s)
-  expect one.texts(css(".purse b")) == ["2 pence"] and one.count(css("#web .guessed")) == 2
+  expect purse(one) == "2 pence" and one.count(css("#web .guessed")) == 2
   expect one.is_disabled("Undo")
   other.reload()
-  expect other.texts(css(".purse b")) == ["1 penny"]
+  expect purse(other) == "1 penny"
 }
 
 test "saved text that can't be read starts a fresh game" {
@@ -82,9 +84,9 @@ test "two tabs that are both handing in the same wrong web pay for it once" {
   for tab in tabs { tab.click("Hand it in") }
   for tab in tabs { tab.click("Risk it") }
   wait(1s)
-  for tab in tabs { expect tab.texts(css(".purse b")) == ["3 pence"] }
+  for tab in tabs { expect purse(tab) == "3 pence" }
   tabs[1].reload()
-  expect tabs[1].texts(css(".purse b")) == ["3 pence"]
+  expect purse(tabs[1]) == "3 pence"
 }
 
 test "a Why? closes when another tab starts over, and doesn't come back with another note" {
@@ -92,9 +94,7 @@ test "a Why? closes when another tab starts over, and doesn't come back with ano
   steps.ask(one, "A")
   one.click(css(".totals button"))
   expect one.count(css(".why-dialog")) == 1
-  two.click("Little Tally: choose a village")
-  two.click("Start this village over")
-  two.click("Start over")
+  steps.start_over(two)
   steps.ask(two, "C")
   wait(1s)
   expect one.count(css(".why-dialog")) == 0
@@ -111,14 +111,14 @@ test "a tab that has fallen behind doesn't save over the counts that it missed" 
   plant(tab, first_puzzle, Visit { moves: Moves { porches: [1, 2, 3] } }, is_heard: false)
   draw(tab, "CD")
   tab.reload()
-  expect tab.texts(css(".purse b")) == ["3 pence"]
+  expect purse(tab) == "3 pence"
 }
 
 test "a move stays on the screen when the tab had missed a save in another village" {
   tab = open_tab("/")
   plant(tab, notchley, Visit { moves: Moves { porches: [1] } }, is_heard: false)
   steps.ask(tab, "A")
-  expect tab.texts(css(".purse b")) == ["1 penny"] and tab.texts(css(".speech")) == ["3"]
+  expect purse(tab) == "1 penny" and tab.texts(css(".speech")) == ["3"]
 }
 
 type Move = ask | hint | draw | rub_out | undo | draw_proved | hand_in | start_over
@@ -139,15 +139,8 @@ fn make(tab: BrowserTab, move: Move) {
     :rub_out => tab.click("Rub out a stick")
     :undo => tab.click("Undo")
     :draw_proved => tab.click("Draw what’s proved")
-    :hand_in => {
-      tab.click("Hand it in")
-      tab.click("Risk it")
-    }
-    :start_over => {
-      tab.click("Little Tally: choose a village")
-      tab.click("Start this village over")
-      tab.click("Start over")
-    }
+    :hand_in => risk(tab)
+    :start_over => steps.start_over(tab)
   }
 }
 
@@ -207,19 +200,19 @@ test "a game goes on, and is saved again, if its saved text is spoiled meanwhile
   tab.store(:local, key_for(first_puzzle), "spoiled", is_heard: each(true, false))
   steps.ask(tab, "C")
   tab.reload()
-  expect tab.texts(css(".purse b")) == ["3 pence"]
+  expect purse(tab) == "3 pence"
 }
 
 test "a game goes on while it can't be saved, and is all saved once it can be" {
   tab = open_tab("/")
   tab.set_storage_full(true)
   steps.ask(tab, "A B")
-  expect tab.texts(css(".purse b")) == ["2 pence"]
+  expect purse(tab) == "2 pence"
   expect tab.is_visible("Your changes couldn't be saved on this device.")
   tab.set_storage_full(false)
   steps.ask(tab, "C")
   wait(1s)
   expect not tab.is_visible("Your changes couldn't be saved on this device.")
   tab.reload()
-  expect tab.texts(css(".purse b")) == ["3 pence"]
+  expect purse(tab) == "3 pence"
 }

@@ -1,15 +1,11 @@
 // What a game by hand earns.
 import test_tabs { BrowserTab, css }
 import ./helpers { little_tally_web, winning_porches, winning_sums }
-import ./steps { ask, by_hand_switch, draw, kept, open_by_hand, start_over, won, write }
+import ./steps {
+  ask, by_hand_switch, draw, hand_in_proved, hand_over, kept, open_by_hand, start_over, won, write,
+}
 
 with test_tabs
-
-fn hand_in_proved(tab: BrowserTab) {
-  tab.click("Draw what’s proved")
-  tab.click("Hand it in")
-  expect tab.count(css("dialog.confirm")) == 0
-}
 
 fn begin_again(tab: BrowserTab) {
   start_over(tab)
@@ -55,8 +51,7 @@ test "a web with no sums is a guess, and neither that nor a game that's handed o
     begin_again(tab)
   }
 
-  tab.click("Hand over to the notebook")
-  tab.click("Hand it over")
+  hand_over(tab)
   hand_in_proved(tab)
   expect won(tab) == (3, 0) and kept(tab) == [("Little Tally", 3, 0)]
 }

@@ -1,4 +1,5 @@
 import test_tabs { css, open_blank_tab, open_tab }
+import ./steps { on_porch, status }
 
 with test_tabs
 
@@ -9,7 +10,7 @@ test "the clerk counts the sticks across the doorway, and they're laid on the th
   tab.click("Cora on the porch")
   tab.click("Ask the clerk")
   expect tab.texts(css(".speech")) == ["4"] and tab.count(css(".threshold .stick")) == 4
-  expect tab.texts(css(".counter p")) == ["Count 1: 4 sticks across the doorway."]
+  expect status(tab) == "Count 1: 4 sticks across the doorway."
 }
 
 test "a count goes when someone moves, and comes back with the rooms swapped" {
@@ -23,7 +24,7 @@ test "a count goes when someone moves, and comes back with the rooms swapped" {
   tab.click("Ada on the porch")
   expect tab.is_disabled("Ask the clerk")
   tab.click("Everyone in")
-  expect tab.count(css(".villager[aria-pressed=true]")) == 0
+  expect on_porch(tab).is_empty()
 }
 
 test "a villager who's dragged stays in the room where they're dropped" {
@@ -59,7 +60,7 @@ test "a press on Cora's name moves her alone, in the largest village" {
     :tap => tab.tap(name)
   }
 
-  expect tab.texts(css(".villager[aria-pressed=true] .name")) == ["Cora"]
+  expect on_porch(tab) == ["Cora"]
   tab.click("Ask the clerk")
   expect tab.texts(css(".speech")) == ["1"]
 }

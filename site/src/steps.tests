@@ -73,6 +73,11 @@ pub fn write(tab: BrowserTab, times: [Int]) {
   tab.click("Write it down")
 }
 
+pub fn hand_over(tab: BrowserTab) {
+  tab.click("Hand over to the notebook")
+  tab.click("Hand it over")
+}
+
 // Draws a stick for each word of `debts`.
 pub fn draw(tab: BrowserTab, debts: Str) {
   for debt in debts.words() {
@@ -85,14 +90,30 @@ pub fn strokes(tab: BrowserTab, pair: Str, mark: Str) -> Int {
   tab.count(css("#web .bundle[data-pair={pair}] .{mark}"))
 }
 
+pub fn purse(tab: BrowserTab) -> Text { tab.texts(css(".purse b")).join("") }
+
+// What the clerk's bar says, under the rooms.
+pub fn status(tab: BrowserTab) -> Text { tab.texts(css(".counter p")).join("") }
+
+pub fn on_porch(tab: BrowserTab) -> List<Text> {
+  tab.texts(css(".villager[aria-pressed=true] .name"))
+}
+
 // What the purse shows once the tab has opened the village that has this code.
 pub fn spent_in(tab: BrowserTab, code: Str) -> Text {
   tab.visit("/?village={code}")
-  tab.texts(css(".purse b")).join("")
+  purse(tab)
 }
 
-// Draws a web, and hands it in as a guess.
-pub fn risk(tab: BrowserTab, debts: Str) {
+// Draws what's proved, and hands the web in, which must need no question.
+pub fn hand_in_proved(tab: BrowserTab) {
+  tab.click("Draw what’s proved")
+  tab.click("Hand it in")
+  expect tab.count(css("dialog.confirm")) == 0
+}
+
+// Draws these debts, and hands the web in as a guess.
+pub fn risk(tab: BrowserTab, debts: Str = "") {
   draw(tab, debts)
   tab.click("Hand it in")
   tab.click("Risk it")

@@ -2,15 +2,15 @@ import test_tabs { BrowserTab, css, open_blank_tab }
 import ./helpers { great_reckoning }
 import ./puzzle { first_puzzle }
 import ./saves { Handwork, Moves, Visit }
-import ./steps { ask, choose_sum, open_by_hand, resume, saved_text, strokes, touch_screen, write }
+import ./steps {
+  ask, choose_sum, open_by_hand, purse, resume, saved_text, status, strokes, touch_screen, write,
+}
 
 with test_tabs
 
 fn total(tab: BrowserTab) -> Text { tab.texts(css(".triangle .total b")).join("") }
 
 fn said(tab: BrowserTab) -> Text { tab.texts(css(".words p")).join(" | ") }
-
-fn status(tab: BrowserTab) -> Text { tab.texts(css(".counter p")).join("") }
 
 test "a sum shows what it counts as it's made, and settles a pair when it's written" {
   tab = open_by_hand("4-8", "A B AB")
@@ -21,7 +21,7 @@ test "a sum shows what it counts as it's made, and settles a pair when it's writ
   expect tab.is_visible("0 of 6 pairs settled")
   tab.click("Write it down")
   expect status(tab) == "Your sum settles Ada–Bram at 2." and strokes(tab, "AB", "waiting") == 2
-  expect tab.is_visible("1 of 6 pairs settled") and tab.texts(css(".purse b")) == ["3 pence"]
+  expect tab.is_visible("1 of 6 pairs settled") and purse(tab) == "3 pence"
   tab.click("Cora on the porch")
   expect status(tab) == "For a penny, he’ll count the sticks across the doorway."
 }
@@ -49,7 +49,7 @@ test "a sum that settles nothing is refused with its own reason, and nothing is 
   write(tab, [])
   expect said(tab) == "Not written. This sum has no counts in it. Add one, or take one away."
   expect saved_text(tab, first_puzzle) == saved
-  expect tab.is_visible("1 of 6 pairs settled") and tab.texts(css(".purse b")) == ["3 pence"]
+  expect tab.is_visible("1 of 6 pairs settled") and purse(tab) == "3 pence"
 }
 
 test "a sum clears the pairs that it counts more times than its total" {

@@ -5,14 +5,12 @@ import ./helpers { little_tally_web, notchley_web, winning_moves }
 import ./puzzle { first_puzzle }
 import ./saves { Handwork, Moves, Visit }
 import ./shelf { key_of }
-import ./steps { ask, ask_to_start_over, by_hand_switch, draw, kept, plant, risk, start_over, won }
+import ./steps {
+  ask, ask_to_start_over, by_hand_switch, draw, hand_in_proved, kept, plant, purse, risk,
+  start_over, won,
+}
 
 with test_tabs
-
-fn hand_in_proved(tab: BrowserTab) {
-  tab.click("Draw what’s proved")
-  tab.click("Hand it in")
-}
 
 test "a web that's copied out from memory earns no stars, and one that's proved again does" {
   set_time_limit(120s)
@@ -23,7 +21,7 @@ test "a web that's copied out from memory earns no stars, and one that's proved 
   }
 
   hand_in_proved(tab)
-  expect tab.texts(css(".purse b")) == ["16 pence"]
+  expect purse(tab) == "16 pence"
   expect won(tab) == (1, 0) and kept(tab) == [("Notchley", 1, 0)]
   start_over(tab)
   risk(tab, notchley_web)

@@ -2,28 +2,24 @@ import test_tabs { BrowserTab, css, open_blank_tab, open_tab }
 import ./cast { initial_of }
 import ./helpers { far_village, little_tally_web, notchley }
 import ./saves { Moves, Visit }
-import ./steps { ask, draw, kept, plant, resume, risk, won }
+import ./steps { ask, ask_to_start_over, draw, kept, plant, purse, resume, risk, won }
 
 with test_tabs
 
 test "a win leads on to the next village, and its stars outlast starting over" {
   tab = open_tab("/")
   ask(tab, "A")
-  draw(tab, little_tally_web)
-  tab.click("Hand it in")
-  tab.click("Risk it")
+  risk(tab, little_tally_web)
   tab.click("Challenge a friend")
   copied = tab.copied() else ""
   expect copied.contains("Little Tally for 1 penny. Can you do it for less? http")
   expect copied.ends_with("/?village=4-8")
   tab.click("On to Notchley")
-  expect tab.count(css(".villager")) == 5 and tab.texts(css(".purse b")) == ["0 pence"]
+  expect tab.count(css(".villager")) == 5 and purse(tab) == "0 pence"
   tab.back()
   expect tab.is_visible("The clerk has accepted your web.")
-  tab.click("Little Tally: choose a village")
-  tab.click("Start this village over")
-  tab.click("Start over")
-  expect tab.texts(css(".purse b")) == ["0 pence"] and tab.count(css("#web .stroke")) == 0
+  steps.start_over(tab)
+  expect purse(tab) == "0 pence" and tab.count(css("#web .stroke")) == 0
   expect kept(tab) == [("Little Tally", 3, 0)]
 }
 
@@ -58,14 +54,13 @@ test "going Back drops an open question, so that it can't act on the other villa
   tab.click("Hand it in")
   tab.back()
   expect tab.count(css("dialog.confirm")) == 0
-  expect tab.texts(css(".purse b")) == ["1 penny"]
+  expect purse(tab) == "1 penny"
   tab.forward()
-  tab.click("Notchley: choose a village")
-  tab.click("Start this village over")
+  ask_to_start_over(tab)
   expect tab.count(css("dialog.confirm")) == 1
   tab.back()
   expect tab.count(css("dialog.confirm")) == 0
-  expect tab.texts(css(".purse b")) == ["1 penny"]
+  expect purse(tab) == "1 penny"
 }
 
 // The page's clock says 09:00 UTC on 1 March 2027, when it's still February in Honolulu.
@@ -83,9 +78,7 @@ test "today's village goes by the player's own date" {
 // The innkeeper needs 8 counts here, and 5 in the first village.
 test "the stars that are kept go by the village's own score to beat" {
   tab = resume(notchley, "A B C D E AB AC AD")
-  draw(tab, "CD CD AD BE BC")
-  tab.click("Hand it in")
-  tab.click("Risk it")
+  risk(tab, "CD CD AD BE BC")
   expect won(tab) == (3, 0) and kept(tab) == [("Notchley", 3, 0)]
 }
 
@@ -104,7 +97,7 @@ test "a begun village that has no card is listed until it's won" {
   expect other_cards(tab) == ["Village 6-45", "Village 6-123", "Village 10-77"]
   expect tab.texts(css(".stop small")).last() == "10 villagers, begun"
   tab.click(css(".stop b", text: "Village 6-123"))
-  expect tab.address().ends_with("=6-123") and tab.texts(css(".purse b")) == ["1 penny"]
+  expect tab.address().ends_with("=6-123") and purse(tab) == "1 penny"
   web = far_village.deal().sticks
   risk(tab, web.map(stick => "{initial_of(stick.debtor)}{initial_of(stick.creditor)}").join(" "))
   tab.click("Another village")
