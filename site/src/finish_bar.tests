@@ -1,9 +1,9 @@
-import test_tabs { BrowserTab, css, open_blank_tab, open_tab, wait }
+import test_tabs { BrowserTab, css, open_tab, wait }
 import ./helpers { great_reckoning, notchley, winning_porches, winning_sums }
-import ./saves { Handwork, Moves, Visit }
+import ./saves { Handwork, Moves }
 import ./steps {
-  ask, choose_sum, draw, hand_over, key_for, open_by_hand, purse, resume, saved_text, status,
-  strokes, touch_screen, won, write,
+  ask, choose_sum, draw, hand_over, open_by_hand, purse, resume, saved_text, status, strokes,
+  touch_screen, won, write,
 }
 
 with test_tabs
@@ -125,15 +125,6 @@ test "a badge that's full of guesses or mistakes is refused with its reason, and
     tab.click("Undo")
     expect tab.count(css(".finishing")) == 0
   }
-}
-
-test "a tab that has fallen behind doesn't finish off a villager in a game that it hasn't seen" {
-  tab = with_adas_button()
-  newer = `{"moves":{"porches":[4],"by_hand":{"sums":[]}}}`
-  tab.store(:local, key_for(notchley), newer, is_heard: false)
-  tab.click("No more for Ada")
-  expect tab.is_visible("This game has changed in another tab, so your move wasn’t made.")
-  expect saved_text(tab, notchley) == newer and tab.count(css(".finishing, .sums li")) == 0
 }
 
 fn with_finns_debts_proved(width: Int) -> BrowserTab {

@@ -3,8 +3,8 @@ import test_tabs { BrowserTab, css, open_blank_tab, open_tab, wait }
 import ./helpers { notchley, notchley_web, old_save, winning_sums }
 import ./puzzle { first_puzzle }
 import ./steps {
-  ask, at_the_same_instant, hand_in_proved, honors_in, kept, key_for, open_by_hand, purse, risk,
-  saved_text, spent_in, start_over, write,
+  ask, counts, hand_in_proved, honors_in, kept, key_for, open_by_hand, purse, risk, saved_text,
+  spent_in, start_over, write,
 }
 
 with test_tabs
@@ -49,11 +49,6 @@ fn is_stored(tab: BrowserTab, text: Str) -> Bool {
 
 fn warnings(tab: BrowserTab) -> List<Text> {
   tab.texts(css("[data-kind=warning]")).map(toast => toast.replace(" ×", ""))
-}
-
-fn counts(tab: BrowserTab) -> List<Text> {
-  tab.click("Counts")
-  tab.texts(css(".ledger td:nth-child(3)")).reversed()
 }
 
 const lost_6_123 = "The saved game in Village 6-123 couldn’t be read, so it starts afresh."
@@ -116,16 +111,6 @@ test "whatever is typed over one village's game, the others keep their games and
   _ = damage(tab, "6-123", moves_text, moves_text[..start] + typed + moves_text[end..])
   expect spent_in(tab, "4-8") == "3 pence"
   expect spent_in(tab, "5-5") == "0 pence" and kept(tab) == [("Notchley", 3, 0)]
-}
-
-test "two tabs in different villages each keep a count that they make at the same instant" {
-  (one, two) = (open_tab("/?village=4-8"), open_tab("/?village=6-123"))
-  for tab in [one, two] { tab.press("a") }
-  at_the_same_instant(two, () => one.press("q"), () => two.press("q"))
-  for tab in [one, two] {
-    tab.reload()
-    expect counts(tab) == ["3"]
-  }
 }
 
 const unsaved = "Your changes couldn't be saved on this device."

@@ -1,4 +1,4 @@
-import ./puzzle { Puzzle, PuzzleSize }
+import ./puzzle { Puzzle }
 import ./ring { seat }
 import ./sticks { Group, pairs }
 

@@ -1,7 +1,7 @@
 import page { FakeStorage }
 import ./helpers { far_village, notchley, old_save, winning_moves }
 import ./puzzle { first_puzzle }
-import ./saves { Handwork, Moves, replay }
+import ./saves { Moves, replay }
 import ./sticks { Group }
 
 with Storage = FakeStorage()

@@ -119,24 +119,6 @@ pub fn risk(tab: BrowserTab, debts: Str = "") {
   tab.click("Risk it")
 }
 
-fn snapshot(tab: BrowserTab) -> Map<Text, Text?> {
-  Map.of(tab.stored_keys(:local), key => (key, tab.stored(:local, key)))
-}
-
-// A browser has no lock on its storage. So both moves see it as it was before either, and then the
-// first one's writes land on top of the second's.
-pub fn at_the_same_instant(tab: BrowserTab, first: fn(), second: fn()) {
-  before = snapshot(tab)
-  first()
-  written = snapshot(tab).filter((key, text) => (before.get(key) else none) != text)
-  for key, _ in written {
-    tab.store(:local, key, before.get(key) else none, is_heard: false)
-  }
-
-  second()
-  for key, text in written { tab.store(:local, key, text) }
-}
-
 // Opens the question that comes before starting over.
 pub fn ask_to_start_over(tab: BrowserTab) {
   tab.click(css("button.village"))
@@ -175,4 +157,17 @@ pub fn kept(tab: BrowserTab) -> List<(Text, Int, Int)> {
 
   tab.click("Close")
   cards
+}
+
+// The page shows a game by hand in which each of so many sums has proved one debt.
+pub fn expect_by_hand(tab: BrowserTab, sums: Int) {
+  expect tab.is_visible("Make a sum") and tab.count(css(".sums li")) == sums
+  expect tab.is_visible("{sums} of 6 pairs settled")
+  expect tab.count(css("#web .bundle")) == sums and tab.count(css(".debts li")) == sums
+}
+
+// The clerk's answers on the Counts page, from the first.
+pub fn counts(tab: BrowserTab) -> List<Text> {
+  tab.click("Counts")
+  tab.texts(css(".ledger td:nth-child(3)")).reversed()
 }

@@ -3,8 +3,8 @@ import json
 import test_tabs { BrowserTab, css, open_blank_tab, open_tab, wait }
 import ./helpers { little_tally_web, notchley_web, winning_moves }
 import ./puzzle { first_puzzle }
-import ./saves { Handwork, Moves, Visit }
-import ./shelf { key_of }
+import ./saves { Moves, Visit }
+import ./shelf
 import ./steps {
   ask, ask_to_start_over, by_hand_switch, draw, hand_in_proved, kept, plant, purse, risk,
   start_over, won,
