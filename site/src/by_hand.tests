@@ -69,7 +69,7 @@ test "a written sum isn't read again when a later one settles a pair that it cou
   expect notebook.about(pair("AD")).high is none
 }
 
-// The ticket's four steps, on a plain list of what's known of each pair. It returns the total.
+// The README's four steps, on a plain list of what's known of each pair. It returns the total.
 fn model(edit known: List<Int?>, all: [Pair], counts: [Count], times: [Times]) -> Int {
   var weights = List.filled(all.size, 0), total = 0
   for at, often in times {

@@ -193,7 +193,7 @@ test "a saved sum that takes a count more than nine times is damage" {
   expect (Visit.read(text) is none) == (times.abs() == 10)
 }
 
-test "a game that was never by hand is saved with no field that the last release lacks" {
+test "a game that was never by hand is saved just as it was before there were games by hand" {
   text = json.encode(Visit { moves: Moves { porches: [1] }, best_stars: 2, is_later_try: true })
   expect text
     == `{"moves":{"porches":[1],"drawn":[],"hints":[],"wrong_webs":0,"is_solved":false},`

@@ -171,3 +171,7 @@ pub fn counts(tab: BrowserTab) -> List<Text> {
   tab.click("Counts")
   tab.texts(css(".ledger td:nth-child(3)")).reversed()
 }
+
+pub fn warnings(tab: BrowserTab) -> List<Text> {
+  tab.texts(css("[data-kind=warning]")).map(toast => toast.replace(" ×", ""))
+}

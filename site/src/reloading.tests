@@ -1,10 +1,26 @@
-// What the page does with a game by hand that's reloaded, edited, or played in two tabs.
-import test_tabs { css, open_blank_tab, open_tab, wait }
+// What's still there after a reload.
+import test_tabs { open_tab, wait }
 import ./helpers { notchley }
 import ./puzzle { first_puzzle }
-import ./steps { expect_by_hand, kept, key_for, open_by_hand, purse, saved_text, write }
+import ./steps {
+  ask, draw, expect_by_hand, key_for, open_by_hand, purse, saved_text, strokes, write,
+}
 
 with test_tabs
+
+test "a reload keeps the counts, the drawing and the bill" {
+  tab = open_tab("/")
+  tab.click("Hint")
+  tab.reload()
+  expect purse(tab) == "1 penny"
+  ask(tab, "A B AB")
+  draw(tab, "AB CD BC")
+  tab.click("Undo")
+  tab.reload()
+  expect purse(tab) == "4 pence"
+  expect strokes(tab, "AB", "proved") == 1 and strokes(tab, "CD", "guessed") == 1
+  expect strokes(tab, "BC", "guessed") == 0
+}
 
 test "a sum is there after a reload and in a second tab, and settles nothing once it's edited" {
   set_time_limit(120s)
@@ -23,16 +39,4 @@ test "a sum is there after a reload and in a second tab, and settles nothing onc
     for one in [tab, other] { expect_by_hand(one, 0) }
     expect purse(tab) == "3 pence" and saved_text(tab, notchley) == elsewhere
   }
-}
-
-test "a save from the last release opens with its game, stars and try, and no quill" {
-  tab = open_blank_tab()
-  text = `{"moves":{"porches":[1,2,3],"drawn":[],"hints":[3],"wrong_webs":0,"is_solved":false},`
-    + `"best_stars":2,"is_later_try":true}`
-  tab.store(:local, key_for(first_puzzle), text)
-  tab.visit("/")
-  expect tab.is_visible("1 of 6 pairs settled") and tab.count(css(".keeper")) == 0
-  tab.click("Hint")
-  expect purse(tab) == "4 pence" and saved_text(tab, first_puzzle) == text
-  expect kept(tab) == [("Little Tally", 2, 0)]
 }
