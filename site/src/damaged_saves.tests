@@ -1,8 +1,10 @@
 // What the page does with saved text that's damaged.
-import test_tabs { BrowserTab, css, open_blank_tab, open_tab }
-import ./helpers { notchley_web, old_save }
+import test_tabs { BrowserTab, css, open_blank_tab, open_tab, wait }
+import ./helpers { notchley, notchley_web, old_save }
 import ./puzzle { first_puzzle }
-import ./steps { ask, counts, kept, key_for, purse, risk, spent_in, warnings }
+import ./steps {
+  ask, counts, kept, key_for, purse, risk, saved_text, spent_in, start_over, warnings,
+}
 
 with test_tabs
 
@@ -104,4 +106,23 @@ test "a game goes on, and is saved again, if its saved text is spoiled meanwhile
   ask(tab, "C")
   tab.reload()
   expect purse(tab) == "3 pence"
+}
+
+test "when a second tab starts a damaged village afresh, the first gives back only its stars" {
+  set_time_limit(120s)
+  tab = open_tab("/?village=5-5")
+  risk(tab, notchley_web)
+  tab.click("Look at the web")
+  start_over(tab)
+  ask(tab, "A B")
+  expect counts(tab) == ["1", "2"]
+  tab.store(:local, key_for(notchley), (saved_text(tab, notchley) else "")[..30])
+  other = open_tab("/?village=4-8")
+  wait(1s)
+  expect warnings(other) == ["The saved game in Notchley couldn’t be read, so it starts afresh."]
+  for _ in 0..2 {
+    expect tab.count(css(".toast")) == 0 and purse(tab) == "0 pence"
+    expect kept(tab) == [("Notchley", 3, 0)]
+    tab.reload()
+  }
 }

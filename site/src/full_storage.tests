@@ -1,11 +1,8 @@
 // What the page does while there's no room to save.
-import test_tabs { BrowserTab, open_tab, wait }
+import test_tabs { BrowserTab, css, open_tab, wait }
 import ./helpers { notchley, notchley_web, winning_sums }
 import ./puzzle { first_puzzle }
-import ./steps {
-  ask, hand_in_proved, honors_in, kept, key_for, open_by_hand, purse, risk, saved_text, spent_in,
-  start_over, warnings, write,
-}
+import ./steps { ask, hand_in_proved, honors_in, kept, key_for, open_by_hand, purse, risk, saved_text, spent_in, start_over, warnings, write }
 
 with test_tabs
 
@@ -23,6 +20,19 @@ test "a game goes on while it can't be saved, and is all saved once it can be" {
   expect not tab.is_visible(unsaved)
   tab.reload()
   expect purse(tab) == "3 pence"
+}
+
+test "making room saves nothing by itself, but going to another village does" {
+  tab = open_tab("/?village=5-5")
+  tab.set_storage_full(true)
+  ask(tab, "A")
+  tab.set_storage_full(false)
+  wait(1m)
+  expect tab.is_visible(unsaved)
+  tab.click(css("button.village"))
+  tab.click(css(".stop b", text: "Hazel End"))
+  wait(1s)
+  expect not tab.is_visible(unsaved) and spent_in(tab, "5-5") == "1 penny"
 }
 
 fn dropped_in(title: Str) -> Text {

@@ -2,9 +2,7 @@ import test_tabs { BrowserTab, css }
 import ./helpers { great_reckoning }
 import ./puzzle { first_puzzle }
 import ./saves { Handwork, Moves }
-import ./steps {
-  ask, choose_sum, open_by_hand, purse, resume, saved_text, status, strokes, touch_screen, write,
-}
+import ./steps { ask, choose_sum, open_by_hand, purse, resume, saved_text, status, strokes, touch_screen, write }
 
 with test_tabs
 
@@ -95,6 +93,34 @@ test "a count can be taken up to nine times either way" {
   expect tab.texts(css(".summing .times")) == ["+9", "−9"]
   tab.press("0")
   expect tab.texts(css(".summing .times")) == ["+9", "0"] and total(tab) == "27"
+}
+
+test "keys change a count's times, which outlast closing the sum and a new count, but not a reload" {
+  set_time_limit(120s)
+  tab = open_by_hand("5-5", "A D")
+  tab.click("Make a sum")
+  for (key, times) in [
+    ("+", "+1"),
+    ("=", "+2"),
+    ("-", "+1"),
+    ("backspace", "0"),
+    ("-", "−1"),
+    ("delete", "0"),
+    ("+", "+1"),
+  ] {
+    tab.press(key)
+    expect tab.texts(css(".summing .times")) == ["0", times]
+  }
+
+  tab.press("enter")
+  expect said(tab).starts_with("Not written. This sum leaves more than one pair")
+  tab.click("Close")
+  ask(tab, "AD")
+  tab.click("Make a sum")
+  expect tab.texts(css(".summing .times")) == ["0", "+1", "0"] and tab.count(css(".refusal")) == 0
+  tab.reload()
+  tab.click("Make a sum")
+  expect tab.texts(css(".summing .times")) == ["0", "0", "0"]
 }
 
 // In Great Reckoning. Ada's and Bram's own are the first two, and the last is the two together.

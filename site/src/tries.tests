@@ -1,14 +1,11 @@
 // What a village's first try and its later ones earn.
 import json
 import test_tabs { BrowserTab, css, open_blank_tab, open_tab, wait }
-import ./helpers { little_tally_web, notchley_web, winning_moves }
+import ./helpers { little_tally_web, notchley_web, winning_moves, winning_porches, winning_sums }
 import ./puzzle { first_puzzle }
 import ./saves { Moves, Visit }
 import ./shelf
-import ./steps {
-  ask, ask_to_start_over, by_hand_switch, draw, hand_in_proved, kept, plant, purse, risk,
-  start_over, won,
-}
+import ./steps { ask, ask_to_start_over, by_hand_switch, draw, hand_in_proved, kept, plant, purse, risk, start_over, status, won, write }
 
 with test_tabs
 
@@ -164,4 +161,28 @@ test "the help and the question about starting over give the same rule" {
   tab.click("Close")
   ask_to_start_over(tab)
   expect_true_rule(tab, "dialog.confirm")
+}
+
+// What the question about starting over says, and then it's turned down.
+fn start_over_question(tab: BrowserTab) -> Text {
+  ask_to_start_over(tab)
+  said = tab.texts(css("dialog.confirm p")).join("")
+  for button in ["Cancel", "Close"] { tab.click(button) }
+  said
+}
+
+test "a later try by hand earns stars and a quill, and the question about starting over keeps up" {
+  set_time_limit(180s)
+  tab = open_tab("/")
+  expect start_over_question(tab)
+    == "Your counts and your web here will be rubbed out. Any stars are kept."
+  ask(tab, "A")
+  start_over(tab)
+  tab.click(by_hand_switch)
+  ask(tab, winning_porches)
+  for times in winning_sums { write(tab, times) }
+  hand_in_proved(tab)
+  expect won(tab) == (3, 1) and status(tab) == "The clerk has shut his book for the night."
+  expect start_over_question(tab)
+    == "Your counts, your sums and your web here will be rubbed out. Your quill and any stars are kept. From now on a guess earns no stars here. To earn them, {true_rule}."
 }

@@ -1,8 +1,7 @@
 // Two tabs in one village, each of which hears of the other's moves.
 import test_tabs { css, open_tab, wait }
-import ./steps {
-  ask, by_hand_switch, choose_sum, draw, expect_by_hand, open_by_hand, purse, start_over,
-}
+import ./helpers { notchley_web }
+import ./steps { ask, by_hand_switch, choose_sum, draw, expect_by_hand, on_porch, open_by_hand, purse, start_over, status }
 
 with test_tabs
 
@@ -64,4 +63,15 @@ test "a sum that's half made is dropped when another tab starts over" {
   wait(1s)
   tab.click("Make a sum")
   expect tab.texts(css(".summing .times")) == ["0"]
+}
+
+test "“Risk it” hands in the web as it is by then, though another tab has changed it" {
+  (tab, other) = (open_tab("/?village=5-5"), open_tab("/?village=5-5"))
+  draw(tab, notchley_web)
+  tab.click("Hand it in")
+  draw(other, "AB")
+  wait(1s)
+  tab.click("Risk it")
+  expect purse(tab) == "3 pence" and on_porch(tab) == ["Ada"]
+  expect status(tab) == "Not quite. He counts 1 stick across this doorway, and your web has 2."
 }
