@@ -2,6 +2,7 @@
 import ./coaching { hint, lesson, premise }
 import ./figures { Innkeeper }
 import ./keeper { KeeperBar }
+import ./news { Remark }
 import ./play
 import ./puzzle { first_puzzle }
 import ./sticks { Group }
@@ -58,14 +59,8 @@ live counsel: Text? = if play.game.is_solved {
 
 live status: Text = if play.game.is_solved {
   "The clerk has shut his book for the night."
-} else if play.just_written is some(written) {
-  sum_news(written)
-} else if play.answer is some(count)
-    and play.rebuttal == count.number
-    and not play.game.drawing.fits(count) {
-  "Not quite. He counts {sticks_phrase(count.sticks)} across this doorway, and your web has {play.game.drawing.predict(count.span)}."
-} else if play.answer is some(count) {
-  "Count {count.number}: {sticks_phrase(count.sticks)} across the doorway.{news(count.number)}"
+} else if play.news.remark(play.game, play.answer) is some(remark) {
+  in_words(remark)
 } else if not play.is_divided {
   "Move villagers until there’s someone in each room."
 } else if play.foreseen is some(fact) {
@@ -74,7 +69,14 @@ live status: Text = if play.game.is_solved {
   "For a penny, he’ll count the sticks across the doorway."
 }
 
-fn news(count_number: Int) -> Text {
-  if count_number != play.notebook.counts.size or play.newly_settled == 0 { return "" }
-  " That settles {play.newly_settled.with_noun("pair", "pairs")}."
+fn in_words(remark: Remark) -> Text {
+  match remark {
+    :sum(written) => sum_news(written)
+    :rebuttal(count) => "Not quite. He counts {sticks_phrase(count.sticks)} across this doorway, and your web has {play.game.drawing.predict(count.span)}."
+    :count(count, newly_settled) => {
+      said = "Count {count.number}: {sticks_phrase(count.sticks)} across the doorway."
+      if newly_settled == 0 { return said }
+      "{said} That settles {newly_settled.with_noun("pair", "pairs")}."
+    }
+  }
 }

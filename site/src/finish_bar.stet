@@ -1,7 +1,6 @@
 // The buttons that finish off villagers. They're outside the web's panel, so that no face moves
 // when one of them appears in the middle of drawing.
 import ./cast { name_of }
-import ./finishing { obstacle }
 import ./play
 import ./wording { obstacle_reason, sum_news }
 
@@ -30,20 +29,20 @@ pub view FinishBar() {
 
 // On a phone the clerk's bar is out of sight, so what a press has settled is said here too.
 view Outcome() {
-  task show_it {
-    restart on play.just_pressed
+  live press = play.news.press()
 
-    if play.just_pressed is not none { Window.scroll_into_view("outcome") }
+  task show_it {
+    restart on @press
+
+    if @press is not none { Window.scroll_into_view("outcome") }
   }
 
   <div id="outcome" class="outcome">
     <div role="status">
-      if play.just_pressed is some(press) and obstacle(play.game, press.villager) is some(found) {
-        <p class="refusal"><b>"Not written. "</b> {obstacle_reason(press.villager, found)}</p>
+      if @press is some(press) and press.outcome is :refused(obstacle) {
+        <p class="refusal"><b>"Not written. "</b> {obstacle_reason(press.villager, obstacle)}</p>
       }
     </div>
-    if play.just_pressed is not none and play.just_written is some(written) {
-      <p class="news">{sum_news(written)}</p>
-    }
+    if @press?.outcome is some(:written(written)) { <p class="news">{sum_news(written)}</p> }
   </div>
 }

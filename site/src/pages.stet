@@ -101,7 +101,7 @@ view Sums() {
     if play.game.sums.is_empty() { <p class="muted">"None yet. Press “Make a sum”."</p> }
     <ul>
       for written in play.game.sums.reversed() key written.first_note {
-        <li class.new={play.just_written?.first_note == written.first_note}>
+        <li class.new={play.news.written()?.first_note == written.first_note}>
           <p class="claim">{formula(written.reading.taken)}</p>
           <small>"Settles {settlements(written.settled)}."</small>
           <WhyButton note={written.last_note()}/>

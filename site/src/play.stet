@@ -3,12 +3,13 @@ import router
 import storage
 import extra/undo
 import widgets/toasts
-import ./by_hand { Refusal, Times, Written, read_sum }
+import ./by_hand { Refusal, Times, read_sum }
 import ./drawing { Drawing }
 import ./finishing
 import ./game { Game }
 import ./solving { foresee }
 import ./innkeeper { Hint }
+import ./news { News, Press }
 import ./puzzle { Puzzle, first_puzzle }
 import ./saves { moves_in, replay }
 import ./shelf { Shelf, village_prefix }
@@ -24,24 +25,13 @@ pub live visit = @saved.visit(@puzzle)
 pub var game = saved_game()
 pub var porch = Group {}
 pub var selected: Pair? = none
-
-// The number of the count with which the clerk last turned down a web.
-pub var rebuttal: Int? = none
-
-// How many pairs the latest count settled.
-pub var newly_settled = 0
+pub var news = News()
 
 // The sum that's being made, by each count's number, and why it was turned down if it just was.
 pub var is_making_sum = false
 var draft = Map<Int, Times>()
 pub var refusal: Refusal? = none
 
-// The sum that was written down, until the player does something else.
-pub var just_written: Written? = none
-
-// Likewise the villager whose “No more” was pressed, and all who had a button at the first press.
-pub data Press { villager: Villager, row: List<Villager> }
-pub var just_pressed: Press? = none
 var history = undo.History<Drawing>.new()
 
 // Formulas that read these aren't worked out again when only the drawing changes.
@@ -81,7 +71,7 @@ pub live reading = read_sum(@notebook, @chosen)
 
 // A button that has gone keeps its place for a while, so that a double press can't hit the next.
 pub live offers = finishing.offers(@game)
-pub live offer_row = @just_pressed?.row else @offers
+pub live offer_row = @news.press()?.row else @offers
 
 pub live can_undo = @history.can_undo() and not @game.is_solved
 
@@ -133,8 +123,7 @@ fn saved_game() -> Game { replay(@puzzle, @visit.moves) }
 
 fn load() {
   @game = saved_game()
-  (@porch, @selected, @rebuttal, @newly_settled) = (Group {}, none, none, 0)
-  (@is_making_sum, @just_written, @just_pressed) = (false, none, none)
+  (@porch, @selected, @news, @is_making_sum) = (Group {}, none, News(), false)
   clear_sum()
   @history.clear()
 }
@@ -149,7 +138,7 @@ fn advance(take next: Game) -> ignorable Bool {
   }
 
   @game = next
-  (@just_written, @just_pressed) = (none, none)
+  @news.end_deed()
   true
 }
 
@@ -191,38 +180,42 @@ pub fn write_down() {
   var next = copy @game
   next.write_down(@chosen)
   if not advance(next) { return }
-  @just_written = @game.sums.last()
+  if @game.sums.last() is some(written) { @news.record_sum(written) }
   clear_sum()
   close_sum()
 }
 
 pub fn finish_off(villager: Villager) {
   if not @offers.has(villager) { return }
-  press = Press { villager, row: @offer_row }
-  if finishing.obstacle(@game, villager) is not none {
-    (@just_written, @just_pressed) = (none, press)
+  row = copy @offer_row
+  if finishing.obstacle(@game, villager) is some(obstacle) {
+    @news.record_press(Press { villager, row, outcome: :refused(obstacle) })
     return
   }
 
   var next = copy @game
   finishing.finish_off(edit next, villager)
   if not advance(next) { return }
-  (@just_written, @just_pressed) = (@game.sums.last(), press)
+  written = @game.sums.last() else panic("a press that isn't refused writes a sum")
+  @news.record_press(Press { villager, row, outcome: :written(written) })
 
   // A half-made sum is kept, unless it's this very one, which a hint may have set out.
-  if @just_written?.times == @chosen { clear_sum() }
+  if written.times == @chosen { clear_sum() }
 }
 
 pub fn move(villager: Villager) { arrange(@porch.toggled(villager)) }
 
-pub fn arrange(group: Group) { (@porch, @just_written, @just_pressed) = (group, none, none) }
+pub fn arrange(group: Group) {
+  @porch = group
+  @news.end_deed()
+}
 
 pub fn ask() {
   if not @game.can_ask(@porch) { return }
   were_open = @open_pairs.size
   var next = copy @game
   next.ask(@porch)
-  if advance(next) { @newly_settled = were_open - @open_pairs.size }
+  if advance(next) { @news.record_count(were_open - @open_pairs.size) }
 }
 
 pub fn take_hint() {
@@ -248,8 +241,7 @@ pub fn hand_in() {
   @selected = none
   if not @game.is_solved and @game.notebook.counts.last() is some(count) {
     @porch = count.span.one
-    @rebuttal = count.number
-    @newly_settled = 0
+    @news.record_rebuttal(count)
   }
 }
 

@@ -5,7 +5,10 @@ import ./helpers { little_tally_web, notchley_web, winning_moves, winning_porche
 import ./puzzle { first_puzzle }
 import ./saves { Moves, Visit }
 import ./shelf
-import ./steps { ask, ask_to_start_over, by_hand_switch, draw, hand_in_proved, kept, plant, purse, risk, start_over, status, won, write }
+import ./steps {
+  ask, ask_to_start_over, by_hand_switch, draw, hand_in_proved, kept, plant, purse, risk,
+  start_over, status, won, write,
+}
 
 with test_tabs
 
