@@ -3,6 +3,7 @@ import icons { Icon }
 import ./drawing { Mark, max_drawn }
 import ./ending { HandIn }
 import ./names { Names }
+import ./pencil
 import ./play
 import ./ring { Point, Segment }
 import ./sticks { Pair }
@@ -41,7 +42,7 @@ pub view Board() {
     <div class="frame"><Web/></div>
     <Legend/>
     <div class="pair">
-      if play.selected is some(pair) {
+      if pencil.selected is some(pair) {
         <PairCard pair={pair}/>
       } else if play.game.is_solved {
         <p class="muted">"Click a stick to see what the notebook knows about it."</p>

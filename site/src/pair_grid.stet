@@ -1,5 +1,6 @@
 // A triangle with a square for each pair, which shows what the notebook knows about it.
 import ./names { Names }
+import ./pencil
 import ./play
 import ./sticks { Group, Pair, pairs }
 import ./wording { amount, pair_names, shorthand }
@@ -23,10 +24,10 @@ view Square(pair: Pair) {
     class.debt={@known.low > 0}
     class.settled={@known.exactly() is not none}
     aria-label="{pair_names(pair)}: {amount(@known)}"
-    aria-pressed={play.selected == pair}
+    aria-pressed={pencil.selected == pair}
     style.--row={pair.second + 1}
     style.--column={pair.first + 1}
-    on.click={play.select(pair)}
+    on.click={pencil.select(pair)}
   >
     {shorthand(@known)}
   </button>

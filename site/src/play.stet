@@ -1,15 +1,16 @@
 // The game that's on the screen. Each change to it is saved at once.
 import router
 import storage
-import extra/undo
 import widgets/toasts
-import ./by_hand { Refusal, Times, read_sum }
+import ./by_hand { Times, read_sum }
+import ./draft
 import ./drawing { Drawing }
 import ./finishing
 import ./game { Game }
 import ./solving { foresee }
 import ./innkeeper { Hint }
 import ./news { News, Press }
+import ./pencil
 import ./puzzle { Puzzle, first_puzzle }
 import ./saves { moves_in, replay }
 import ./shelf { Shelf, village_prefix }
@@ -24,15 +25,7 @@ pub var puzzle = wanted_puzzle()
 pub live visit = @saved.visit(@puzzle)
 pub var game = saved_game()
 pub var porch = Group {}
-pub var selected: Pair? = none
 pub var news = News()
-
-// The sum that's being made, by each count's number, and why it was turned down if it just was.
-pub var is_making_sum = false
-var draft = Map<Int, Times>()
-pub var refusal: Refusal? = none
-
-var history = undo.History<Drawing>.new()
 
 // Formulas that read these aren't worked out again when only the drawing changes.
 pub live notebook = @game.notebook
@@ -66,14 +59,14 @@ pub live open_pairs = @notebook.open_pairs()
 pub live has_waiting_sticks = pairs(@population).any(pair => @game.marks(pair).has(:waiting))
 
 pub live can_sum = @is_by_hand and not @game.is_solved
-pub live chosen: List<Times> = @notebook.counts.map(count => @draft.get(count.number) else 0)
+pub live chosen: List<Times> = draft.times_for(@notebook.counts)
 pub live reading = read_sum(@notebook, @chosen)
 
 // A button that has gone keeps its place for a while, so that a double press can't hit the next.
 pub live offers = finishing.offers(@game)
 pub live offer_row = @news.press()?.row else @offers
 
-pub live can_undo = @history.can_undo() and not @game.is_solved
+pub live can_undo = pencil.has_history and not @game.is_solved
 
 // The address names the village. If it doesn't, the player goes back to where they last were.
 fn wanted_puzzle() -> Puzzle {
@@ -123,9 +116,9 @@ fn saved_game() -> Game { replay(@puzzle, @visit.moves) }
 
 fn load() {
   @game = saved_game()
-  (@porch, @selected, @news, @is_making_sum) = (Group {}, none, News(), false)
-  clear_sum()
-  @history.clear()
+  (@porch, @news) = (Group {}, News())
+  draft.discard()
+  pencil.reset()
 }
 
 // Saves the game that a move leads to, and then shows it. Saving can bring news of another tab's
@@ -163,26 +156,21 @@ pub fn hand_over() {
   advance(next)
 }
 
-pub fn open_sum() { (@is_making_sum, @refusal) = (@can_sum, none) }
-
-pub fn close_sum() { @is_making_sum = false }
-
-pub fn take_count(number: Int, times: Times) {
-  @draft[number] = times
-  @refusal = none
+pub fn open_sum() {
+  if @can_sum { draft.open() }
 }
 
-pub fn clear_sum() { (@draft, @refusal) = (Map(), none) }
-
 pub fn write_down() {
-  @refusal = @reading.refusal()
-  if @refusal is not none { return }
+  if @reading.refusal() is some(refusal) {
+    draft.refuse(refusal)
+    return
+  }
+
   var next = copy @game
   next.write_down(@chosen)
   if not advance(next) { return }
   if @game.sums.last() is some(written) { @news.record_sum(written) }
-  clear_sum()
-  close_sum()
+  draft.discard()
 }
 
 pub fn finish_off(villager: Villager) {
@@ -200,7 +188,7 @@ pub fn finish_off(villager: Villager) {
   @news.record_press(Press { villager, row, outcome: :written(written) })
 
   // A half-made sum is kept, unless it's this very one, which a hint may have set out.
-  if written.times == @chosen { clear_sum() }
+  if written.times == @chosen { draft.clear() }
 }
 
 pub fn move(villager: Villager) { arrange(@porch.toggled(villager)) }
@@ -227,7 +215,7 @@ pub fn take_hint() {
   match suggestion {
     :count(advice) => @porch = advice.porch()
     :sum(times) => {
-      for at, often in times { take_count(at + 1, often) }
+      for at, often in times { draft.take_count(at + 1, often) }
       open_sum()
     }
   }
@@ -238,14 +226,12 @@ pub fn hand_in() {
   var next = copy @game
   next.hand_in()
   if not advance(next) { return }
-  @selected = none
+  pencil.deselect()
   if not @game.is_solved and @game.notebook.counts.last() is some(count) {
     @porch = count.span.one
     @news.record_rebuttal(count)
   }
 }
-
-pub fn select(pair: Pair) { @selected = pair }
 
 pub fn add_stick(pair: Pair) { set_sticks(pair, @game.drawing.between(pair) + 1) }
 
@@ -260,7 +246,7 @@ fn set_sticks(pair: Pair, sticks: Int) {
   var drawing = copy @game.drawing
   drawing.set(pair, sticks)
   redraw(drawing)
-  select(pair)
+  pencil.select(pair)
 }
 
 pub fn draw_all_proved() {
@@ -274,13 +260,12 @@ pub fn draw_all_proved() {
 
 fn redraw(drawing: Drawing) {
   if @game.is_solved or drawing == @game.drawing { return }
-  @history.record(@game.drawing)
+  pencil.remember(@game.drawing)
   save_drawing(drawing)
 }
 
 pub fn undo_drawing() {
-  var drawing = copy @game.drawing
-  if @history.undo(edit drawing) { save_drawing(drawing) }
+  if pencil.step_back(@game.drawing) is some(drawing) { save_drawing(drawing) }
 }
 
 fn save_drawing(drawing: Drawing) {

@@ -6,6 +6,7 @@ import ./by_hand { Times }
 import ./cast { initial_of, person }
 import ./coaching { hint, sum_lesson }
 import ./counter { Counsel }
+import ./draft
 import ./fact { Count }
 import ./names { Names }
 import ./play
@@ -24,9 +25,9 @@ live counsel: Text? = if play.game.has_hint() and play.hint is some(:sum(times))
 }
 
 pub view SumDialog() {
-  if not play.is_making_sum { return }
+  if not draft.is_open { return }
 
-  <dialog.Dialog class="summing" aria-labelledby="sum-title" on.close={play.close_sum()}>
+  <dialog.Dialog class="summing" aria-labelledby="sum-title" on.close={draft.close()}>
     <h2 id="sum-title">"Make a sum"</h2>
     <Counsel class="coach" words={@counsel}/>
     <Choices/>
@@ -35,8 +36,8 @@ pub view SumDialog() {
       <Words/>
     </div>
     <footer>
-      <button class="ghost" on.click={play.clear_sum()}>"Clear"</button>
-      <button on.click={play.close_sum()}>"Close"</button>
+      <button class="ghost" on.click={draft.clear()}>"Clear"</button>
+      <button on.click={draft.close()}>"Close"</button>
       <button class="primary" on.click={play.write_down()}>"Write it down"</button>
     </footer>
   </dialog.Dialog>
@@ -80,7 +81,7 @@ view Choice(count: Count, is_current: Bool, on.use, ...li) {
   live times = play.chosen.get(count.number - 1) else 0
 
   fn step(by: Int) {
-    if Times.of(@times + by) is some(next) { play.take_count(count.number, next) }
+    if Times.of(@times + by) is some(next) { draft.take_count(count.number, next) }
     on.use()
   }
 
@@ -89,7 +90,7 @@ view Choice(count: Count, is_current: Bool, on.use, ...li) {
     match key.key {
       "ArrowRight" | "+" | "=" => step(1)
       "ArrowLeft" | "-" => step(-1)
-      "0" | "Backspace" | "Delete" => play.take_count(count.number, 0)
+      "0" | "Backspace" | "Delete" => draft.take_count(count.number, 0)
       "Enter" => play.write_down()
       else => return
     }
@@ -194,7 +195,7 @@ view Cell(pair: Pair) {
 
 view Words() {
   <div class="words" role="status">
-    if play.refusal is some(refusal) {
+    if draft.refusal is some(refusal) {
       <p class="refusal"><b>"Not written. "</b> {refusal_reason(refusal)}</p>
     } else if play.reading.taken.is_empty() {
       <p class="muted">

@@ -6,6 +6,7 @@ import ./cast { initial_of, name_of, person }
 import ./drawing { Mark }
 import ./fact { Fact }
 import ./figures { Portrait }
+import ./pencil
 import ./play
 import ./ring { Point, Segment, chord, seat, seated_near }
 import ./seals { lay, place_seals }
@@ -69,7 +70,7 @@ pub view Web() {
       for pair in play.open_pairs key pair.index() {
         <Thread pair={pair} anchor={@anchor}/>
       }
-      if play.selected is some(pair) {
+      if pencil.selected is some(pair) {
         <path class="selection" d={chord(pair, play.population).path()}/>
       }
       for pair in pairs(play.population) key pair.index() {
@@ -166,7 +167,7 @@ view Thread(pair: Pair, anchor: Villager?) {
     data-pair={label(pair)}
     class.across={play.split.includes(pair)}
     class.offered={anchor is some(villager) and pair.has(villager)}
-    on.click={play.select(pair)}
+    on.click={pencil.select(pair)}
   >
     <path class="target" d={@path}/>
     <path class="line" d={@path}/>
