@@ -1,12 +1,13 @@
 import widgets/dialog
-import widgets/toasts
 import widgets/tooltips
+import ./address
 import ./board { Board }
 import ./counter { Counter }
 import ./ending { Reckoning }
 import ./finishing
 import ./game { Game }
 import ./help { HelpButton, HelpDialog }
+import ./notices { Notices }
 import ./pages { Pages }
 import ./play
 import ./rooms { Rooms }
@@ -42,6 +43,13 @@ claim never uses saves.Saves.keep except [play.advance]
 claim never uses saves.Saves.start_over except [play.start_over]
 claim never uses Storage.set except [Shelf.write, Shelf.set_latest, Shelf.bring_in]
 
+task follow_address {
+  restart on address.code()
+
+  play.enter(address.named_puzzle())
+  address.correct(play.puzzle)
+}
+
 view Page() {
   <div class="light page" on.keydown={help.press(event)}>
     <header class="masthead">
@@ -68,7 +76,7 @@ view Page() {
     <Reckoning/>
     <VillageDialog/>
     <HelpDialog/>
-    <toasts.ToastList/>
+    <Notices/>
     <dialog.ConfirmDialog/>
     <tooltips.Tooltips/>
   </div>

@@ -6,7 +6,7 @@ import ./names { Names }
 import ./pencil
 import ./play
 import ./ring { Point, Segment }
-import ./sticks { Pair }
+import ./sticks { Pair, pairs }
 import ./web { Seal, Stroke, Web }
 import ./why { WhyButton }
 import ./wording { amount }
@@ -19,12 +19,14 @@ table legend(mark: Mark) -> Str {
 }
 
 pub view Board() {
+  live has_waiting_sticks = pairs(play.population).any(pair => play.game.marks(pair).has(:waiting))
+
   <section class="panel board" aria-label="The web">
     <header>
       <h2>"Your web"</h2>
       <button
         class="ghost small"
-        disabled={not play.has_waiting_sticks}
+        disabled={not @has_waiting_sticks}
         on.click={play.draw_all_proved()}
       >
         "Draw what’s proved"

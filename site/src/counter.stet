@@ -5,6 +5,7 @@ import ./keeper { KeeperBar }
 import ./news { Remark }
 import ./play
 import ./puzzle { first_puzzle }
+import ./solving { foresee }
 import ./sticks { Group }
 import ./wording { cite, sticks_phrase, sum_news }
 
@@ -57,13 +58,25 @@ live counsel: Text? = if play.game.is_solved {
   none
 }
 
+live is_divided = not play.split.one.is_empty() and not play.split.other.is_empty()
+
+live is_advised =
+  play.hint is some(:count(advice)) and advice.split(play.population).matches(play.split)
+
+// What the clerk would say, if the notebook can tell and the count isn't worth asking for anyway.
+live foreseen = if not play.is_by_hand and play.game.can_ask(play.porch) and not @is_advised {
+  foresee(play.notebook, play.split)
+} else {
+  none
+}
+
 live status: Text = if play.game.is_solved {
   "The clerk has shut his book for the night."
 } else if play.news.remark(play.game, play.answer) is some(remark) {
   in_words(remark)
-} else if not play.is_divided {
+} else if not @is_divided {
   "Move villagers until there’s someone in each room."
-} else if play.foreseen is some(fact) {
+} else if @foreseen is some(fact) {
   "Save your penny: by {cite(fact.evidence)}, he’ll say {fact.low}."
 } else {
   "For a penny, he’ll count the sticks across the doorway."

@@ -1,27 +1,27 @@
-// The game that's on the screen. Each change to it is saved at once.
-import router
+// The game that's on the screen, and the moves that change it. Each move is saved at once.
 import storage
 import widgets/toasts
+import ./address
 import ./by_hand { Times, read_sum }
 import ./draft
 import ./drawing { Drawing }
 import ./finishing
 import ./game { Game }
-import ./solving { foresee }
 import ./innkeeper { Hint }
 import ./news { News, Press }
 import ./pencil
 import ./puzzle { Puzzle, first_puzzle }
 import ./saves { moves_in, replay }
-import ./shelf { Shelf, village_prefix }
+import ./shelf { Losses, Shelf, village_prefix }
 import ./sticks { Group, Pair, Villager, doorway, pairs }
-import ./wording { loss_notice }
 
 var shelf = Shelf.open()
 live other_tabs = storage.watch(village_prefix, on.outside_change: catch_up())
 pub live saved = @shelf.saves
+pub live is_saved = @shelf.is_saved()
+pub live untold_losses = @shelf.untold
 
-pub var puzzle = wanted_puzzle()
+pub var puzzle = or_latest(address.named_puzzle())
 pub live visit = @saved.visit(@puzzle)
 pub var game = saved_game()
 pub var porch = Group {}
@@ -35,7 +35,6 @@ pub live par = innkeeper.par(@puzzle.deal())
 pub live earned = @visit.stars_for(@game, @par)
 pub live population = @game.population()
 pub live split = doorway(@porch, @population)
-pub live is_divided = not @split.one.is_empty() and not @split.other.is_empty()
 
 // The clerk's count for the rooms as they stand, if he has given one.
 pub live answer = @notebook.count_for(@split)
@@ -46,17 +45,7 @@ pub live hint: Hint? = if @is_by_hand {
   innkeeper.advise(@notebook).map(advice => Hint.count(advice))
 }
 
-live is_advised = @hint is some(:count(advice)) and advice.split(@population).matches(@split)
-
-// What the clerk would say, if the notebook can tell and the count isn't worth asking for anyway.
-pub live foreseen = if not @is_by_hand and @game.can_ask(@porch) and not @is_advised {
-  foresee(@notebook, @split)
-} else {
-  none
-}
-
 pub live open_pairs = @notebook.open_pairs()
-pub live has_waiting_sticks = pairs(@population).any(pair => @game.marks(pair).has(:waiting))
 
 pub live can_sum = @is_by_hand and not @game.is_solved
 pub live chosen: List<Times> = draft.times_for(@notebook.counts)
@@ -68,45 +57,24 @@ pub live offer_row = @news.press()?.row else @offers
 
 pub live can_undo = pencil.has_history and not @game.is_solved
 
-// The address names the village. If it doesn't, the player goes back to where they last were.
-fn wanted_puzzle() -> Puzzle {
-  Puzzle.from_code(router.query("village") else "") else @shelf.latest else first_puzzle
-}
+// With no village named, the player goes back to where they last were.
+fn or_latest(named: Puzzle?) -> Puzzle { named else @shelf.latest else first_puzzle }
 
-task follow_address {
-  restart on router.query("village")
-
+pub fn enter(named: Puzzle?) {
   catch_up()
-  wanted = wanted_puzzle()
+  wanted = or_latest(named)
   if wanted != @puzzle {
     @puzzle = wanted
     load()
   }
 
-  code = wanted.code()
   @shelf.set_latest(wanted)
-  if router.query("village") != code { router.replace("?village={code}") }
 }
 
-task tell_of_losses {
-  restart on @shelf.untold
+pub fn take_losses() -> Losses { @shelf.take_losses() }
 
-  if loss_notice(@shelf.take_losses()) is some(notice) {
-    toasts.show(notice, kind: :warning, duration: 0s)
-  }
-}
-
-task warn_while_unsaved {
-  run while not @shelf.is_saved()
-
-  warning = "Your changes couldn't be saved on this device."
-  while await toasts.show_with_button(warning, "Try again", kind: :error, duration: 0s) {
-    catch_up()
-  }
-}
-
-// Another tab may have played on in the same village.
-fn catch_up() {
+// Tries any failed save again, and shows another tab's game if it has played on in this village.
+pub fn catch_up() {
   @shelf.read_again()
   if @visit.moves != moves_in(@game) { load() }
 }

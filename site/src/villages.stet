@@ -1,7 +1,7 @@
 // The dialog for choosing a village.
 import icons { Icon }
-import router
 import widgets/dialog
+import ./address
 import ./ending { Quill, Stars }
 import ./figures { Portrait }
 import ./play
@@ -16,7 +16,7 @@ pub fn choose_village() { @is_open = true }
 
 pub fn go_to(puzzle: Puzzle) {
   @is_open = false
-  if puzzle != play.puzzle { router.push("?village={puzzle.code()}") }
+  if puzzle != play.puzzle { address.go_to(puzzle) }
 }
 
 pub fn go_anywhere(population: PuzzleSize) {

@@ -4,9 +4,7 @@ import ./cast { name_of }
 import ./fact { Count, Fact }
 import ./finishing { Obstacle }
 import ./game { Game }
-import ./shelf { Losses }
 import ./sticks { Pair, Villager, pairs }
-import ./tour { title_of }
 import ./working { Working }
 
 // Joins words as in "Ada, Bram and Cora".
@@ -205,23 +203,6 @@ pub fn cite(counts: [Count]) -> Text {
   if counts.size > 6 { return "{counts.size} of your counts" }
   numbers = counts.map(count => count.number).sorted().map(number => "{number}")
   "{if counts.size == 1 { "count" } else { "counts" }} {listed(numbers)}"
-}
-
-pub fn loss_notice(losses: Losses) -> Text? {
-  titles = listed(losses.villages.map(title_of))
-  var sentences: List<Text> = match losses.villages.size {
-    0 => []
-    1 => ["The saved game in {titles} couldn’t be read, so it starts afresh."]
-    else => ["The saved games in {titles} couldn’t be read, so they start afresh."]
-  }
-
-  if losses.has_nameless { sentences.insert(0, "Some saved games couldn’t be read.") }
-  if not losses.overtaken.is_empty() {
-    places = listed(losses.overtaken.map(title_of))
-    sentences.push("Another tab has played in {places}, so your unsaved moves there were dropped.")
-  }
-
-  if sentences.is_empty() { none } else { sentences.join(" ") }
 }
 
 expect listed(["Ada"]) == "Ada" and listed(["Ada", "Bram", "Cora"]) == "Ada, Bram and Cora"

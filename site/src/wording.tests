@@ -1,5 +1,4 @@
 import ./helpers { between }
-import ./puzzle { Puzzle }
 import ./sticks { pairs }
 import ./working { Relation, Row }
 
@@ -56,13 +55,6 @@ test verdict {
   4, 5 => "That beats the innkeeper, who needs 5."
   5, 5 => "That’s just what the innkeeper needs."
   6, 5 => "The innkeeper can do it for 5."
-}
-
-test "a notice names every village that was lost" {
-  villages = ["5-5", "6-123"].filter_map(Puzzle.from_code)
-  expect loss_notice(Losses {}) is none
-  expect loss_notice(Losses { villages, has_nameless: true })
-    == "Some saved games couldn’t be read. The saved games in Notchley and Village 6-123 couldn’t be read, so they start afresh."
 }
 
 fn summed_up(times: [Int]) -> Text {
