@@ -75,7 +75,7 @@ pub fn take_losses() -> Losses { @shelf.take_losses() }
 
 // Tries any failed save again, and shows another tab's game if it has played on in this village.
 pub fn catch_up() {
-  @shelf.read_again()
+  @shelf.sync()
   if @visit.moves != moves_in(@game) { load() }
 }
 

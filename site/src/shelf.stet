@@ -34,7 +34,7 @@ pub fn key_of(puzzle: Puzzle) -> Text { village_prefix + puzzle.code() }
 
 pub fn Shelf.open() -> Shelf {
   var shelf = Shelf { latest: Puzzle.from_code(Storage.get(:local, latest_key) else "") }
-  shelf.read_again()
+  shelf.sync()
   if Storage.get(:local, old_key) is some(text) { shelf.bring_in(text) }
   shelf
 }
@@ -61,19 +61,22 @@ pub fn Shelf.start_over(edit self, puzzle: Puzzle) -> Bool {
 
 fn Shelf.change(edit self, puzzle: Puzzle, make_change: fn(edit Saves, Visit) -> Bool) -> Bool {
   seen = @saves.visit(puzzle)
-  @read_again()
+  @sync()
   if not make_change(edit @saves, seen) { return false }
   @write(puzzle)
   true
 }
 
 // Takes in what other tabs have saved, and then writes whatever this one has that they lack.
-pub fn Shelf.read_again(edit self) {
+pub fn Shelf.sync(edit self) {
+  @read_all()
+  @write_unsaved()
+}
+
+fn Shelf.read_all(edit self) {
   stored =
     Storage.keys(:local).filter_map(key => Puzzle.from_code(try key.strip_prefix(village_prefix)))
   for puzzle in Set.of(stored + @texts.keys()) { @read(puzzle) }
-  for puzzle in @unsaved.keys() { @write(puzzle) }
-  if not @is_latest_saved and @latest is some(latest) { @set_latest(latest) }
 }
 
 fn Shelf.read(edit self, puzzle: Puzzle) {
@@ -93,27 +96,54 @@ fn Shelf.read(edit self, puzzle: Puzzle) {
   stored = Storage.get(:local, key_of(puzzle))
   if stored == @texts.get(puzzle) { return }
   text = stored else {
-    @texts.swap_remove(puzzle)
-
-    // Clearing the storage is a way to make room, so it spares a game that's waiting for that.
-    if not @unsaved.has(puzzle) { @saves.visits.swap_remove(puzzle) }
+    @note_cleared(puzzle)
     return
   }
 
-  if Visit.read(text) is some(theirs) {
-    @take_in(puzzle, theirs)
-  } else if not @saves.visits.has(puzzle) {
-    // A tab that read the game before it was damaged has lost nothing, and plays on.
-    @saves.visits[puzzle] = Visit {}
-    @unsaved.add(puzzle)
-    @untold.villages.push(puzzle)
-  }
-
+  last_text: Text = @texts.get(puzzle) else ""
   @texts[puzzle] = text
+  match Visit.read(text) {
+    some(theirs) => @take_in(puzzle, theirs, last_text)
+    none => @note_damaged(puzzle)
+  }
 }
 
-// Joins what another tab has saved with this tab's copy. `texts` still has the text from before.
-fn Shelf.take_in(edit self, puzzle: Puzzle, theirs: Visit) {
+// Clearing the storage is a way to make room, so it spares a game that's waiting for that.
+fn Shelf.note_cleared(edit self, puzzle: Puzzle) {
+  @texts.swap_remove(puzzle)
+  if not @unsaved.has(puzzle) { @saves.visits.swap_remove(puzzle) }
+}
+
+// A tab that read the game before it was damaged has lost nothing, and plays on.
+fn Shelf.note_damaged(edit self, puzzle: Puzzle) {
+  if @saves.visits.has(puzzle) { return }
+  @saves.visits[puzzle] = Visit {}
+  @unsaved.add(puzzle)
+  @untold.villages.push(puzzle)
+}
+
+// Whose game a village keeps when another tab has saved it, and whether the player is told. If this
+// tab has nothing unsaved there, theirs stands. Otherwise `weigh` decides.
+table Ruling    | keeps_mine: Bool | is_told: Bool {
+  mine_stands   | true             | false
+  theirs_stands | false            | false
+  overtaken     | false            | true
+}
+
+// Weighs this tab's unsaved game against another tab's. `before` is what was stored when this tab
+// last looked.
+fn weigh(before: Visit, mine: Visit, theirs: Visit) -> Ruling {
+  // They've made no move, though they may have saved some stars.
+  if theirs.is_same_game(before) { return :mine_stands }
+
+  // No move of mine is lost, since I've made none, or they've made the same.
+  if mine.is_same_game(before) or mine.is_same_game(theirs) { return :theirs_stands }
+  :overtaken
+}
+
+// Joins what another tab has saved with this tab's copy. `last_text` is what their save replaced,
+// as far as this tab knows.
+fn Shelf.take_in(edit self, puzzle: Puzzle, theirs: Visit, last_text: Str) {
   spec was = old @saves.visit(puzzle)
 
   // The village has the better stars and either's quill, and is unsaved if it has more than they
@@ -127,19 +157,21 @@ fn Shelf.take_in(edit self, puzzle: Puzzle, theirs: Visit) {
     or (old @unsaved.has(puzzle) and @saves.visit(puzzle).is_same_game(was))
 
   mine = @saves.visit(puzzle)
-  var kept = theirs.with_honors_of(mine)
-  if @unsaved.has(puzzle) {
-    before = Visit.read(@texts.get(puzzle) else "") else Visit {}
-    if theirs.is_same_game(before) {
-      // They've made no move, though they may have saved some stars.
-      kept = mine.with_honors_of(theirs)
-    } else if not mine.is_same_game(before) and not mine.is_same_game(theirs) {
-      @untold.overtaken.push(puzzle)
-    }
+  ruling: Ruling = if @unsaved.has(puzzle) {
+    weigh(Visit.read(last_text) else Visit {}, mine, theirs)
+  } else {
+    :theirs_stands
   }
 
+  kept = if ruling.keeps_mine { mine.with_honors_of(theirs) } else { theirs.with_honors_of(mine) }
+  if ruling.is_told { @untold.overtaken.push(puzzle) }
   if kept == theirs { @unsaved.swap_remove(puzzle) } else { @unsaved.add(puzzle) }
   @saves.visits[puzzle] = kept
+}
+
+fn Shelf.write_unsaved(edit self) {
+  for puzzle in @unsaved.keys() { @write(puzzle) }
+  if not @is_latest_saved and @latest is some(latest) { @set_latest(latest) }
 }
 
 fn Shelf.write(edit self, puzzle: Puzzle) {

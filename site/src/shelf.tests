@@ -82,7 +82,7 @@ test "two tabs lose no move, whatever becomes of another village's text" (steps:
         expect place == 1 or is_kept == is_current
         if is_kept { made[place] += 1 }
       }
-      :hear(tab) => tabs[tab].read_again()
+      :hear(tab) => tabs[tab].sync()
       :reload(tab) => tabs[tab] = Shelf.open()
       :overwrite(text) => expect Storage.set(:local, key_of(places[1]), text)
     }
@@ -118,7 +118,7 @@ fn game_of(visit: Visit) -> (Moves, Bool) { (visit.moves, visit.is_later_try) }
 // stored when it last looked.
 fn Shelf.expect_fair_turn(edit self, move: Move?, last_seen: Visit, has_room: Bool) {
   (mine, theirs) = (@saves.visit(first_puzzle), stored_visit())
-  if move is none { @read_again() }
+  if move is none { @sync() }
   is_moved = move is some(made) and @make(made)
   now = @saves.visit(first_puzzle)
   (stars, has_quill) = (max(mine.best_stars, theirs.best_stars), mine.has_quill or theirs.has_quill)
@@ -164,8 +164,8 @@ test "a tab that only saves its stars drops none of another's unsaved moves" {
   expect one.make(:win(5, true)) and two.make(:count)
   Storage.set.answer_next(false)
   expect two.make(:count)
-  one.read_again()
-  two.read_again()
+  one.sync()
+  two.sync()
   expect one.untold.overtaken == [first_puzzle] and two.untold == Losses {}
   expect stored_visit().moves.porches == [1, 2] and stored_visit().has_quill
 }
@@ -176,7 +176,7 @@ test "an unsaved win outlasts clearing the storage to make room, and a saved one
   expect shelf.make(:count)
   if not is_saved { Storage.set.answer_next(false) }
   expect shelf.make(:win(5, true)) and Storage.set(:local, key_of(first_puzzle), none)
-  shelf.read_again()
+  shelf.sync()
   for visit in [shelf.saves.visit(first_puzzle), stored_visit()] {
     expect (visit.best_stars, visit.moves.is_solved)
       == (if is_saved { (0, false) } else { (3, true) })
