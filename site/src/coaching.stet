@@ -4,7 +4,7 @@ import ./cast { name_of }
 import ./game { Game }
 import ./innkeeper { Hint, own_three }
 import ./notebook { Notebook }
-import ./sticks { Group, Pair, doorway }
+import ./sticks { Pair }
 import ./wording { formula, pair_names, sticks_phrase }
 
 pub const premise = "Who has dealings with whom? Each debt is a split stick, and each party holds half. The clerk will say only how many sticks have a half in each room."
@@ -28,13 +28,12 @@ pub fn lesson(game: Game) -> Text {
     return "That’s every pair settled. Draw what’s left, and hand your web in."
   }
 
-  ada = answer(game, ada_and_bram.span().one)
-    else return "{premise} Click Ada to send her out alone, and then ask him."
-
-  bram = answer(game, ada_and_bram.span().other)
+  answers =
+    ada_and_bram.three_porches().map(part => game.notebook.count_for_porch(part.porch)?.sticks)
+  ada = answers[0] else return "{premise} Click Ada to send her out alone, and then ask him."
+  bram = answers[1]
     else return "So Ada holds {sticks_phrase(ada)}, but with whom? Call her back in, and count Bram alone."
-
-  both = answer(game, ada_and_bram.span().people())
+  both = answers[2]
     else return "Now count Ada and Bram together. Any stick that they share will stop spanning the doorway."
 
   if game.is_by_hand() and game.sums.is_empty() {
@@ -58,13 +57,14 @@ pub fn sum_lesson(game: Game, chosen: [Times]) -> Text? {
     }
   }
 
-  span = ada_and_bram.span()
-  for (porch, step, reason) in [
-    (span.one, "Add", "It counts each of Ada’s pairs."),
-    (span.other, "Now add", "Ada–Bram is one of Bram’s pairs too, so it will be counted twice."),
-    (span.people(), "Now take away", "It has all of their other pairs, so those will cancel."),
-  ] {
-    number = (try game.notebook.count_for(doorway(porch, game.population()))).number
+  steps = [
+    ("Add", "It counts each of Ada’s pairs."),
+    ("Now add", "Ada–Bram is one of Bram’s pairs too, so it will be counted twice."),
+    ("Now take away", "It has all of their other pairs, so those will cancel."),
+  ]
+  for at, part in ada_and_bram.three_porches() {
+    (step, reason) = steps[at]
+    number = (try game.notebook.count_for_porch(part.porch)).number
     if chosen[number - 1] != wanted[number - 1] {
       return "{step} count {number}, just once. {reason}"
     }
@@ -72,8 +72,4 @@ pub fn sum_lesson(game: Game, chosen: [Times]) -> Text? {
 
   total = read_sum(game.notebook, chosen).total
   "Only Ada–Bram is left. It’s counted twice and the total is {total}, so they must share half of that. Write it down."
-}
-
-fn answer(game: Game, porch: Group) -> Int? {
-  game.notebook.count_for(doorway(porch, game.population()))?.sticks
 }

@@ -3,7 +3,7 @@
 import ./by_hand { Settled, by_itself, read_by_itself }
 import ./fact { Count, agrees }
 import ./game { Game }
-import ./sticks { Group, Pair, Stick, Villager, doorway }
+import ./sticks { Group, Pair, Stick, Villager }
 
 // A badge counts every stick that's drawn, so it can be full before the villager's are all proved.
 pub type Obstacle = guesses(List<Pair>) | unplaced(sticks: Int)
@@ -15,7 +15,7 @@ fn own_count(game: Game, villager: Villager) -> Count? {
     }
   }
 
-  game.notebook.count_for(doorway(Group.of([villager]), game.population()))
+  game.notebook.count_for_porch(Group.of([villager]))
 }
 
 spec fn has_full_badge(game: Game, villager: Villager) -> Bool {

@@ -334,7 +334,8 @@ fn Game.telling_porch(self, pair: Pair) -> Group {
 
   proof three_counts_give_a_pair(pair, @population(), @drawing.sticks)
   proof three_counts_give_a_pair(pair, @population(), @village.sticks)
-  [pair.span().one, pair.span().other, pair.span().people()].first_where(
+  porches = pair.three_porches().map(part => part.porch)
+  porches.first_where(
     porch => @drawing.predict(doorway(porch, @population())) != @village.count_across(porch)
   ) else panic("a wrong pair shows in one of its three counts")
 }

@@ -4,7 +4,7 @@ import ./by_hand { Times, by_itself, read_sum }
 import ./deduce { deduce, is_up_to_date }
 import ./solving { foresee }
 import ./notebook { Notebook, has_count, has_three_counts }
-import ./sticks { Group, Pair, Population, Span, Villager, doorway, pairs }
+import ./sticks { Group, Pair, Population, SignedPorch, Span, Villager, doorway, pairs }
 import ./village { Village }
 
 pub type Advice = alone(Villager) | together(Pair)
@@ -65,12 +65,11 @@ fn would_settle(notebook: Notebook, times: [Times]) -> Bool {
   read_sum(notebook, times).refusal() is none
 }
 
-// The pair's two villagers alone, less the two together, if all three have been counted.
+// The sum of the pair's own three counts, if they've all been given.
 pub fn own_three(notebook: Notebook, pair: Pair) -> List<Times>? {
-  span = pair.span()
   var times: List<Times> = List.filled(notebook.counts.size, 0)
-  for (porch, sign) in [(span.one, 1), (span.other, 1), (span.people(), -1)] {
-    count = try notebook.count_for(doorway(porch, notebook.population))
+  for SignedPorch { porch, sign } in pair.three_porches() {
+    count = try notebook.count_for_porch(porch)
     times[count.number - 1] += sign
   }
 

@@ -1,7 +1,7 @@
 // The notebook's pages. It holds counts and what follows from them, and never sees the village.
 // Finding sums that are worth writing down is the job of deduce.stet.
 import ./fact { Count, Fact, limits_meet }
-import ./sticks { Pair, Population, Span, Stick, doorway, pairs }
+import ./sticks { Group, Pair, Population, Span, Stick, doorway, pairs }
 import ./sums { Term, share }
 
 // One line of a sum, which names an earlier note by its position.
@@ -115,6 +115,11 @@ pub fn Notebook.count_for(self, span: Span) -> Count? {
   @counts.first_where(count => count.span.matches(span))
 }
 
+// The same, for the split that has this group in one room and everyone else in the other.
+pub fn Notebook.count_for_porch(self, porch: Group) -> Count? {
+  @count_for(doorway(porch, @population))
+}
+
 // The first note that gives the exact number of sticks in the span.
 pub fn Notebook.note_of_total(self, span: Span) -> Int? {
   @notes.find_where(note => note.fact.span.matches(span) and note.fact.exactly() is not none)
@@ -151,6 +156,14 @@ pub fn Notebook.open_pairs(self) -> List<Pair> {
   }
 
   pairs(@population).filter(pair => @about(pair).exactly() is none)
+}
+
+// How far the notebook has got with the village's pairs.
+pub data Progress { open: List<Pair>, settled: Int, total: Int }
+
+pub fn Notebook.progress(self) -> Progress {
+  (open, total) = (@open_pairs(), pairs(@population).size)
+  Progress { open, settled: total - open.size, total }
 }
 
 pub fn Notebook.is_complete(self) -> Bool { @open_pairs().is_empty() }

@@ -20,7 +20,6 @@ pub table NotebookPage | title: Str {
 
 pub view Pages() {
   var shown = NotebookPage.findings
-  live pair_count = pairs(play.population).size
 
   <section class="panel notebook" aria-label="The notebook">
     <FinishBar/>
@@ -35,7 +34,7 @@ pub view Pages() {
       >
         view label(tab) { {tab.title} }
       </tabs.Tabs>
-      <p class="progress">"{@pair_count - play.open_pairs.size} of {@pair_count} pairs settled"</p>
+      <p class="progress">"{play.progress.settled} of {play.progress.total} pairs settled"</p>
     </header>
     <tabs.Panel id="notebook" class="sheet">
       match @shown {
@@ -79,7 +78,7 @@ view Totals() {
     title="Totals to pin down"
     findings={if @shows_all { @totals[..] } else { @totals[..min(@totals.size, max_totals)] }}
     empty={
-      if play.open_pairs.is_empty() {
+      if play.progress.open.is_empty() {
         "None. Every pair is settled."
       } else {
         "None just now. Ask for another count."

@@ -37,7 +37,7 @@ pub live population = @game.population()
 pub live split = doorway(@porch, @population)
 
 // The clerk's count for the rooms as they stand, if he has given one.
-pub live answer = @notebook.count_for(@split)
+pub live answer = @notebook.count_for_porch(@porch)
 
 pub live hint: Hint? = if @is_by_hand {
   innkeeper.advise_by_hand(@notebook)
@@ -45,7 +45,7 @@ pub live hint: Hint? = if @is_by_hand {
   innkeeper.advise(@notebook).map(advice => Hint.count(advice))
 }
 
-pub live open_pairs = @notebook.open_pairs()
+pub live progress = @notebook.progress()
 
 pub live can_sum = @is_by_hand and not @game.is_solved
 pub live chosen: List<Times> = draft.times_for(@notebook.counts)
@@ -168,10 +168,10 @@ pub fn arrange(group: Group) {
 
 pub fn ask() {
   if not @game.can_ask(@porch) { return }
-  were_open = @open_pairs.size
+  were_settled = @progress.settled
   var next = copy @game
   next.ask(@porch)
-  if advance(next) { @news.record_count(were_open - @open_pairs.size) }
+  if advance(next) { @news.record_count(@progress.settled - were_settled) }
 }
 
 pub fn take_hint() {

@@ -4,7 +4,7 @@ import ./algebra { Basis, as_fractions }
 import ./fact { Fact, agrees }
 import ./leads { Lead, leads, open_in, vector }
 import ./notebook { Line, Notebook, Sum, cites_only, has_three_counts }
-import ./sticks { Group, Pair, Span, Stick, doorway, pairs }
+import ./sticks { Group, Pair, SignedPorch, Span, Stick, doorway, pairs }
 
 // The number of sticks in a span, if it already follows from the notebook.
 pub fn foresee(notebook: Notebook, span: Span) -> Fact? {
@@ -45,23 +45,27 @@ pub fn sum_of_counts(notebook: Notebook, span: Span) -> Sum? {
   solve(counts, all, span)
 }
 
-// Two villagers alone, less the two together, is twice the sticks between them.
+// A pair's own three counts come to twice its sticks.
 pub fn sum_of_three_counts(notebook: Notebook, pair: Pair) -> Sum? {
   claim if has_three_counts(notebook.counts, pair, notebook.population) {
     result is some(sum) and notebook.gives_exactly(pair.span(), sum)
   }
 
-  span = pair.span()
-  one = try notebook.note_of_total(doorway(span.one, notebook.population))
-  other = try notebook.note_of_total(doorway(span.other, notebook.population))
-  both = try notebook.note_of_total(doorway(span.people(), notebook.population))
+  [one, other, both] = pair.three_porches()
   Sum {
     lines: [
-      Line { times: 1, note: one },
-      Line { times: 1, note: other },
-      Line { times: -1, note: both },
+      try line_for(notebook, one),
+      try line_for(notebook, other),
+      try line_for(notebook, both),
     ],
     divisor: 2,
+  }
+}
+
+fn line_for(notebook: Notebook, part: SignedPorch) -> Line? {
+  Line {
+    times: part.sign,
+    note: try notebook.note_of_total(doorway(part.porch, notebook.population)),
   }
 }
 

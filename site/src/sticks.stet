@@ -101,8 +101,6 @@ pub fn doorway(porch: Group, population: Population) -> Span {
 // Two villagers, without regard to who owes whom.
 pub data Pair { first: Villager, second: Villager } where first < second
 
-pub const pair_count = max_villagers * (max_villagers - 1) / 2
-
 pub fn Pair.of(a: Villager, b: Villager) -> Pair? {
   if a == b { return none }
   Pair { first: min(a, b), second: max(a, b) }
@@ -140,6 +138,19 @@ pub fn pairs(population: Population) -> List<Pair> {
   }
 
   all
+}
+
+// Who's on the porch for one of a sum's counts, and whether that count is added or taken away.
+pub data SignedPorch { porch: Group, sign: Int }
+
+// A pair's own three counts are each of its villagers alone, less the two together.
+pub fn Pair.three_porches(self) -> [SignedPorch; 3] {
+  span = @span()
+  [
+    SignedPorch { porch: span.one, sign: 1 },
+    SignedPorch { porch: span.other, sign: 1 },
+    SignedPorch { porch: span.people(), sign: -1 },
+  ]
 }
 
 // Two villagers alone, less the two together, is twice the sticks between them.

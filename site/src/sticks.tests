@@ -2,7 +2,7 @@ import ./helpers { between, group, village_of }
 
 test "each pair's index is its place in the list of pairs" {
   all = pairs(max_villagers)
-  expect all.size == pair_count
+  expect all.size == 45
   for index, pair in all { expect pair.index() == index }
 }
 

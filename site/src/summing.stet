@@ -148,7 +148,7 @@ view Triangle() {
       if @gross != play.reading.total {
         <small>"{figure(@gross)}, less {figure(@gross - play.reading.total)} settled"</small>
       }
-      if play.open_pairs.size < pairs(play.population).size {
+      if play.progress.settled > 0 {
         <span class="key">"✓ sticks settled"</span>
       }
     </p>

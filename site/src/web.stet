@@ -67,7 +67,7 @@ pub view Web() {
     on.keydown.escape={let_go()}
   >
     <svg viewBox="0 0 100 100" aria-hidden="true" role="presentation" on.click={let_go()}>
-      for pair in play.open_pairs key pair.index() {
+      for pair in play.progress.open key pair.index() {
         <Thread pair={pair} anchor={@anchor}/>
       }
       if pencil.selected is some(pair) {
@@ -139,7 +139,7 @@ view Seat(villager: Villager, ...button) {
 view Remainder(villager: Villager) {
   live alone = doorway(Group.of([villager]), play.population)
   live held = if play.is_by_hand {
-    play.notebook.count_for(@alone).map(Fact.counted)
+    play.notebook.count_for_porch(Group.of([villager])).map(Fact.counted)
   } else {
     foresee(play.notebook, @alone)
   }

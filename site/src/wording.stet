@@ -4,7 +4,8 @@ import ./cast { name_of }
 import ./fact { Count, Fact }
 import ./finishing { Obstacle }
 import ./game { Game }
-import ./sticks { Pair, Villager, pairs }
+import ./notebook { Progress }
+import ./sticks { Pair, Villager }
 import ./working { Working }
 
 // Joins words as in "Ada, Bram and Cora".
@@ -194,9 +195,8 @@ pub fn verdict(pence: Int, par: Int) -> Text {
 pub const later_try_rule = "every pair has to be settled, by the notebook or by your own sums"
 
 pub fn later_try_standing(game: Game) -> Text {
-  all = pairs(game.population()).size
-  settled = all - game.notebook.open_pairs().size
-  "To earn them, {later_try_rule}. In this game, {settled} of {all} pairs {if settled == 1 { "is" } else { "are" }} settled."
+  Progress { settled, total, .. } = game.notebook.progress()
+  "To earn them, {later_try_rule}. In this game, {settled} of {total} pairs {if settled == 1 { "is" } else { "are" }} settled."
 }
 
 pub fn cite(counts: [Count]) -> Text {
