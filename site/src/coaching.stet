@@ -5,7 +5,8 @@ import ./game { Game }
 import ./innkeeper { Hint, own_three }
 import ./notebook { Notebook }
 import ./sticks { Pair }
-import ./wording { formula, pair_names, sticks_phrase }
+import ./sum_wording { formula }
+import ./wording { pair_names, sticks_phrase }
 
 pub const premise = "Who has dealings with whom? Each debt is a split stick, and each party holds half. The clerk will say only how many sticks have a half in each room."
 

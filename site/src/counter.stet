@@ -7,7 +7,8 @@ import ./play
 import ./puzzle { first_puzzle }
 import ./solving { foresee }
 import ./sticks { Group }
-import ./wording { cite, sticks_phrase, sum_news }
+import ./sum_wording { sum_news }
+import ./wording { cite, sticks_phrase }
 
 pub view Counter() {
   <div id="counter" class="counter">

@@ -7,10 +7,11 @@ import ./cast { owed_for }
 import ./game { fine }
 import ./names { Names }
 import ./play
+import ./score_wording { bill, later_try_standing, verdict }
 import ./sticks { Group }
 import ./tour { stop_after, title_of }
 import ./villages { choose_village, go_to }
-import ./wording { bill, cite, later_try_standing, pence_phrase, verdict }
+import ./wording { cite, pence_phrase }
 
 var is_reckoning_open = false
 

@@ -6,8 +6,9 @@ import ./cast { initial_of, name_of }
 import ./finish_bar { focus_first_offer }
 import ./game { fine }
 import ./play
+import ./score_wording { later_try_rule }
 import ./sticks { Group, Villager }
-import ./wording { later_try_rule }
+import ./wording
 
 type Shortcut = move(Villager) | ask | make_sum | no_more | everyone_in | draw_proved | undo | help
 

@@ -7,8 +7,9 @@ import ./names { SpanNames }
 import ./pair_grid { PairGrid }
 import ./play
 import ./sticks { pairs }
+import ./sum_wording { formula, settlements }
 import ./why { WhyButton }
-import ./wording { cite, formula, quantity, settlements }
+import ./wording { cite, quantity }
 
 const max_totals = 6
 

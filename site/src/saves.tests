@@ -1,7 +1,7 @@
 import random
 import ./helpers { group, little_tally_web, village_of, winning_moves }
 import ./puzzle { Seed, first_puzzle }
-import ./wording { bill }
+import ./score_wording { bill }
 
 test "a game is the same after it's saved and replayed" {
   var game = Game(first_puzzle.deal())

@@ -12,9 +12,8 @@ import ./names { Names }
 import ./play
 import ./puzzle { first_puzzle }
 import ./sticks { Group, Pair, pairs }
-import ./wording {
-  figure, formula, how_often, pair_names, refusal_reason, signed, sticks_phrase, summary,
-}
+import ./sum_wording { formula, refusal_reason, summary }
+import ./wording { figure, how_often, pair_names, signed, sticks_phrase }
 
 live counsel: Text? = if play.game.has_hint() and play.hint is some(:sum(times)) {
   hint(play.notebook, :sum(times))

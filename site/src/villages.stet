@@ -6,9 +6,10 @@ import ./ending { Quill, Stars }
 import ./figures { Portrait }
 import ./play
 import ./puzzle { Puzzle, PuzzleSize, seed_count }
+import ./score_wording { later_try_rule }
 import ./sticks { Group }
 import ./tour { daily, road, title_of }
-import ./wording { later_try_rule }
+import ./wording
 
 var is_open = false
 

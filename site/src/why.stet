@@ -8,9 +8,8 @@ import ./notebook { Note }
 import ./play
 import ./ring { chord, seat }
 import ./sticks { Group, Pair, Span, pairs }
-import ./wording {
-  amount, capitalized, conclusion, explanation, figure, pair_names, signed, sticks_phrase,
-}
+import ./sum_wording { conclusion, explanation }
+import ./wording { amount, capitalized, figure, pair_names, signed, sticks_phrase }
 import ./working { Row, exact_rows, workings }
 
 // The notes that have been opened, each from the one before it.
