@@ -9,11 +9,6 @@
 .hand-in p { margin: 0; line-height: 1.3 }
 .hand-in button { flex: none }
 
-.stars { color: #9a8663; white-space: nowrap }
-.earned { color: #cf8c0c }
-.stars.large { display: block; font-size: 3.2rem; line-height: 1; text-align: center }
-.large .earned { display: inline-block; animation: pop 0.4s calc(var(--at) * 0.2s) ease-out backwards }
-
 .reckoning { width: min(34rem, 100vw - 1rem); max-width: none }
 h2 { margin: 0.3rem 0 0; outline: 0; font-size: 1.6rem; text-align: center }
 .bill { margin: 0.4rem 0 0; text-align: center; text-wrap: balance }
@@ -21,7 +16,6 @@ h2 { margin: 0.3rem 0 0; outline: 0; font-size: 1.6rem; text-align: center }
 .gossip { margin: 0.9rem 0 0; padding: 0.6rem 0.9rem; border-radius: 8px; background: var(--paper); list-style: none }
 .gossip li { margin: 0.2rem 0 }
 
-.quill { display: inline-flex; color: var(--wax) }
 .award { display: flex; align-items: center; justify-content: center; gap: 0.6rem; margin: 0.7rem 0 0; padding: 0.5rem 0.9rem; border-radius: 8px; background: var(--selected); line-height: 1.3 }
-.award .quill { flex: none; animation: pop 0.4s 0.6s ease-out backwards }
-.award .quill :global(svg) { width: 2rem; height: 2rem }
+.award :global(.quill) { flex: none; animation: pop 0.4s 0.6s ease-out backwards }
+.award :global(.quill svg) { width: 2rem; height: 2rem }

@@ -1,10 +1,10 @@
 // Handing the web in, and the reckoning that follows.
 import browser
-import icons { Icon }
 import widgets/dialog
 import widgets/toasts
 import ./cast { owed_for }
 import ./game { fine }
+import ./honors { Quill, Stars }
 import ./names { Names }
 import ./play
 import ./score_wording { bill, later_try_standing, verdict }
@@ -105,20 +105,6 @@ pub view HandIn() {
       </button>
     }
   </footer>
-}
-
-pub view Stars(count: Int, ...span) {
-  <span class="stars" role="img" aria-label="{count} of 3 stars" ...>
-    for at in 0..3 {
-      <span class.earned={at < count} style.--at={at}>
-        {if at < count { "★" } else { "☆" }}
-      </span>
-    }
-  </span>
-}
-
-pub view Quill() {
-  <span class="quill" role="img" aria-label="A quill"><Icon name={icons.feather}/></span>
 }
 
 pub view Reckoning() {

@@ -2,8 +2,8 @@
 import icons { Icon }
 import widgets/dialog
 import ./address
-import ./ending { Quill, Stars }
 import ./figures { Portrait }
+import ./honors { Quill, Stars }
 import ./play
 import ./puzzle { Puzzle, PuzzleSize, seed_count }
 import ./score_wording { later_try_rule }
