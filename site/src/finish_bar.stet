@@ -3,7 +3,6 @@
 import ./cast { name_of }
 import ./play
 import ./sum_wording { obstacle_reason, sum_news }
-import ./wording
 
 pub fn focus_first_offer() {
   if play.offers.first() is some(villager) { Window.focus("no-more-{villager}") }
@@ -41,9 +40,7 @@ view Outcome() {
   <div id="outcome" class="outcome">
     <div role="status">
       if @press is some(press) and press.outcome is :refused(obstacle) {
-        <p class="refusal">
-          <b>"Not written. "</b> {obstacle_reason(press.villager, obstacle)}
-        </p>
+        <p class="refusal"><b>"Not written. "</b> {obstacle_reason(press.villager, obstacle)}</p>
       }
     </div>
     if @press?.outcome is some(:written(written)) {

@@ -8,7 +8,6 @@ import ./game { fine }
 import ./play
 import ./score_wording { later_try_rule }
 import ./sticks { Group, Villager }
-import ./wording
 
 type Shortcut = move(Villager) | ask | make_sum | no_more | everyone_in | draw_proved | undo | help
 

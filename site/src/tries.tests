@@ -1,10 +1,8 @@
 // What a village's first try and its later ones earn.
-import json
 import test_tabs { BrowserTab, css, open_blank_tab, open_tab, wait }
 import ./helpers { little_tally_web, notchley_web, winning_moves, winning_porches, winning_sums }
 import ./puzzle { first_puzzle }
 import ./saves { Moves, Visit }
-import ./shelf
 import ./steps {
   ask, ask_to_start_over, by_hand_switch, draw, hand_in_proved, kept, plant, purse, risk,
   start_over, status, won, write,

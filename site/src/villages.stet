@@ -9,7 +9,6 @@ import ./puzzle { Puzzle, PuzzleSize, seed_count }
 import ./score_wording { later_try_rule }
 import ./sticks { Group }
 import ./tour { daily, road, title_of }
-import ./wording
 
 var is_open = false
 
