@@ -7,10 +7,16 @@ import ./sticks { Group, Pair, Population, Villager }
 // How far apart one pair's sticks lie.
 const spacing = 2.7
 
-// These follow web.css.
+// These follow web.css: `.tick circle` with its rim, and `.seat`.
 const seal_radius = 2.0
 const face_radius = 6.25
 
+// One pair's seals may just touch, as they do in their usual places. Those are `spacing` apart both
+// across and along the sticks, which makes 2.7 × √2, or just over 3.8. So to each other they're
+// discs of 3.8 less `seal_radius`.
+const own_seal_radius = 1.8
+
+// Half the width of each mark's widest stroke in web.css.
 table half_width(mark: Mark) -> F64 {
   :proved or :waiting => 1.05
   :guessed            => 0.55
@@ -62,15 +68,21 @@ fn overlap(shapes: [Shape], spot: Point) -> F64 {
 }
 
 // About where a face's name and badge are on a phone, where they take up the most of the picture.
+// The numbers are from the face's middle, as web.css lays them out on a screen that's 360 wide.
 fn labels(villager: Villager, population: Population) -> [Shape; 2] {
   face = seat(villager, population)
   outward = if face.is_high() { -1.0 } else { 1.0 }
+
+  // `.seat span` is centered just outside the face, and each letter is about 2 wide.
   half_name = F64(name_of(villager).size - 1)
   name = pill(face.x - half_name, face.x + half_name, face.y + 8.6 * outward)
+
+  // `.remainder` is on the face's right shoulder, on the side away from the name.
   badge = pill(face.x + 4.5, face.x + 7.4, face.y - 4.2 * outward)
   [name, badge]
 }
 
+// A name and a badge are each about 5 high. The round ends reach past `left` and `right`.
 fn pill(left: F64, right: F64, y: F64) -> Shape {
   Shape { line: Segment { from: Point { x: left, y }, to: Point { x: right, y } }, radius: 2.5 }
 }
@@ -126,9 +138,7 @@ pub fn place_seals(sticks: [Laid], population: Population) -> List<Sealed> {
 // seal, and then on its stick. Elbow room matters least.
 fn best_spot(spots: [Spot], pair: Pair, placed: [Sealed]) -> Point {
   theirs = placed.filter(seal => seal.stick.pair != pair).map(seal => disc(seal.spot, seal_radius))
-
-  // One pair's seals may just touch, as they do in their usual places.
-  own = placed.filter(seal => seal.stick.pair == pair).map(seal => disc(seal.spot, 1.8))
+  own = placed.filter(seal => seal.stick.pair == pair).map(seal => disc(seal.spot, own_seal_radius))
   best = spots.min_by(spot => {
     on_seal = overlap(theirs, spot.point)
     harms = [spot.on_face, on_seal, spot.on_stick, overlap(own, spot.point), spot.on_label]

@@ -53,6 +53,7 @@ path { fill: none; stroke-linecap: round; stroke-linejoin: round }
 .seat[aria-pressed="true"] { box-shadow: 0 0 0 3px var(--paper), 0 0 0 6px var(--pencil) }
 .seat :global(svg) { display: block; width: 100%; height: 100%; border-radius: 50% }
 
+/* `labels` in seals.stet follows the size and place of this, and of `.remainder`. */
 .seat span {
   position: absolute;
   top: calc(100% + 3px);
