@@ -1,5 +1,20 @@
 import test_tabs { css, open_blank_tab, open_tab }
-import ./steps { on_porch, open_by_hand, strokes, write }
+import ./steps { ask, counts, hand_in_proved, on_porch, open_by_hand, strokes, won, write }
+
+test "the README's first game goes as it says" with test_tabs {
+  set_time_limit(120s)
+  tab = open_tab("/")
+  ask(tab, "A B")
+  for button in ["Ada on the porch", "Ask the clerk"] { tab.click(button) }
+  expect tab.texts(css(".debts .claim")) == ["2 sticks between Ada and Bram"]
+  ask(tab, "C D")
+  expect counts(tab) == ["3", "3", "2", "1", "3"] and tab.is_visible("6 of 6 pairs settled")
+  hand_in_proved(tab)
+  expect ["AB", "AD", "BD", "CD"].map(pair => strokes(tab, pair, "proved")) == [2, 1, 1, 1]
+  expect tab.texts(css(".bill"))
+    == ["You spent 5 pence, on 5 counts. That’s just what the innkeeper needs."]
+  expect won(tab) == (3, 0)
+}
 
 test "the page can be used at random without a panic" with test_tabs {
   set_time_limit(180s)

@@ -2,9 +2,7 @@
 import test_tabs { BrowserTab, css, open_blank_tab, open_tab, wait }
 import ./helpers { notchley, notchley_web, old_save }
 import ./puzzle { first_puzzle }
-import ./steps {
-  ask, counts, kept, key_for, purse, risk, saved_text, spent_in, start_over, warnings,
-}
+import ./steps { ask, counts, kept, key_for, purse, risk, saved_text, spent_in, start_over, warnings }
 
 with test_tabs
 

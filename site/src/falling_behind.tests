@@ -4,10 +4,7 @@ import ./every_move { Move, make, ready_for }
 import ./helpers { notchley }
 import ./puzzle { Puzzle, first_puzzle }
 import ./saves { Moves, Visit }
-import ./steps {
-  ask, by_hand_switch, draw, expect_by_hand, hand_over, key_for, open_by_hand, plant, purse,
-  saved_text, write,
-}
+import ./steps { ask, by_hand_switch, draw, expect_by_hand, hand_over, key_for, open_by_hand, plant, purse, saved_text, write }
 
 with test_tabs
 

@@ -1,10 +1,7 @@
 import test_tabs { BrowserTab, css, open_tab, wait }
 import ./helpers { great_reckoning, notchley, winning_porches, winning_sums }
 import ./saves { Handwork, Moves }
-import ./steps {
-  ask, choose_sum, draw, hand_over, open_by_hand, purse, resume, saved_text, status, strokes,
-  touch_screen, won, write,
-}
+import ./steps { ask, choose_sum, draw, hand_over, open_by_hand, purse, resume, saved_text, status, strokes, touch_screen, won, write }
 
 with test_tabs
 

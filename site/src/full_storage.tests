@@ -2,10 +2,7 @@
 import test_tabs { BrowserTab, css, open_tab, wait }
 import ./helpers { notchley, notchley_web, winning_sums }
 import ./puzzle { first_puzzle }
-import ./steps {
-  ask, hand_in_proved, honors_in, kept, key_for, open_by_hand, purse, risk, saved_text, spent_in,
-  start_over, warnings, write,
-}
+import ./steps { ask, hand_in_proved, honors_in, kept, key_for, open_by_hand, purse, risk, saved_text, spent_in, start_over, warnings, write }
 
 with test_tabs
 

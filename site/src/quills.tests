@@ -1,9 +1,7 @@
 // What a game by hand earns.
 import test_tabs { BrowserTab, css }
 import ./helpers { little_tally_web, winning_porches, winning_sums }
-import ./steps {
-  ask, by_hand_switch, draw, hand_in_proved, hand_over, kept, open_by_hand, start_over, won, write,
-}
+import ./steps { ask, by_hand_switch, draw, hand_in_proved, hand_over, kept, open_by_hand, start_over, won, write }
 
 with test_tabs
 

@@ -2,9 +2,7 @@
 import test_tabs { open_tab, wait }
 import ./helpers { notchley }
 import ./puzzle { first_puzzle }
-import ./steps {
-  ask, draw, expect_by_hand, key_for, open_by_hand, purse, saved_text, strokes, write,
-}
+import ./steps { ask, draw, expect_by_hand, key_for, open_by_hand, purse, saved_text, strokes, write }
 
 with test_tabs
 

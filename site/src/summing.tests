@@ -2,9 +2,7 @@ import test_tabs { BrowserTab, css }
 import ./helpers { great_reckoning }
 import ./puzzle { first_puzzle }
 import ./saves { Handwork, Moves }
-import ./steps {
-  ask, choose_sum, open_by_hand, purse, resume, saved_text, status, strokes, touch_screen, write,
-}
+import ./steps { ask, choose_sum, open_by_hand, purse, resume, saved_text, status, strokes, touch_screen, write }
 
 with test_tabs
 

@@ -3,10 +3,7 @@ import test_tabs { BrowserTab, css, open_blank_tab, open_tab, wait }
 import ./helpers { little_tally_web, notchley_web, winning_moves, winning_porches, winning_sums }
 import ./puzzle { first_puzzle }
 import ./saves { Moves, Visit }
-import ./steps {
-  ask, ask_to_start_over, by_hand_switch, draw, hand_in_proved, kept, plant, purse, risk,
-  start_over, status, won, write,
-}
+import ./steps { ask, ask_to_start_over, by_hand_switch, draw, hand_in_proved, kept, plant, purse, risk, start_over, status, won, write }
 
 with test_tabs
 

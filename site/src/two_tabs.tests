@@ -1,10 +1,7 @@
 // Two tabs in one village, each of which hears of the other's moves.
 import test_tabs { css, open_tab, wait }
 import ./helpers { notchley_web }
-import ./steps {
-  ask, by_hand_switch, choose_sum, draw, expect_by_hand, on_porch, open_by_hand, purse, start_over,
-  status,
-}
+import ./steps { ask, by_hand_switch, choose_sum, draw, expect_by_hand, on_porch, open_by_hand, purse, start_over, status }
 
 with test_tabs
 

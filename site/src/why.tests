@@ -1,10 +1,7 @@
 import test_tabs { BrowserTab, css, open_tab }
 import ./cast { name_of }
 import ./findings { group_totals, proved_debts }
-import ./helpers {
-  crowded_porches, crowded_puzzle, played, tangled_porches, tangled_puzzle, winning_porches,
-  winning_sums,
-}
+import ./helpers { crowded_porches, crowded_puzzle, played, tangled_porches, tangled_puzzle, winning_porches, winning_sums }
 import ./notebook { Notebook }
 import ./puzzle { Puzzle }
 import ./steps { ask, open_by_hand, resume, write }
